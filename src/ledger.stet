@@ -1,0 +1,176 @@
+// What's known about each item of a job, and the events that may change it. The journal is a list
+// of these events, so a ledger is the same whether it was built live or read back after a crash.
+import bytes { Bytes }
+
+pub type State = pending | done | failed | uncertain
+
+// How an attempt's command ended.
+pub type Exit =
+  | code(Int)
+  | signal(Int)
+  | timed_out
+  | stopped      // The sitting ended before the command did.
+  | lost         // The runner died, or lost track of the command.
+  | too_long     // The system refused the command line, which has the item in it.
+  | not_started  // The program couldn't be started, through no fault of the item's.
+
+pub data Ending { at: Moment, exit: Exit, message: Text = "" }
+
+pub type Event =
+  | listed(items: List<Text>)
+  | started(item: Text, at: Moment, is_safe_to_repeat: Bool)
+  | ended(item: Text, ending: Ending, will_retry: Bool)
+
+pub Event is Bytes { is_saved = true }
+
+// While an item runs, its other fields stay as they were before the attempt.
+pub data Entry {
+  state: State = :pending,
+  is_running: Bool = false,
+  attempts: Int = 0,
+  last: Ending? = none,
+}
+
+pub data Counts { done: Int = 0, pending: Int = 0, failed: Int = 0, uncertain: Int = 0 }
+
+// An item that leaves the list keeps its entry, in case it comes back.
+pub type Ledger { pub readonly listed: Set<Text> = Set(), entries: Map<Text, Entry> = Map() }
+  claim every _, entry in @entries { not (entry.is_running and entry.state is :done | :failed) }
+
+// A shell reports a command that signal N killed as exit code 128 + N.
+pub fn is_signal_code(code: Int) -> Bool { 129 <= code <= 159 }
+
+// Whether the command may have been cut off midway, so that nobody knows what it did.
+pub fn Exit.is_interruption(self) -> Bool {
+  match self {
+    :code(code) => is_signal_code(code)
+    :signal(_) | :timed_out | :stopped | :lost => true
+    :too_long | :not_started => false
+  }
+}
+
+pub fn Entry.may_start(self, is_safe_to_repeat: Bool) -> Bool {
+  not @is_running and (@state is :pending or (@state is :uncertain and is_safe_to_repeat))
+}
+
+fn Entry.after(self, ending: Ending, will_retry: Bool) -> Entry {
+  if ending.exit is :not_started { return Entry { ..self, is_running: false } }
+  state: State = if ending.exit is :code(0) {
+    :done
+  } else if ending.exit.is_interruption() {
+    :uncertain
+  } else if will_retry {
+    :pending
+  } else {
+    :failed
+  }
+
+  Entry { state, attempts: @attempts + 1, last: ending }
+}
+
+pub fn Ledger.new() -> Ledger { Ledger {} }
+
+pub fn Ledger.entry(self, item: Str) -> Entry { @entries.get(item) else Entry {} }
+
+pub fn Ledger.state(self, item: Str) -> State { @entry(item).state }
+
+pub fn Ledger.allows(self, event: Event) -> Bool {
+  match event {
+    :listed(_) => true
+    :started(item, _, is_safe_to_repeat) =>
+      @listed.has(item) and @entry(item).may_start(is_safe_to_repeat)
+    :ended(item, _, _) => @entry(item).is_running
+  }
+}
+
+// Returns false, and changes nothing, if the event isn't allowed.
+pub fn Ledger.apply(edit self, event: Event) -> Bool {
+  claim result == (old self).allows(event)
+  claim result or identical(self, old self)
+
+  // An item starts only if it's listed, isn't running, hasn't finished, and is either pending or
+  // safe to repeat. Any such item may start.
+  claim if event is :started(item, _, is_safe_to_repeat) {
+    result
+      == (@listed.has(item)
+        and not (old self).entry(item).is_running
+        and match (old self).state(item) {
+          :pending => true
+          :uncertain => is_safe_to_repeat
+          :done | :failed => false
+        })
+  }
+
+  // A finished item stays as it is.
+  claim every item: Text {
+    if (old self).state(item) is :done | :failed { @entry(item) == (old self).entry(item) }
+  }
+
+  // An item becomes done when its command exits with 0, and in no other way.
+  claim every item: Text {
+    if result and (old self).state(item) is not :done {
+      (@state(item) is :done)
+        == (event is :ended(ended, ending, _) and ended == item and ending.exit is :code(0))
+    }
+  }
+
+  // An interruption makes an item uncertain, and it stays so until another attempt has ended.
+  claim if result
+      and event is :ended(item, ending, _)
+      and ending.exit is :signal(_) | :timed_out | :stopped | :lost | :code(129..=159) {
+    @state(item) is :uncertain
+  }
+
+  claim every item: Text {
+    if (old self).state(item) is :uncertain and not (old self).entry(item).is_running {
+      @state(item) is :uncertain
+    }
+  }
+
+  // A new list is taken as it is, and changes nothing that's known about any item.
+  claim if event is :listed(items) {
+    every item: Text {
+      @listed.has(item) == items.has(item) and @entry(item) == (old self).entry(item)
+    }
+  }
+
+  if not @allows(event) { return false }
+  match event {
+    :listed(items) => @listed = Set.of(items)
+    :started(item, _, _) => @entries[item] = Entry { ..@entry(item), is_running: true }
+    :ended(item, ending, will_retry) => @entries[item] = @entry(item).after(ending, will_retry)
+  }
+
+  true
+}
+
+// Returns the events that end the attempts which a dead runner left open.
+pub fn Ledger.lost_attempts(self, now: Moment) -> List<Event> {
+  var events = List<Event>()
+  for item, entry in @entries {
+    if entry.is_running {
+      events.push(:ended(item, Ending { at: now, exit: :lost }, false))
+    }
+  }
+
+  events
+}
+
+pub fn Ledger.counts(self) -> Counts {
+  claim result.done + result.pending + result.failed + result.uncertain == @listed.size
+  claim result.done == @listed.count(item => @state(item) is :done)
+  claim result.pending == @listed.count(item => @state(item) is :pending)
+  claim result.failed == @listed.count(item => @state(item) is :failed)
+
+  var counts = Counts {}
+  for item in @listed {
+    match @state(item) {
+      :done => counts.done += 1
+      :pending => counts.pending += 1
+      :failed => counts.failed += 1
+      :uncertain => counts.uncertain += 1
+    }
+  }
+
+  counts
+}

@@ -1,0 +1,64 @@
+const noon = Moment.from_seconds(1_800_000_000)
+
+fn with_items(items: [Text]) -> Ledger {
+  var ledger = Ledger.new()
+  expect ledger.apply(:listed(copy items))
+  ledger
+}
+
+fn Ledger.attempt(edit self, item: Str, exit: Exit, will_retry: Bool = false) {
+  expect @apply(:started(item, noon, true))
+  expect @apply(:ended(item, Ending { at: noon, exit }, will_retry))
+}
+
+fn state_after(exit: Exit, will_retry: Bool) -> State {
+  var ledger = with_items(["a"])
+  ledger.attempt("a", exit, will_retry)
+  ledger.state("a")
+}
+
+test state_after {
+  :code(0), true     => :done
+  :code(1), false    => :failed
+  :code(1), true     => :pending
+  :code(128), false  => :failed
+  :code(137), true   => :uncertain
+  :code(255), false  => :failed
+  :signal(9), true   => :uncertain
+  :timed_out, true   => :uncertain
+  :stopped, true     => :uncertain
+  :lost, true        => :uncertain
+  :too_long, false   => :failed
+  :not_started, true => :pending
+}
+
+test "a finished item can't start, even in a job that's safe to repeat" {
+  var ledger = with_items(["a"])
+  ledger.attempt("a", :code(each(0, 1)))
+  expect not ledger.apply(:started("a", noon, true))
+}
+
+test "an interrupted item stays uncertain if its repeat never starts" {
+  var ledger = with_items(["a"])
+  ledger.attempt("a", :timed_out)
+  ledger.attempt("a", :not_started)
+  expect ledger.state("a") == :uncertain and ledger.entry("a").attempts == 1
+  expect not ledger.apply(:started("a", noon, false))
+}
+
+test "an attempt that was left open becomes uncertain" {
+  var ledger = with_items(["a", "b"])
+  expect ledger.apply(:started("a", noon, false))
+  expect not ledger.apply(:started("a", noon, true))
+  for event in ledger.lost_attempts(noon) { expect ledger.apply(event) }
+  expect ledger.counts() == Counts { pending: 1, uncertain: 1 }
+}
+
+test "an item that leaves the list isn't counted, and is still done when it comes back" {
+  var ledger = with_items(["a", "b", "a"])
+  ledger.attempt("a", :code(0))
+  expect ledger.apply(:listed(["b"]))
+  expect ledger.counts() == Counts { pending: 1 }
+  expect ledger.apply(:listed(["c", "b", "a"]))
+  expect ledger.counts() == Counts { done: 1, pending: 2 }
+}
