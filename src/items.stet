@@ -1,0 +1,32 @@
+// Reads the list of items, and puts an item into the command template.
+
+pub data InvalidLine { line_number: Int, problem: LogLine }
+
+const placeholder = `{}`
+
+// Returns the lines that aren't blank. Spaces are part of an item, as they are of a file's name.
+pub fn parse(list: [u8]) -> List<Text> {
+  var items = List<Text>(), line_number = 0
+  for line in (list.strip_prefix("\u{FEFF}") else list).split('\n') {
+    line_number += 1
+    item = (line.strip_suffix("\r") else line).utf8()
+      else fail InvalidLine { line_number, problem: "isn't UTF-8" }
+    if item.has(0) { fail InvalidLine { line_number, problem: "has a NUL byte" } }
+    if not item.is_blank() { items.push(item) }
+  }
+
+  items
+}
+
+// A program and its arguments. The program can't depend on the item, since one that won't start
+// is taken to be no fault of the item's.
+pub type Template = List<Text>
+  where it.size > 0, "a command is needed, after --",
+    not it[0].contains(placeholder), "the item can't be in the program's name"
+
+// Puts the item at each placeholder, or at the end if there's none.
+pub fn command_for(template: Template, item: Str) -> List<Text> {
+  var words = template.map(word => word.replace(placeholder, item))
+  if not template.any(word => word.contains(placeholder)) { words.push(item) }
+  words
+}
