@@ -1,0 +1,80 @@
+// A job's folder, which holds the journal of its events.
+import bytes
+import error
+import io
+import server/wal
+import ./ledger { Event, Ledger }
+
+const log_name = "journal"
+
+// A report holds the lock for a moment, so a writer doesn't give up at once.
+const lock_wait = 2s
+
+// The only way to change a job. While one is open, no other command can open the job.
+pub type Journal { pub readonly ledger: Ledger, log: wal.BlockingLog, lock: io.Lock }
+
+pub type Problem = no_job | busy | damaged | failed(Text)
+
+fn problem_of(e: error.Error) -> Problem {
+  match e.cause {
+    :missing => :no_job
+    :busy => :busy
+    :damaged => :damaged
+    else => :failed("{e}")
+  }
+}
+
+fn file_problem(e: io.Error) -> Problem {
+  match e.reason {
+    :missing => :no_job
+    :busy => :busy
+    else => :failed("{e.reason}")
+  }
+}
+
+fn replay(edit ledger: Ledger, record: [u8]) -> Bool {
+  bytes.try_decode<Event>(record) is some(event) and ledger.apply(event)
+}
+
+// Creates the job if it's missing. An attempt that's still open belongs to a runner that died.
+pub fn open(folder: Path) -> Journal {
+  io.make_folders(folder) catch e { fail file_problem(e) }
+  lock = io.lock("{folder}/", lock_wait) catch e { fail file_problem(e) }
+  var ledger = Ledger.new()
+  log = wal.open_blocking(folder, log_name, record => replay(edit ledger, record)) catch e {
+    fail problem_of(e)
+  }
+
+  var journal = Journal { ledger, log, lock }
+  for event in journal.ledger.lost_attempts(Clock.now()) { journal.record(event) }
+  journal
+}
+
+// Returns once the event is on the disk. The log is never compacted, as it's the job's history.
+pub fn Journal.record(edit self, event: Event) {
+  claim before wal.BlockingLog.append(_, record) { record == bytes.encode(event) }
+  claim if succeeds {
+    (old @ledger).allows(event) and wal.BlockingLog.append returned _
+  }
+
+  if not @ledger.allows(event) { panic("the ledger doesn't allow this event") }
+  @log.append(bytes.encode(event)) catch e { fail Problem.failed("{e}") }
+  _ = @ledger.apply(event)
+}
+
+// Reads a job without changing it, even during a sitting.
+pub fn read(folder: Path) -> Ledger {
+  // While this is held no sitting can begin, so any open attempt has lost its runner.
+  lock: io.Lock? = io.lock("{folder}/", 0s, shared: true) catch e {
+    if e.reason is not :busy { fail file_problem(e) }
+    none
+  }
+
+  var ledger = Ledger.new()
+  wal.read(folder, log_name, record => replay(edit ledger, record)) catch e { fail problem_of(e) }
+  if lock is not none {
+    for event in ledger.lost_attempts(Clock.now()) { _ = ledger.apply(event) }
+  }
+
+  ledger
+}
