@@ -5,10 +5,7 @@ import io
 import server/wal
 import ./ledger { Event, Ledger }
 
-const log_name = "journal"
-
-// A report holds the lock for a moment, so a writer doesn't give up at once.
-const lock_wait = 2s
+const log_name = "history"
 
 // The only way to change a job. While one is open, no other command can open the job.
 pub type Journal { pub readonly ledger: Ledger, log: wal.BlockingLog, lock: io.Lock }
@@ -38,13 +35,13 @@ fn replay(edit ledger: Ledger, record: [u8]) -> Bool {
 
 // Creates the job if it's missing. An attempt that's still open belongs to a runner that died.
 pub fn open(folder: Path) -> Journal {
-  io.make_folders(folder) catch e { fail file_problem(e) }
-  lock = io.lock("{folder}/", lock_wait) catch e { fail file_problem(e) }
   var ledger = Ledger.new()
   log = wal.open_blocking(folder, log_name, record => replay(edit ledger, record)) catch e {
     fail problem_of(e)
   }
 
+  // The log keeps other writers out. This lock tells readers that a writer is alive.
+  lock = io.lock("{folder}/") catch e { fail file_problem(e) }
   var journal = Journal { ledger, log, lock }
   for event in journal.ledger.lost_attempts(Clock.now()) { journal.record(event) }
   journal
@@ -70,11 +67,17 @@ pub fn read(folder: Path) -> Ledger {
     none
   }
 
-  var ledger = Ledger.new()
-  wal.read(folder, log_name, record => replay(edit ledger, record)) catch e { fail problem_of(e) }
+  // A writer that's opening the log copies it, which can spoil a read.
+  var ledger = read_log(folder) catch Problem.busy { read_log(folder) }
   if lock is not none {
     for event in ledger.lost_attempts(Clock.now()) { _ = ledger.apply(event) }
   }
 
+  ledger
+}
+
+fn read_log(folder: Path) -> Ledger {
+  var ledger = Ledger.new()
+  wal.read(folder, log_name, record => replay(edit ledger, record)) catch e { fail problem_of(e) }
   ledger
 }
