@@ -3,7 +3,9 @@ import cli
 import io
 import ./items
 import ./journal
+import ./ledger
 import ./report
+import ./retry
 import ./sitting
 
 // Runs a command over a long list of items, in as many sittings as it takes. JOB is a folder that
@@ -18,8 +20,17 @@ Command is cli.Cli
 
 type Positive = Int where it >= 1
 
+type FailureCode = Int
+  where 1 <= it <= 255 and not ledger.is_signal_code(it),
+    "has to be from 1 to 255, and not from 129 to 159, which mean that a command was killed"
+
 data RunOptions {
-  parallel: Positive = 1,  // how many commands run at once
+  parallel: Positive = 1,         // how many commands run at once
+  retry_code: List<FailureCode>,  // an exit code that means a temporary failure, in place of 75
+  retry_any_code: Bool,           // take every failure to be temporary
+  attempts: Positive = 5,         // how often to try an item
+  delay: retry.Delay = 10s,       // the wait before the first retry, which then doubles
+  max_delay: retry.Delay = 1h,    // the longest wait before a retry
 }
 
 RunOptions is cli.Cli { parallel as "-j --parallel" }
@@ -27,8 +38,27 @@ RunOptions is cli.Cli { parallel as "-j --parallel" }
 // Something that the user has to mend.
 data Trouble { message: Text }
 
+// EX_TEMPFAIL, from sysexits.h.
+const default_retry_code = 75
+
 const some_set_aside: u8 = 1
 const trouble: u8 = 2
+
+fn RunOptions.plan(self, template: items.Template) -> sitting.Plan {
+  policy = retry.Policy {
+    codes: if @retry_code.is_empty() {
+      [default_retry_code]
+    } else {
+      @retry_code.map(code => Int(code))
+    },
+    retries_any_code: @retry_any_code,
+    max_attempts: @attempts,
+    first_delay: @delay,
+    max_delay: @max_delay,
+  }
+
+  sitting.Plan { template, max_running: @parallel, policy }
+}
 
 fn read_list(list: cli.FileOrDash) -> List<Text> {
   contents = io.reader_or_stdin(list.path()).read_all() catch e {
@@ -45,7 +75,7 @@ fn run(folder: Path, list: cli.FileOrDash, template: items.Template, options: Ru
   var job = journal.open(folder)
   if listed != job.ledger.listed.keys() { job.record(:listed(listed)) }
 
-  (stop, finished_job) = sitting.run(job, sitting.Plan { template, max_running: options.parallel })
+  (stop, finished_job) = sitting.run(job, options.plan(template))
   counts = finished_job.ledger.counts()
   report.say(report.summary(counts))
   match stop {

@@ -96,3 +96,44 @@ test "mistakes on the command line" {
       == CommandResult { exit_code: 2, stderr: "batchrun: there's no job in that folder\n" }
   })
 }
+
+test "a temporary failure is retried after growing delays, while other items run" {
+  with_list("a b", () => {
+    for _ in 0..3 { Exec.register_once("work", Script { code: 75 }, ["a"]) }
+    runner = start_command("run job list -- work")
+    for (pause, so_far) in [(9s, "a b"), (20s, "a b a"), (40s, "a b a a"), (2s, "a b a a a")] {
+      wait(pause)
+      expect worked_on() == so_far
+    }
+
+    expect runner.wait_for_exit(1m) == 0
+    expect runner.stderr().contains("batchrun: a: retry in 40s (exit code 75)\n")
+  })
+}
+
+test "an item's delay and its count of attempts outlast the runner" {
+  with_list("a", () => {
+    Exec.register("work", Script { code: 9 })
+    options = "--retry-code 8 --retry-code 9 --attempts 3 --delay 1m"
+    first = start_command("run job list {options} -- work")
+    wait(90s)
+    first.signal(:kill)
+    expect_counts(pending: 1)
+
+    second = start_command("run job list {options} -- work")
+    wait(85s)
+    expect worked_on() == "a a"
+    expect second.wait_for_exit(10s) == 1 and worked_on() == "a a a"
+    expect_counts(failed: 1)
+  })
+}
+
+test "a command that a shell reports as killed isn't retried" {
+  with_list("a b", () => {
+    Exec.register("work", Script { code: 137 }, ["a"])
+    Exec.register_once("work", Script { code: 1 }, ["b"])
+    expect sit("--retry-code 137").exit_code == 2
+    expect sit("--retry-any-code").exit_code == 1 and worked_on() == "a b b"
+    expect_counts(done: 1, uncertain: 1)
+  })
+}

@@ -1,12 +1,15 @@
 // One sitting: the loop that starts commands, and journals how each one ended.
 import children { Children }
 import exec
+import tasks
 import ./items { Template }
 import ./journal { Journal }
 import ./ledger { Ending, Exit }
 import ./report
+import ./retry
+import ./schedule { Schedule }
 
-pub data Plan { template: Template, max_running: Int }
+pub data Plan { template: Template, max_running: Int, policy: retry.Policy }
 
 // Why a sitting ended.
 pub type Stop = finished | cannot_start(Text) | cannot_record(journal.Problem)
@@ -14,7 +17,7 @@ pub type Stop = finished | cannot_start(Text) | cannot_record(journal.Problem)
 type Sitting {
   plan: Plan,
   journal: Journal,
-  ready: Deque<Text>,
+  schedule: Schedule = Schedule.new(),
   commands: Children<Text>,
   running: Set<Text> = Set(),
   // Once this is set no command starts, and the loop only waits for those that are running.
@@ -23,24 +26,44 @@ type Sitting {
 
 // Works through the job's list. Returns why it stopped, and hands the journal back.
 pub fn run(take job: Journal, plan: Plan) -> (Stop, Journal) {
-  var ready = Deque<Text>()
-  for item in job.ledger.listed {
-    if job.ledger.entry(item).may_start(false) { ready.push_back(item) }
+  var sitting = Sitting { plan, journal: job, commands: Children<Text>.new(0) }
+  for item in sitting.journal.ledger.listed.keys() {
+    _ = sitting.add_to_schedule(item, Clock.now())
   }
 
-  var sitting = Sitting { plan, journal: job, ready, commands: Children<Text>.new(0) }
   loop {
     sitting.start_commands()
-    if sitting.commands.is_empty() { break }
+    if sitting.running.is_empty() and sitting.next_start() is none { break }
     sitting.wait()
   }
 
   (sitting.stop else :finished, take sitting.journal)
 }
 
+// Returns how long the item has to wait, or none if it isn't to run.
+fn Sitting.add_to_schedule(edit self, item: Str, now: Moment) -> Duration? {
+  entry = @journal.ledger.entry(item)
+  if not entry.may_start(false) { return none }
+  wait = @plan.policy.wait_left(entry, now)
+  if entry.attempts == 0 {
+    @schedule.add_untried(item)
+  } else {
+    @schedule.add_retry(item, Clock.monotonic() + wait)
+  }
+
+  wait
+}
+
+fn Sitting.has_room(self) -> Bool { @stop is none and @running.size < @plan.max_running }
+
+// When another command can start, unless that depends on one that's running.
+fn Sitting.next_start(self) -> MonotonicTime? {
+  if @has_room() { @schedule.next_due() } else { none }
+}
+
 fn Sitting.start_commands(edit self) {
-  while @stop is none and @running.size < @plan.max_running {
-    item = @ready.pop_front() else return
+  while @has_room() {
+    item = @schedule.take_due(Clock.monotonic()) else return
     @start(item) catch problem { @stop = :cannot_record(problem) }
   }
 }
@@ -57,7 +80,8 @@ fn Sitting.start(edit self, item: Str) {
 }
 
 fn Sitting.wait(edit self) {
-  @commands.wait()
+  wake_at = @next_start() else MonotonicTime.distant_future()
+  _ = tasks.race(() => @commands.wait(), () => tasks.sleep(wake_at - Clock.monotonic()))
   while @commands.next() is some(event) {
     if event is :exited(item, result) { @finish(item, result.status) }
   }
@@ -68,16 +92,17 @@ fn Sitting.finish(edit self, item: Str, status: exec.ExitStatus) {
   if why_unstartable(status) is some(reason) { @stop = :cannot_start(reason) }
 
   ending = Ending { at: Clock.now(), exit: exit_of(status) }
-  @journal.record(:ended(item, ending, false)) catch problem {
+  will_retry = @plan.policy.will_retry(ending, @journal.ledger.entry(item).attempts)
+  @journal.record(:ended(item, ending, will_retry)) catch problem {
     report.say("{item}: {report.exit_text(ending.exit)}, but that couldn't be recorded")
     @stop = :cannot_record(problem)
     return
   }
 
-  state = @journal.ledger.state(item)
-  if state is :failed | :uncertain {
-    report.say("{item}: {state.name} ({report.exit_text(ending.exit)})")
-  }
+  wait = @add_to_schedule(item, ending.at)
+  if ending.exit is :code(0) | :not_started { return }
+  verdict = if wait is some(delay) { "retry in {delay}" } else { @journal.ledger.state(item).name }
+  report.say("{item}: {verdict} ({report.exit_text(ending.exit)})")
 }
 
 fn exit_of(status: exec.ExitStatus) -> Exit {

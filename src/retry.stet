@@ -1,0 +1,59 @@
+// Which failures are tried again, and when.
+import ./ledger { Ending, Entry }
+
+pub type Delay = Duration where it >= 0s, "can't be negative"
+
+pub data Policy {
+  codes: List<Int>,
+  retries_any_code: Bool,
+  max_attempts: Int,
+  first_delay: Delay,
+  max_delay: Delay,
+}
+
+// Whether the attempt that has just ended is a temporary failure, with attempts to spare.
+pub fn Policy.will_retry(self, ending: Ending, earlier_attempts: Int) -> Bool {
+  // No item is retried forever.
+  claim if result { earlier_attempts + 1 < @max_attempts }
+
+  :code(code) = ending.exit else return false
+  earlier_attempts + 1 < @max_attempts and (@retries_any_code or @codes.has(code))
+}
+
+// The wait after an item's latest attempt, which doubles with each one.
+pub fn Policy.delay_after(self, attempts: Int) -> Duration {
+  claim result.micros() == doubling(@first_delay.micros(), @max_delay.micros(), attempts)
+
+  var delay = min(@first_delay, @max_delay)
+  for done in 1..attempts {
+    invariant delay.micros() == doubling(@first_delay.micros(), @max_delay.micros(), done)
+
+    delay = min(delay * 2, @max_delay)
+  }
+
+  delay
+}
+
+spec fn doubling(first: Int, most: Int, attempts: Int) -> Int {
+  claim if first >= 0 and most >= 0 { min(first, most) <= result <= most }
+
+  min(if attempts <= 1 { first } else { 2 * doubling(first, most, attempts - 1) }, most)
+}
+
+pub proof fn delays_grow(policy: Policy, attempts: Int) {
+  require 1 <= attempts < policy.max_attempts
+  claim policy.delay_after(attempts + 1) >= policy.delay_after(attempts)
+  claim if 0s < policy.delay_after(attempts) < policy.max_delay {
+    policy.delay_after(attempts + 1) > policy.delay_after(attempts)
+  }
+}
+
+// How much of an item's delay is left. It runs on between sittings.
+pub fn Policy.wait_left(self, entry: Entry, now: Moment) -> Duration {
+  // A clock that was wrong can't strand an item.
+  claim 0s <= result <= @max_delay
+
+  last = entry.last else return 0s
+  if now < last.at { return 0s }  // The clock was set back, so the time that has passed is unknown.
+  max(@delay_after(entry.attempts) - (now - last.at), 0s)
+}
