@@ -1,6 +1,7 @@
 // The command line, and what each of its commands does.
 import cli
 import io
+import sockets { Signals }
 import ./items
 import ./journal
 import ./ledger
@@ -20,11 +21,16 @@ Command is cli.Cli
 
 type Positive = Int where it >= 1
 
+type TimeLimit = Duration where it > 0s, "has to be more than 0s"
+
 type FailureCode = Int
   where 1 <= it <= 255 and not ledger.is_signal_code(it),
     "has to be from 1 to 255, and not from 129 to 159, which mean that a command was killed"
 
 data RunOptions {
+  allowance: retry.Delay?,        // start nothing after this long
+  grace: retry.Delay = 30s,       // how long running commands then get to finish
+  timeout: TimeLimit?,            // stop a command that runs this long
   parallel: Positive = 1,         // how many commands run at once
   retry_code: List<FailureCode>,  // an exit code that means a temporary failure, in place of 75
   retry_any_code: Bool,           // take every failure to be temporary
@@ -33,7 +39,7 @@ data RunOptions {
   max_delay: retry.Delay = 1h,    // the longest wait before a retry
 }
 
-RunOptions is cli.Cli { parallel as "-j --parallel" }
+RunOptions is cli.Cli { allowance as "--for", parallel as "-j --parallel" }
 
 // Something that the user has to mend.
 data Trouble { message: Text }
@@ -43,6 +49,7 @@ const default_retry_code = 75
 
 const some_set_aside: u8 = 1
 const trouble: u8 = 2
+const work_remains: u8 = 3
 
 fn RunOptions.plan(self, template: items.Template) -> sitting.Plan {
   policy = retry.Policy {
@@ -57,7 +64,14 @@ fn RunOptions.plan(self, template: items.Template) -> sitting.Plan {
     max_delay: @max_delay,
   }
 
-  sitting.Plan { template, max_running: @parallel, policy }
+  sitting.Plan {
+    template,
+    max_running: @parallel,
+    policy,
+    allowance: @allowance else forever,
+    grace: @grace,
+    timeout: @timeout else forever,
+  }
 }
 
 fn read_list(list: cli.FileOrDash) -> List<Text> {
@@ -80,6 +94,14 @@ fn run(folder: Path, list: cli.FileOrDash, template: items.Template, options: Ru
   report.say(report.summary(counts))
   match stop {
     :finished => if counts.failed + counts.uncertain == 0 { 0 } else { some_set_aside }
+    :out_of_time => {
+      report.say("out of time. Run it again to continue")
+      work_remains
+    }
+    :signaled(signal) => {
+      Signals.exit_with_signal(signal)  // So that a shell's loop around this program stops too.
+      work_remains
+    }
     :cannot_start(reason) => fail Trouble { message: "can't run {template[0]}: {reason}" }
     :cannot_record(problem) => fail problem
   }

@@ -1,6 +1,7 @@
 // These tests run the real main on a simulated machine, where `work` is the user's script.
 import exec { Script }
 import tasks
+import unix { SignalKind }
 import server/scenarios { CommandResult, run_command, start_command, wait, write_file }
 
 with scenarios
@@ -135,5 +136,59 @@ test "a command that a shell reports as killed isn't retried" {
     expect sit("--retry-code 137").exit_code == 2
     expect sit("--retry-any-code").exit_code == 1 and worked_on() == "a b b"
     expect_counts(done: 1, uncertain: 1)
+  })
+}
+
+test "a sitting ends with its allowance, and the next one continues" {
+  with_list("a b c d e", () => {
+    expect sit("--for 0s").exit_code == 3 and worked_on() == ""
+    expect sit("--for 2500ms").exit_code == 3
+    expect_counts(done: 3, pending: 2)
+    write_file("list", "f\ne\nd\nc\nb\na\n")
+    expect sit("--for 2500ms").exit_code == 0 and worked_on() == "a b c f e d"
+  })
+}
+
+test "a sitting doesn't wait for a retry that's due after its allowance" {
+  with_list("a", () => {
+    Exec.register_once("work", Script { code: 75 })
+    expect start_command("run job list --for 1m --delay 2m -- work").wait_for_exit(1s) == 3
+    wait(2m)
+    expect sit("--for 1m").exit_code == 0
+  })
+}
+
+test "a command that outlasts the grace period or its timeout is uncertain" {
+  with_list("a", () => {
+    Exec.register("work", Script { steps: [:sleep(1h)], ignores_signals: each(false, true) })
+    runner = start_command("run job list {each("--for 10s --grace 20s", "--timeout 30s")} -- work")
+    expect runner.wait_for_exit(29s) is none
+    expect runner.wait_for_exit(7s) == 1
+    expect_counts(uncertain: 1)
+  })
+}
+
+test "a signal lets the running command finish" {
+  with_list("a b c", () => {
+    runner = start_command("run job list -- work")
+    wait(1500ms)
+    (signal, exit_code) = each((SignalKind.int, 130), (SignalKind.term, 143), (SignalKind.hup, 129))
+    runner.signal(signal)
+    expect runner.wait_for_exit(1s) == exit_code
+    expect_counts(done: 2, pending: 1)
+  })
+}
+
+test "a second Ctrl-C stops the running command" {
+  with_list("a b", () => {
+    Exec.register("work", Script { steps: [:sleep(1h)] })
+    runner = start_command("run job list -- work")
+    for _ in 0..2 {
+      expect runner.wait_for_exit(1s) is none
+      runner.signal(:int)
+    }
+
+    expect runner.wait_for_exit(1s) == 130
+    expect_counts(pending: 1, uncertain: 1)
   })
 }

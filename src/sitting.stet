@@ -1,7 +1,9 @@
 // One sitting: the loop that starts commands, and journals how each one ended.
 import children { Children }
 import exec
+import sockets { SignalQueue }
 import tasks
+import unix { SignalKind }
 import ./items { Template }
 import ./journal { Journal }
 import ./ledger { Ending, Exit }
@@ -9,10 +11,26 @@ import ./report
 import ./retry
 import ./schedule { Schedule }
 
-pub data Plan { template: Template, max_running: Int, policy: retry.Policy }
+pub data Plan {
+  template: Template,
+  max_running: Int,
+  policy: retry.Policy,
+  allowance: Duration,
+  grace: Duration,
+  timeout: Duration,
+}
+
+// A command that's stopped gets SIGTERM, and SIGKILL 5 seconds later. One that has exited isn't
+// kept waiting by a process that it left behind.
+const how_to_stop = exec.StopOptions { grace: 5s, read_after: 200ms }
 
 // Why a sitting ended.
-pub type Stop = finished | cannot_start(Text) | cannot_record(journal.Problem)
+pub type Stop =
+  | finished
+  | out_of_time
+  | signaled(SignalKind)
+  | cannot_start(Text)
+  | cannot_record(journal.Problem)
 
 type Sitting {
   plan: Plan,
@@ -22,22 +40,35 @@ type Sitting {
   running: Set<Text> = Set(),
   // Once this is set no command starts, and the loop only waits for those that are running.
   stop: Stop? = none,
+  // When the time allowance ends.
+  deadline: MonotonicTime,
+  // When the commands that are still running will be stopped, or none once they have been.
+  cutoff: MonotonicTime?,
 }
 
 // Works through the job's list. Returns why it stopped, and hands the journal back.
 pub fn run(take job: Journal, plan: Plan) -> (Stop, Journal) {
-  var sitting = Sitting { plan, journal: job, commands: Children<Text>.new(0) }
+  deadline = Clock.monotonic() + plan.allowance
+  cutoff = deadline + plan.grace
+  var sitting = Sitting { plan, journal: job, commands: Children<Text>.new(0), deadline, cutoff }
   for item in sitting.journal.ledger.listed.keys() {
     _ = sitting.add_to_schedule(item, Clock.now())
   }
 
-  loop {
-    sitting.start_commands()
-    if sitting.running.is_empty() and sitting.next_start() is none { break }
-    sitting.wait()
-  }
+  sockets.receive_signals([:int, :term, :hup], signals => sitting.work(signals))
+  stop = sitting.stop
+    else if sitting.schedule.next_due() is none { :finished } else { :out_of_time }
+  (stop, take sitting.journal)
+}
 
-  (sitting.stop else :finished, take sitting.journal)
+fn Sitting.work(edit self, signals: SignalQueue) {
+  loop {
+    @start_commands(signals)
+    @stop_overdue_commands()
+    next_start = @next_start()
+    if @running.is_empty() and next_start is none { return }
+    @wait(signals, next_start)
+  }
 }
 
 // Returns how long the item has to wait, or none if it isn't to run.
@@ -54,17 +85,23 @@ fn Sitting.add_to_schedule(edit self, item: Str, now: Moment) -> Duration? {
   wait
 }
 
-fn Sitting.has_room(self) -> Bool { @stop is none and @running.size < @plan.max_running }
+fn Sitting.may_start(self, at: MonotonicTime) -> Bool {
+  @stop is none and @running.size < @plan.max_running and at < @deadline
+}
 
 // When another command can start, unless that depends on one that's running.
 fn Sitting.next_start(self) -> MonotonicTime? {
-  if @has_room() { @schedule.next_due() } else { none }
+  at = max(try @schedule.next_due(), Clock.monotonic())
+  if @may_start(at) { at } else { none }
 }
 
-fn Sitting.start_commands(edit self) {
-  while @has_room() {
-    item = @schedule.take_due(Clock.monotonic()) else return
-    @start(item) catch problem { @stop = :cannot_record(problem) }
+fn Sitting.start_commands(edit self, signals: SignalQueue) {
+  loop {
+    if signals.next(wait: 0s) is some(signal) { @handle_signal(signal) }
+    now = Clock.monotonic()
+    if not @may_start(now) { return }
+    item = @schedule.take_due(now) else return
+    @start(item) catch problem { @stop_for(:cannot_record(problem)) }
   }
 }
 
@@ -75,13 +112,43 @@ fn Sitting.start(edit self, item: Str) {
   // the command and all that it started are killed, so none of them overlaps the next sitting.
   options = exec.Start { output: :inherit, error: :inherit, group: :tree_until_exit }
   started = exec.start(exec.any_command(items.command_for(@plan.template, item)), options)
-  if not @commands.add(item, started) { panic("the ledger never starts an item that's running") }
+  if not @commands.add(item, started, @plan.timeout, how_to_stop) {
+    panic("the ledger never starts an item that's running")
+  }
+
   @running.add(item)
 }
 
-fn Sitting.wait(edit self) {
-  wake_at = @next_start() else MonotonicTime.distant_future()
-  _ = tasks.race(() => @commands.wait(), () => tasks.sleep(wake_at - Clock.monotonic()))
+// The first reason is the one that's reported, unless there's a signal.
+fn Sitting.stop_for(edit self, take reason: Stop) {
+  if @stop is none { @stop = reason }
+}
+
+fn Sitting.stop_overdue_commands(edit self) {
+  if @cutoff is some(cutoff) and cutoff <= Clock.monotonic() {
+    for item in @running { @commands.stop(item) }
+    @cutoff = none
+  }
+}
+
+// A signal ends the allowance early, and a second Ctrl-C ends the grace period too.
+fn Sitting.handle_signal(edit self, signal: SignalKind) {
+  is_repeat = @stop is some(:signaled(_))
+  if is_repeat and signal is not :int { return }
+  @stop = :signaled(signal)
+  cutoff = @cutoff else return
+  now = Clock.monotonic()
+  @cutoff = min(cutoff, if is_repeat { now } else { now + @plan.grace })
+  if not is_repeat and not @running.is_empty() {
+    report.say("waiting for {@running.size} running. Ctrl-C now would leave them uncertain")
+  }
+}
+
+fn Sitting.wait(edit self, signals: SignalQueue, next_start: MonotonicTime?) {
+  far_off = MonotonicTime.distant_future()
+  patience = min(next_start else far_off, @cutoff else far_off) - Clock.monotonic()
+  (_, received) = tasks.race(() => @commands.wait(), () => signals.next(wait: max(patience, 0s)))
+  if received is some(signal) { @handle_signal(signal) }
   while @commands.next() is some(event) {
     if event is :exited(item, result) { @finish(item, result.status) }
   }
@@ -89,13 +156,13 @@ fn Sitting.wait(edit self) {
 
 fn Sitting.finish(edit self, item: Str, status: exec.ExitStatus) {
   @running.swap_remove(item)
-  if why_unstartable(status) is some(reason) { @stop = :cannot_start(reason) }
+  if why_unstartable(status) is some(reason) { @stop_for(:cannot_start(reason)) }
 
   ending = Ending { at: Clock.now(), exit: exit_of(status) }
   will_retry = @plan.policy.will_retry(ending, @journal.ledger.entry(item).attempts)
   @journal.record(:ended(item, ending, will_retry)) catch problem {
     report.say("{item}: {report.exit_text(ending.exit)}, but that couldn't be recorded")
-    @stop = :cannot_record(problem)
+    @stop_for(:cannot_record(problem))
     return
   }
 

@@ -31,3 +31,38 @@ expect_text err '0 done, 4 pending'
 { head -c 3000000 /dev/zero | tr '\0' x; printf '\nshort\n'; } > long
 expect_exit 1 run long-job long -- true
 expect_text err '1 done, 0 pending, 1 failed'
+
+# Waits up to 20 seconds for a command to succeed.
+await() {
+  for _ in $(seq 200); do
+    if "$@"; then return; fi
+    sleep 0.1
+  done
+  echo "gave up waiting for: $*"
+  exit 1
+}
+
+is_gone() { ! grep -qs '^State:.*[RSD] (' "/proc/$1/status"; }
+
+# A signal lets the running command finish, and starts no other.
+"$PROGRAM" run signal list -- sh -c 'touch began; until [ -e go ]; do sleep 0.1; done' 2> signal.err &
+await test -e began
+kill -TERM $!
+await grep -q 'waiting for 1 running' signal.err
+touch go
+wait $! || [ $? = 143 ]
+expect_text signal.err '1 done, 3 pending, 0 failed, 0 uncertain'
+
+# Killing the runner kills all that its command started, and the item is set aside.
+"$PROGRAM" run killed list -- sh -c 'sleep 60 & echo $! > pid; wait' 2> /dev/null &
+await test -s pid
+kill -KILL $!
+wait $! || [ $? = 137 ]
+await is_gone "$(cat pid)"
+expect_exit 0 status killed
+expect_text out 'uncertain 1'
+
+# A command that exits with 0 when it's told to stop hasn't finished.
+echo a > one
+expect_exit 1 run slow one --timeout 500ms -- sh -c 'trap "exit 0" TERM; sleep 60 & wait'
+expect_text err 'a: uncertain (timed out)'
