@@ -33,6 +33,7 @@ data RunOptions {
   timeout: TimeLimit?,            // stop a command that runs this long
   parallel: Positive = 1,         // how many commands run at once
   retry_code: List<FailureCode>,  // an exit code that means a temporary failure, in place of 75
+  safe_to_repeat: Bool,           // retry items that were interrupted midway
   retry_any_code: Bool,           // take every failure to be temporary
   attempts: Positive = 5,         // how often to try an item
   delay: retry.Delay = 10s,       // the wait before the first retry, which then doubles
@@ -59,6 +60,7 @@ fn RunOptions.plan(self, template: items.Template) -> sitting.Plan {
       @retry_code.map(code => Int(code))
     },
     retries_any_code: @retry_any_code,
+    is_safe_to_repeat: @safe_to_repeat,
     max_attempts: @attempts,
     first_delay: @delay,
     max_delay: @max_delay,

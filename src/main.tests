@@ -192,3 +192,25 @@ test "a second Ctrl-C stops the running command" {
     expect_counts(pending: 1, uncertain: 1)
   })
 }
+
+test "an interrupted item is retried only in a sitting that's declared safe to repeat" {
+  with_list("a b", () => {
+    runner = start_command("run job list --safe-to-repeat -- work")
+    wait(1500ms)
+    runner.signal(:kill)
+    expect sit().exit_code == 1 and worked_on() == "a b"
+    expect sit("--safe-to-repeat").exit_code == 0 and worked_on() == "a b b"
+  })
+}
+
+test "an item that always hangs is left uncertain once its attempts run out" {
+  with_list("a", () => {
+    Exec.register("work", Script { steps: [:sleep(1h)] })
+    for _ in 0..2 {
+      expect sit("--safe-to-repeat --timeout 1s --attempts 3").exit_code == 1
+      expect worked_on() == "a a a"
+    }
+
+    expect_counts(uncertain: 1)
+  })
+}

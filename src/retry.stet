@@ -6,6 +6,7 @@ pub type Delay = Duration where it >= 0s, "can't be negative"
 pub data Policy {
   codes: List<Int>,
   retries_any_code: Bool,
+  is_safe_to_repeat: Bool,
   max_attempts: Int,
   first_delay: Delay,
   max_delay: Delay,
@@ -18,6 +19,16 @@ pub fn Policy.will_retry(self, ending: Ending, earlier_attempts: Int) -> Bool {
 
   :code(code) = ending.exit else return false
   earlier_attempts + 1 < @max_attempts and (@retries_any_code or @codes.has(code))
+}
+
+// Whether a sitting should run this item. Interruptions use up attempts too, or an item that
+// always hangs or takes the runner down would hold up every sitting.
+pub fn Policy.should_run(self, entry: Entry) -> Bool {
+  claim if result and entry.state is not :pending {
+    entry.state is :uncertain and @is_safe_to_repeat and entry.attempts < @max_attempts
+  }
+
+  entry.may_start(@is_safe_to_repeat and entry.attempts < @max_attempts)
 }
 
 // The wait after an item's latest attempt, which doubles with each one.

@@ -1,6 +1,7 @@
 const policy = Policy {
   codes: [75],
   retries_any_code: false,
+  is_safe_to_repeat: false,
   max_attempts: 3,
   first_delay: 10s,
   max_delay: 1m,

@@ -74,7 +74,7 @@ fn Sitting.work(edit self, signals: SignalQueue) {
 // Returns how long the item has to wait, or none if it isn't to run.
 fn Sitting.add_to_schedule(edit self, item: Str, now: Moment) -> Duration? {
   entry = @journal.ledger.entry(item)
-  if not entry.may_start(false) { return none }
+  if not @plan.policy.should_run(entry) { return none }
   wait = @plan.policy.wait_left(entry, now)
   if entry.attempts == 0 {
     @schedule.add_untried(item)
@@ -106,7 +106,7 @@ fn Sitting.start_commands(edit self, signals: SignalQueue) {
 }
 
 fn Sitting.start(edit self, item: Str) {
-  @journal.record(:started(item, Clock.now(), false))
+  @journal.record(:started(item, Clock.now(), @plan.policy.is_safe_to_repeat))
 
   // The command gets a session of its own, so Ctrl-C doesn't cut it off. If this program dies,
   // the command and all that it started are killed, so none of them overlaps the next sitting.
