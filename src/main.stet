@@ -16,12 +16,16 @@ type Command =
   | run(job: cli.File, list: cli.FileOrDash, command: items.Template, RunOptions)
   // count the done, pending, failed and uncertain items
   | status(job: cli.File)
+  // group the items that went wrong by their error messages
+  | failures(job: cli.File)
 
 Command is cli.Cli
 
 type Positive = Int where it >= 1
 
 type TimeLimit = Duration where it > 0s, "has to be more than 0s"
+
+type Phrase = Text where not it.is_empty(), "can't be empty"
 
 type FailureCode = Int
   where 1 <= it <= 255 and not ledger.is_signal_code(it),
@@ -34,6 +38,7 @@ data RunOptions {
   parallel: Positive = 1,         // how many commands run at once
   retry_code: List<FailureCode>,  // an exit code that means a temporary failure, in place of 75
   safe_to_repeat: Bool,           // retry items that were interrupted midway
+  retry_text: List<Phrase>,       // words in an error message that mean a temporary failure
   retry_any_code: Bool,           // take every failure to be temporary
   attempts: Positive = 5,         // how often to try an item
   delay: retry.Delay = 10s,       // the wait before the first retry, which then doubles
@@ -59,6 +64,7 @@ fn RunOptions.plan(self, template: items.Template) -> sitting.Plan {
     } else {
       @retry_code.map(code => Int(code))
     },
+    texts: @retry_text.map(text => "{text}"),
     retries_any_code: @retry_any_code,
     is_safe_to_repeat: @safe_to_repeat,
     max_attempts: @attempts,
@@ -117,6 +123,7 @@ fn print(text: Str) -> u8 {
 fn perform(command: Command) -> u8 {
   match command {
     :run(job, list, template, options) => run(job.path(), list, template, options)
+    :failures(job) => print(report.failure_groups(journal.read(job.path())))
     :status(job) => print(report.status(journal.read(job.path())))
   }
 }

@@ -214,3 +214,37 @@ test "an item that always hangs is left uncertain once its attempts run out" {
     expect_counts(uncertain: 1)
   })
 }
+
+fn fail_with(item: Str, message: Str, code: Int = 1) {
+  Exec.register("work", Script { code, steps: [:stderr("{message}\n")] }, ["{item}"])
+}
+
+test "failures are grouped by similar message, with the largest group first" {
+  with_list("ann bo cy di ed flo gil", () => {
+    fail_with("ann", "HTTP 503 after 12ms", code: 75)
+    for name in ["bo", "cy", "di", "ed"] { fail_with(name, "looking\nno user {name}") }
+    fail_with("flo", "HTTP 404 after 7ms\u{7}")
+    expect sit("--for 5s").stderr.contains("looking\nno user bo\nbatchrun: bo: failed")
+    expect run_command("failures job").stdout == """
+      4 failed: exit code 1: no user *
+          bo: no user bo
+          cy: no user cy
+          di: no user di
+          and 1 more
+      1 pending: exit code 75: HTTP 503 after *
+          ann: HTTP 503 after 12ms
+      1 failed: exit code 1: HTTP 404 after *
+          flo: HTTP 404 after 7ms\u{FFFD}
+
+      """
+  })
+}
+
+test "a failure can be temporary by its message" {
+  with_list("a b", () => {
+    fail_with("a", "Connection Reset by peer")
+    fail_with("b", "connection reset, so reconnecting\nno such user")
+    expect sit("--retry-text 'connection reset' --attempts 2").exit_code == 1
+    expect worked_on() == "a b a"
+  })
+}

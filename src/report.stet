@@ -1,6 +1,8 @@
 // What the user is told about a job.
+import printf
 import system
-import ./ledger { Counts, Exit, Ledger }
+import ./failures
+import ./ledger { Counts, Exit, Ledger, State }
 
 // Prints a line on standard error, since standard output belongs to the commands.
 pub fn say(message: Str) { Log.line("batchrun: {system.unquoted_line(message)}") }
@@ -34,5 +36,35 @@ pub fn status(job: Ledger) -> Text {
 
     """
   if running > 0 { text.add("({running} running now)\n") }
+  text
+}
+
+fn with_message(exit: Exit, message: Str) -> Text {
+  if message.is_empty() { exit_text(exit) } else { "{exit_text(exit)}: {message}" }
+}
+
+// Items and messages are other people's text, which mustn't control the terminal.
+fn safe_line(text: Str) -> Text { printf.replace_control_chars(text) + "\n" }
+
+const examples_per_group = 3
+
+pub fn failure_groups(job: Ledger) -> Text {
+  var text = ""
+  for group in failures.groups(job) {
+    states = State.all.filter_map(state => {
+      count = group.items.count(item => job.state(item) == state)
+      if count == 0 { none } else { "{count} {state.name}" }
+    })
+
+    text.add(safe_line("{states.join(", ")}: {with_message(group.kind.exit, group.kind.pattern)}"))
+    for item in group.items.first_items(examples_per_group) {
+      message = job.entry(item).last?.message else ""
+      text.add(safe_line(if message.is_empty() { "    {item}" } else { "    {item}: {message}" }))
+    }
+
+    others = group.items.size - examples_per_group
+    if others > 0 { text.add("    and {others} more\n") }
+  }
+
   text
 }

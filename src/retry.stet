@@ -5,6 +5,7 @@ pub type Delay = Duration where it >= 0s, "can't be negative"
 
 pub data Policy {
   codes: List<Int>,
+  texts: List<Text>,
   retries_any_code: Bool,
   is_safe_to_repeat: Bool,
   max_attempts: Int,
@@ -18,7 +19,10 @@ pub fn Policy.will_retry(self, ending: Ending, earlier_attempts: Int) -> Bool {
   claim if result { earlier_attempts + 1 < @max_attempts }
 
   :code(code) = ending.exit else return false
-  earlier_attempts + 1 < @max_attempts and (@retries_any_code or @codes.has(code))
+  is_temporary = @retries_any_code
+    or @codes.has(code)
+    or @texts.any(text => ending.message.lower_ascii().contains(text.lower_ascii()))
+  is_temporary and earlier_attempts + 1 < @max_attempts
 }
 
 // Whether a sitting should run this item. Interruptions use up attempts too, or an item that

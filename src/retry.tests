@@ -1,5 +1,6 @@
 const policy = Policy {
   codes: [75],
+  texts: [],
   retries_any_code: false,
   is_safe_to_repeat: false,
   max_attempts: 3,

@@ -3,10 +3,11 @@ import children { Children }
 import exec
 import sockets { SignalQueue }
 import tasks
-import unix { SignalKind }
+import unix { SignalKind, Stderr }
 import ./items { Template }
 import ./journal { Journal }
 import ./ledger { Ending, Exit }
+import ./messages { Finder }
 import ./report
 import ./retry
 import ./schedule { Schedule }
@@ -37,7 +38,8 @@ type Sitting {
   journal: Journal,
   schedule: Schedule = Schedule.new(),
   commands: Children<Text>,
-  running: Set<Text> = Set(),
+  // The items that are running, each with its error message so far.
+  running: Map<Text, Finder> = Map(),
   // Once this is set no command starts, and the loop only waits for those that are running.
   stop: Stop? = none,
   // When the time allowance ends.
@@ -110,13 +112,13 @@ fn Sitting.start(edit self, item: Str) {
 
   // The command gets a session of its own, so Ctrl-C doesn't cut it off. If this program dies,
   // the command and all that it started are killed, so none of them overlaps the next sitting.
-  options = exec.Start { output: :inherit, error: :inherit, group: :tree_until_exit }
+  options = exec.Start { output: :inherit, error: :pipe, group: :tree_until_exit }
   started = exec.start(exec.any_command(items.command_for(@plan.template, item)), options)
   if not @commands.add(item, started, @plan.timeout, how_to_stop) {
     panic("the ledger never starts an item that's running")
   }
 
-  @running.add(item)
+  @running[item] = Finder.new()
 }
 
 // The first reason is the one that's reported, unless there's a signal.
@@ -126,7 +128,7 @@ fn Sitting.stop_for(edit self, take reason: Stop) {
 
 fn Sitting.stop_overdue_commands(edit self) {
   if @cutoff is some(cutoff) and cutoff <= Clock.monotonic() {
-    for item in @running { @commands.stop(item) }
+    for item, _ in @running { @commands.stop(item) }
     @cutoff = none
   }
 }
@@ -150,15 +152,23 @@ fn Sitting.wait(edit self, signals: SignalQueue, next_start: MonotonicTime?) {
   (_, received) = tasks.race(() => @commands.wait(), () => signals.next(wait: max(patience, 0s)))
   if received is some(signal) { @handle_signal(signal) }
   while @commands.next() is some(event) {
-    if event is :exited(item, result) { @finish(item, result.status) }
+    match event {
+      :error(item, chunk) => {
+        _ = Stderr.write(chunk)  // The work goes on if the terminal has gone away.
+        edit finder = @running.get(item) else panic("only a running command has events")
+        finder.add(chunk)
+      }
+      :exited(item, result) => @finish(item, result.status)
+      :output(_, _) | :writable(_) => {}
+    }
   }
 }
 
 fn Sitting.finish(edit self, item: Str, status: exec.ExitStatus) {
-  @running.swap_remove(item)
+  finder = @running.swap_remove(item) else panic("only a running command has events")
   if why_unstartable(status) is some(reason) { @stop_for(:cannot_start(reason)) }
 
-  ending = Ending { at: Clock.now(), exit: exit_of(status) }
+  ending = Ending { at: Clock.now(), exit: exit_of(status), message: finder.finish() }
   will_retry = @plan.policy.will_retry(ending, @journal.ledger.entry(item).attempts)
   @journal.record(:ended(item, ending, will_retry)) catch problem {
     report.say("{item}: {report.exit_text(ending.exit)}, but that couldn't be recorded")
