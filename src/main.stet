@@ -43,6 +43,7 @@ data RunOptions {
   attempts: Positive = 5,         // how often to try an item
   delay: retry.Delay = 10s,       // the wait before the first retry, which then doubles
   max_delay: retry.Delay = 1h,    // the longest wait before a retry
+  halt_after: Size = 20,          // halt once this many items fail in a row, or 0 for never
 }
 
 RunOptions is cli.Cli { allowance as "--for", parallel as "-j --parallel" }
@@ -56,6 +57,7 @@ const default_retry_code = 75
 const some_set_aside: u8 = 1
 const trouble: u8 = 2
 const work_remains: u8 = 3
+const halted: u8 = 4
 
 fn RunOptions.plan(self, template: items.Template) -> sitting.Plan {
   policy = retry.Policy {
@@ -78,6 +80,7 @@ fn RunOptions.plan(self, template: items.Template) -> sitting.Plan {
     policy,
     allowance: @allowance else forever,
     grace: @grace,
+    halt_after: @halt_after,
     timeout: @timeout else forever,
   }
 }
@@ -105,6 +108,10 @@ fn run(folder: Path, list: cli.FileOrDash, template: items.Template, options: Ru
     :out_of_time => {
       report.say("out of time. Run it again to continue")
       work_remains
+    }
+    :halted => {
+      report.say("halted, as {options.halt_after} items failed in a row. `failures` shows how")
+      halted
     }
     :signaled(signal) => {
       Signals.exit_with_signal(signal)  // So that a shell's loop around this program stops too.

@@ -248,3 +248,30 @@ test "a failure can be temporary by its message" {
     expect worked_on() == "a b a"
   })
 }
+
+test "a sitting halts when everything starts failing" {
+  with_list("a b c d e f g h", () => {
+    for item in ["b", "d", "e", "f", "g", "h"] { fail_with(item, "token expired") }
+    result = sit("--halt-after 3")
+    expect result.exit_code == 4 and result.stderr.contains("halted, as 3 items failed in a row")
+    expect_counts(done: 2, pending: 2, failed: 4)
+    expect sit("--halt-after {each(0, 2)}").exit_code == 1
+    expect_counts(done: 2, failed: 6)
+  })
+}
+
+test "an outage of temporary failures halts a sitting before it uses up any item's attempts" {
+  with_list("a b c d", () => {
+    Exec.register("work", Script { code: 75 })
+    expect sit("--halt-after 3").exit_code == 4
+    expect_counts(pending: 4)
+  })
+}
+
+test "the retries of a few bad items don't halt the end of a job" {
+  with_list("a b c d e f", () => {
+    for item in ["a", "c", "e"] { fail_with(item, "busy", code: 75) }
+    expect sit("--halt-after 2").exit_code == 1
+    expect_counts(done: 3, failed: 3)
+  })
+}

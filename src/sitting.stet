@@ -4,6 +4,7 @@ import exec
 import sockets { SignalQueue }
 import tasks
 import unix { SignalKind, Stderr }
+import ./failures
 import ./items { Template }
 import ./journal { Journal }
 import ./ledger { Ending, Exit }
@@ -11,6 +12,7 @@ import ./messages { Finder }
 import ./report
 import ./retry
 import ./schedule { Schedule }
+import ./streak { Streak }
 
 pub data Plan {
   template: Template,
@@ -19,6 +21,7 @@ pub data Plan {
   allowance: Duration,
   grace: Duration,
   timeout: Duration,
+  halt_after: Int,
 }
 
 // A command that's stopped gets SIGTERM, and SIGKILL 5 seconds later. One that has exited isn't
@@ -29,6 +32,7 @@ const how_to_stop = exec.StopOptions { grace: 5s, read_after: 200ms }
 pub type Stop =
   | finished
   | out_of_time
+  | halted
   | signaled(SignalKind)
   | cannot_start(Text)
   | cannot_record(journal.Problem)
@@ -37,6 +41,7 @@ type Sitting {
   plan: Plan,
   journal: Journal,
   schedule: Schedule = Schedule.new(),
+  streak: Streak,
   commands: Children<Text>,
   // The items that are running, each with its error message so far.
   running: Map<Text, Finder> = Map(),
@@ -52,7 +57,15 @@ type Sitting {
 pub fn run(take job: Journal, plan: Plan) -> (Stop, Journal) {
   deadline = Clock.monotonic() + plan.allowance
   cutoff = deadline + plan.grace
-  var sitting = Sitting { plan, journal: job, commands: Children<Text>.new(0), deadline, cutoff }
+  var sitting = Sitting {
+    plan,
+    journal: job,
+    streak: Streak.new(plan.halt_after),
+    commands: Children<Text>.new(0),
+    deadline,
+    cutoff,
+  }
+
   for item in sitting.journal.ledger.listed.keys() {
     _ = sitting.add_to_schedule(item, Clock.now())
   }
@@ -169,6 +182,7 @@ fn Sitting.finish(edit self, item: Str, status: exec.ExitStatus) {
   if why_unstartable(status) is some(reason) { @stop_for(:cannot_start(reason)) }
 
   ending = Ending { at: Clock.now(), exit: exit_of(status), message: finder.finish() }
+  earlier_failure = failures.kind_of(@journal.ledger, item)
   will_retry = @plan.policy.will_retry(ending, @journal.ledger.entry(item).attempts)
   @journal.record(:ended(item, ending, will_retry)) catch problem {
     report.say("{item}: {report.exit_text(ending.exit)}, but that couldn't be recorded")
@@ -176,7 +190,12 @@ fn Sitting.finish(edit self, item: Str, status: exec.ExitStatus) {
     return
   }
 
+  if ending.exit is not :stopped | :not_started {
+    @streak.note(item, earlier_failure, failures.kind_of(@journal.ledger, item))
+  }
+
   wait = @add_to_schedule(item, ending.at)
+  if @streak.is_too_long() and @schedule.next_due() is not none { @stop_for(:halted) }
   if ending.exit is :code(0) | :not_started { return }
   verdict = if wait is some(delay) { "retry in {delay}" } else { @journal.ledger.state(item).name }
   report.say("{item}: {verdict} ({report.exit_text(ending.exit)})")
