@@ -47,6 +47,11 @@ pub fn open(folder: Path) -> Journal {
   journal
 }
 
+pub fn open_existing(folder: Path) -> Journal {
+  wal.read(folder, log_name, _ => true) catch e { fail problem_of(e) }
+  open(folder)
+}
+
 // Returns once the event is on the disk. The log is never compacted, as it's the job's history.
 pub fn Journal.record(edit self, event: Event) {
   claim before wal.BlockingLog.append(_, record) { record == bytes.encode(event) }

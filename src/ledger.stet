@@ -20,6 +20,9 @@ pub type Event =
   | listed(items: List<Text>)
   | started(item: Text, at: Moment, is_safe_to_repeat: Bool)
   | ended(item: Text, ending: Ending, will_retry: Bool)
+  // Only the user asks for these two.
+  | redo(items: List<Text>, at: Moment)
+  | marked_done(items: List<Text>, at: Moment)
 
 pub Event is Bytes { is_saved = true }
 
@@ -80,7 +83,12 @@ pub fn Ledger.allows(self, event: Event) -> Bool {
     :started(item, _, is_safe_to_repeat) =>
       @listed.has(item) and @entry(item).may_start(is_safe_to_repeat)
     :ended(item, _, _) => @entry(item).is_running
+    :redo(items, _) | :marked_done(items, _) => items.all(item => not @entry(item).is_running)
   }
+}
+
+spec fn is_users_request(event: Event, item: Str) -> Bool {
+  event is :redo(items, _) | :marked_done(items, _) and items.has(item)
 }
 
 // Returns false, and changes nothing, if the event isn't allowed.
@@ -101,20 +109,22 @@ pub fn Ledger.apply(edit self, event: Event) -> Bool {
         })
   }
 
-  // A finished item stays as it is.
+  // A finished item stays as it is, unless the user asks.
   claim every item: Text {
-    if (old self).state(item) is :done | :failed { @entry(item) == (old self).entry(item) }
+    if (old self).state(item) is :done | :failed and not is_users_request(event, item) {
+      @entry(item) == (old self).entry(item)
+    }
   }
 
-  // An item becomes done when its command exits with 0, and in no other way.
+  // An item becomes done when its command exits with 0, and in no other way unless the user asks.
   claim every item: Text {
-    if result and (old self).state(item) is not :done {
+    if result and (old self).state(item) is not :done and not is_users_request(event, item) {
       (@state(item) is :done)
         == (event is :ended(ended, ending, _) and ended == item and ending.exit is :code(0))
     }
   }
 
-  // An interruption makes an item uncertain, and it stays so until another attempt has ended.
+  // An interruption makes an item uncertain, and only a repeat or the user can change that.
   claim if result
       and event is :ended(item, ending, _)
       and ending.exit is :signal(_) | :timed_out | :stopped | :lost | :code(129..=159) {
@@ -122,9 +132,15 @@ pub fn Ledger.apply(edit self, event: Event) -> Bool {
   }
 
   claim every item: Text {
-    if (old self).state(item) is :uncertain and not (old self).entry(item).is_running {
+    if (old self).state(item) is :uncertain
+        and not (old self).entry(item).is_running
+        and not is_users_request(event, item) {
       @state(item) is :uncertain
     }
+  }
+
+  claim if result and event is :redo(items, _) {
+    every item in items { @state(item) is :pending }
   }
 
   // A new list is taken as it is, and changes nothing that's known about any item.
@@ -139,9 +155,27 @@ pub fn Ledger.apply(edit self, event: Event) -> Bool {
     :listed(items) => @listed = Set.of(items)
     :started(item, _, _) => @entries[item] = Entry { ..@entry(item), is_running: true }
     :ended(item, ending, will_retry) => @entries[item] = @entry(item).after(ending, will_retry)
+    :redo(items, _) => @reset(items, :pending)
+    :marked_done(items, _) => @reset(items, :done)
   }
 
   true
+}
+
+fn Ledger.reset(edit self, items: [Text], state: State) {
+  claim identical(@listed, old @listed)
+  claim every item: Text {
+    @entry(item) == if items.has(item) { Entry { state } } else { (old self).entry(item) }
+  }
+
+  for at, item in items {
+    invariant every other: Text {
+      @entry(other)
+        == if items[..at].has(other) { Entry { state } } else { (old self).entry(other) }
+    }
+
+    @entries[item] = Entry { state }
+  }
 }
 
 // Returns the events that end the attempts which a dead runner left open.

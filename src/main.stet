@@ -7,6 +7,7 @@ import ./journal
 import ./ledger
 import ./report
 import ./retry
+import ./selection { Filter }
 import ./sitting
 
 // Runs a command over a long list of items, in as many sittings as it takes. JOB is a folder that
@@ -18,6 +19,12 @@ type Command =
   | status(job: cli.File)
   // group the items that went wrong by their error messages
   | failures(job: cli.File)
+  // print the items, one on each line
+  | list(job: cli.File, Filter)
+  // make items pending again, with a fresh count of attempts
+  | redo(job: cli.File, item: List<Text>, Filter)
+  // record that items are done, without running them
+  | mark_done(job: cli.File, item: List<Text>, Filter)
 
 Command is cli.Cli
 
@@ -122,6 +129,23 @@ fn run(folder: Path, list: cli.FileOrDash, template: items.Template, options: Ru
   }
 }
 
+// Records the user's request about some items, for all of them or for none.
+fn change_items(
+  folder: Path,
+  named: [Text],
+  filter: Filter,
+  request: fn(take List<Text>) -> ledger.Event,
+) -> Int {
+  if named.is_empty() and filter.is_empty() {
+    fail Trouble { message: "name some items, or choose them with --state or --like" }
+  }
+
+  var job = journal.open_existing(folder)
+  chosen = selection.select(job.ledger, named, filter)
+  job.record(request(chosen))
+  chosen.size
+}
+
 fn print(text: Str) -> u8 {
   io.with_stdout(add => add(text)) catch e { fail Trouble { message: "output was lost: {e}" } }
   0
@@ -131,6 +155,18 @@ fn perform(command: Command) -> u8 {
   match command {
     :run(job, list, template, options) => run(job.path(), list, template, options)
     :failures(job) => print(report.failure_groups(journal.read(job.path())))
+    :list(job, filter) => {
+      chosen = selection.select(journal.read(job.path()), [], filter)
+      print(chosen.map(item => "{item}\n").join(""))
+    }
+    :redo(job, named, filter) => {
+      count = change_items(job.path(), named, filter, chosen => :redo(chosen, Clock.now()))
+      print("{count.with_noun("item", "items")} will run in the next sitting\n")
+    }
+    :mark_done(job, named, filter) => {
+      count = change_items(job.path(), named, filter, chosen => :marked_done(chosen, Clock.now()))
+      print("{count.with_noun("item", "items")} marked done\n")
+    }
     :status(job) => print(report.status(journal.read(job.path())))
   }
 }
@@ -140,6 +176,8 @@ fn main() -> u8 {
   perform(command) catch e {
     report.say(match e {
       Trouble(found) => found.message
+      selection.Mistake(:not_listed(item)) => "{item} isn't in the job's list"
+      selection.Mistake(:has_no_failure(item)) => "{item} has no failure to compare with"
       journal.Problem(:no_job) => "there's no job in that folder"
       journal.Problem(:busy) => "the job is in use by another command"
       journal.Problem(:damaged) => "the job's journal is damaged, or is from a newer version"

@@ -275,3 +275,40 @@ test "the retries of a few bad items don't halt the end of a job" {
     expect_counts(done: 3, failed: 3)
   })
 }
+
+test "the user can redo a group of failures, or a done item" {
+  with_list("a b c d", () => {
+    for item in ["a", "c"] { fail_with(item, "token expired at 12:0{item.size}") }
+    fail_with("b", "no such user")
+    expect sit().exit_code == 1
+    expect run_command("list job --state failed").stdout == "a\nb\nc\n"
+    expect run_command("redo job --like c").stdout == "2 items will run in the next sitting\n"
+    expect run_command("redo job d d").stdout == "1 item will run in the next sitting\n"
+    expect_counts(pending: 3, failed: 1)
+    expect sit().exit_code == 1 and worked_on() == "a b c d a c d"
+  })
+}
+
+test "the user can settle uncertain items either way" {
+  with_list("a b", () => {
+    runner = start_command("run job list -j 2 -- work")
+    wait(500ms)
+    expect run_command("redo job a").stderr == "batchrun: the job is in use by another command\n"
+    runner.signal(:kill)
+    expect run_command("mark-done job a").stdout == "1 item marked done\n"
+    expect run_command("redo job --state uncertain").exit_code == 0
+    expect sit().exit_code == 0 and worked_on() == "a b b"
+  })
+}
+
+test "a mistaken request changes nothing" {
+  with_list("a", () => {
+    expect run_command("redo job a").stderr == "batchrun: there's no job in that folder\n"
+    expect sit().stderr.starts_with(new_job)
+    for request in ["", "a typo", "--like a"] {
+      expect run_command("redo job {request}").exit_code == 2
+    }
+
+    expect_counts(done: 1)
+  })
+}

@@ -1,0 +1,31 @@
+// Chooses the items that `list`, `redo` and `mark-done` act on.
+import cli
+import ./failures
+import ./ledger { Ledger, State }
+
+pub data Filter {
+  state: List<State>,  // only items in this state
+  like: Text?,         // only items that failed in the same way as this one
+}
+
+pub Filter is cli.Cli { state as "--state", like as "--like ITEM" }
+
+pub type Mistake = not_listed(Text) | has_no_failure(Text)
+
+pub fn Filter.is_empty(self) -> Bool { @state.is_empty() and @like is none }
+
+// Returns the named items that pass the filter. With no names, it goes through the whole list.
+pub fn select(job: Ledger, named: [Text], filter: Filter) -> List<Text> {
+  for item in named {
+    if not job.listed.has(item) { fail Mistake.not_listed(item) }
+  }
+
+  var chosen = if named.is_empty() { job.listed.keys() } else { Set.of(named).into_list() }
+  if not filter.state.is_empty() { chosen.retain(item => filter.state.has(job.state(item))) }
+  if filter.like is some(example) {
+    kind = failures.kind_of(job, example) else fail Mistake.has_no_failure(example)
+    chosen.retain(item => failures.kind_of(job, item) == kind)
+  }
+
+  chosen
+}
