@@ -86,3 +86,17 @@ fn read_log(folder: Path) -> Ledger {
   wal.read(folder, log_name, record => replay(edit ledger, record)) catch e { fail problem_of(e) }
   ledger
 }
+
+// Returns the events that changed an item, oldest first.
+pub fn history(folder: Path, item: Str) -> List<Event> {
+  var events = List<Event>()
+  wal.read(folder, log_name, record => {
+    event = bytes.try_decode<Event>(record) else return false
+    if event.changes(item) { events.push(event) }
+    true
+  }) catch e {
+    fail problem_of(e)
+  }
+
+  events
+}

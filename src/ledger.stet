@@ -52,6 +52,14 @@ pub fn Exit.is_interruption(self) -> Bool {
   }
 }
 
+pub fn Event.changes(self, item: Str) -> Bool {
+  match self {
+    :listed(_) => false
+    :started(subject, _, _) | :ended(subject, _, _) => subject == item
+    :redo(items, _) | :marked_done(items, _) => items.has(item)
+  }
+}
+
 pub fn Entry.may_start(self, is_safe_to_repeat: Bool) -> Bool {
   not @is_running and (@state is :pending or (@state is :uncertain and is_safe_to_repeat))
 }

@@ -21,6 +21,8 @@ type Command =
   | failures(job: cli.File)
   // print the items, one on each line
   | list(job: cli.File, Filter)
+  // print the attempts at an item
+  | history(job: cli.File, item: Text)
   // make items pending again, with a fresh count of attempts
   | redo(job: cli.File, item: List<Text>, Filter)
   // record that items are done, without running them
@@ -158,6 +160,15 @@ fn perform(command: Command) -> u8 {
     :list(job, filter) => {
       chosen = selection.select(journal.read(job.path()), [], filter)
       print(chosen.map(item => "{item}\n").join(""))
+    }
+    :history(job, item) => {
+      known = journal.read(job.path())
+      events = journal.history(job.path(), item)
+      if events.is_empty() and not known.listed.has(item) {
+        fail selection.Mistake.not_listed(item)
+      }
+
+      print(report.history(events, known.entry(item)))
     }
     :redo(job, named, filter) => {
       count = change_items(job.path(), named, filter, chosen => :redo(chosen, Clock.now()))

@@ -312,3 +312,17 @@ test "a mistaken request changes nothing" {
     expect_counts(done: 1)
   })
 }
+
+test "an item's history has every attempt and request" {
+  with_list("a b", () => {
+    Exec.register_once("work", Script { code: 75, steps: [:stderr("busy")] }, ["a"])
+    expect sit().exit_code == 0 and run_command("redo job a").exit_code == 0
+    lines = run_command("history job a").stdout
+      .lines()
+      .map(line => copy (line.cut_text("Z  ").1 else line))
+    expect lines == [
+      "started", "exit code 75: busy", "started", "exit code 0", "redo requested", "now pending",
+    ]
+    expect run_command("history job typo").exit_code == 2
+  })
+}

@@ -1,8 +1,9 @@
 // What the user is told about a job.
 import printf
 import system
+import time
 import ./failures
-import ./ledger { Counts, Exit, Ledger, State }
+import ./ledger { Counts, Event, Exit, Ledger, State }
 
 // Prints a line on standard error, since standard output belongs to the commands.
 pub fn say(message: Str) { Log.line("batchrun: {system.unquoted_line(message)}") }
@@ -67,4 +68,21 @@ pub fn failure_groups(job: Ledger) -> Text {
   }
 
   text
+}
+
+pub fn history(events: [Event], now: ledger.Entry) -> Text {
+  var text = ""
+  for event in events {
+    (at, what): (Moment, Text) = match event {
+      :started(_, at, _) => (at, "started")
+      :ended(_, ending, _) => (ending.at, with_message(ending.exit, ending.message))
+      :redo(_, at) => (at, "redo requested")
+      :marked_done(_, at) => (at, "marked done")
+      :listed(_) => continue
+    }
+
+    text.add(safe_line("{time.format(Moment.from_seconds(at.seconds()))}  {what}"))
+  }
+
+  text + "now {if now.is_running { "running" } else { now.state.name }}\n"
 }
