@@ -18,6 +18,7 @@ pub data Ending { at: Moment, exit: Exit, message: Text = "" }
 
 pub type Event =
   | listed(items: List<Text>)
+  | command(template: List<Text>)
   | started(item: Text, at: Moment, is_safe_to_repeat: Bool)
   | ended(item: Text, ending: Ending, will_retry: Bool)
   // Only the user asks for these two.
@@ -37,7 +38,11 @@ pub data Entry {
 pub data Counts { done: Int = 0, pending: Int = 0, failed: Int = 0, uncertain: Int = 0 }
 
 // An item that leaves the list keeps its entry, in case it comes back.
-pub type Ledger { pub readonly listed: Set<Text> = Set(), entries: Map<Text, Entry> = Map() }
+pub type Ledger {
+  pub readonly listed: Set<Text> = Set(),
+  pub readonly template: List<Text> = [],
+  entries: Map<Text, Entry> = Map(),
+}
   claim every _, entry in @entries { not (entry.is_running and entry.state is :done | :failed) }
 
 // A shell reports a command that signal N killed as exit code 128 + N.
@@ -54,7 +59,7 @@ pub fn Exit.is_interruption(self) -> Bool {
 
 pub fn Event.changes(self, item: Str) -> Bool {
   match self {
-    :listed(_) => false
+    :listed(_) | :command(_) => false
     :started(subject, _, _) | :ended(subject, _, _) => subject == item
     :redo(items, _) | :marked_done(items, _) => items.has(item)
   }
@@ -87,7 +92,7 @@ pub fn Ledger.state(self, item: Str) -> State { @entry(item).state }
 
 pub fn Ledger.allows(self, event: Event) -> Bool {
   match event {
-    :listed(_) => true
+    :listed(_) | :command(_) => true
     :started(item, _, is_safe_to_repeat) =>
       @listed.has(item) and @entry(item).may_start(is_safe_to_repeat)
     :ended(item, _, _) => @entry(item).is_running
@@ -160,6 +165,7 @@ pub fn Ledger.apply(edit self, event: Event) -> Bool {
 
   if not @allows(event) { return false }
   match event {
+    :command(template) => @template = template
     :listed(items) => @listed = Set.of(items)
     :started(item, _, _) => @entries[item] = Entry { ..@entry(item), is_running: true }
     :ended(item, ending, will_retry) => @entries[item] = @entry(item).after(ending, will_retry)

@@ -108,6 +108,14 @@ fn run(folder: Path, list: cli.FileOrDash, template: items.Template, options: Ru
   listed = Set.of(read_list(list)).into_list()
   var job = journal.open(folder)
   if listed != job.ledger.listed.keys() { job.record(:listed(listed)) }
+  if template != job.ledger.template {
+    // This may be a mended script, or it may be the wrong job's folder.
+    if job.ledger.counts().done > 0 {
+      report.say("the command has changed, but the items that are done won't run again")
+    }
+
+    job.record(:command(template))
+  }
 
   (stop, finished_job) = sitting.run(job, options.plan(template))
   counts = finished_job.ledger.counts()

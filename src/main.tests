@@ -326,3 +326,15 @@ test "an item's history has every attempt and request" {
     expect run_command("history job typo").exit_code == 2
   })
 }
+
+test "a long sitting shows its progress, and a changed command is pointed out" {
+  with_list("a b c", () => {
+    Exec.register("work", Script { steps: [:sleep(40s)] })
+    expect sit().stderr
+      == "{new_job}batchrun: so far, 2 done, 1 pending, 0 failed, 0 uncertain\n"
+        + "batchrun: 3 done, 0 pending, 0 failed, 0 uncertain\n"
+    expect not sit().stderr.contains("the command has changed")
+    expect run_command("run job list -- work --fast").stderr.contains("the command has changed")
+    expect worked_on() == "a b c"
+  })
+}

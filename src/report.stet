@@ -78,7 +78,7 @@ pub fn history(events: [Event], now: ledger.Entry) -> Text {
       :ended(_, ending, _) => (ending.at, with_message(ending.exit, ending.message))
       :redo(_, at) => (at, "redo requested")
       :marked_done(_, at) => (at, "marked done")
-      :listed(_) => continue
+      :listed(_) | :command(_) => continue
     }
 
     text.add(safe_line("{time.format(Moment.from_seconds(at.seconds()))}  {what}"))

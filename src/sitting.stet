@@ -28,6 +28,8 @@ pub data Plan {
 // kept waiting by a process that it left behind.
 const how_to_stop = exec.StopOptions { grace: 5s, read_after: 200ms }
 
+const progress_interval = 1m
+
 // Why a sitting ended.
 pub type Stop =
   | finished
@@ -51,6 +53,7 @@ type Sitting {
   deadline: MonotonicTime,
   // When the commands that are still running will be stopped, or none once they have been.
   cutoff: MonotonicTime?,
+  progress_shown_at: MonotonicTime,
 }
 
 // Works through the job's list. Returns why it stopped, and hands the journal back.
@@ -64,6 +67,7 @@ pub fn run(take job: Journal, plan: Plan) -> (Stop, Journal) {
     commands: Children<Text>.new(0),
     deadline,
     cutoff,
+    progress_shown_at: Clock.monotonic(),
   }
 
   for item in sitting.journal.ledger.listed.keys() {
@@ -82,6 +86,7 @@ fn Sitting.work(edit self, signals: SignalQueue) {
     @stop_overdue_commands()
     next_start = @next_start()
     if @running.is_empty() and next_start is none { return }
+    @show_progress()
     @wait(signals, next_start)
   }
 }
@@ -157,6 +162,12 @@ fn Sitting.handle_signal(edit self, signal: SignalKind) {
   if not is_repeat and not @running.is_empty() {
     report.say("waiting for {@running.size} running. Ctrl-C now would leave them uncertain")
   }
+}
+
+fn Sitting.show_progress(edit self) {
+  if Clock.monotonic() - @progress_shown_at < progress_interval { return }
+  report.say("so far, {report.summary(@journal.ledger.counts())}")
+  @progress_shown_at = Clock.monotonic()
 }
 
 fn Sitting.wait(edit self, signals: SignalQueue, next_start: MonotonicTime?) {
