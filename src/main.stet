@@ -1,7 +1,9 @@
 // The command line, and what each of its commands does.
 import cli
+import exec
 import io
 import sockets { Signals }
+import server/wal
 import ./items
 import ./journal
 import ./ledger
@@ -9,6 +11,10 @@ import ./report
 import ./retry
 import ./selection { Filter }
 import ./sitting
+
+// There's one way to start a command, and one way to add to a journal.
+claim never uses exec.Exec.spawn except [sitting.Sitting.start]
+claim never uses wal.BlockingLog.append except [journal.Journal.record]
 
 // Runs a command over a long list of items, in as many sittings as it takes. JOB is a folder that
 // holds the journal of attempts.
@@ -105,6 +111,9 @@ fn read_list(list: cli.FileOrDash) -> List<Text> {
 }
 
 fn run(folder: Path, list: cli.FileOrDash, template: items.Template, options: RunOptions) -> u8 {
+  // A sitting never makes a request on the user's behalf.
+  claim before journal.Journal.record(_, event) { event is not :redo(_, _) | :marked_done(_, _) }
+
   listed = Set.of(read_list(list)).into_list()
   var job = journal.open(folder)
   if listed != job.ledger.listed.keys() { job.record(:listed(listed)) }

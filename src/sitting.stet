@@ -106,6 +106,8 @@ fn Sitting.add_to_schedule(edit self, item: Str, now: Moment) -> Duration? {
 }
 
 fn Sitting.may_start(self, at: MonotonicTime) -> Bool {
+  claim if result { at < @deadline and @stop is none }
+
   @stop is none and @running.size < @plan.max_running and at < @deadline
 }
 
@@ -116,6 +118,8 @@ fn Sitting.next_start(self) -> MonotonicTime? {
 }
 
 fn Sitting.start_commands(edit self, signals: SignalQueue) {
+  claim before Sitting.start(_, _) { last Sitting.may_start returned true }
+
   loop {
     if signals.next(wait: 0s) is some(signal) { @handle_signal(signal) }
     now = Clock.monotonic()
@@ -126,6 +130,17 @@ fn Sitting.start_commands(edit self, signals: SignalQueue) {
 }
 
 fn Sitting.start(edit self, item: Str) {
+  // A command starts only after its attempt is in the journal, which the ledger has to allow.
+  claim before exec.start(_, _) {
+    any Journal.record(_, event) returned _ {
+      event is :started(recorded, _, is_safe_to_repeat)
+        and recorded == item
+        and is_safe_to_repeat == (old @plan).policy.is_safe_to_repeat
+    }
+  }
+
+  claim exec.start.calls.size <= 1
+
   @journal.record(:started(item, Clock.now(), @plan.policy.is_safe_to_repeat))
 
   // The command gets a session of its own, so Ctrl-C doesn't cut it off. If this program dies,
