@@ -73,12 +73,11 @@ pub fn read(folder: Path) -> Ledger {
   }
 
   // A writer that's opening the log copies it, which can spoil a read.
-  var ledger = read_log(folder) catch Problem.busy { read_log(folder) }
-  if lock is not none {
-    for event in ledger.lost_attempts(Clock.now()) { _ = ledger.apply(event) }
-  }
+  ledger = read_log(folder) catch Problem.busy { read_log(folder) }
 
-  ledger
+  // The last record may not be synced yet, and a power cut mustn't undo what a report has said.
+  io.sync_all(["{folder}/{log_name}.0", "{folder}/{log_name}.1"]) catch e { fail file_problem(e) }
+  if lock is none { ledger } else { ledger.without_runner(Clock.now()) }
 }
 
 fn read_log(folder: Path) -> Ledger {

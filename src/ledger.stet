@@ -204,6 +204,12 @@ pub fn Ledger.lost_attempts(self, now: Moment) -> List<Event> {
   events
 }
 
+// Returns the ledger as the next sitting will find it.
+pub fn Ledger.without_runner(take self, now: Moment) -> Ledger {
+  for event in @lost_attempts(now) { _ = @apply(event) }
+  self
+}
+
 pub fn Ledger.counts(self) -> Counts {
   claim result.done + result.pending + result.failed + result.uncertain == @listed.size
   claim result.done == @listed.count(item => @state(item) is :done)

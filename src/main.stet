@@ -127,7 +127,7 @@ fn run(folder: Path, list: cli.FileOrDash, template: items.Template, options: Ru
   }
 
   (stop, finished_job) = sitting.run(job, options.plan(template))
-  counts = finished_job.ledger.counts()
+  counts = finished_job.ledger.without_runner(Clock.now()).counts()
   report.say(report.summary(counts))
   match stop {
     :finished => if counts.failed + counts.uncertain == 0 { 0 } else { some_set_aside }

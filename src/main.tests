@@ -2,7 +2,10 @@
 import exec { Script }
 import tasks
 import unix { SignalKind }
-import server/scenarios { CommandResult, run_command, start_command, wait, write_file }
+import server/scenarios {
+  CommandResult, run_command, check_all_or_nothing, power_loss, set_disk_fault, start_command, wait,
+  write_file,
+}
 
 with scenarios
 
@@ -336,5 +339,62 @@ test "a long sitting shows its progress, and a changed command is pointed out" {
     expect not sit().stderr.contains("the command has changed")
     expect run_command("run job list -- work --fast").stderr.contains("the command has changed")
     expect worked_on() == "a b c"
+  })
+}
+
+test "when the disk fails, nothing more starts, and an end that wasn't recorded is uncertain" {
+  with_list("a b c", () => {
+    runner = start_command("run job list -- work")
+    wait(1500ms)
+    set_disk_fault(:error)
+    expect runner.wait_for_exit(1m) == 2 and worked_on() == "a b"
+    expect runner.stderr().contains("b: exit code 0, but that couldn't be recorded")
+    expect runner.stderr().contains("1 done, 1 pending, 0 failed, 1 uncertain")
+    set_disk_fault(:ok)
+    expect sit().exit_code == 1 and worked_on() == "a b c"
+  })
+}
+
+fn items_that_are(state: Str) -> List<Text> {
+  result = run_command("list job --state {state}")
+  expect result.exit_code == 0
+  result.stdout.lines().map(line => copy line)
+}
+
+test "through kills, power cuts and disk faults, no item runs twice or is lost" {
+  set_time_limit(120s)
+  with_list("a b c", () => {
+    _ = simulate(() => sit("-j 2"))
+    power_loss()
+    _ = sit()
+    runs = worked_on()
+    expect ["a", "b", "c"].all(item => runs.count(item) <= 1)
+    expect items_that_are("pending").is_empty()
+    expect items_that_are("done").all(item => runs.count(item) == 1)
+  })
+}
+
+test "through the same faults, a job that's safe to repeat gets done, and repeats no done item" {
+  set_time_limit(120s)
+  with_list("a b c", () => {
+    expect sit("--for 0s").exit_code == 3
+
+    // A fault may hit every attempt at one item, so this sitting runs out of time, not attempts.
+    options = "--safe-to-repeat --retry-any-code --attempts 100"
+    _ = simulate(() => sit("{options} --for 1m"))
+    (done, earlier_runs) = (items_that_are("done"), worked_on())
+    expect sit(options).exit_code == 0
+    expect done.all(item => worked_on().count(item) == earlier_runs.count(item))
+    expect_counts(done: 3)
+  })
+}
+
+test "a redo happens to all of its items or to none" {
+  set_time_limit(120s)
+  with_list("a b", () => {
+    expect sit().exit_code == 0
+    check_all_or_nothing("redo job a b", reads: ["status job"], ignored_files: [
+      "job/history.0", "job/history.1", "job/history.torn",
+    ])
   })
 }
