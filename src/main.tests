@@ -398,3 +398,68 @@ test "a redo happens to all of its items or to none" {
     ])
   })
 }
+
+// Each item is named for what `work` does with it.
+type Item = good | bad | flaky | hanging
+
+type Step = sit(listed: List<Item>, is_safe: Bool) | redo(Item) | mark_done(Item)
+type Steps = List<Step> where it.size <= 6
+
+data ModelItem { state: Text = "pending", attempts: Int = 0, runs: Int = 0 }
+
+// What the spec says that a sitting does to an item, given two attempts.
+fn ModelItem.sit(edit self, item: Item, is_safe: Bool) {
+  while @state == "pending" or (@state == "uncertain" and is_safe and @attempts < 2) {
+    @runs += 1
+    @attempts += 1
+    @state = match item {
+      :good => "done"
+      :bad => "failed"
+      :flaky => if @attempts < 2 { "pending" } else { "failed" }
+      :hanging => "uncertain"
+    }
+  }
+}
+
+test "any series of sittings and requests agrees with a plain model" (steps: Steps) {
+  set_time_limit(120s)
+  with_list("good bad flaky hanging", () => {
+    fail_with("bad", "no")
+    fail_with("flaky", "busy", code: 75)
+    Exec.register("work", Script { steps: [:sleep(1h)] }, ["hanging"])
+    expect sit("--for 0s").exit_code == 3
+
+    var model = List.filled(Item.all.size, ModelItem {}), list = copy Item.all[..]
+    for step in steps {
+      match step {
+        :sit(listed, is_safe) => {
+          list = listed
+          write_file("list", listed.map(item => item.name).join("\n"))
+          _ = sit(
+            "-j 2 --attempts 2 --delay 1s --timeout 2s {if is_safe { "--safe-to-repeat" } else { "" }}"
+          )
+          for item in listed { model[Int(item)].sit(item, is_safe) }
+        }
+        :redo(item) | :mark_done(item) => {
+          (command, state) = if step is :redo(_) {
+            ("redo", "pending")
+          } else {
+            ("mark-done", "done")
+          }
+
+          expect (run_command("{command} job {item.name}").exit_code == 0) == list.has(item)
+          if list.has(item) {
+            model[Int(item)] = ModelItem { state, runs: model[Int(item)].runs }
+          }
+        }
+      }
+
+      for item in Item.all { expect worked_on().count(item.name) == model[Int(item)].runs }
+      states = Item.all.filter(item => list.has(item)).map(item => copy model[Int(item)].state)
+      [done, pending, failed, uncertain] = ["done", "pending", "failed", "uncertain"].map(
+        name => states.count(state => state == name)
+      ) else panic("there are four")
+      expect_counts(done, pending, failed, uncertain)
+    }
+  })
+}
