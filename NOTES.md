@@ -21,3 +21,31 @@ The spec leaves these open. Each has the answer that the program gives today.
 5. Reordering, extending or shortening my list loses nothing that's known about an item.
 6. A temporary failure is retried after delays that never shrink, and not forever.
 7. No command starts once my time is up, or once everything has started failing.
+
+## Other rules
+- A list has to be UTF-8 with no NUL bytes, or it's refused whole. Blank lines, a byte-order mark and
+  the CR of CR LF are dropped. Other spaces are part of an item.
+- Untried items run in the list's order. A retry that's due goes ahead of them.
+- An item's delay and its count of attempts carry over between sittings, and an interruption counts
+  as an attempt. If the clock is earlier than the item's last attempt, the retry is due at once.
+- A sitting ends early, with exit code 3, if all that's left is due after its allowance.
+- A command that's stopped gets SIGTERM, and SIGKILL 5 seconds later. It's uncertain even if it then
+  exits with 0. After a signal, the runner prints its summary and ends by that signal.
+- Commands have no input and no terminal to ask on. If the runner is killed, so is all that a running
+  command has started. What a finished command leaves running is left alone, but its standard error
+  is closed.
+- If the program can't be started, the sitting ends and the item stays as it was. An item that's too
+  long for a command line fails alone.
+- If the journal can't be written, nothing more starts, and an end that wasn't recorded is uncertain.
+  A damaged journal is refused. Damage to just its last record looks like a crash, and drops it.
+- A failure's message is the last line of standard error that isn't indented or a trailer such as
+  `note: …`, cut to 1,000 bytes. `--retry-text` looks only there, and ignores ASCII case.
+- Failures are similar if they have the same exit, and the same message apart from the item, quoted
+  text and words with a digit, `/` or `@`. A code such as the one in `HTTP 503` does tell them apart.
+- Toward a halt, each item counts once, and a retry that fails as it did before doesn't count. A
+  halt lets running commands finish, and is only reported if there was more to start.
+- Only one `run`, `redo` or `mark-done` can use a job at a time, and another is refused. The reports
+  work meanwhile, and count a running item as it was before the attempt.
+- `redo` and `mark-done` change nothing if a named item isn't in the list. `redo` resets the count of
+  attempts.
+- A changed command gets a warning, and doesn't make any item run again.
