@@ -182,14 +182,7 @@ fn Ledger.reset(edit self, items: [Text], state: State) {
     @entry(item) == if items.has(item) { Entry { state } } else { (old self).entry(item) }
   }
 
-  for at, item in items {
-    invariant every other: Text {
-      @entry(other)
-        == if items[..at].has(other) { Entry { state } } else { (old self).entry(other) }
-    }
-
-    @entries[item] = Entry { state }
-  }
+  for item in items { @entries[item] = Entry { state } }
 }
 
 // Returns the events that end the attempts which a dead runner left open.
