@@ -76,7 +76,10 @@ pub fn read(folder: Path) -> Ledger {
   ledger = read_log(folder) catch Problem.busy { read_log(folder) }
 
   // The last record may not be synced yet, and a power cut mustn't undo what a report has said.
-  io.sync_all(["{folder}/{log_name}.0", "{folder}/{log_name}.1"]) catch e { fail file_problem(e) }
+  for suffix in ["0", "1"] {
+    io.sync("{folder}/{log_name}.{suffix}") catch e { fail file_problem(e) }
+  }
+
   if lock is none { ledger } else { ledger.without_runner(Clock.now()) }
 }
 
