@@ -51,7 +51,8 @@ sitting also halts once 20 items fail in a row (`--halt-after`).
 
 ## What's proved
 - A command starts only after an attempt at its item has been accepted by the ledger (the record of
-  each item's state) and appended to the journal.
+  each item's state) and appended to the journal. The ledger is asked on every start, and the
+  runner would panic before it went against the answer.
 - The ledger accepts no attempt at a done or failed item, and none at an uncertain one unless the
   attempt is declared safe to repeat. Only a `redo` or a `mark-done` changes a done or failed item,
   and a sitting never records one.
@@ -65,6 +66,7 @@ sitting also halts once 20 items fail in a row (`--halt-after`).
 - That the ledger is read back from the journal correctly after kills, power cuts and disk faults,
   and that two runners never share an item. These are tested in simulation, and
   slow/fifty-thousand.sh takes 50,000 items through real kills.
-- That the options, the list and each command's ending reach the ledger as they should, and that
-  the reports print what it holds. Whole series of sittings are compared with a plain model.
+- That the options, the list and each command's ending reach the ledger as they should, that the
+  command gets the right item, and that the reports print what the ledger holds. Whole series of
+  sittings are compared with a plain model.
 - Waiting for delays, the time allowance, signals, halting, and the grouping of messages.
