@@ -34,8 +34,8 @@ The spec leaves these open. Each has the answer that the program gives today.
 - Commands have no input and no terminal to ask on. If the runner is killed, so is all that a running
   command has started. What a finished command leaves running is left alone, but its standard error
   is closed.
-- If the program can't be started, the sitting ends and the item stays as it was. An item that's too
-  long for a command line fails alone.
+- If the program can't be started, the sitting ends and the item stays as it was, or is uncertain if
+  the system can't say that nothing ran. An item that's too long for a command line fails alone.
 - If the journal can't be written, nothing more starts, and an end that wasn't recorded is uncertain.
   A damaged journal is refused. Damage to just its last record looks like a crash, and drops it.
 - A failure's message is the last line of standard error that isn't indented or a trailer such as

@@ -81,6 +81,27 @@ test "a program that can't start costs no item" {
   })
 }
 
+test "a start that may have gone through leaves its item uncertain" {
+  with_list("a b c", () => {
+    runner = start_command("run job list -- work")
+    wait(500ms)
+    exec.Exec.spawn.answer_next(each(:failed(:busy), :failed(:other), :timed_out, :canceled))
+    expect runner.wait_for_exit(1m) == 2
+    expect sit().exit_code == 1 and worked_on() == "a c"
+    expect_counts(done: 2, uncertain: 1)
+  })
+}
+
+test "an item that's too long for a command line fails alone" {
+  with_list("a b c", () => {
+    runner = start_command("run job list --retry-any-code -- work")
+    wait(500ms)
+    exec.Exec.spawn.answer_next(:failed(:too_large))
+    expect runner.wait_for_exit(1m) == 1 and worked_on() == "a c"
+    expect run_command("failures job").stdout == "1 failed: too long for a command line\n    b\n"
+  })
+}
+
 test "runners that start together never share an item" {
   with_list("a b c", () => {
     results = simulate(only: [], () => tasks.map_index(3, _ => sit()))

@@ -227,9 +227,21 @@ fn Sitting.finish(edit self, item: Str, status: exec.ExitStatus) {
   report.say("{item}: {verdict} ({report.exit_text(ending.exit)})")
 }
 
+// The statuses after which std/exec promises that no command ran.
+spec fn never_ran(status: exec.ExitStatus) -> Bool {
+  status is :not_runnable | :failed(_) and status is not :failed(:busy | :canceled | :other)
+}
+
 fn exit_of(status: exec.ExitStatus) -> Exit {
   // Only a command that exited with 0 can make its item done.
   claim (result is :code(0)) == (status is :exited(0))
+  claim if status is :exited(code) { result == :code(code) }
+
+  // A command that may have run, and gave no exit code, was interrupted.
+  claim if status is not :exited(_) { result.is_interruption() == not never_ran(status) }
+
+  // An attempt is free only if nothing ran, through no fault of the item's.
+  claim (result is :not_started) == (never_ran(status) and status is not :failed(:too_large))
 
   match status {
     :exited(code) => :code(code)
