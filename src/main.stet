@@ -75,6 +75,23 @@ const work_remains: u8 = 3
 const halted: u8 = 4
 
 fn RunOptions.plan(self, template: items.Template) -> sitting.Plan {
+  // Every option reaches the plan as it was given.
+  claim result.template == template and result.max_running == @parallel
+  claim result.allowance == (@allowance else forever) and result.grace == @grace
+  claim result.timeout == (@timeout else forever) and result.halt_after == @halt_after
+  claim result.policy.is_safe_to_repeat == @safe_to_repeat
+  claim result.policy.max_attempts == @attempts
+  claim result.policy.first_delay == @delay and result.policy.max_delay == @max_delay
+  claim result.policy.retries_any_code == @retry_any_code
+  claim result.policy.texts.size == @retry_text.size
+  claim every at, text in @retry_text { result.policy.texts[at] == text }
+  claim if @retry_code.is_empty() {
+    result.policy.codes == [75]
+  } else {
+    result.policy.codes.size == @retry_code.size
+      and every at, code in @retry_code { result.policy.codes[at] == code }
+  }
+
   policy = retry.Policy {
     codes: if @retry_code.is_empty() {
       [default_retry_code]

@@ -3,8 +3,8 @@ import exec { Script }
 import tasks
 import unix { SignalKind }
 import server/scenarios {
-  CommandResult, run_command, check_all_or_nothing, power_loss, set_disk_fault, start_command, wait,
-  write_file,
+  CommandResult, run_command, check_all_or_nothing, move_clock, power_loss, set_disk_fault,
+  start_command, wait, write_file,
 }
 
 with scenarios
@@ -133,6 +133,46 @@ test "a temporary failure is retried after growing delays, while other items run
 
     expect runner.wait_for_exit(1m) == 0
     expect runner.stderr().contains("batchrun: a: retry in 40s (exit code 75)\n")
+  })
+}
+
+// Expects the running sitting to leave these gaps between one start and the next.
+fn expect_gaps(gaps: [Duration]) {
+  wait(500ms)
+  for gap in gaps {
+    so_far = worked_on()
+    wait(gap - 1s)
+    expect worked_on() == so_far
+    wait(1s)
+    expect worked_on() == "{so_far} a"
+  }
+}
+
+test "delays stop growing at the longest that's allowed" {
+  with_list("a", () => {
+    Exec.register("work", Script { code: 75 })
+    runner = start_command("run job list --delay 3s --max-delay 7s -- work")
+    expect_gaps([3s, 6s, 7s, 7s])
+    expect runner.wait_for_exit(1s) == 1
+  })
+}
+
+test "by default, an item gets five attempts, and no delay is over an hour" {
+  with_list("a", () => {
+    Exec.register("work", Script { code: 75 })
+    runner = start_command("run job list --delay 2h --for 1m -- work")
+    expect runner.wait_for_exit(1s) == 3
+    expect runner.stderr().contains("a: retry in 3600s (exit code 75)")
+    move_clock(1h)
+    expect sit("--delay 0s").exit_code == 1 and worked_on() == "a a a a a"
+  })
+}
+
+test "the codes that the user names are temporary in place of 75" {
+  with_list("a b c", () => {
+    for (item, code) in [("a", 8), ("b", 75), ("c", 9)] { fail_with(item, "no", code) }
+    expect sit("--retry-code 8 --retry-code 9 --attempts 2").exit_code == 1
+    expect worked_on() == "a b c a c"
   })
 }
 
@@ -270,6 +310,17 @@ test "a failure can be temporary by its message" {
     fail_with("b", "connection reset, so reconnecting\nno such user")
     expect sit("--retry-text 'connection reset' --attempts 2").exit_code == 1
     expect worked_on() == "a b a"
+  })
+}
+
+test "each of the user's phrases counts, in any case" {
+  with_list("a b c", () => {
+    for (item, message) in [("a", "too busy"), ("b", "no"), ("c", "timed out")] {
+      fail_with(item, message)
+    }
+
+    expect sit("--retry-text BUSY --retry-text 'Timed Out' --attempts 2").exit_code == 1
+    expect worked_on() == "a b c a c"
   })
 }
 

@@ -18,6 +18,15 @@ pub fn Policy.will_retry(self, ending: Ending, earlier_attempts: Int) -> Bool {
   // No item is retried forever.
   claim if result { earlier_attempts + 1 < @max_attempts }
 
+  // Until then, every failure that the user called temporary is retried, and no other.
+  claim if earlier_attempts + 1 < @max_attempts {
+    result
+      == (ending.exit is :code(code)
+        and (@retries_any_code
+          or @codes.has(code)
+          or any text in @texts { ending.message.lower_ascii().contains(text.lower_ascii()) }))
+  }
+
   :code(code) = ending.exit else return false
   is_temporary = @retries_any_code
     or @codes.has(code)

@@ -22,6 +22,19 @@ test "only the named codes are temporary, until the attempts run out" {
   )
 }
 
+fn is_temporary_message(message: Str) -> Bool {
+  by_text = Policy { ..policy, texts: ["Rate Limit", "timeout"] }
+  by_text.will_retry(Ending { at: noon, exit: :code(1), message }, 0)
+}
+
+test is_temporary_message {
+  "hit the rate limit" => true
+  "RATE LIMIT"         => true
+  "Timeout after 3s"   => true
+  "rate"               => false
+  ""                   => false
+}
+
 test "a delay runs on between sittings, and a wrong clock doesn't lengthen it" {
   entry = Entry { attempts: 2, last: Ending { at: noon, exit: :code(75) } }
   expect policy.wait_left(entry, noon + 5s) == 15s
