@@ -163,6 +163,9 @@ pub fn Ledger.apply(edit self, event: Event) -> Bool {
     }
   }
 
+  claim if event is :listed(items) and items.all_distinct(item => item) { @listed.keys() == items }
+  claim event is :listed(_) or identical(@listed, old @listed)
+
   if not @allows(event) { return false }
   match event {
     :command(template) => @template = template

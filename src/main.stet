@@ -117,21 +117,37 @@ fn RunOptions.plan(self, template: items.Template) -> sitting.Plan {
   }
 }
 
+// Returns each item once, where it first appears.
 fn read_list(list: cli.FileOrDash) -> List<Text> {
+  claim if succeeds { result.all_distinct(item => item) }
+  claim if succeeds {
+    any items.parse(_) returned parsed {
+      every item: Text { result.has(item) == parsed.has(item) }
+    }
+  }
+
   contents = io.reader_or_stdin(list.path()).read_all() catch e {
     fail Trouble { message: "{e.unquoted()}" }
   }
 
-  items.parse(contents) catch e {
+  lines = items.parse(contents) catch e {
     fail Trouble { message: "{list.text()}: line {e.line_number} {e.problem}" }
   }
+
+  Set.of(lines).into_list()
 }
 
 fn run(folder: Path, list: cli.FileOrDash, template: items.Template, options: RunOptions) -> u8 {
   // A sitting never makes a request on the user's behalf.
   claim before journal.Journal.record(_, event) { event is not :redo(_, _) | :marked_done(_, _) }
 
-  listed = Set.of(read_list(list)).into_list()
+  // It works on the distinct items that were read, in their order, by the options that were given.
+  claim before sitting.run(given, plan) {
+    plan == options.plan(template)
+      and any read_list(_) returned wanted { given.ledger.listed.keys() == wanted }
+  }
+
+  listed = read_list(list)
   var job = journal.open(folder)
   if listed != job.ledger.listed.keys() { job.record(:listed(listed)) }
   if template != job.ledger.template {

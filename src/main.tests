@@ -47,6 +47,15 @@ test "each distinct item runs once, however the list changes" {
   })
 }
 
+test "a list that was only reordered is taken in its new order" {
+  with_list("a b c d", () => {
+    expect sit("--for 500ms").exit_code == 3
+    write_file("list", "d\na\nb\nc\n")
+    expect sit().exit_code == 0 and worked_on() == "a d b c"
+    expect run_command("list job").stdout == "d\na\nb\nc\n"
+  })
+}
+
 test "a failed item isn't run again" {
   with_list("a b", () => {
     Exec.register("work", Script { code: 3 }, ["a"])
