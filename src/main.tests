@@ -252,6 +252,35 @@ test "a signal lets the running command finish" {
   })
 }
 
+test "after a signal, a command gets its grace and no more, whatever SIGTERM or SIGHUP follows" {
+  with_list("a b", () => {
+    Exec.register("work", Script { steps: [:sleep(1h)] })
+    (option, grace) = each(("--grace 10s", 10s), ("--grace 1m", 1m), ("", 30s))
+    runner = start_command("run job list {option} -- work")
+    wait(1s)
+    runner.signal(:term)
+    wait(1s)
+    runner.signal(each(SignalKind.term, SignalKind.hup))
+    expect runner.wait_for_exit(grace - 1500ms) is none
+    expect runner.wait_for_exit(1s) == 143
+    expect_counts(pending: 1, uncertain: 1)
+  })
+}
+
+test "a late signal doesn't give a command a second grace period" {
+  with_list("a", () => {
+    Exec.register("work", Script { steps: [:sleep(1h)], ignores_signals: true })
+    runner = start_command("run job list --for 10s --grace 10s -- work")
+
+    // The command gets SIGTERM at 20s, and SIGKILL at 25s.
+    pause = each(15s, 22s)
+    wait(pause)
+    runner.signal(:term)
+    expect runner.wait_for_exit(24500ms - pause) is none
+    expect runner.wait_for_exit(1s) == 143
+  })
+}
+
 test "a second Ctrl-C stops the running command" {
   with_list("a b", () => {
     Exec.register("work", Script { steps: [:sleep(1h)] })

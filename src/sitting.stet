@@ -160,6 +160,11 @@ fn Sitting.stop_for(edit self, take reason: Stop) {
 }
 
 fn Sitting.stop_overdue_commands(edit self) {
+  // No command is stopped before its grace is over.
+  claim before Children.stop(_, _) {
+    any Clock.monotonic returned now { old @cutoff is some(cutoff) and cutoff <= now }
+  }
+
   if @cutoff is some(cutoff) and cutoff <= Clock.monotonic() {
     for item, _ in @running { @commands.stop(item) }
     @cutoff = none
@@ -168,6 +173,16 @@ fn Sitting.stop_overdue_commands(edit self) {
 
 // A signal ends the allowance early, and a second Ctrl-C ends the grace period too.
 fn Sitting.handle_signal(edit self, signal: SignalKind) {
+  claim @stop is some(:signaled(_))
+
+  // The first signal leaves running commands their grace, but no longer than they had.
+  claim if old @stop is not some(:signaled(_)) and old @cutoff is some(earlier) {
+    any Clock.monotonic returned now { @cutoff == min(earlier, now + @plan.grace) }
+  }
+
+  // After that, only Ctrl-C makes a difference.
+  claim if old @stop is some(:signaled(_)) and signal is not :int { identical(self, old self) }
+
   is_repeat = @stop is some(:signaled(_))
   if is_repeat and signal is not :int { return }
   @stop = :signaled(signal)
