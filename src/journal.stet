@@ -3,7 +3,7 @@ import bytes
 import error
 import io
 import server/wal
-import ./ledger { Event, Ledger }
+import ./ledger { Ending, Event, Ledger }
 
 const log_name = "history"
 
@@ -35,6 +35,13 @@ fn replay(edit ledger: Ledger, record: [u8]) -> Bool {
 
 // Creates the job if it's missing. An attempt that's still open belongs to a runner that died.
 pub fn open(folder: Path) -> Journal {
+  // Every such attempt is ended as lost, and nothing else is added.
+  claim if succeeds {
+    every item: Text { not result.ledger.entry(item).is_running }
+  }
+
+  claim before Journal.record(_, event) { event is :ended(_, ending, _) and ending.exit is :lost }
+
   var ledger = Ledger.new()
   log = wal.open_blocking(folder, log_name, record => replay(edit ledger, record)) catch e {
     fail problem_of(e)
@@ -43,7 +50,18 @@ pub fn open(folder: Path) -> Journal {
   // The log keeps other writers out. This lock tells readers that a writer is alive.
   lock = io.lock("{folder}/") catch e { fail file_problem(e) }
   var journal = Journal { ledger, log, lock }
-  for event in journal.ledger.lost_attempts(Clock.now()) { journal.record(event) }
+  now = Clock.now()
+  endings = journal.ledger.lost_attempts(now)
+  for at, event in endings {
+    invariant every item: Text {
+      if journal.ledger.entry(item).is_running {
+        endings[at..].has(:ended(item, Ending { at: now, exit: :lost }, false))
+      }
+    }
+
+    journal.record(event)
+  }
+
   journal
 }
 
@@ -57,6 +75,13 @@ pub fn Journal.record(edit self, event: Event) {
   claim before wal.BlockingLog.append(_, record) { record == bytes.encode(event) }
   claim if succeeds {
     (old @ledger).allows(event) and wal.BlockingLog.append returned _
+  }
+
+  // The ledger takes in each event that was saved, and no other.
+  claim if succeeds {
+    Ledger.apply(event: event) returned true
+  } else {
+    identical(@ledger, old @ledger)
   }
 
   if not @ledger.allows(event) { panic("the ledger doesn't allow this event") }

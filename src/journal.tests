@@ -1,5 +1,5 @@
 import system { FakeDisk }
-import ./ledger { Counts, Ending }
+import ./ledger { Counts }
 
 with Fs, Disk, FileInfo, FileControl = FakeDisk.new()
 

@@ -44,6 +44,9 @@ pub type Ledger {
   entries: Map<Text, Entry> = Map(),
 }
   claim every _, entry in @entries { not (entry.is_running and entry.state is :done | :failed) }
+  claim every _, entry in @entries {
+    entry.attempts >= 0 and (entry.attempts == 0) == (entry.last is none)
+  }
 
 // A shell reports a command that signal N killed as exit code 128 + N.
 pub fn is_signal_code(code: Int) -> Bool { 129 <= code <= 159 }
@@ -100,6 +103,10 @@ pub fn Ledger.allows(self, event: Event) -> Bool {
   }
 }
 
+spec fn is_attempt_at(event: Event, item: Str) -> Bool {
+  event is :started(subject, _, _) | :ended(subject, _, _) and subject == item
+}
+
 spec fn is_users_request(event: Event, item: Str) -> Bool {
   event is :redo(items, _) | :marked_done(items, _) and items.has(item)
 }
@@ -152,8 +159,42 @@ pub fn Ledger.apply(edit self, event: Event) -> Bool {
     }
   }
 
+  // Any other failure leaves an item pending if it's to be retried, and failed if it isn't.
+  claim if result
+      and event is :ended(item, ending, will_retry)
+      and ending.exit is :too_long | :code(_)
+      and ending.exit is not :code(0 | 129..=159) {
+    @state(item) == if will_retry { State.pending } else { State.failed }
+  }
+
+  // Starting an attempt only marks its item as running.
+  claim if result and event is :started(item, _, _) {
+    @entry(item) == Entry { ..(old self).entry(item), is_running: true }
+  }
+
+  // An attempt is counted once, when it ends, unless its command never started.
+  claim if result and event is :ended(item, ending, _) {
+    earlier = (old self).entry(item)
+    if ending.exit is :not_started {
+      @entry(item) == Entry { ..earlier, is_running: false }
+    } else {
+      @entry(item) == Entry { state: @state(item), attempts: earlier.attempts + 1, last: ending }
+    }
+  }
+
   claim if result and event is :redo(items, _) {
-    every item in items { @state(item) is :pending }
+    every item in items { @entry(item) == Entry { state: :pending, attempts: 0 } }
+  }
+
+  claim if result and event is :marked_done(items, _) {
+    every item in items { @state(item) is :done }
+  }
+
+  // No event touches an item that it doesn't name.
+  claim every item: Text {
+    if not is_attempt_at(event, item) and not is_users_request(event, item) {
+      @entry(item) == (old self).entry(item)
+    }
   }
 
   // A new list is taken as it is, and changes nothing that's known about any item.
@@ -190,6 +231,16 @@ fn Ledger.reset(edit self, items: [Text], state: State) {
 
 // Returns the events that end the attempts which a dead runner left open.
 pub fn Ledger.lost_attempts(self, now: Moment) -> List<Event> {
+  claim every event in result {
+    event is :ended(item, ending, _) and ending.exit is :lost and @entry(item).is_running
+  }
+
+  claim every item: Text {
+    if @entry(item).is_running {
+      result.has(:ended(item, Ending { at: now, exit: :lost }, false))
+    }
+  }
+
   var events = List<Event>()
   for item, entry in @entries {
     if entry.is_running {

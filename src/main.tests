@@ -317,6 +317,20 @@ test "an item that always hangs is left uncertain once its attempts run out" {
   })
 }
 
+test "an item that always takes the runner down uses up its attempts too" {
+  with_list("a", () => {
+    Exec.register("work", Script { steps: [:sleep(1h)] })
+    for _ in 0..3 {
+      runner = start_command("run job list --safe-to-repeat --attempts 2 -- work")
+      wait(1m)
+      runner.signal(:kill)
+    }
+
+    expect worked_on() == "a a"
+    expect_counts(uncertain: 1)
+  })
+}
+
 fn fail_with(item: Str, message: Str, code: Int = 1) {
   Exec.register("work", Script { code, steps: [:stderr("{message}\n")] }, ["{item}"])
 }
