@@ -29,6 +29,8 @@ The spec leaves these open. Each has the answer that the program gives today.
 - An item's delay and its count of attempts carry over between sittings, and an interruption counts
   as an attempt. If the clock is earlier than the item's last attempt, the retry is due at once.
 - A sitting ends early, with exit code 3, if all that's left is due after its allowance.
+- If the sitting ends while an attempt is being saved, its command doesn't start. The item's history
+  shows that, and it doesn't count as an attempt.
 - A command that's stopped gets SIGTERM, and SIGKILL 5 seconds later. It's uncertain even if it then
   exits with 0. After a signal, the runner prints its summary and ends by that signal.
 - Commands have no input and no terminal to ask on. If the runner is killed, so is all that a running

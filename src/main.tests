@@ -222,6 +222,24 @@ test "a sitting ends with its allowance, and the next one continues" {
   })
 }
 
+test "a command doesn't start if the sitting ends while its attempt is being saved" {
+  with_list("a b", () => {
+    is_by_signal = each(false, true)
+    runner = start_command("run job list {if is_by_signal { "" } else { "--for 8s" }} -- work")
+    wait(500ms)
+
+    // Saving the end of a takes until 6s, and saving the start of b until 11s.
+    set_disk_fault(:slow(5s))
+    wait(7500ms)
+    if is_by_signal { runner.signal(:term) }
+    expect runner.wait_for_exit(1m) == if is_by_signal { 143 } else { 3 }
+    expect worked_on() == "a"
+    set_disk_fault(:ok)
+    expect run_command("history job b").stdout.ends_with("didn't start\nnow pending\n")
+    expect sit().exit_code == 0 and worked_on() == "a b"
+  })
+}
+
 test "a sitting doesn't wait for a retry that's due after its allowance" {
   with_list("a", () => {
     Exec.register_once("work", Script { code: 75 })

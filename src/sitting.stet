@@ -118,18 +118,18 @@ fn Sitting.next_start(self) -> MonotonicTime? {
 }
 
 fn Sitting.start_commands(edit self, signals: SignalQueue) {
-  claim before Sitting.start(_, _) { last Sitting.may_start returned true }
+  claim before Sitting.start(_, _, _) { last Sitting.may_start returned true }
 
   loop {
-    if signals.next(wait: 0s) is some(signal) { @handle_signal(signal) }
+    @check_for_signal(signals)
     now = Clock.monotonic()
     if not @may_start(now) { return }
     item = @schedule.take_due(now) else return
-    @start(item) catch problem { @stop_for(:cannot_record(problem)) }
+    @start(item, signals) catch problem { @stop_for(:cannot_record(problem)) }
   }
 }
 
-fn Sitting.start(edit self, item: Str) {
+fn Sitting.start(edit self, item: Str, signals: SignalQueue) {
   // A command starts only after its attempt is in the journal, which the ledger has to allow.
   claim before exec.start(_, _) {
     any Journal.record(_, event) returned _ {
@@ -141,7 +141,25 @@ fn Sitting.start(edit self, item: Str) {
 
   claim exec.start.calls.size <= 1
 
+  // It doesn't start if time was up, or the sitting was stopping, once the attempt had been saved.
+  claim before exec.start(_, _) {
+    old @stop is none
+      and after Journal.record(_, _) returned _ {
+        any Clock.monotonic returned now { now < old @deadline }
+      }
+  }
+
+  claim before exec.start(_, _) { last SignalQueue.next returned none }
+
   @journal.record(:started(item, Clock.now(), @plan.policy.is_safe_to_repeat))
+
+  // A busy disk can take many seconds over that.
+  @check_for_signal(signals)
+  if not @may_start(Clock.monotonic()) {
+    @journal.record(:ended(item, Ending { at: Clock.now(), exit: :not_started }, false))
+    _ = @add_to_schedule(item, Clock.now())
+    return
+  }
 
   // The command gets a session of its own, so Ctrl-C doesn't cut it off. If this program dies,
   // the command and all that it started are killed, so none of them overlaps the next sitting.
@@ -169,6 +187,10 @@ fn Sitting.stop_overdue_commands(edit self) {
     for item, _ in @running { @commands.stop(item) }
     @cutoff = none
   }
+}
+
+fn Sitting.check_for_signal(edit self, signals: SignalQueue) {
+  if signals.next(wait: 0s) is some(signal) { @handle_signal(signal) }
 }
 
 // A signal ends the allowance early, and a second Ctrl-C ends the grace period too.
