@@ -142,11 +142,12 @@ fn run(folder: Path, list: cli.FileOrDash, template: items.Template, options: Ru
   claim before journal.Journal.record(_, event) { event is not :redo(_, _) | :marked_done(_, _) }
 
   // It works on the distinct items that were read, in their order, by the options that were given.
-  claim before sitting.run(given, plan) {
+  claim before sitting.run(given, plan, _) {
     plan == options.plan(template)
       and any read_list(_) returned wanted { given.ledger.listed.keys() == wanted }
   }
 
+  began = Clock.monotonic()  // The list may be slow to come down a pipe.
   listed = read_list(list)
   var job = journal.open(folder)
   if listed != job.ledger.listed.keys() { job.record(:listed(listed)) }
@@ -159,7 +160,7 @@ fn run(folder: Path, list: cli.FileOrDash, template: items.Template, options: Ru
     job.record(:command(template))
   }
 
-  (stop, finished_job) = sitting.run(job, options.plan(template))
+  (stop, finished_job) = sitting.run(job, options.plan(template), began)
   counts = finished_job.ledger.without_runner(Clock.now()).counts()
   report.say(report.summary(counts))
   match stop {

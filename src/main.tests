@@ -240,6 +240,16 @@ test "a command doesn't start if the sitting ends while its attempt is being sav
   })
 }
 
+test "the time that the list takes to arrive is part of the allowance" {
+  with_list("", () => {
+    runner = start_command("run job - --for 10s -- work")
+    runner.type_text("a\nb\n")
+    wait(9500ms)
+    runner.close_input()
+    expect runner.wait_for_exit(1m) == 3 and worked_on() == "a"
+  })
+}
+
 test "a sitting doesn't wait for a retry that's due after its allowance" {
   with_list("a", () => {
     Exec.register_once("work", Script { code: 75 })

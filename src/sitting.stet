@@ -56,9 +56,10 @@ type Sitting {
   progress_shown_at: MonotonicTime,
 }
 
-// Works through the job's list. Returns why it stopped, and hands the journal back.
-pub fn run(take job: Journal, plan: Plan) -> (Stop, Journal) {
-  deadline = Clock.monotonic() + plan.allowance
+// Works through the job's list, with an allowance that counts from `began`. Returns why it stopped,
+// and hands the journal back.
+pub fn run(take job: Journal, plan: Plan, began: MonotonicTime) -> (Stop, Journal) {
+  deadline = began + plan.allowance
   cutoff = deadline + plan.grace
   var sitting = Sitting {
     plan,
