@@ -415,6 +415,39 @@ test "a sitting halts when everything starts failing" {
   })
 }
 
+test "commands that time out or are killed count toward a halt too" {
+  with_list("a b c d", () => {
+    Exec.register("work", each(Script { steps: [:sleep(1h)] }, Script { code: 137 }))
+    expect sit("--timeout 1s --halt-after 2 {each("", "--safe-to-repeat")}").exit_code == 4
+    expect worked_on() == "a b"
+    expect_counts(pending: 2, uncertain: 2)
+  })
+}
+
+test "a halt lets a running command finish, and its success doesn't undo the halt" {
+  with_list("a b c d e", () => {
+    for item in ["b", "c"] { fail_with(item, "token expired") }
+    expect sit("-j 2 --halt-after 2").exit_code == 4 and worked_on() == "a b c"
+    expect_counts(done: 1, pending: 2, failed: 2)
+  })
+}
+
+test "commands that the sitting stopped aren't a reason to halt" {
+  with_list("a b c", () => {
+    Exec.register("work", Script { steps: [:sleep(1h)] })
+    expect sit("-j 2 --halt-after 2 --for 1s --grace 1s").exit_code == 3
+    expect_counts(pending: 1, uncertain: 2)
+  })
+}
+
+test "by default, a sitting halts at twenty failures" {
+  with_list(List.filled_by(22, number => "item-{number}").join(" "), () => {
+    Exec.register("work", Script { code: 1 })
+    expect sit().exit_code == 4
+    expect_counts(pending: 2, failed: 20)
+  })
+}
+
 test "an outage of temporary failures halts a sitting before it uses up any item's attempts" {
   with_list("a b c d", () => {
     Exec.register("work", Script { code: 75 })

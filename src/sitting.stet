@@ -55,10 +55,24 @@ type Sitting {
   cutoff: MonotonicTime?,
   progress_shown_at: MonotonicTime,
 }
+  claim @streak.limit == @plan.halt_after
+  // A sitting that has begun to stop never goes back to work.
+  claim every method { old @stop is none or @stop is not none }
 
 // Works through the job's list, with an allowance that counts from `began`. Returns why it stopped,
 // and hands the journal back.
 pub fn run(take job: Journal, plan: Plan, began: MonotonicTime) -> (Stop, Journal) {
+  // No command starts once too many items have failed in a row, or the sitting has a reason to
+  // stop.
+  claim before Sitting.start(current, _, _) {
+    current.stop is none and not (0 < plan.halt_after <= current.streak.items.size)
+  }
+
+  // Every start goes by the plan and the deadline that the sitting was given.
+  claim before Sitting.start(current, _, _) {
+    current.plan == plan and current.deadline == began + plan.allowance
+  }
+
   deadline = began + plan.allowance
   cutoff = deadline + plan.grace
   var sitting = Sitting {
@@ -81,8 +95,15 @@ pub fn run(take job: Journal, plan: Plan, began: MonotonicTime) -> (Stop, Journa
   (stop, take sitting.journal)
 }
 
+// A long streak of failures goes unheeded only while there's nothing to start.
+spec fn Sitting.heeds_streak(self) -> Bool {
+  not @streak.is_too_long() or @stop is not none or @schedule.next_due() is none
+}
+
 fn Sitting.work(edit self, signals: SignalQueue) {
   loop {
+    invariant if (old self).heeds_streak() { @heeds_streak() }
+
     @start_commands(signals)
     @stop_overdue_commands()
     next_start = @next_start()
@@ -122,6 +143,8 @@ fn Sitting.start_commands(edit self, signals: SignalQueue) {
   claim before Sitting.start(_, _, _) { last Sitting.may_start returned true }
 
   loop {
+    invariant if (old self).heeds_streak() { @heeds_streak() }
+
     @check_for_signal(signals)
     now = Clock.monotonic()
     if not @may_start(now) { return }
@@ -229,6 +252,8 @@ fn Sitting.wait(edit self, signals: SignalQueue, next_start: MonotonicTime?) {
   (_, received) = tasks.race(() => @commands.wait(), () => signals.next(wait: max(patience, 0s)))
   if received is some(signal) { @handle_signal(signal) }
   while @commands.next() is some(event) {
+    invariant if (old self).heeds_streak() { @heeds_streak() }
+
     match event {
       :error(item, chunk) => {
         _ = Stderr.write(chunk)  // The work goes on if the terminal has gone away.
@@ -242,6 +267,34 @@ fn Sitting.wait(edit self, signals: SignalQueue, next_start: MonotonicTime?) {
 }
 
 fn Sitting.finish(edit self, item: Str, status: exec.ExitStatus) {
+  // What's recorded is how this item's command ended.
+  claim before Journal.record(_, event) {
+    event is :ended(recorded, ending, _) and recorded == item and ending.exit == exit_of(status)
+  }
+
+  claim Journal.record.calls.size == 1
+
+  // Any new failure counts toward a halt, unless the sitting stopped the command or couldn't start
+  // it.
+  claim if Journal.record returned _
+      and status is not :exited(0) | :canceled
+      and exit_of(status) is not :not_started
+      and (old @journal).ledger.entry(item).last?.exit != exit_of(status) {
+    @streak.items.has(item)
+  }
+
+  // A success starts the count again, and nothing else lowers it or adds another item.
+  claim if Journal.record returned _ and status is :exited(0) { @streak.items.is_empty() }
+  claim if status is not :exited(0) {
+    every other: Text {
+      other == item or @streak.items.has(other) == (old @streak).items.has(other)
+    }
+  }
+
+  // It halts at the user's limit, and not before.
+  claim if (old self).heeds_streak() { @heeds_streak() }
+  claim if @stop is some(:halted) and old @stop is none { 0 < @streak.limit <= @streak.items.size }
+
   finder = @running.swap_remove(item) else panic("only a running command has events")
   if why_unstartable(status) is some(reason) { @stop_for(:cannot_start(reason)) }
 
@@ -285,7 +338,8 @@ fn exit_of(status: exec.ExitStatus) -> Exit {
     :exited(code) => :code(code)
     :killed(signal) => :signal(signal)
     :timed_out => :timed_out
-    :canceled | :needs_terminal | :too_large => :stopped
+    :canceled => :stopped
+    :needs_terminal | :too_large => :lost
     :failed(:too_large) => :too_long
     // After these three, the command may have run before it was killed.
     :failed(:busy | :canceled | :other) => :lost

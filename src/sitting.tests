@@ -4,8 +4,8 @@ test exit_of {
   :killed(9)          => :signal(9)
   :timed_out          => :timed_out
   :canceled           => :stopped
-  :needs_terminal     => :stopped
-  :too_large          => :stopped
+  :needs_terminal     => :lost
+  :too_large          => :lost
   :failed(:busy)      => :lost
   :failed(:canceled)  => :lost
   :failed(:other)     => :lost

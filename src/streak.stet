@@ -2,7 +2,7 @@
 import ./failures { Kind }
 
 // The items that have newly failed since the last success. A `limit` of 0 never halts.
-pub type Streak { limit: Int, items: Set<Text> = Set() }
+pub type Streak { pub readonly limit: Int, pub readonly items: Set<Text> = Set() }
 
 pub fn Streak.new(limit: Int) -> Streak { Streak { limit } }
 

@@ -66,3 +66,8 @@ expect_text out 'uncertain 1'
 echo a > one
 expect_exit 1 run slow one --timeout 500ms -- sh -c 'trap "exit 0" TERM; sleep 60 & wait'
 expect_text err 'a: uncertain (timed out)'
+
+# Commands that are killed are set aside, and halt the sitting.
+expect_exit 4 run crashing list --halt-after 2 -- sh -c 'kill -KILL $$'
+expect_text err 'a b: uncertain (killed by signal 9)'
+expect_text err '0 done, 2 pending, 0 failed, 2 uncertain'
