@@ -77,6 +77,14 @@ pub fn Policy.wait_left(self, entry: Entry, now: Moment) -> Duration {
   // A clock that was wrong can't strand an item.
   claim 0s <= result <= @max_delay
 
+  // An item that has been tried waits for the rest of its delay, and one that hasn't doesn't wait.
+  claim if entry.last is some(last) and last.at <= now {
+    elapsed = now - last.at
+    elapsed + result == max(@delay_after(entry.attempts), elapsed)
+  } else {
+    result == 0s
+  }
+
   last = entry.last else return 0s
   if now < last.at { return 0s }  // The clock was set back, so the time that has passed is unknown.
   max(@delay_after(entry.attempts) - (now - last.at), 0s)

@@ -115,6 +115,21 @@ fn Sitting.work(edit self, signals: SignalQueue) {
 
 // Returns how long the item has to wait, or none if it isn't to run.
 fn Sitting.add_to_schedule(edit self, item: Str, now: Moment) -> Duration? {
+  // An item that's to run is offered once the rest of its delay has passed, and no sooner.
+  claim (result is not none) == @plan.policy.should_run(@journal.ledger.entry(item))
+  claim if result is some(wait) {
+    wait == @plan.policy.wait_left(@journal.ledger.entry(item), now)
+  }
+
+  claim if result is not none { @schedule.offers(item, MonotonicTime.distant_future()) }
+  claim every other: Text, at: MonotonicTime {
+    if @schedule.offers(other, at) and not (old @schedule).offers(other, at) {
+      other == item
+        and result is some(wait)
+        and (wait == 0s or any Clock.monotonic returned from { from + wait <= at })
+    }
+  }
+
   entry = @journal.ledger.entry(item)
   if not @plan.policy.should_run(entry) { return none }
   wait = @plan.policy.wait_left(entry, now)
@@ -141,6 +156,13 @@ fn Sitting.next_start(self) -> MonotonicTime? {
 
 fn Sitting.start_commands(edit self, signals: SignalQueue) {
   claim before Sitting.start(_, _, _) { last Sitting.may_start returned true }
+
+  // Only an item that the schedule says is due is started.
+  claim before Sitting.start(_, item, _) {
+    last Schedule.take_due(_, now) returned due
+      and due == item
+      and last Clock.monotonic returned now
+  }
 
   loop {
     invariant if (old self).heeds_streak() { @heeds_streak() }
@@ -267,9 +289,13 @@ fn Sitting.wait(edit self, signals: SignalQueue, next_start: MonotonicTime?) {
 }
 
 fn Sitting.finish(edit self, item: Str, status: exec.ExitStatus) {
-  // What's recorded is how this item's command ended.
+  // What's recorded is how this item's command ended, and the policy's verdict on that.
   claim before Journal.record(_, event) {
-    event is :ended(recorded, ending, _) and recorded == item and ending.exit == exit_of(status)
+    event is :ended(recorded, ending, will_retry)
+      and recorded == item
+      and ending.exit == exit_of(status)
+      and will_retry
+        == (old @plan).policy.will_retry(ending, (old @journal).ledger.entry(item).attempts)
   }
 
   claim Journal.record.calls.size == 1
@@ -294,6 +320,18 @@ fn Sitting.finish(edit self, item: Str, status: exec.ExitStatus) {
   // It halts at the user's limit, and not before.
   claim if (old self).heeds_streak() { @heeds_streak() }
   claim if @stop is some(:halted) and old @stop is none { 0 < @streak.limit <= @streak.items.size }
+
+  // A retry is scheduled for a whole delay after this ending.
+  claim before Schedule.add_retry(_, retried, due) {
+    retried == item
+      and (exit_of(status) is :not_started
+        or any Clock.monotonic returned now {
+          due
+            == now + (old @plan).policy.delay_after((old @journal).ledger.entry(item).attempts + 1)
+        })
+  }
+
+  claim exit_of(status) is :not_started or Schedule.add_untried never called
 
   finder = @running.swap_remove(item) else panic("only a running command has events")
   if why_unstartable(status) is some(reason) { @stop_for(:cannot_start(reason)) }
