@@ -1,11 +1,12 @@
 // These tests run the real main on a simulated machine, where `work` is the user's script.
-import exec { Script }
+import exec { Script, ScriptStep }
 import tasks
 import unix { SignalKind }
 import server/scenarios {
   CommandResult, run_command, check_all_or_nothing, move_clock, power_loss, set_disk_fault,
   start_command, wait, write_file,
 }
+import ./model as timed { Cause, End, Item, Job, Sitting }
 
 with scenarios
 
@@ -584,9 +585,6 @@ test "a redo happens to all of its items or to none" {
   })
 }
 
-// Each item is named for what `work` does with it.
-type Item = good | bad | flaky | hanging
-
 type Step = sit(listed: List<Item>, is_safe: Bool) | redo(Item) | mark_done(Item)
 type Steps = List<Step> where it.size <= 6
 
@@ -647,4 +645,122 @@ test "any series of sittings and requests agrees with a plain model" (steps: Ste
       expect_counts(done, pending, failed, uncertain)
     }
   })
+}
+
+type Turn = sit(Sitting) | redo(Item) | mark_done(Item)
+type Turns = List<Turn> where it.size <= 5
+
+// Runs one sitting, and cuts it short as it asks.
+fn play(sitting: Sitting) -> End {
+  write_file("list", sitting.listed.map(item => item.name).join("\n"))
+  var options = "--timeout {timed.timeout}s --grace {timed.grace}s --attempts {timed.max_attempts} "
+    + "--delay {timed.first_delay}s --max-delay {timed.max_delay}s --halt-after {sitting.halt_after}"
+  if sitting.is_safe { options.add(" --safe-to-repeat") }
+  if sitting.cut is some((:allowance, tick)) { options.add(" --for {timed.cut_time(tick)}s") }
+
+  runner = start_command(
+    "run job list {options} -- work \{} {if sitting.is_outage { "outage" } else { "" }}"
+  )
+  if sitting.cut is some((cause, tick))
+      and runner.wait_for_exit(Duration.from_seconds(timed.cut_time(tick))) is none {
+    match cause {
+      :allowance => {}
+      :sigterm => runner.signal(:term)
+      :sigkill => runner.signal(:kill)
+      :power_cut => power_loss()
+    }
+  }
+
+  match runner.wait_for_exit(10m) else panic("the sitting never ended") {
+    0 => :all_done
+    1 => :some_set_aside
+    3 => :out_of_time
+    4 => :halted
+    137 => :died
+    143 => :terminated
+    else => panic("the sitting went wrong: {runner.stderr()}")
+  }
+}
+
+// Compares each start, exit code and count with the model's. Returns how the sittings ended.
+fn check_turns(turns: Turns) -> List<End> {
+  var ends = List<End>()
+  with_list("good bad flaky hanging", () => {
+    work = ScriptStep.sleep(Duration.from_seconds(timed.work_time))
+    Exec.register("work", Script { steps: [work] }, ["good"])
+    Exec.register("work", Script { code: 1, steps: [work] }, ["bad"])
+    Exec.register("work", Script { code: 75, steps: [work, :stderr("busy")] }, ["flaky"])
+    Exec.register("work", Script { steps: [:sleep(1h)] }, ["hanging"])
+    Exec.register("work", Script { code: 75, steps: [work, :stderr("down")] }, ["outage"])
+    expect sit("--for 0s").exit_code == 3
+
+    origin = Clock.now()
+    var job = Job.new()
+    for index, turn in turns {
+      // Each turn has its own second of every ten, so its times never tie with an earlier one's.
+      now = ((Clock.now() - origin).seconds() + 1).round_up(10) + index
+      wait(origin + Duration.from_seconds(now) - Clock.now())
+      job.open(now)
+
+      earlier_starts = worked_on().words().count()
+      match turn {
+        :sit(sitting) => {
+          end = play(sitting)
+          seen = copy worked_on().words().filter_map(name => Item.from_name(name))[earlier_starts..]
+          expect (seen, end) == job.sit(sitting, now, seen)
+          ends.push(end)
+        }
+        :redo(item) | :mark_done(item) => {
+          (command, state) = if turn is :redo(_) {
+            ("redo", "pending")
+          } else {
+            ("mark-done", "done")
+          }
+
+          expect (run_command("{command} job {item.name}").exit_code == 0) == job.listed.has(item)
+          if job.listed.has(item) { job.reset(item, state) }
+        }
+      }
+
+      expect_counts(
+        job.count("done"),
+        job.count("pending"),
+        job.count("failed"),
+        job.count("uncertain"),
+      )
+    }
+  })
+
+  ends
+}
+
+test "sittings that halt, run out of time or lose their runner agree with a timed model" (
+  turns: Turns,
+) {
+  set_time_limit(120s)
+  _ = check_turns(turns)
+}
+
+const every_item: List<Item> = [:flaky, :good, :hanging, :bad]
+
+test "a sitting that's cut short at any point is carried on as the timed model says" {
+  set_time_limit(120s)
+  cause = each(Cause.all)
+  first = Sitting { listed: every_item, is_safe: each(false, true), cut: (cause, each(0..12)) }
+  ends =
+    check_turns([:sit(first), :sit(Sitting { ..first, listed: every_item.reversed(), cut: none })])
+  cut_end: End = match cause {
+    :allowance => :out_of_time
+    :sigterm => :terminated
+    :sigkill | :power_cut => :died
+  }
+
+  expect ends == [cut_end, :some_set_aside]
+}
+
+test "an outage halts sittings as the timed model says, and costs no item" {
+  outage = Sitting { listed: every_item, is_outage: true, halt_after: 2 }
+  recovery = Sitting { listed: [:good], halt_after: 2 }
+  expect check_turns([:sit(outage), :sit(Sitting { ..outage, halt_after: 1 }), :sit(recovery)])
+    == [:halted, :halted, :all_done]
 }
