@@ -204,7 +204,28 @@ fn print(text: Str) -> u8 {
   0
 }
 
+// A request that names nothing doesn't mean every item.
+spec fn was_chosen(changed: [Text], named: [Text], filter: Filter) -> Bool {
+  (not named.is_empty() or not filter.is_empty())
+    and any selection.select(_, names, used) returned chosen {
+      names == named and used == filter and chosen == changed
+    }
+}
+
 fn perform(command: Command) -> u8 {
+  // Items are made pending or done only by the command that says so, and only those that it chose.
+  claim before journal.Journal.record(_, event) {
+    match event {
+      :redo(changed, _) => command is :redo(_, named, filter) and was_chosen(changed, named, filter)
+      :marked_done(changed, _) =>
+        command is :mark_done(_, named, filter) and was_chosen(changed, named, filter)
+      else => true
+    }
+  }
+
+  // Only `run` starts commands.
+  claim command is :run(_, _, _, _) or exec.start never called
+
   match command {
     :run(job, list, template, options) => run(job.path(), list, template, options)
     :failures(job) => print(report.failure_groups(journal.read(job.path())))

@@ -490,6 +490,19 @@ test "the user can settle uncertain items either way" {
   })
 }
 
+test "a request with names and a filter changes only the named items that pass it" {
+  with_list("a b c d", () => {
+    for item in ["a", "b"] { fail_with(item, "no") }
+    expect sit().exit_code == 1
+    expect run_command("redo job a c {each("--state failed", "--like b")}").exit_code == 0
+    expect items_that_are("pending") == ["a"] and items_that_are("failed") == ["b"]
+    expect run_command("mark-done job --state failed --state pending").stdout
+      == "2 items marked done\n"
+    expect run_command("history job b").stdout.ends_with("  marked done\nnow done\n")
+    expect sit().exit_code == 0 and worked_on() == "a b c d"
+  })
+}
+
 test "a mistaken request changes nothing" {
   with_list("a", () => {
     expect run_command("redo job a").stderr == "batchrun: there's no job in that folder\n"

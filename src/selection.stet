@@ -14,8 +14,37 @@ pub type Mistake = not_listed(Text) | has_no_failure(Text)
 
 pub fn Filter.is_empty(self) -> Bool { @state.is_empty() and @like is none }
 
+spec fn is_named_and_in_state(job: Ledger, item: Str, named: [Text], filter: Filter) -> Bool {
+  job.listed.has(item)
+    and (named.is_empty() or named.has(item))
+    and (filter.state.is_empty() or filter.state.has(job.state(item)))
+}
+
 // Returns the named items that pass the filter. With no names, it goes through the whole list.
 pub fn select(job: Ledger, named: [Text], filter: Filter) -> List<Text> {
+  // It chooses no item that the user didn't ask for.
+  claim if succeeds {
+    every item in result { is_named_and_in_state(job, item, named, filter) }
+  }
+
+  claim if succeeds and filter.like is some(example) {
+    every item in result {
+      failures.kind_of(job, item) == failures.kind_of(job, example)
+    }
+  }
+
+  // Only --like leaves out any other.
+  claim if succeeds and filter.like is none {
+    every item: Text {
+      if is_named_and_in_state(job, item, named, filter) { result.has(item) }
+    }
+  }
+
+  // A mistyped name is refused, and so is an example that hasn't failed, but nothing else is.
+  claim succeeds
+    == (named.all(item => job.listed.has(item))
+      and (filter.like is not some(example) or failures.kind_of(job, example) is not none))
+
   for item in named {
     if not job.listed.has(item) { fail Mistake.not_listed(item) }
   }
