@@ -441,6 +441,16 @@ test "commands that the sitting stopped aren't a reason to halt" {
   })
 }
 
+test "a failure after a signal doesn't turn the sitting's end into a halt" {
+  with_list("a b", () => {
+    Exec.register("work", Script { code: 1, steps: [:sleep(2s)] })
+    runner = start_command("run job list --halt-after 1 -- work")
+    wait(1s)
+    runner.signal(:term)
+    expect runner.wait_for_exit(1m) == 143
+  })
+}
+
 test "by default, a sitting halts at twenty failures" {
   with_list(List.filled_by(22, number => "item-{number}").join(" "), () => {
     Exec.register("work", Script { code: 1 })

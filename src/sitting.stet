@@ -56,8 +56,10 @@ type Sitting {
   progress_shown_at: MonotonicTime,
 }
   claim @streak.limit == @plan.halt_after
-  // A sitting that has begun to stop never goes back to work.
-  claim every method { old @stop is none or @stop is not none }
+  // A sitting that has begun to stop never goes back to work, and only a signal changes its reason.
+  claim every method {
+    old @stop is none or @stop == old @stop or @stop is some(:signaled(_))
+  }
 
 // Works through the job's list, with an allowance that counts from `began`. Returns why it stopped,
 // and hands the journal back.
