@@ -564,6 +564,19 @@ test "when the disk fails, nothing more starts, and an end that wasn't recorded 
   })
 }
 
+test "a power cut doesn't undo what a report has said" {
+  with_list("a b", () => {
+    _ = start_command("run job list -- work")
+    wait(500ms)
+    set_disk_fault(:slow(1m))
+    wait(1s)  // The end of a has been written, and the runner is waiting for its sync.
+    set_disk_fault(:ok)
+    expect items_that_are("done") == ["a"]
+    power_loss()
+    expect_counts(done: 1, pending: 1)
+  })
+}
+
 fn items_that_are(state: Str) -> List<Text> {
   result = run_command("list job --state {state}")
   expect result.exit_code == 0
