@@ -46,8 +46,11 @@ The spec leaves these open. Each has the answer that the program gives today.
   `note: …`, cut to 1,000 bytes. `--retry-text` looks only there, and ignores ASCII case.
 - Failures are similar if they have the same exit, and the same message apart from the item, quoted
   text and words with a digit, `/` or `@`. A code such as the one in `HTTP 503` does tell them apart.
-- Toward a halt, each item counts once, and a retry that fails as it did before doesn't count. A
-  halt lets running commands finish, and is only reported if there was more to start.
+- Toward a halt, each item counts once, and timeouts and kills count too. A retry that fails as it
+  did before doesn't, nor does a command that the sitting stopped. A halt lets running commands
+  finish, and is only reported if there was more to start.
+- After a signal, commands get `--grace` or what was left of it. A further SIGTERM or SIGHUP is
+  ignored.
 - Only one `run`, `redo` or `mark-done` can use a job at a time, and another is refused. The reports
   work meanwhile, and count a running item as it was before the attempt.
 - `redo` and `mark-done` change nothing if a named item isn't in the list. `redo` resets the count of

@@ -50,23 +50,53 @@ sitting also halts once 20 items fail in a row (`--halt-after`).
 | 4 | it halted, because everything was failing |
 
 ## What's proved
+The proofs are about one run of the program. They stop where it calls the disk, the clock and the
+system that starts commands, and take their answers as given.
+
+**Nothing runs twice, or without a trace**
 - A command starts only after an attempt at its item has been accepted by the ledger (the record of
   each item's state) and appended to the journal. The ledger is asked on every start, and the
   runner would panic before it went against the answer.
 - The ledger accepts no attempt at a done or failed item, and none at an uncertain one unless the
-  attempt is declared safe to repeat. Only a `redo` or a `mark-done` changes a done or failed item,
-  and a sitting never records one.
+  attempt is declared safe to repeat.
+- Only a `redo` or a `mark-done` changes a done or failed item. Only those commands record one, and
+  only for listed items that match the names and filters that were given.
 - In the ledger, only exit code 0 or a `mark-done` makes an item done, and an interruption makes it
-  uncertain. A new list changes nothing that's known about any item.
-- The ledger's done, pending, failed and uncertain items add up to the distinct items in its list.
-- The delay that's worked out for a retry doubles up to its limit, and a failure on an item's last
-  attempt isn't given a retry.
+  uncertain. A command that may have run, and gave no exit code, is recorded as interrupted. So is
+  every attempt that's still open when a job is opened to be changed.
+
+**The list and the options**
+- A sitting's ledger has the distinct items that were read from the list, and its done, pending,
+  failed and uncertain items add up to those. A new list changes nothing that's known about any item.
+- Each of `run`'s options, once parsed, reaches the sitting unchanged.
+
+**Retries**
+- The ledger counts each attempt once, when it ends, unless its command never started.
+- A failure is given a retry if, and only if, it has a code or a phrase that you called temporary
+  and the item has attempts left. An uncertain item is scheduled only while it has attempts left.
+- Delays double up to their limit. A retry is scheduled a whole delay after its failure, and only an
+  item that the schedule has as due is started. The schedule gives out an item whenever one is due.
+
+**Stopping**
+- After an attempt has been saved, the clock and the signals are checked once more. The command
+  doesn't start if time is up or a signal has come.
+- No command starts once `--halt-after` items have failed in a row, and no sitting halts before
+  that. An item's first failure counts, and so does one with a different exit from its last, even a
+  timeout or a kill. Only a success starts the count again.
+- A first signal cuts the time that commands have left to `--grace` at most. A later SIGTERM or
+  SIGHUP changes nothing.
 
 ## What's only tested
 - That the ledger is read back from the journal correctly after kills, power cuts and disk faults,
   and that two runners never share an item. These are tested in simulation, and
   slow/fifty-thousand.sh takes 50,000 items through real kills.
-- That the options, the list and each command's ending reach the ledger as they should, that the
-  command gets the right item, and that the reports print what the ledger holds. Whole series of
-  sittings are compared with a plain model.
-- Waiting for delays, the time allowance, signals, halting, and the grouping of messages.
+- That a sitting gets through all that it should, in the right order, and exits with the right code.
+  Drawn series of sittings and requests are compared with two models. The one in src/model.tests
+  has sittings that halt, run out of time, get a signal or lose their runner, with one command at a
+  time. With several at a time, those endings are only tried in examples.
+- That a delay carries over to the next sitting, and that commands are stopped when their timeout or
+  their grace is up.
+- Parsing the options and the list, that the command gets the right item, and that the reports print
+  what the ledger holds.
+- Picking out a command's message, and which messages are similar. `failures` and `--like` go by
+  that, and so does a halt when an item fails again with the same exit.

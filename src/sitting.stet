@@ -302,8 +302,8 @@ fn Sitting.finish(edit self, item: Str, status: exec.ExitStatus) {
 
   claim Journal.record.calls.size == 1
 
-  // Any new failure counts toward a halt, unless the sitting stopped the command or couldn't start
-  // it.
+  // A failure counts toward a halt if it's the item's first or has a different exit, unless the
+  // sitting stopped the command or couldn't start it.
   claim if Journal.record returned _
       and status is not :exited(0) | :canceled
       and exit_of(status) is not :not_started
