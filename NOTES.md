@@ -28,7 +28,7 @@ The spec leaves these open. Each has the answer that the program gives today.
 - Untried items run in the list's order. A retry that's due goes ahead of them.
 - An item's delay and its count of attempts carry over between sittings, and an interruption counts
   as an attempt. If the clock is earlier than the item's last attempt, the retry is due at once.
-  An attempt that lost its runner ends, and its delay begins, at the next `run`, `redo` or `mark-done`.
+  An attempt that lost its runner starts its delay at the next `run`, `redo` or `mark-done`.
 - The allowance counts from when `run` is started, so it includes any wait for the list.
 - A sitting ends early, with exit code 3, if all that's left is due after its allowance.
 - If the sitting ends while an attempt is being saved, its command doesn't start. The item's history

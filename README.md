@@ -74,8 +74,9 @@ system that starts commands, and take their answers as given.
 - The ledger counts each attempt once, when it ends, unless its command never started.
 - A failure is given a retry if, and only if, it has a code or a phrase that you called temporary
   and the item has attempts left. An uncertain item is scheduled only while it has attempts left.
-- Delays double up to their limit. A retry is scheduled a whole delay after its failure, and only an
-  item that the schedule has as due is started. The schedule gives out an item whenever one is due.
+- Delays double up to their limit. When a command ends, any retry of it is scheduled a whole delay
+  later, and only items that are due are started. The schedule gives out an item whenever one is
+  due.
 
 **Stopping**
 - After an attempt has been saved, the clock and the signals are checked once more. The command

@@ -70,6 +70,15 @@ pub fn run(take job: Journal, plan: Plan, began: MonotonicTime) -> (Stop, Journa
     current.stop is none and not (0 < plan.halt_after <= current.streak.items.size)
   }
 
+  claim before Sitting.stop_for(current, reason) {
+    reason is not :halted or 0 < plan.halt_after <= current.streak.items.size
+  }
+
+  // There's one way into the count of failures, and one into the schedule.
+  claim never uses Streak.note except [Sitting.finish]
+  claim never uses Schedule.add_retry except [Sitting.add_to_schedule]
+  claim never uses Schedule.add_untried except [Sitting.add_to_schedule]
+
   // Every start goes by the plan and the deadline that the sitting was given.
   claim before Sitting.start(current, _, _) {
     current.plan == plan and current.deadline == began + plan.allowance
@@ -197,7 +206,9 @@ fn Sitting.start(edit self, item: Str, signals: SignalQueue) {
       }
   }
 
-  claim before exec.start(_, _) { last SignalQueue.next returned none }
+  claim before exec.start(_, _) {
+    after Journal.record(_, _) returned _ { last SignalQueue.next returned none }
+  }
 
   @journal.record(:started(item, Clock.now(), @plan.policy.is_safe_to_repeat))
 
