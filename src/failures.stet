@@ -9,6 +9,9 @@ pub data Group { kind: Kind, items: List<Text> }
 
 // Returns none if the item is done or hasn't been tried.
 pub fn kind_of(job: Ledger, item: Str) -> Kind? {
+  claim (result is none) == (job.state(item) is :done or job.entry(item).last is none)
+  claim result is none or result?.exit == job.entry(item).last?.exit
+
   entry = job.entry(item)
   if entry.state is :done { return none }
   last = try entry.last

@@ -359,6 +359,8 @@ fn Sitting.finish(edit self, item: Str, status: exec.ExitStatus) {
   }
 
   if ending.exit is not :stopped | :not_started {
+    prove @journal.ledger.entry(item).last is not none
+    prove (@journal.ledger.state(item) is :done) == (status is :exited(0))
     @streak.note(item, earlier_failure, failures.kind_of(@journal.ledger, item))
   }
 

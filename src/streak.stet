@@ -10,6 +10,14 @@ pub fn Streak.new(limit: Int) -> Streak { Streak { limit } }
 // An item that fails just as it did before is nothing sudden. If it counted, the retries of a few
 // bad items would halt the end of every job.
 pub fn Streak.note(edit self, item: Str, before: Kind?, after: Kind?) {
+  claim if after is none {
+    @items.is_empty()
+  } else {
+    every other: Text {
+      @items.has(other) == ((old @items).has(other) or (other == item and after != before))
+    }
+  }
+
   if after is none { @items.clear() } else if after != before { @items.add(item) }
 }
 
