@@ -3,8 +3,8 @@ import exec { Script, ScriptStep }
 import tasks
 import unix { SignalKind }
 import server/scenarios {
-  CommandResult, run_command, check_all_or_nothing, move_clock, power_loss, set_disk_fault,
-  start_command, wait, write_file,
+  CommandResult, HostProcess, run_command, check_all_or_nothing, move_clock, power_loss,
+  set_disk_fault, start_command, wait, write_file,
 }
 import ./model as timed { Cause, End, Item, Job, Sitting }
 
@@ -430,6 +430,40 @@ test "a halt lets a running command finish, and its success doesn't undo the hal
     for item in ["b", "c"] { fail_with(item, "token expired") }
     expect sit("-j 2 --halt-after 2").exit_code == 4 and worked_on() == "a b c"
     expect_counts(done: 1, pending: 2, failed: 2)
+  })
+}
+
+// Starts a sitting in which each sync takes two seconds, and returns as its first command starts.
+fn start_on_slow_disk(options: Str) -> HostProcess {
+  set_disk_fault(:slow(2s))
+  runner = start_command("run job list {options} -- work")
+  while worked_on() == "" { wait(100ms) }
+  runner
+}
+
+test "a sitting that still has room for commands halts for those that have already failed" {
+  with_list("a b c d e f", () => {
+    Exec.register("work", Script { code: 1, steps: [:sleep(1s)] })
+    expect start_on_slow_disk("-j 6 --halt-after 2").wait_for_exit(1m) == 4
+    expect worked_on() == "a b"
+  })
+}
+
+test "a command that succeeded while another was being started isn't taken to have been stopped" {
+  with_list("a b", () => {
+    runner = start_on_slow_disk("-j 2 --grace 0s")
+    wait(1500ms)
+    runner.signal(:term)
+    expect runner.wait_for_exit(1m) == 143
+    expect_counts(done: 1, pending: 1)
+  })
+}
+
+test "a program that can't start is tried just once, however many may run" {
+  with_list("a b c", () => {
+    Exec.register("work", Script { runnable: false })
+    expect sit("-j 3").exit_code == 2
+    expect run_command("history job b").stdout == "now pending\n"
   })
 }
 
