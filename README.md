@@ -79,10 +79,10 @@ system that starts commands, and take their answers as given.
   due.
 
 **Stopping**
-- After an attempt has been saved, the clock and the signals are checked once more. The command
-  doesn't start if time is up or a signal has come.
-- No command starts once `--halt-after` items have failed in a row, and no sitting halts before
-  that. An item's first failure counts, and so does one with a different exit from its last, even a
+- After an attempt has been saved, the clock, the signals and the running commands are checked once
+  more. The command doesn't start if time is up or a signal has come.
+- No command starts once `--halt-after` failures in a row have been recorded, and no sitting halts
+  before that. An item's first failure counts, and so does one with a different exit from its last, even a
   timeout or a kill. Only a success starts the count again.
 - A first signal cuts the time that commands have left to `--grace` at most. A later SIGTERM or
   SIGHUP changes nothing.
@@ -94,7 +94,8 @@ system that starts commands, and take their answers as given.
 - That a sitting gets through all that it should, in the right order, and exits with the right code.
   Drawn series of sittings and requests are compared with two models. The one in src/model.tests
   has sittings that halt, run out of time, get a signal or lose their runner, with one command at a
-  time. With several at a time, those endings are only tried in examples.
+  time. With several at a time, drawn sittings check that failures are noticed in time for a halt,
+  and that a command which ends within its grace keeps its result. Signals and kills have examples.
 - That a delay carries over to the next sitting, and that commands are stopped when their timeout or
   their grace is up.
 - Parsing the options and the list, that the command gets the right item, and that the reports print

@@ -13,7 +13,8 @@ import ./selection { Filter }
 import ./sitting
 
 // There's one way to start a command, and one way to add to a journal.
-claim never uses exec.Exec.spawn except [sitting.Sitting.start]
+claim never uses exec.Exec.spawn except [sitting.Sitting.launch]
+claim never uses sitting.Sitting.launch except [sitting.Sitting.start]
 claim never uses wal.BlockingLog.append except [journal.Journal.record]
 
 // Runs a command over a long list of items, in as many sittings as it takes. JOB is a folder that

@@ -1,5 +1,6 @@
 // These tests run the real main on a simulated machine, where `work` is the user's script.
 import exec { Script, ScriptStep }
+import sim
 import tasks
 import unix { SignalKind }
 import server/scenarios {
@@ -433,8 +434,13 @@ test "a halt lets a running command finish, and its success doesn't undo the hal
   })
 }
 
+// The runner looks for commands that have ended without waiting at all, which a real system can
+// answer. The fakes can only do so if their calls take no time.
+fn answer_polls_at_once() { sim.set_max_delay(0ms) }
+
 // Starts a sitting in which each sync takes two seconds, and returns as its first command starts.
 fn start_on_slow_disk(options: Str) -> HostProcess {
+  answer_polls_at_once()
   set_disk_fault(:slow(2s))
   runner = start_command("run job list {options} -- work")
   while worked_on() == "" { wait(100ms) }
@@ -855,6 +861,7 @@ fn watch(crowd: Crowd) -> List<Seen> {
   }
 
   expect sit("--for 0s").exit_code is 0 | 3
+  answer_polls_at_once()
   set_disk_fault(:slow(Duration.from_seconds(crowd.sync)), optional: true)
   began = Clock.now()
   runner = start_command(

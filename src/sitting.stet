@@ -66,7 +66,7 @@ type Sitting {
 pub fn run(take job: Journal, plan: Plan, began: MonotonicTime) -> (Stop, Journal) {
   // No command starts once too many items have failed in a row, or the sitting has a reason to
   // stop.
-  claim before Sitting.start(current, _, _) {
+  claim before Sitting.launch(current, _) {
     current.stop is none and not (0 < plan.halt_after <= current.streak.items.size)
   }
 
@@ -115,7 +115,7 @@ fn Sitting.work(edit self, signals: SignalQueue) {
   loop {
     invariant if (old self).heeds_streak() { @heeds_streak() }
 
-    @start_commands(signals)
+    @start_next(signals)
     @stop_overdue_commands()
     next_start = @next_start()
     if @running.is_empty() and next_start is none { return }
@@ -165,8 +165,11 @@ fn Sitting.next_start(self) -> MonotonicTime? {
   if @may_start(at) { at } else { none }
 }
 
-fn Sitting.start_commands(edit self, signals: SignalQueue) {
+// Starts one command at most, so that the loop sees to those that are running between starts.
+fn Sitting.start_next(edit self, signals: SignalQueue) {
   claim before Sitting.start(_, _, _) { last Sitting.may_start returned true }
+
+  claim if (old self).heeds_streak() { @heeds_streak() }
 
   // Only an item that the schedule says is due is started.
   claim before Sitting.start(_, item, _) {
@@ -175,15 +178,11 @@ fn Sitting.start_commands(edit self, signals: SignalQueue) {
       and last Clock.monotonic returned now
   }
 
-  loop {
-    invariant if (old self).heeds_streak() { @heeds_streak() }
-
-    @check_for_signal(signals)
-    now = Clock.monotonic()
-    if not @may_start(now) { return }
-    item = @schedule.take_due(now) else return
-    @start(item, signals) catch problem { @stop_for(:cannot_record(problem)) }
-  }
+  @check_for_signal(signals)
+  now = Clock.monotonic()
+  if not @may_start(now) { return }
+  item = @schedule.take_due(now) else return
+  @start(item, signals) catch problem { @stop_for(:cannot_record(problem)) }
 }
 
 fn Sitting.start(edit self, item: Str, signals: SignalQueue) {
@@ -210,9 +209,18 @@ fn Sitting.start(edit self, item: Str, signals: SignalQueue) {
     after Journal.record(_, _) returned _ { last SignalQueue.next returned none }
   }
 
+  // By then, the sitting has also looked again at the commands that are running.
+  claim before exec.start(_, _) {
+    after Journal.record(_, event) returned _ {
+      event is not :started(_, _, _) or Children.wait called
+    }
+  }
+
   @journal.record(:started(item, Clock.now(), @plan.policy.is_safe_to_repeat))
 
   // A busy disk can take many seconds over that.
+  @catch_up()
+  if @streak.is_too_long() { @stop_for(:halted) }
   @check_for_signal(signals)
   if not @may_start(Clock.monotonic()) {
     @journal.record(:ended(item, Ending { at: Clock.now(), exit: :not_started }, false))
@@ -220,6 +228,10 @@ fn Sitting.start(edit self, item: Str, signals: SignalQueue) {
     return
   }
 
+  @launch(item)
+}
+
+fn Sitting.launch(edit self, item: Str) {
   // The command gets a session of its own, so Ctrl-C doesn't cut it off. If this program dies,
   // the command and all that it started are killed, so none of them overlaps the next sitting.
   options = exec.Start { output: :inherit, error: :pipe, group: :tree_until_exit }
@@ -242,7 +254,10 @@ fn Sitting.stop_overdue_commands(edit self) {
     any Clock.monotonic returned now { old @cutoff is some(cutoff) and cutoff <= now }
   }
 
+  claim before Children.stop(_, _) { Children.wait called }
+
   if @cutoff is some(cutoff) and cutoff <= Clock.monotonic() {
+    @catch_up()  // To stop a command that has exited would lose its result.
     for item, _ in @running { @commands.stop(item) }
     @cutoff = none
   }
@@ -286,6 +301,26 @@ fn Sitting.wait(edit self, signals: SignalQueue, next_start: MonotonicTime?) {
   patience = min(next_start else far_off, @cutoff else far_off) - Clock.monotonic()
   (_, received) = tasks.race(() => @commands.wait(), () => signals.next(wait: max(patience, 0s)))
   if received is some(signal) { @handle_signal(signal) }
+  @handle_events()
+}
+
+// Records the end of every command that has ended, including those that end meanwhile.
+fn Sitting.catch_up(edit self) {
+  claim if (old self).heeds_streak() { @heeds_streak() }
+
+  loop {
+    invariant if (old self).heeds_streak() { @heeds_streak() }
+
+    count = @running.size
+    tasks.limit_waits(0s, () => @commands.wait())
+    @handle_events()
+    if @running.size == count { return }
+  }
+}
+
+fn Sitting.handle_events(edit self) {
+  claim if (old self).heeds_streak() { @heeds_streak() }
+
   while @commands.next() is some(event) {
     invariant if (old self).heeds_streak() { @heeds_streak() }
 

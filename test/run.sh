@@ -71,3 +71,7 @@ expect_text err 'a: uncertain (timed out)'
 expect_exit 4 run crashing list --halt-after 2 -- sh -c 'kill -KILL $$'
 expect_text err 'a b: uncertain (killed by signal 9)'
 expect_text err '0 done, 2 pending, 0 failed, 2 uncertain'
+
+# A sitting halts even if it has room to run the whole list at once.
+seq 300 > many
+expect_exit 4 run wide many -j 300 --halt-after 2 -- sh -c 'echo no >&2; exit 1'
