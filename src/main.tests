@@ -386,6 +386,23 @@ test "failures are grouped by similar message, with the largest group first" {
   })
 }
 
+test "ids that look like error codes don't split a group" {
+  with_list("7 8 9", () => {
+    for id in ["7", "8", "9"] { fail_with(id, "error: {id} not found") }
+    expect sit().exit_code == 1
+    expect run_command("failures job").stdout.starts_with("3 failed: exit code 1: error: * not")
+    expect run_command("redo job --like 7").stdout == "3 items will run in the next sitting\n"
+  })
+}
+
+test "an item that's a word of the message by chance stays in its group" {
+  with_list("de no in", () => {
+    for country in ["de", "no", "in"] { fail_with(country, "no data in feed") }
+    expect sit().exit_code == 1
+    expect run_command("list job --like {each("de", "no")}").stdout == "de\nno\nin\n"
+  })
+}
+
 test "a failure can be temporary by its message" {
   with_list("a b", () => {
     fail_with("a", "Connection Reset by peer")
