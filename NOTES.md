@@ -46,6 +46,8 @@ The spec leaves these open. Each has the answer that the program gives today.
   `note: …`, cut to 1,000 bytes. `--retry-text` looks only there, and ignores ASCII case.
 - Failures are similar if they have the same exit, and the same message apart from the item, quoted
   text and words with a digit, `/` or `@`. A code such as the one in `HTTP 503` does tell them apart.
+  Where the item could be in a message by chance, the reading that fits the most failures is taken.
+  If it's there more than four times, those count as all the item or all chance.
 - Toward a halt, each item counts once, and timeouts and kills count too. A retry that fails as it
   did before doesn't, nor does a command that the sitting stopped. A halt lets running commands
   finish, and is only reported if there was more to start.

@@ -7,22 +7,53 @@ pub data Kind { exit: Exit, pattern: Text }
 
 pub data Group { kind: Kind, items: List<Text> }
 
-// Returns none if the item is done or hasn't been tried.
+fn last_failure(job: Ledger, item: Str) -> Ending? {
+  if job.state(item) is :done { none } else { job.entry(item).last }
+}
+
+// Goes by the item's message alone. Returns none if the item is done or hasn't been tried.
 pub fn kind_of(job: Ledger, item: Str) -> Kind? {
   claim (result is none) == (job.state(item) is :done or job.entry(item).last is none)
   claim result is none or result?.exit == job.entry(item).last?.exit
 
-  entry = job.entry(item)
-  if entry.state is :done { return none }
-  last = try entry.last
+  last = try last_failure(job, item)
   Kind { exit: last.exit, pattern: messages.pattern(last.message, item) }
+}
+
+fn possible_kinds(ending: Ending, item: Str) -> List<Kind> {
+  messages.possible_patterns(ending.message, item)
+    .map(pattern => Kind { exit: ending.exit, pattern })
+}
+
+// How many of a job's listed items could have failed in each way.
+pub type Tally { counts: Map<Kind, Int> }
+
+pub fn Tally.new(job: Ledger) -> Tally {
+  var counts = Map<Kind, Int>()
+  for item in job.listed {
+    ending = last_failure(job, item) else continue
+    for kind in possible_kinds(ending, item) { counts.increment(kind) }
+  }
+
+  Tally { counts }
+}
+
+// Of the ways to read the item's message, takes the one that fits the most items.
+pub fn Tally.group_of(self, job: Ledger, item: Str) -> Kind? {
+  claim (result is none) == (job.state(item) is :done or job.entry(item).last is none)
+  claim result is none or result?.exit == job.entry(item).last?.exit
+
+  ending = try last_failure(job, item)
+  kinds = possible_kinds(ending, item)
+  copy kinds.max_by(kind => @counts.get(kind) else 0) else panic("every message has a pattern")
 }
 
 // The largest group comes first.
 pub fn groups(job: Ledger) -> List<Group> {
+  tally = Tally.new(job)
   var by_kind = Map<Kind, List<Text>>()
   for item in job.listed {
-    if kind_of(job, item) is some(kind) { by_kind.get_or_insert(kind, []).push(item) }
+    if tally.group_of(job, item) is some(kind) { by_kind.get_or_insert(kind, []).push(item) }
   }
 
   by_kind.map((kind, items) => Group { kind, items }).sorted_by(group => -group.items.size)

@@ -46,7 +46,33 @@ const mask = "*"
 // the item, quoted text, and any word that has a digit, a slash or an @ in it.
 pub fn pattern(message: Str, item: Str) -> Text {
   // An item such as 503 may be in a message by chance, and a number is masked anyway.
-  text = if item.to_u64() is none { mask_item(message, item) } else { copy message }
+  masked = if item.to_u64() is none { mentions(message, item) } else { [] }
+  mask_details(mask_mentions(message, masked, item.size))
+}
+
+// Each mention doubles the number of patterns.
+const max_doubtful_mentions = 4
+
+// One message can't show whether the "no" in "no data" is the item no, or whether the 7 in
+// "error 7" is the item 7. So this returns a pattern for each way to read it, with `pattern` first.
+pub fn possible_patterns(message: Str, item: Str) -> List<Text> {
+  places = mentions(message, item)
+  var choices: List<List<Int>> = [[]]
+  if places.size > max_doubtful_mentions {
+    choices.push(places)
+  } else {
+    for at in places { choices += choices.map(chosen => chosen + [at]) }
+  }
+
+  var patterns: List<Text> = [pattern(message, item)]
+  for chosen in choices {
+    patterns.push_unique(mask_details(mask_mentions(message, chosen, item.size)))
+  }
+
+  patterns
+}
+
+fn mask_details(text: Str) -> Text {
   var words = List<Text>(), previous = ""
   for word in mask_quotes(text).words() {
     core = word.trim_chars(punctuation)
@@ -72,23 +98,32 @@ fn is_in_word(text: Str, at: Int) -> Bool {
   text.get(at) is some(byte) and (byte.is_letter() or byte.is_digit() or byte >= 0x80)
 }
 
-// Masks the item wherever it isn't part of a longer word.
-fn mask_item(message: Str, item: Str) -> Text {
-  var masked = List<u8>(), at = 0
+// Returns each place where the item is in the message, and isn't part of a longer word.
+fn mentions(message: Str, item: Str) -> List<Int> {
+  var places = List<Int>(), at = 0
   while at < message.size {
     if not item.is_empty()
         and message.bytes[at..].starts_with(item)
         and not is_in_word(message, at - 1)
         and not is_in_word(message, at + item.size) {
-      masked.extend(mask)
+      places.push(at)
       at += item.size
     } else {
-      masked.push(message[at])
       at += 1
     }
   }
 
-  masked.utf8_lossy()
+  places
+}
+
+fn mask_mentions(message: Str, places: [Int], item_size: Int) -> Text {
+  var masked = "", from = 0
+  for at in places {
+    masked.add("{message[from..at]}{mask}")
+    from = at + item_size
+  }
+
+  masked + message[from..]
 }
 
 // The apostrophe in "can't" neither opens nor closes a quotation.

@@ -1,6 +1,6 @@
 // Chooses the items that `list`, `redo` and `mark-done` act on.
 import cli
-import ./failures
+import ./failures { Tally }
 import ./ledger { Ledger, State }
 
 pub data Filter {
@@ -29,7 +29,9 @@ pub fn select(job: Ledger, named: [Text], filter: Filter) -> List<Text> {
 
   claim if succeeds and filter.like is some(example) {
     every item in result {
-      failures.kind_of(job, item) == failures.kind_of(job, example)
+      Tally.new(job).group_of(job, item) == Tally.new(job).group_of(job, example)
+        and job.state(item) is not :done
+        and job.entry(item).last?.exit == job.entry(example).last?.exit
     }
   }
 
@@ -52,8 +54,9 @@ pub fn select(job: Ledger, named: [Text], filter: Filter) -> List<Text> {
   var chosen = if named.is_empty() { job.listed.keys() } else { Set.of(named).into_list() }
   if not filter.state.is_empty() { chosen.retain(item => filter.state.has(job.state(item))) }
   if filter.like is some(example) {
-    kind = failures.kind_of(job, example) else fail Mistake.has_no_failure(example)
-    chosen.retain(item => failures.kind_of(job, item) == kind)
+    tally = Tally.new(job)
+    kind = tally.group_of(job, example) else fail Mistake.has_no_failure(example)
+    chosen.retain(item => tally.group_of(job, item) == kind)
   }
 
   chosen
