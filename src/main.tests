@@ -5,7 +5,7 @@ import tasks
 import unix { SignalKind }
 import server/scenarios {
   CommandResult, HostProcess, run_command, check_all_or_nothing, move_clock, power_loss,
-  set_disk_fault, start_command, wait, write_file,
+  read_file_bytes, set_disk_fault, start_command, wait, write_file,
 }
 import ./model as timed { Cause, End, Item, Job, Sitting }
 
@@ -631,6 +631,14 @@ test "a power cut doesn't undo what a report has said" {
     expect items_that_are("done") == ["a"]
     power_loss()
     expect_counts(done: 1, pending: 1)
+  })
+}
+
+test "a journal that was only partly copied is refused, and no done item runs again" {
+  with_list("a b c d e f", () => {
+    expect sit().exit_code == 0
+    write_file("job/history.0", (read_file_bytes("job/history.0") else [])[..200])
+    expect sit().exit_code == 2 and worked_on() == "a b c d e f"
   })
 }
 
