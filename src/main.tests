@@ -5,7 +5,7 @@ import tasks
 import unix { SignalKind }
 import server/scenarios {
   CommandResult, HostProcess, run_command, check_all_or_nothing, move_clock, power_loss,
-  read_file_bytes, set_disk_fault, start_command, wait, write_file,
+  read_file_bytes, remove_file, set_disk_fault, start_command, wait, write_file,
 }
 import ./model as timed { Cause, End, Item, Job, Sitting }
 
@@ -639,6 +639,38 @@ test "a journal that was only partly copied is refused, and no done item runs ag
     expect sit().exit_code == 0
     write_file("job/history.0", (read_file_bytes("job/history.0") else [])[..200])
     expect sit().exit_code == 2 and worked_on() == "a b c d e f"
+  })
+}
+
+type Damage = cut | zeroed | flipped | removed
+
+test "after any damage to a file of the journal, a job is refused or knows all that it did" (
+  damage: Damage,
+  place: u16,
+  is_in_second_file: Bool,
+  ends_with_request: Bool,
+) {
+  with_list("a b c", () => {
+    fail_with("b", "no")
+    expect sit().exit_code == 1
+    if ends_with_request { expect run_command("mark-done job b").exit_code == 0 }
+    status = run_command("status job")
+
+    path = "job/history.{if is_in_second_file { 1 } else { 0 }}"
+    var contents = read_file_bytes(path) else panic("the log has two files")
+    at = Int(place) % ((contents.find_last('\n') else 0) + 1)
+    match damage {
+      :cut => contents.truncate(at)
+      :zeroed => for edit byte in contents[at..] { byte = 0 }
+      :flipped => contents[at] ^= 1
+      :removed => {}
+    }
+
+    if damage is :removed { remove_file(path) } else { write_file(path, contents) }
+    status_now = run_command("status job")
+    expect status_now.exit_code == 2 or status_now == status
+    expect sit().exit_code == 2 or run_command("status job") == status
+    expect worked_on() == "a b c"
   })
 }
 
