@@ -41,7 +41,8 @@ The spec leaves these open. Each has the answer that the program gives today.
 - If the program can't be started, the sitting ends and the item stays as it was, or is uncertain if
   the system can't say that nothing ran. An item that's too long for a command line fails alone.
 - If the journal can't be written, nothing more starts, and an end that wasn't recorded is uncertain.
-  A damaged journal is refused. Damage to just its last record looks like a crash, and drops it.
+- A damaged journal is refused. So is one that's shorter than when a `run`, `redo` or `mark-done` last
+  ended, until the user removes the job's file history-length.
 - A failure's message is the last line of standard error that isn't indented or a trailer such as
   `note: …`, cut to 1,000 bytes. `--retry-text` looks only there, and ignores ASCII case.
 - Failures are similar if they have the same exit, and the same message apart from the item, quoted

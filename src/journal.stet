@@ -7,10 +7,21 @@ import ./ledger { Ending, Event, Ledger }
 
 const log_name = "history"
 
-// The only way to change a job. While one is open, no other command can open the job.
-pub type Journal { pub readonly ledger: Ledger, log: wal.BlockingLog, lock: io.Lock }
+// A log that has lost its end looks like one whose writer crashed. So this file says how many
+// records it had when it was last closed.
+pub const length_name = "history-length"
 
-pub type Problem = no_job | busy | damaged | failed(Text)
+// The only way to change a job. While one is open, no other command can open the job.
+pub type Journal {
+  pub readonly ledger: Ledger,
+  log: wal.BlockingLog,
+  length: Int,
+  // This is held open, so that another job that takes its name is never written to.
+  folder: io.Folder,
+  lock: io.Lock,
+}
+
+pub type Problem = no_job | busy | damaged | cut_short | failed(Text)
 
 fn problem_of(e: error.Error) -> Problem {
   match e.cause {
@@ -33,6 +44,30 @@ fn replay(edit ledger: Ledger, record: [u8]) -> Bool {
   bytes.try_decode<Event>(record) is some(event) and ledger.apply(event)
 }
 
+// Returns 0 if the journal has never been closed.
+fn saved_length(folder: Path) -> Int {
+  saved = io.read("{folder}/{length_name}") catch e {
+    if e.reason is :missing { return 0 }
+    fail file_problem(e)
+  }
+
+  saved.trim().to_int() else fail Problem.damaged
+}
+
+// Reads the log without changing it. `handle` returns whether it could use the record.
+fn each_record(folder: Path, handle: fn([u8]) -> Bool) {
+  expected = saved_length(folder)  // This comes first, since a live log only grows.
+  var length = 0
+  wal.read(folder, log_name, record => {
+    length += 1
+    handle(record)
+  }) catch e {
+    fail if expected > 0 and e.cause is :missing { Problem.cut_short } else { problem_of(e) }
+  }
+
+  if length < expected { fail Problem.cut_short }
+}
+
 // Creates the job if it's missing. An attempt that's still open belongs to a runner that died.
 pub fn open(folder: Path) -> Journal {
   // Every such attempt is ended as lost, and nothing else is added.
@@ -42,14 +77,21 @@ pub fn open(folder: Path) -> Journal {
 
   claim before Journal.record(_, event) { event is :ended(_, ending, _) and ending.exit is :lost }
 
-  var ledger = Ledger.new()
-  log = wal.open_blocking(folder, log_name, record => replay(edit ledger, record)) catch e {
+  // Opening rewrites the log, so one that's cut short is refused first.
+  if saved_length(folder) > 0 { each_record(folder, _ => true) }
+
+  var ledger = Ledger.new(), length = 0
+  log = wal.open_blocking(folder, log_name, record => {
+    length += 1
+    replay(edit ledger, record)
+  }) catch e {
     fail problem_of(e)
   }
 
   // The log keeps other writers out. This lock tells readers that a writer is alive.
   lock = io.lock("{folder}/") catch e { fail file_problem(e) }
-  var journal = Journal { ledger, log, lock }
+  opened = io.Folder.open_to_edit(folder) catch e { fail file_problem(e) }
+  var journal = Journal { ledger, log, length, folder: opened, lock }
   now = Clock.now()
   endings = journal.ledger.lost_attempts(now)
   for at, event in endings {
@@ -66,7 +108,7 @@ pub fn open(folder: Path) -> Journal {
 }
 
 pub fn open_existing(folder: Path) -> Journal {
-  wal.read(folder, log_name, _ => true) catch e { fail problem_of(e) }
+  each_record(folder, _ => true)
   open(folder)
 }
 
@@ -86,7 +128,14 @@ pub fn Journal.record(edit self, event: Event) {
 
   if not @ledger.allows(event) { panic("the ledger doesn't allow this event") }
   @log.append(bytes.encode(event)) catch e { fail Problem.failed("{e}") }
+  @length += 1
   _ = @ledger.apply(event)
+}
+
+// Saves the log's length. If this fails, the length that was saved before still holds.
+pub fn Journal.close(take self) {
+  if not @log.is_ok() { return }  // Its records may not all be on the disk.
+  @folder.save(length_name, "{@length}\n")
 }
 
 // Reads a job without changing it, even during a sitting.
@@ -110,20 +159,18 @@ pub fn read(folder: Path) -> Ledger {
 
 fn read_log(folder: Path) -> Ledger {
   var ledger = Ledger.new()
-  wal.read(folder, log_name, record => replay(edit ledger, record)) catch e { fail problem_of(e) }
+  each_record(folder, record => replay(edit ledger, record))
   ledger
 }
 
 // Returns the events that changed an item, oldest first.
 pub fn history(folder: Path, item: Str) -> List<Event> {
   var events = List<Event>()
-  wal.read(folder, log_name, record => {
+  each_record(folder, record => {
     event = bytes.try_decode<Event>(record) else return false
     if event.changes(item) { events.push(event) }
     true
-  }) catch e {
-    fail problem_of(e)
-  }
+  })
 
   events
 }

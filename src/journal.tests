@@ -44,3 +44,11 @@ test "a journal with an event that the ledger forbids is refused" {
   expect read("job") fails Problem.damaged
   expect open("job") fails Problem.damaged
 }
+
+test "closing a job that was removed leaves a new one in its place alone" {
+  removed = half_finished_job()
+  io.remove_tree("job")
+  _ = open("job")
+  expect removed.close() fails io.Error { .. }
+  expect read("job").counts() == Counts {}
+}

@@ -138,6 +138,11 @@ fn read_list(list: cli.FileOrDash) -> List<Text> {
   Set.of(lines).into_list()
 }
 
+// All that was recorded is safe already, so a failure here doesn't fail the command.
+fn close(take job: journal.Journal) {
+  job.close() catch e { report.say("couldn't save the journal's length: {e.reason}") }
+}
+
 fn run(folder: Path, list: cli.FileOrDash, template: items.Template, options: RunOptions) -> u8 {
   // A sitting never makes a request on the user's behalf.
   claim before journal.Journal.record(_, event) { event is not :redo(_, _) | :marked_done(_, _) }
@@ -163,6 +168,7 @@ fn run(folder: Path, list: cli.FileOrDash, template: items.Template, options: Ru
 
   (stop, finished_job) = sitting.run(job, options.plan(template), began)
   counts = finished_job.ledger.without_runner(Clock.now()).counts()
+  close(finished_job)
   report.say(report.summary(counts))
   match stop {
     :finished => if counts.failed + counts.uncertain == 0 { 0 } else { some_set_aside }
@@ -197,6 +203,7 @@ fn change_items(
   var job = journal.open_existing(folder)
   chosen = selection.select(job.ledger, named, filter)
   job.record(request(chosen))
+  close(job)
   chosen.size
 }
 
@@ -265,6 +272,9 @@ fn main() -> u8 {
       journal.Problem(:no_job) => "there's no job in that folder"
       journal.Problem(:busy) => "the job is in use by another command"
       journal.Problem(:damaged) => "the job's journal is damaged, or is from a newer version"
+      journal.Problem(:cut_short) =>
+        "part of the job's journal is missing. Restore it, or remove {journal.length_name} to go "
+          + "on with what's left, which may run finished items again"
       journal.Problem(:failed(reason)) => "can't use the job's journal: {reason}"
     })
 

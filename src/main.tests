@@ -639,6 +639,11 @@ test "a journal that was only partly copied is refused, and no done item runs ag
     expect sit().exit_code == 0
     write_file("job/history.0", (read_file_bytes("job/history.0") else [])[..200])
     expect sit().exit_code == 2 and worked_on() == "a b c d e f"
+    expect run_command("status job").stderr.contains("part of the job's journal is missing")
+
+    // The user may choose to go on. What was copied ends with the start of b.
+    remove_file("job/history-length")
+    expect sit().exit_code == 1 and worked_on() == "a b c d e f c d e f"
   })
 }
 
