@@ -75,3 +75,14 @@ expect_text err '0 done, 2 pending, 0 failed, 2 uncertain'
 # A sitting halts even if it has room to run the whole list at once.
 seq 300 > many
 expect_exit 4 run wide many -j 300 --halt-after 2 -- sh -c 'echo no >&2; exit 1'
+
+# A command is stopped in time even if nothing is reading the runner's errors, as with `| less`.
+mkfifo pager
+"$PROGRAM" run paged one --timeout 1s -- sh -c 'head -c 200000 /dev/zero >&2; sleep 60' 2> pager &
+exec 3< pager
+is_set_aside() { [ "$("$PROGRAM" list paged --state uncertain 2> /dev/null)" = a ]; }
+await is_set_aside
+cat <&3 > paged.err
+wait $! || [ $? = 1 ]
+expect_text paged.err 'a: uncertain (timed out)'
+[ "$(tr -cd '\0' < paged.err | wc -c)" = 200000 ] || { echo 'some errors were lost'; exit 1; }
