@@ -112,6 +112,12 @@ spec fn Sitting.heeds_streak(self) -> Bool {
 }
 
 fn Sitting.work(edit self, signals: SignalQueue) {
+  // A print that waits for its reader would keep commands from being stopped in time.
+  claim never uses Stderr
+  claim never uses Log except [Journal.record]
+  claim never uses Console
+  claim never uses Stdout
+
   loop {
     invariant if (old self).heeds_streak() { @heeds_streak() }
 
