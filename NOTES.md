@@ -38,6 +38,9 @@ The spec leaves these open. Each has the answer that the program gives today.
 - Commands have no input and no terminal to ask on. If the runner is killed, so is all that a running
   command has started. What a finished command leaves running is left alone, but its standard error
   is closed.
+- If nothing is reading the runner's standard error, it keeps about 1 MB for the reader. After that no
+  command starts, and those that print errors wait. Timeouts, the grace and signals still apply,
+  but the runner only exits once the reader has taken the rest, or has gone.
 - If the program can't be started, the sitting ends and the item stays as it was, or is uncertain if
   the system can't say that nothing ran. An item that's too long for a command line fails alone.
 - If the journal can't be written, nothing more starts, and an end that wasn't recorded is uncertain.

@@ -5,8 +5,10 @@ import time
 import ./failures
 import ./ledger { Counts, Event, Exit, Ledger, State }
 
+pub fn line(message: Str) -> LogLine { "batchrun: {system.unquoted_line(message)}" }
+
 // Prints a line on standard error, since standard output belongs to the commands.
-pub fn say(message: Str) { Log.line("batchrun: {system.unquoted_line(message)}") }
+pub fn say(message: Str) { Log.line(line(message)) }
 
 pub fn exit_text(exit: Exit) -> Text {
   match exit {

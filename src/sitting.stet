@@ -3,12 +3,13 @@ import children { Children }
 import exec
 import sockets { SignalQueue }
 import tasks
-import unix { SignalKind, Stderr }
+import unix { SignalKind }
 import ./failures
 import ./items { Template }
 import ./journal { Journal }
 import ./ledger { Ending, Exit }
 import ./messages { Finder }
+import ./outbox { Outbox }
 import ./report
 import ./retry
 import ./schedule { Schedule }
@@ -47,6 +48,9 @@ type Sitting {
   commands: Children<Text>,
   // The items that are running, each with its error message so far.
   running: Map<Text, Finder> = Map(),
+  outbox: Outbox,
+  // The items whose errors aren't being read, until the outbox has room.
+  paused: List<Text> = [],
   // Once this is set no command starts, and the loop only waits for those that are running.
   stop: Stop? = none,
   // When the time allowance ends.
@@ -91,6 +95,7 @@ pub fn run(take job: Journal, plan: Plan, began: MonotonicTime) -> (Stop, Journa
     journal: job,
     streak: Streak.new(plan.halt_after),
     commands: Children<Text>.new(0),
+    outbox: Outbox.new(if Exec.standard_stream(:error) is :ok(stream) { stream } else { none }),
     deadline,
     cutoff,
     progress_shown_at: Clock.monotonic(),
@@ -101,6 +106,7 @@ pub fn run(take job: Journal, plan: Plan, began: MonotonicTime) -> (Stop, Journa
   }
 
   sockets.receive_signals([:int, :term, :hup], signals => sitting.work(signals))
+  sitting.outbox.flush()
   stop = sitting.stop
     else if sitting.schedule.next_due() is none { :finished } else { :out_of_time }
   (stop, take sitting.journal)
@@ -113,8 +119,7 @@ spec fn Sitting.heeds_streak(self) -> Bool {
 
 fn Sitting.work(edit self, signals: SignalQueue) {
   // A print that waits for its reader would keep commands from being stopped in time.
-  claim never uses Stderr
-  claim never uses Log except [Journal.record]
+  claim never uses Log except [Journal.record, Outbox.send]
   claim never uses Console
   claim never uses Stdout
 
@@ -186,7 +191,7 @@ fn Sitting.start_next(edit self, signals: SignalQueue) {
 
   @check_for_signal(signals)
   now = Clock.monotonic()
-  if not @may_start(now) { return }
+  if @outbox.is_full() or not @may_start(now) { return }
   item = @schedule.take_due(now) else return
   @start(item, signals) catch problem { @stop_for(:cannot_record(problem)) }
 }
@@ -292,21 +297,31 @@ fn Sitting.handle_signal(edit self, signal: SignalKind) {
   now = Clock.monotonic()
   @cutoff = min(cutoff, if is_repeat { now } else { now + @plan.grace })
   if not is_repeat and not @running.is_empty() {
-    report.say("waiting for {@running.size} running. Ctrl-C now would leave them uncertain")
+    @outbox.say("waiting for {@running.size} running. Ctrl-C now would leave them uncertain")
   }
 }
 
 fn Sitting.show_progress(edit self) {
   if Clock.monotonic() - @progress_shown_at < progress_interval { return }
-  report.say("so far, {report.summary(@journal.ledger.counts())}")
+  @outbox.say("so far, {report.summary(@journal.ledger.counts())}")
   @progress_shown_at = Clock.monotonic()
 }
 
 fn Sitting.wait(edit self, signals: SignalQueue, next_start: MonotonicTime?) {
   far_off = MonotonicTime.distant_future()
-  patience = min(next_start else far_off, @cutoff else far_off) - Clock.monotonic()
-  (_, received) = tasks.race(() => @commands.wait(), () => signals.next(wait: max(patience, 0s)))
+
+  // A start that's held back by a full outbox can only wait until the deadline.
+  start_at = if @outbox.is_full() { next_start.map(_ => @deadline) } else { next_start }
+  patience = max(min(start_at else far_off, @cutoff else far_off) - Clock.monotonic(), 0s)
+  (_, _, received) =
+    tasks.race(() => @commands.wait(), () => @outbox.wait(), () => signals.next(wait: patience))
   if received is some(signal) { @handle_signal(signal) }
+
+  @outbox.send()
+  if not @outbox.is_full() {
+    for item in replace(edit @paused, []) { @commands.pause(item, :error, false) }
+  }
+
   @handle_events()
 }
 
@@ -332,7 +347,12 @@ fn Sitting.handle_events(edit self) {
 
     match event {
       :error(item, chunk) => {
-        _ = Stderr.write(chunk)  // The work goes on if the terminal has gone away.
+        @outbox.add(chunk)
+        if @outbox.is_full() {
+          @commands.pause(item, :error, true)
+          @paused.push(item)
+        }
+
         edit finder = @running.get(item) else panic("only a running command has events")
         finder.add(chunk)
       }
@@ -394,7 +414,7 @@ fn Sitting.finish(edit self, item: Str, status: exec.ExitStatus) {
   earlier_failure = failures.kind_of(@journal.ledger, item)
   will_retry = @plan.policy.will_retry(ending, @journal.ledger.entry(item).attempts)
   @journal.record(:ended(item, ending, will_retry)) catch problem {
-    report.say("{item}: {report.exit_text(ending.exit)}, but that couldn't be recorded")
+    @outbox.say("{item}: {report.exit_text(ending.exit)}, but that couldn't be recorded")
     @stop_for(:cannot_record(problem))
     return
   }
@@ -409,7 +429,7 @@ fn Sitting.finish(edit self, item: Str, status: exec.ExitStatus) {
   if @streak.is_too_long() and @schedule.next_due() is not none { @stop_for(:halted) }
   if ending.exit is :code(0) | :not_started { return }
   verdict = if wait is some(delay) { "retry in {delay}" } else { @journal.ledger.state(item).name }
-  report.say("{item}: {verdict} ({report.exit_text(ending.exit)})")
+  @outbox.say("{item}: {verdict} ({report.exit_text(ending.exit)})")
 }
 
 // The statuses after which std/exec promises that no command ran.

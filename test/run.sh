@@ -86,3 +86,16 @@ cat <&3 > paged.err
 wait $! || [ $? = 1 ]
 expect_text paged.err 'a: uncertain (timed out)'
 [ "$(tr -cd '\0' < paged.err | wc -c)" = 200000 ] || { echo 'some errors were lost'; exit 1; }
+
+# Such a reader holds back commands with a lot to say, and loses nothing.
+printf 'a\nb\n' > two
+"$PROGRAM" run loud two -j 2 -- sh -c 'head -c 5000000 /dev/zero >&2; touch "$1.said"' sh 2> pager &
+exec 3< pager
+sleep 1
+[ ! -e a.said ] && [ ! -e b.said ] || { echo 'errors are kept without a limit'; exit 1; }
+[ "$(tr -cd '\0' <&3 | wc -c)" = 10000000 ] || { echo 'some errors were lost'; exit 1; }
+wait $!
+
+# Output and errors that go to one file don't overwrite each other.
+"$PROGRAM" run shared two -- sh -c 'echo "out $1"; echo "err $1" >&2' sh > both 2>&1
+[ "$(grep -c '^out [ab]$\|^err [ab]$\|^batchrun: 2 done\|^journal: ' both)" = 6 ] || { cat both; exit 1; }
