@@ -608,6 +608,15 @@ test "a long sitting shows its progress, and a changed command is pointed out" {
   })
 }
 
+test "a changed command is pointed out whatever became of the items" {
+  with_list("a", () => {
+    Exec.register("work", each(Script {}, Script { code: 1 }, Script { code: 137 }))
+    expect not sit(each("", "--for 0s")).stderr.contains("the command has changed")
+    write_file("list", each("a", "b"))
+    expect run_command("run job list -- work --fixed").stderr.contains("the command has changed")
+  })
+}
+
 test "when the disk fails, nothing more starts, and an end that wasn't recorded is uncertain" {
   with_list("a b c", () => {
     runner = start_command("run job list -- work")
