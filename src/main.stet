@@ -159,8 +159,8 @@ fn run(folder: Path, list: cli.FileOrDash, template: items.Template, options: Ru
   if listed != job.ledger.listed.keys() { job.record(:listed(listed)) }
   if template != job.ledger.template {
     // This may be a mended script, or it may be the wrong job's folder.
-    if job.ledger.counts().done > 0 {
-      report.say("the command has changed, but the items that are done won't run again")
+    if not job.ledger.template.is_empty() {
+      report.say("the command has changed, but done and failed items only run again after `redo`")
     }
 
     job.record(:command(template))
