@@ -632,6 +632,17 @@ test "when the disk fails, nothing more starts, and an end that wasn't recorded 
 
 test "a power cut doesn't undo what a report has said" {
   with_list("a b", () => {
+    // If a runner is killed during a sync, the next one copies the log to its second file.
+    if each(false, true) {
+      killed = start_command("run job - -- work", piped_input: "other")
+      wait(500ms)
+      set_disk_fault(:slow(1m))
+      wait(1s)
+      killed.signal(:kill)
+      set_disk_fault(:ok)
+      expect killed.wait_for_exit(2m) == 137
+    }
+
     _ = start_command("run job list -- work")
     wait(500ms)
     set_disk_fault(:slow(1m))
