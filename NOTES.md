@@ -11,6 +11,16 @@ The spec leaves these open. Each has the answer that the program gives today.
   even if it was one of the failures that halted a sitting.
 - **Does "safe to repeat" stay with the job?** No. Each sitting has to declare it, so a declaration
   can't outlive the script that it was made for.
+- **Should retries that fail as before count toward a halt?** They don't, so that a few bad items
+  can't halt the end of a job. But an outage then uses up attempts. With 100 items waiting to be
+  retried, all 100 fail for good with no halt. If each failure takes longer than `--delay`, most of
+  the 20 that halt a sitting have failed for good by then. `redo` brings them back.
+- **What if the clock is set back to before an item's last attempt?** Its retry is due at once in
+  the next sitting, which bends rule 6. It could wait one whole delay instead.
+- **Should quoted text tell failures apart?** It doesn't, so `{"error":"busy"}` and
+  `{"error":"gone"}` make one group, which `--like` takes whole. So do `status=503` and `status=404`.
+- **Is an empty list a mistake?** No. If the program that feeds `-` dies, `run` takes what it got,
+  and exits with 0 once that's done. Nothing that's known about other items is lost.
 
 ## Rules that must always hold
 1. An item that's done, or has failed for good, never runs again unless I ask.
@@ -27,8 +37,8 @@ The spec leaves these open. Each has the answer that the program gives today.
   the CR of CR LF are dropped. Other spaces are part of an item.
 - Untried items run in the list's order. A retry that's due goes ahead of them.
 - An item's delay and its count of attempts carry over between sittings, and an interruption counts
-  as an attempt. If the clock is earlier than the item's last attempt, the retry is due at once.
-  An attempt that lost its runner starts its delay at the next `run`, `redo` or `mark-done`.
+  as an attempt. An attempt that lost its runner starts its delay at the next `run`, `redo` or
+  `mark-done`.
 - The allowance counts from when `run` is started, so it includes any wait for the list.
 - A sitting ends early, with exit code 3, if all that's left is due after its allowance.
 - If the sitting ends while an attempt is being saved, its command doesn't start. The item's history
@@ -38,14 +48,15 @@ The spec leaves these open. Each has the answer that the program gives today.
 - Commands have no input and no terminal to ask on. If the runner is killed, so is all that a running
   command has started. What a finished command leaves running is left alone, but its standard error
   is closed.
-- If nothing is reading the runner's standard error, it keeps about 1 MB for the reader. After that no
-  command starts, and those that print errors wait. Timeouts, the grace and signals still apply,
+- If nothing is reading the runner's standard error, it keeps about 1 MB for the reader. After that
+  no command starts, and those that print errors wait. Timeouts, the grace and signals still apply,
   but the runner only exits once the reader has taken the rest, or has gone.
 - If the program can't be started, the sitting ends and the item stays as it was, or is uncertain if
   the system can't say that nothing ran. An item that's too long for a command line fails alone.
 - If the journal can't be written, nothing more starts, and an end that wasn't recorded is uncertain.
-- A damaged journal is refused. So is one that's shorter than when a `run`, `redo` or `mark-done` last
-  ended, until the user removes the job's file history-length.
+- A damaged journal is refused. So is one that's shorter than when a `run`, `redo` or `mark-done`
+  last ended, until the user removes the job's file history-length. If the end of what a killed
+  runner wrote is lost, that looks like the kill itself, and those items may run again.
 - A failure's message is the last line of standard error that isn't indented or a trailer such as
   `note: …`, cut to 1,000 bytes. `--retry-text` looks only there, and ignores ASCII case.
 - Failures are similar if they have the same exit, and the same message apart from the item, quoted

@@ -22,9 +22,10 @@ Build it with `stet release -o out/batchrun`, and put out/ on your PATH. It's fo
     batchrun redo job --like 13        # makes all that failed as 13 did pending again
     batchrun mark-done job 23 33       # for items that you've checked or done by hand
 
-`job` is a folder that holds the journal. The list has one item on each line, and `-` reads it from
-standard input. You may reorder, extend or shorten it between sittings. The other commands go by the
-list that `run` was last given, and `--for 0s` takes in a new list without running anything.
+`job` is a folder that holds the journal, so copy or move it whole. The list has one item on each
+line, and `-` reads it from standard input. You may reorder, extend or shorten it between sittings.
+The other commands go by the list that `run` was last given, and `--for 0s` takes in a new list
+without running anything.
 
 Each `{}` in the command's arguments becomes the item. With no `{}`, the item is the last argument.
 There's no shell. If you need one, pass the item as an argument, as in `sh -c 'gzip -- "$1"' sh {}`,
@@ -82,22 +83,22 @@ system that starts commands, and take their answers as given.
 - After an attempt has been saved, the clock, the signals and the running commands are checked once
   more. The command doesn't start if time is up or a signal has come.
 - No command starts once `--halt-after` failures in a row have been recorded, and no sitting halts
-  before that. An item's first failure counts, and so does one with a different exit from its last, even a
-  timeout or a kill. Only a success starts the count again.
+  before that. An item's first failure counts, and so does one with a different exit from its last,
+  even a timeout or a kill. Only a success starts the count again.
 - A first signal cuts the time that commands have left to `--grace` at most. A later SIGTERM or
   SIGHUP changes nothing.
 
 ## What's only tested
 - That the ledger is read back from the journal correctly after kills, power cuts and disk faults,
-  and that two runners never share an item. These are tested in simulation, and
-  slow/fifty-thousand.sh takes 50,000 items through real kills.
+  that a damaged or shortened one is refused, and that two runners never share an item. These are
+  tested in simulation, and slow/fifty-thousand.sh takes 50,000 items through real kills.
 - That a sitting gets through all that it should, in the right order, and exits with the right code.
   Drawn series of sittings and requests are compared with two models. The one in src/model.tests
   has sittings that halt, run out of time, get a signal or lose their runner, with one command at a
   time. With several at a time, drawn sittings check that failures are noticed in time for a halt,
   and that a command which ends within its grace keeps its result. Signals and kills have examples.
 - That a delay carries over to the next sitting, and that commands are stopped when their timeout or
-  their grace is up.
+  their grace is up, even if nothing is reading the runner's errors.
 - Parsing the options and the list, that the command gets the right item, and that the reports print
   what the ledger holds.
 - Picking out a command's message, and which messages are similar. `failures` and `--like` go by
