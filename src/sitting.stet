@@ -308,20 +308,18 @@ fn Sitting.show_progress(edit self) {
 }
 
 fn Sitting.wait(edit self, signals: SignalQueue, next_start: MonotonicTime?) {
-  far_off = MonotonicTime.distant_future()
+  if not @outbox.is_full() {
+    for item in replace(edit @paused, []) { @commands.pause(item, :error, false) }
+  }
 
   // A start that's held back by a full outbox can only wait until the deadline.
+  far_off = MonotonicTime.distant_future()
   start_at = if @outbox.is_full() { next_start.map(_ => @deadline) } else { next_start }
   patience = max(min(start_at else far_off, @cutoff else far_off) - Clock.monotonic(), 0s)
   (_, _, received) =
     tasks.race(() => @commands.wait(), () => @outbox.wait(), () => signals.next(wait: patience))
   if received is some(signal) { @handle_signal(signal) }
-
   @outbox.send()
-  if not @outbox.is_full() {
-    for item in replace(edit @paused, []) { @commands.pause(item, :error, false) }
-  }
-
   @handle_events()
 }
 

@@ -96,6 +96,11 @@ sleep 1
 [ "$(tr -cd '\0' <&3 | wc -c)" = 10000000 ] || { echo 'some errors were lost'; exit 1; }
 wait $!
 
+# The work goes on if the reader leaves.
+"$PROGRAM" run left two -j 2 -- sh -c 'head -c 5000000 /dev/zero >&2' 2> pager &
+sleep 1 < pager
+wait $!
+
 # Output and errors that go to one file don't overwrite each other.
 "$PROGRAM" run shared two -- sh -c 'echo "out $1"; echo "err $1" >&2' sh > both 2>&1
 [ "$(grep -c '^out [ab]$\|^err [ab]$\|^batchrun: 2 done\|^journal: ' both)" = 6 ] || { cat both; exit 1; }
