@@ -97,6 +97,7 @@ sleep 1
 wait $!
 
 # The work goes on if the reader leaves.
+exec 3<&-
 "$PROGRAM" run left two -j 2 -- sh -c 'head -c 5000000 /dev/zero >&2' 2> pager &
 sleep 1 < pager
 wait $!
