@@ -3,20 +3,6 @@
 ## Open questions
 The spec leaves these open. Each has the answer that the program gives today.
 
-- **Which failures are temporary?** Only exit code 75, unless the user names others. Retrying every
-  failure by default would repeat the side effects of a script that failed halfway.
-- **What happens to a command that's running when the time allowance ends?** It gets a grace period
-  to finish, so a sitting can overrun by that much. After that it's stopped, and is uncertain.
-- **Is a failed item "finished"?** Yes. Like a done item, it runs again only when the user asks,
-  even if it was one of the failures that halted a sitting.
-- **Does "safe to repeat" stay with the job?** No. Each sitting has to declare it, so a declaration
-  can't outlive the script that it was made for.
-- **Should retries that fail as before count toward a halt?** They don't, so that a few bad items
-  can't halt the end of a job. But an outage then uses up attempts. With 100 items waiting to be
-  retried, all 100 fail for good with no halt. If each failure takes longer than `--delay`, most of
-  the 20 that halt a sitting have failed for good by then. `redo` brings them back.
-- **What if the clock is set back to before an item's last attempt?** Its retry is due at once in
-  the next sitting, which bends rule 6. It could wait one whole delay instead.
 - **Should quoted text tell failures apart?** It doesn't, so `{"error":"busy"}` and
   `{"error":"gone"}` make one group, which `--like` takes whole. So do `status=503` and `status=404`.
 - **Is an empty list a mistake?** No. If the program that feeds `-` dies, `run` takes what it got,
@@ -29,17 +15,22 @@ The spec leaves these open. Each has the answer that the program gives today.
 4. Nothing runs without a trace: an attempt is on the disk before its command starts, and an item is
    done only if its command succeeded or I said so.
 5. Reordering, extending or shortening my list loses nothing that's known about an item.
-6. A temporary failure is retried after delays that never shrink, and not forever.
+6. A temporary failure is retried after delays that never shrink, and not forever. The one exception
+   is that if the clock was set back to before an item's last attempt, its retry is due at once.
 7. No command starts once my time is up, or once everything has started failing.
 
 ## Other rules
 - A list has to be UTF-8 with no NUL bytes, or it's refused whole. Blank lines, a byte-order mark and
   the CR of CR LF are dropped. Other spaces are part of an item.
+- Only exit code 75 is temporary, unless the user names others.
+- A failed item is finished, even if it was one of the failures that halted a sitting.
+- "Safe to repeat" has to be declared in each sitting, and doesn't stay with the job.
 - Untried items run in the list's order. A retry that's due goes ahead of them.
 - An item's delay and its count of attempts carry over between sittings, and an interruption counts
   as an attempt. An attempt that lost its runner starts its delay at the next `run`, `redo` or
   `mark-done`.
 - The allowance counts from when `run` is started, so it includes any wait for the list.
+- Running commands get the grace period when the allowance ends, so a sitting can overrun.
 - A sitting ends early, with exit code 3, if all that's left is due after its allowance.
 - If the sitting ends while an attempt is being saved, its command doesn't start. The item's history
   shows that, and it doesn't count as an attempt.

@@ -42,6 +42,11 @@ When the time given by `--for` is up, or at Ctrl-C, SIGTERM or SIGHUP, nothing m
 commands get 30 seconds to finish (`--grace`), or until a second Ctrl-C, and are then stopped. A
 sitting also halts once 20 items fail in a row (`--halt-after`).
 
+A retry that fails as it did before doesn't count toward a halt, so **an outage can use up the
+attempts of items that are waiting to be retried**, and leave them failed. Once it's over, find their
+group with `failures`, and bring them back with `batchrun redo job --like ITEM`, where ITEM is any
+one of them. They get a fresh count of attempts in the next `run`.
+
 | `run` exits with | When |
 |-|-|
 | 0 | every item is done |
@@ -77,7 +82,7 @@ system that starts commands, and take their answers as given.
   and the item has attempts left. An uncertain item is scheduled only while it has attempts left.
 - Delays double up to their limit. When a command ends, any retry of it is scheduled a whole delay
   later, and only items that are due are started. The schedule gives out an item whenever one is
-  due.
+  due. If the clock was set back to before an item's last attempt, none of its delay is left.
 
 **Stopping**
 - After an attempt has been saved, the clock, the signals and the running commands are checked once

@@ -532,6 +532,27 @@ test "the retries of a few bad items don't halt the end of a job" {
   })
 }
 
+test "retries that an outage used up are brought back by redo" {
+  with_list("a b c", () => {
+    for item in ["a", "b", "c"] { fail_with(item, "service down", code: 75) }
+    expect sit("--for 5s").exit_code == 3
+    expect sit("--halt-after 2").exit_code == 1
+    expect_counts(failed: 3)
+    expect run_command("redo job --like b").stdout == "3 items will run in the next sitting\n"
+    for item in ["a", "b", "c"] { Exec.register("work", Script {}, [item]) }
+    expect sit().exit_code == 0
+  })
+}
+
+test "a retry is due at once if the clock was set back to before its last attempt" {
+  with_list("a", () => {
+    Exec.register_once("work", Script { code: 75 })
+    expect sit("--for 5s").exit_code == 3
+    move_clock(-1h)
+    expect sit("--for 5s").exit_code == 0 and worked_on() == "a a"
+  })
+}
+
 test "the user can redo a group of failures, or a done item" {
   with_list("a b c d", () => {
     for item in ["a", "c"] { fail_with(item, "token expired at 12:0{item.size}") }
