@@ -133,6 +133,15 @@ test "mistakes on the command line" {
   })
 }
 
+test "an empty list from a query that died isn't taken for a finished job" {
+  with_list("a b", () => {
+    expect sit("--for 0s").exit_code == 3
+    expect run_command("run job - -- work", input: "")
+      == CommandResult { exit_code: 2, stderr: "batchrun: -: the list is empty\n" }
+    expect_counts(pending: 2)
+  })
+}
+
 test "a temporary failure is retried after growing delays, while other items run" {
   with_list("a b", () => {
     for _ in 0..3 { Exec.register_once("work", Script { code: 75 }, ["a"]) }
