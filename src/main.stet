@@ -153,6 +153,19 @@ fn run(folder: Path, list: cli.FileOrDash, template: items.Template, options: Ru
       and any read_list(_) returned wanted { given.ledger.listed.keys() == wanted }
   }
 
+  // The job isn't touched, or created, until a list with some items in it has been read.
+  claim before journal.open(_) {
+    any read_list(_) returned wanted { not wanted.is_empty() }
+  }
+
+  claim never uses files except [
+    read_list,
+    journal.open,
+    journal.Journal.record,
+    sitting.run,
+    close,
+  ]
+
   began = Clock.monotonic()  // The list may be slow to come down a pipe.
   listed = read_list(list)
   var job = journal.open(folder)

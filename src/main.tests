@@ -142,6 +142,34 @@ test "an empty list from a query that died isn't taken for a finished job" {
   })
 }
 
+const job_files: List<Text> = ["job/history.0", "job/history.1", "job/history-length"]
+
+test "a refused list changes nothing, and runs nothing" {
+  with_list("a b", () => {
+    // The job is missing, has been closed, or has an attempt that lost its runner.
+    runs_for: Duration? = each(none, 1m, 500ms)
+    if runs_for is some(time) {
+      runner = start_command("run job list -- work")
+      if runner.wait_for_exit(time) is none { runner.signal(:kill) }
+    }
+
+    (files, runs) = (job_files.map(path => read_file_bytes(path)), worked_on())
+    (list, problem) = each(
+      ("", "the list is empty"),
+      ("\n \t\r\n", "the list is empty"),
+      ("\u{FEFF}", "the list is empty"),
+      ("\u{FEFF}\r\n  \n\n", "the list is empty"),
+      ("c\n\u{0}", "line 2 has a NUL byte"),
+    )
+
+    write_file("list", list)
+    source = each("list", "-")
+    expect run_command("run job {source} {each("", "--for 0s")} -- work --changed", input: list)
+      == CommandResult { exit_code: 2, stderr: "batchrun: {source}: {problem}\n" }
+    expect job_files.map(path => read_file_bytes(path)) == files and worked_on() == runs
+  })
+}
+
 test "a temporary failure is retried after growing delays, while other items run" {
   with_list("a b", () => {
     for _ in 0..3 { Exec.register_once("work", Script { code: 75 }, ["a"]) }
