@@ -5,8 +5,6 @@ The spec leaves these open. Each has the answer that the program gives today.
 
 - **Should quoted text tell failures apart?** It doesn't, so `{"error":"busy"}` and
   `{"error":"gone"}` make one group, which `--like` takes whole. So do `status=503` and `status=404`.
-- **Is an empty list a mistake?** No. If the program that feeds `-` dies, `run` takes what it got,
-  and exits with 0 once that's done. Nothing that's known about other items is lost.
 
 ## Rules that must always hold
 1. An item that's done, or has failed for good, never runs again unless I ask.
@@ -18,6 +16,7 @@ The spec leaves these open. Each has the answer that the program gives today.
 6. A temporary failure is retried after delays that never shrink, and not forever. The one exception
    is that if the clock was set back to before an item's last attempt, its retry is due at once.
 7. No command starts once my time is up, or once everything has started failing.
+8. A list that's refused, as an empty one always is, changes nothing and runs nothing.
 
 ## Other rules
 - A list has to be UTF-8 with no NUL bytes, or it's refused whole. Blank lines, a byte-order mark and

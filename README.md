@@ -27,6 +27,10 @@ line, and `-` reads it from standard input. You may reorder, extend or shorten i
 The other commands go by the list that `run` was last given, and `--for 0s` takes in a new list
 without running anything.
 
+A list with no items is refused, and the job stays exactly as it was. But a list that was cut off
+partway, as when the program that feeds `-` dies, can't be told from one that you shortened. If that
+matters, save the list to a file first: `query > ids && batchrun run job ids -- ./process`.
+
 Each `{}` in the command's arguments becomes the item. With no `{}`, the item is the last argument.
 There's no shell. If you need one, pass the item as an argument, as in `sh -c 'gzip -- "$1"' sh {}`,
 and never put `{}` inside the script. The commands' output and errors are passed on.
@@ -74,6 +78,7 @@ system that starts commands, and take their answers as given.
 **The list and the options**
 - A sitting's ledger has the distinct items that were read from the list, and its done, pending,
   failed and uncertain items add up to those. A new list changes nothing that's known about any item.
+- `run` opens or creates the job only once it has read a list with some items in it.
 - Each of `run`'s options, once parsed, reaches the sitting unchanged.
 
 **Retries**

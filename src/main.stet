@@ -120,7 +120,7 @@ fn RunOptions.plan(self, template: items.Template) -> sitting.Plan {
 
 // Returns each item once, where it first appears.
 fn read_list(list: cli.FileOrDash) -> List<Text> {
-  claim if succeeds { result.all_distinct(item => item) }
+  claim if succeeds { not result.is_empty() and result.all_distinct(item => item) }
   claim if succeeds {
     any items.parse(_) returned parsed {
       every item: Text { result.has(item) == parsed.has(item) }
@@ -135,6 +135,8 @@ fn read_list(list: cli.FileOrDash) -> List<Text> {
     fail Trouble { message: "{list.text()}: line {e.line_number} {e.problem}" }
   }
 
+  // This is what comes down a pipe whose writer died, and it mustn't pass for a finished job.
+  if lines.is_empty() { fail Trouble { message: "{list.text()}: the list is empty" } }
   Set.of(lines).into_list()
 }
 

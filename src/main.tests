@@ -832,7 +832,7 @@ test "any series of sittings and requests agrees with a plain model" (steps: Ste
     for step in steps {
       match step {
         :sit(listed, is_safe) => {
-          list = listed
+          if not listed.is_empty() { list = listed }
           write_file("list", listed.map(item => item.name).join("\n"))
           _ = sit(
             "-j 2 --attempts 2 --delay 1s --timeout 2s {if is_safe { "--safe-to-repeat" } else { "" }}"
@@ -890,6 +890,7 @@ fn play(sitting: Sitting) -> End {
   match runner.wait_for_exit(10m) else panic("the sitting never ended") {
     0 => :all_done
     1 => :some_set_aside
+    2 if runner.stderr().contains("the list is empty") => :refused
     3 => :out_of_time
     4 => :halted
     137 => :died
@@ -916,7 +917,6 @@ fn check_turns(turns: Turns) -> List<End> {
       // Each turn has its own second of every ten, so its times never tie with an earlier one's.
       now = ((Clock.now() - origin).seconds() + 1).round_up(10) + index
       wait(origin + Duration.from_seconds(now) - Clock.now())
-      job.open(now)
 
       earlier_starts = worked_on().words().count()
       match turn {
@@ -933,6 +933,7 @@ fn check_turns(turns: Turns) -> List<End> {
             ("mark-done", "done")
           }
 
+          job.open(now)
           expect (run_command("{command} job {item.name}").exit_code == 0) == job.listed.has(item)
           if job.listed.has(item) { job.reset(item, state) }
         }
@@ -1000,7 +1001,7 @@ fn watch(crowd: Crowd) -> List<Seen> {
     Exec.register("work", Script { code: if work.is_failure { 1 } else { 0 }, steps }, ["{at}"])
   }
 
-  expect sit("--for 0s").exit_code is 0 | 3
+  expect sit("--for 0s").exit_code == if crowd.works.is_empty() { 2 } else { 3 }
   answer_polls_at_once()
   set_disk_fault(:slow(Duration.from_seconds(crowd.sync)), optional: true)
   began = Clock.now()
@@ -1027,6 +1028,11 @@ fn watch(crowd: Crowd) -> List<Seen> {
 fn check_crowd(crowd: Crowd) {
   with_list("", () => {
     seen = watch(crowd)
+    if crowd.works.is_empty() {
+      expect worked_on() == "" and run_command("status job").stderr.contains("there's no job")
+      return
+    }
+
     (done, failed) = (items_that_are("done"), items_that_are("failed"))
     for at, command in seen {
       // A command that ended before its grace did is recorded as it ended.

@@ -91,11 +91,13 @@ table work(item: Item, is_outage: Bool) -> (Outcome, Int) {
   :hanging | _    => (:timed_out, timeout)
 }
 
-pub type End = all_done | some_set_aside | out_of_time | halted | terminated | died
+pub type End = all_done | some_set_aside | out_of_time | halted | terminated | died | refused
 
 // Returns the items that the sitting starts, and how it ends. Retries that are all due may go in
 // any order, so among those it follows `seen`, which is what the program started.
 pub fn Job.sit(edit self, sitting: Sitting, began: Int, seen: [Item]) -> (List<Item>, End) {
+  if sitting.listed.is_empty() { return ([], :refused) }
+  @open(began)
   @listed = Set.of(sitting.listed).into_list()
   (cause, cut_at) = match sitting.cut {
     some((given, tick)) => (given, began + cut_time(tick))
