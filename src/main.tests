@@ -440,6 +440,49 @@ test "an item that's a word of the message by chance stays in its group" {
   })
 }
 
+test "structured errors are told apart by the fields that say what went wrong" {
+  with_list("ann bo cy di ed flo gus hal ivy jo kim lee", () => {
+    fail_with("ann", `{"error":"rate limited","id":17,"user":"ann"}`)
+    fail_with("bo", `{"error":"account closed","id":18,"user":"bo"}`)
+    fail_with("cy", `{"error":"rate limited","id":2041,"user":"Cyrus"}`)
+    fail_with("di", "request failed status=503 took=12ms")
+    fail_with("ed", "request failed status=404 took=12ms")
+    fail_with("flo", "request failed status=503 took=340ms")
+    fail_with("gus", `level=error msg="no account for gus after 3 tries" host="east"`)
+    fail_with("hal", `level=error msg="no account for hal after 12 tries" host="west"`)
+    fail_with("ivy", `level=error msg="connection refused" host="east"`)
+    fail_with("jo", `error: "red" is unknown`)
+    fail_with("kim", `error: "blue" is unknown`)
+    expect sit().exit_code == 1
+    for (example, group) in [("ann", "ann\ncy\n"), ("di", "di\nflo\n"), ("jo", "jo\nkim\n")] {
+      expect run_command("list job --like {example}").stdout == group
+    }
+
+    expect run_command("failures job").stdout.lines().filter(line => not line.starts_with(" ")) == [
+      `2 failed: exit code 1: {"error":"rate limited","*":*,"*":*}`,
+      `2 failed: exit code 1: request failed status=503 took=*`,
+      `2 failed: exit code 1: level=error msg="no account for * after * tries" host=*`,
+      `2 failed: exit code 1: error: "*" is unknown`,
+      `1 failed: exit code 1: {"error":"account closed","*":*,"*":*}`,
+      `1 failed: exit code 1: request failed status=404 took=*`,
+      `1 failed: exit code 1: level=error msg="connection refused" host=*`,
+    ]
+
+    expect run_command("redo job --like gus").stdout == "2 items will run in the next sitting\n"
+    expect_counts(done: 1, pending: 2, failed: 9)
+  })
+}
+
+test "a retry counts toward a halt only if a field that says what went wrong has changed" {
+  with_list("a b c", () => {
+    for item in ["a", "b", "c"] { fail_with(item, `{"error":"busy","id":1}`, code: 75) }
+    expect sit("--for 5s").exit_code == 3
+    (message, exit_code) = each((`{"error":"gone","id":1}`, 4), (`{"error":"busy","id":"x"}`, 1))
+    for item in ["a", "b", "c"] { fail_with(item, message, code: 75) }
+    expect sit("--halt-after 2").exit_code == exit_code
+  })
+}
+
 test "a failure can be temporary by its message" {
   with_list("a b", () => {
     fail_with("a", "Connection Reset by peer")
