@@ -44,3 +44,111 @@ test "error codes tell failures apart, even where they're items too" {
   expect grouped([("404", "HTTP 404"), ("503", "HTTP 503"), ("1", "HTTP 404"), ("2", "HTTP 503")])
     == [["404", "1"], ["503", "2"]]
 }
+
+// The ways in which a script might print a service's answer.
+table Format  | start: Str         | quote: Str | colon: Str | comma: Str | end: Str {
+  json        | `{`                | `"`        | ":"        | ","        | `}`
+  nested      | `{"error":{"a":[{` | `"`        | ":"        | ","        | `}]}}`
+  python      | `Failed: {`        | "'"        | ": "       | ", "       | `}`
+  quoted_json | `got '{`           | `"`        | ":"        | ","        | `}' back`
+  logfmt      | "failed "          | `"`        | "="        | " "        | ""
+  call        | "Failed("          | "'"        | "="        | ","        | ")."
+  query       | "failed?"          | `"`        | "="        | "&"        | ""
+}
+
+type TellingName = code | detail | errno | error | http | message | msg | reason | status
+type OtherName = id | user | error_id | zip_code | statuses
+
+// Each of these is a different failure.
+type Cause = code_404 | code_503 | code_7 | busy | gone | no_user | no_host | http_404 | http_503
+
+// What varies between failures of one kind.
+type Noise =
+  | number(Int)
+  | fraction(u8)
+  | numbers(List<u8>)
+  | item
+  | words(List<Word>)
+  | quoted_field
+  | odd_text
+
+// The last four are words of the messages too.
+const item_names: List<Text> = [
+  "ann",
+  "My File.txt",
+  "o'neil",
+  `a"b\c`,
+  "x?status=1",
+  "404",
+  "7",
+  "error",
+  "status",
+]
+
+type ItemName = Int where 0 <= it <= 8
+
+data Shape {
+  format: Format,
+  name: TellingName,
+  is_upper: Bool,
+  before: OtherName,
+  after: OtherName,
+}
+
+data Failure { cause: Cause, before: Noise, after: Noise, inside: u8, quotes_code: Bool }
+
+fn Format.quoted(self, text: Str) -> Text {
+  "{@quote}{text.replace(`\`, `\\`).replace(@quote, `\` + @quote)}{@quote}"
+}
+
+fn Format.field(self, name: Str, value: Str) -> Text {
+  if @colon == "=" { "{name}={value}" } else { "{@quoted(name)}{@colon}{value}" }
+}
+
+fn Format.noise(self, noise: Noise, item: Str) -> Text {
+  match noise {
+    :number(number) => "{number}"
+    :fraction(number) => "0.{number}e-3"
+    :numbers(numbers) => "[{numbers.map(number => "{number}").join(", ")}]"
+    :item => @quoted(item)
+    :words(words) => @quoted(words.map(at => copy vocabulary[at]).join(" "))
+    :quoted_field => @quoted(`status=500 {"error":"no"}`)
+    :odd_text => @quoted(`a" b}, \`)
+  }
+}
+
+fn Shape.message(self, failure: Failure, item: Str) -> Text {
+  code_quote = if failure.quotes_code { @format.quote } else { "" }
+  inner = vocabulary[Int(failure.inside) % vocabulary.size]
+  value: Text = match failure.cause {
+    :code_404 | :code_503 | :code_7 =>
+      "{code_quote}{failure.cause.name.trim_prefix("code_")}{code_quote}"
+    :busy | :gone => @format.quoted(failure.cause.name)
+    :no_user => @format.quoted("no user {item} after {failure.inside} tries")
+    :no_host => @format.quoted("no host \"{inner} {inner}\" at /{inner}")
+    :http_404 | :http_503 => @format.quoted("HTTP {failure.cause.name.trim_prefix("http_")}")
+  }
+
+  fields = [
+    @format.field(@before.name, @format.noise(failure.before, item)),
+    @format.field(if @is_upper { @name.name.upper_ascii() } else { "{@name.name}" }, value),
+    @format.field(@after.name, @format.noise(failure.after, item)),
+  ]
+
+  "{@format.start}{fields.join(@format.comma)}{@format.end}"
+}
+
+test "failures with fields are in one group if, and only if, they have one cause" (
+  shape: Shape,
+  failures: List<(ItemName, Failure)>,
+) {
+  by_item = Map.of(failures, ((at, failure)) => (copy item_names[at], copy failure))
+  found = grouped(by_item.map((item, failure) => (copy item, shape.message(failure, item))))
+  for _, failure in by_item {
+    expect found.has(by_item.filter_map((other, its) => if its.cause == failure.cause {
+      other
+    } else {
+      none
+    }))
+  }
+}
