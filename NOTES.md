@@ -1,10 +1,14 @@
 # Notes
 
 ## Open questions
-The spec leaves these open. Each has the answer that the program gives today.
+The rule on fields leaves these open. Each has the answer that the program gives today.
 
-- **Should quoted text tell failures apart?** It doesn't, so `{"error":"busy"}` and
-  `{"error":"gone"}` make one group, which `--like` takes whole. So do `status=503` and `status=404`.
+- **Does a field count inside quoted text?** It does if the quotation stands alone or is the value of
+  a field that counts, as in `got '{"error":"busy"}'`, since a field may be anywhere. It doesn't in
+  another field's value, so `body="status=503"` and `body="status=404"` make one group.
+- **What if a field's code is also the item?** It counts as a code, so the items 7 and 8 make two
+  groups if they fail with `error=7` and `error=8`. Otherwise `status=404` and `status=503` could
+  make one.
 
 ## Rules that must always hold
 1. An item that's done, or has failed for good, never runs again unless I ask.
@@ -17,6 +21,9 @@ The spec leaves these open. Each has the answer that the program gives today.
    is that if the clock was set back to before an item's last attempt, its retry is due at once.
 7. No command starts once my time is up, or once everything has started failing.
 8. A list that's refused, as an empty one always is, changes nothing and runs nothing.
+9. Failures whose fields differ in a word or code that counts are never in one group.
+10. Failures that differ only in the item, or in another field's number or quoted text, are in one
+    group.
 
 ## Other rules
 - A list has to be UTF-8 with no NUL bytes, or it's refused whole. Blank lines, a byte-order mark and
@@ -49,10 +56,12 @@ The spec leaves these open. Each has the answer that the program gives today.
   runner wrote is lost, that looks like the kill itself, and those items may run again.
 - A failure's message is the last line of standard error that isn't indented or a trailer such as
   `note: …`, cut to 1,000 bytes. `--retry-text` looks only there, and ignores ASCII case.
-- Failures are similar if they have the same exit, and the same message apart from the item, quoted
-  text and words with a digit, `/` or `@`. A code such as the one in `HTTP 503` does tell them apart.
-  Where the item could be in a message by chance, the reading that fits the most failures is taken.
-  If it's there more than four times, those count as all the item or all chance.
+- Where the item could be in a message by chance, the reading that fits the most failures is taken.
+  If it's there more than four times, outside of what's masked anyway, those count as all the item or
+  all chance.
+- A field's name is taken whole, so `error_code` and `http.status` are other fields. Their unquoted
+  words count, as in `level=warn`. A code may have a minus sign. Each text in a list such as
+  `"detail":["a","b"]` counts as a value, and a quoted value that's never closed runs to the end.
 - Toward a halt, each item counts once, and timeouts and kills count too. A retry that fails as it
   did before doesn't, nor does a command that the sitting stopped. A halt lets running commands
   finish, and is only reported if there was more to start.

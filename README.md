@@ -59,6 +59,28 @@ one of them. They get a fresh count of attempts in the next `run`.
 | 3 | time ran out, and there's more to do |
 | 4 | it halted, because everything was failing |
 
+## Which failures are similar
+`failures`, `--like` and the halt all go by one rule, also for failures that are already recorded.
+Failures are similar if they have the same exit, and the same message apart from the item, quoted
+text, and words with a digit, `/` or `@`. A code such as the one in `HTTP 503` does tell them apart,
+and so do some fields:
+
+- A field is `name=value`, or `"name":value` with either kind of quotes and any spaces after the
+  colon. It may be anywhere in the message, nested or not.
+- It says what went wrong if its name is code, detail, errno, error, http, message, msg, reason or
+  status, in any ASCII case. Its value then counts as a message's own words do, so the item, text
+  that's quoted again, and words with a digit, `/` or `@` still don't. But a value that's just a
+  number of up to three digits, quoted or not, is a code and does count.
+- Quoted text and numbers in other fields don't count, and nor does any other quoted text.
+
+A group's heading shows what counts, with a `*` for the rest. So
+`{"error":"rate limited","id":17}` is under `{"error":"rate limited","*":"*"}`.
+
+No rule can always know what quoted text means. `{"problem":"busy"}` and `{"problem":"gone"}` make
+one group, as do `error: "red" is unknown` and `error: "blue" is unknown`. A `\u00e9` escape makes a
+word with a digit, and only a message's first 1,000 bytes are kept. So check a group with
+`list --like` before you `redo` it.
+
 ## What's proved
 The proofs are about one run of the program. They stop where it calls the disk, the clock and the
 system that starts commands, and take their answers as given.
@@ -112,4 +134,5 @@ system that starts commands, and take their answers as given.
 - Parsing the options and the list, that the command gets the right item, and that the reports print
   what the ledger holds.
 - Picking out a command's message, and which messages are similar. `failures` and `--like` go by
-  that, and so does a halt when an item fails again with the same exit.
+  that, and so does a halt when an item fails again with the same exit. Messages with fields are
+  drawn in several formats, and have to be grouped by their cause alone.

@@ -72,7 +72,7 @@ type Noise =
   | quoted_field
   | odd_text
 
-// The last four are words of the messages too.
+// Some of these have to be escaped, and some are in the messages by chance.
 const item_names: List<Text> = [
   "ann",
   "My File.txt",
@@ -151,4 +151,10 @@ test "failures with fields are in one group if, and only if, they have one cause
       none
     }))
   }
+}
+
+test "the item's mentions in other fields don't keep it from its group" {
+  message = `{"error":"no data for ITEM","a":"ITEM","b":"ITEM","c":"ITEM"}`
+  failures: List<(Text, Text)> = ["de", "no"].map(item => ("{item}", message.replace("ITEM", item)))
+  expect grouped(failures) == [["de", "no"]]
 }

@@ -459,11 +459,11 @@ test "structured errors are told apart by the fields that say what went wrong" {
     }
 
     expect run_command("failures job").stdout.lines().filter(line => not line.starts_with(" ")) == [
-      `2 failed: exit code 1: {"error":"rate limited","*":*,"*":*}`,
+      `2 failed: exit code 1: {"error":"rate limited","*":"*","*":"*"}`,
       `2 failed: exit code 1: request failed status=503 took=*`,
       `2 failed: exit code 1: level=error msg="no account for * after * tries" host=*`,
       `2 failed: exit code 1: error: "*" is unknown`,
-      `1 failed: exit code 1: {"error":"account closed","*":*,"*":*}`,
+      `1 failed: exit code 1: {"error":"account closed","*":"*","*":"*"}`,
       `1 failed: exit code 1: request failed status=404 took=*`,
       `1 failed: exit code 1: level=error msg="connection refused" host=*`,
     ]

@@ -1,4 +1,5 @@
 // Finds a command's error message, and what similar messages have in common.
+import ./fields { is_in_word }
 
 const max_message_bytes = 1000
 
@@ -43,11 +44,17 @@ fn is_headline(line: Str) -> Bool {
 const mask = "*"
 
 // Returns the message with a * for each part that's likely to differ between failures of one kind:
-// the item, quoted text, and any word that has a digit, a slash or an @ in it.
+// the item, quoted text, and any word that has a digit, a slash or an @ in it. The value of a field
+// that says what went wrong is read as a message of its own, unless it's a code.
 pub fn pattern(message: Str, item: Str) -> Text {
-  // An item such as 503 may be in a message by chance, and a number is masked anyway.
-  masked = if item.to_u64() is none { mentions(message, item) } else { [] }
-  mask_details(mask_mentions(message, masked, item.size))
+  // An item such as 503 or "status" may be in a message by chance, and a number is masked anyway.
+  masked = if item.to_u64() is none and not fields.is_telling(item) {
+    mentions(message, item)
+  } else {
+    []
+  }
+
+  mask_details(mask_mentions(message, masked))
 }
 
 // Each mention doubles the number of patterns.
@@ -57,33 +64,128 @@ const max_doubtful_mentions = 4
 // "error 7" is the item 7. So this returns a pattern for each way to read it, with `pattern` first.
 pub fn possible_patterns(message: Str, item: Str) -> List<Text> {
   places = mentions(message, item)
-  var choices: List<List<Int>> = [[]]
-  if places.size > max_doubtful_mentions {
-    choices.push(places)
+  doubtful = if places.size > max_doubtful_mentions {
+    visible(message, places)
   } else {
-    for at in places { choices += choices.map(chosen => chosen + [at]) }
+    copy places
   }
 
+  var choices: List<List<Span>> = [[]]
+  if doubtful.size <= max_doubtful_mentions {
+    for place in doubtful { choices += choices.map(chosen => chosen + [place]) }
+  }
+
+  choices.push_unique(places)
   var patterns: List<Text> = [pattern(message, item)]
   for chosen in choices {
-    patterns.push_unique(mask_details(mask_mentions(message, chosen, item.size)))
+    patterns.push_unique(mask_details(mask_mentions(message, chosen)))
   }
 
   patterns
 }
 
+// Leaves out the mentions that are masked anyway, as in another field. Stops once there are too
+// many.
+fn visible(message: Str, places: [Span]) -> List<Span> {
+  plain = mask_details(message)
+  var found = List<Span>()
+  for place in places {
+    if mask_details(mask_mentions(message, [place])) != plain { found.push(place) }
+    if found.size > max_doubtful_mentions { break }
+  }
+
+  found
+}
+
 fn mask_details(text: Str) -> Text {
-  var words = List<Text>(), previous = ""
-  for word in mask_quotes(text).words() {
+  var masked = ""
+  for piece in pieces(text) {
+    masked.add(match piece {
+      :prose(prose) => mask_words(prose)
+      :field(field) => field
+    })
+  }
+
+  masked.words().list().join(" ")
+}
+
+// Fields that say what went wrong are kept apart, so that no digit in the same word hides them.
+type Piece = prose(Text) | field(Text)
+
+// Finds those fields, and masks the quoted text and the other fields' values in between.
+fn pieces(text: Str) -> List<Piece> {
+  var found = List<Piece>(), prose = List<u8>(), at = 0
+  while at < text.size {
+    if (telling_field(text, at) else quoted_fields(text, at)) is some((field, end)) {
+      found += [:prose(prose.utf8_lossy()), :field(field)]
+      prose.clear()
+      at = end
+      continue
+    }
+
+    closing = closing_quote(text, at)
+    prose.push(text[at])
+    if closing is some(end) {
+      prose.extend(mask)
+      prose.push(text[end])
+      at = end
+    }
+
+    at += 1
+
+    // A number and quoted text look the same here, since a field may hold either.
+    if closing is not none and text.get(at) is some(':') {
+      value_start = fields.skip_spaces(text, at + 1)
+      end = fields.skip_other_value(text, value_start) else continue
+      prose.extend("{text[at..value_start]}\"{mask}\"")
+      at = end
+    } else if text[at - 1] == '='
+        and (is_in_word(text, at - 2) or text.get(at - 2) is some('_' | '*')) {
+      at = fields.skip_other_value(text, at) else continue
+      prose.extend(mask)
+    }
+  }
+
+  found + [:prose(prose.utf8_lossy())]
+}
+
+// Returns the pattern of the field that starts here, if it says what went wrong, and its end.
+fn telling_field(text: Str, start: Int) -> (Text, Int)? {
+  head = try fields.telling_head(text, start)
+  value = fields.telling_value(text, head.end) else return (head.label, head.end)
+  shown =
+    value.texts.map(it => if fields.is_code(it) { copy it } else { mask_details(it) }).join(", ")
+
+  // Whether a value was quoted, and how, can depend on the item that's in it.
+  (if shown.has(' ') { "{head.label}\"{shown}\"" } else { head.label + shown }, value.end)
+}
+
+// The same for a quotation that's no field's value, and has such fields in it. The rest is dropped.
+fn quoted_fields(text: Str, start: Int) -> (Text, Int)? {
+  if is_in_word(text, start - 1) { return none }
+  quoted = try fields.quotation(text, start)
+  if not quoted.has_telling_head() { return none }
+  if not quoted.is_closed { return (text[start..start + 1], start + 1) }  // It's a stray quote.
+  inside = pieces(quoted.unescaped())
+    .filter_map(piece => if piece is :field(field) { field } else { none })
+  mark = text[start..start + 1]
+  ("{mark}{if inside.is_empty() { "{mask}" } else { inside.join(" ") }}{mark}", quoted.end)
+}
+
+// Keeps a space at either end, where a field may come next to it.
+fn mask_words(text: Str) -> Text {
+  var masked = "", previous = ""
+  for word in text.words() {
     core = word.trim_chars(punctuation)
     varies = core.bytes.any(byte => byte.is_digit() or byte is '/' | '@')
-    words.push(
+    if not masked.is_empty() or text[0].is_space() { masked.add(" ") }
+    masked.add(
       if varies and not is_error_code(previous, core) { word.replace(core, mask) } else { word }
     )
     previous = core.lower_ascii()
   }
 
-  words.join(" ")
+  if text.trim_end().size < text.size { masked + " " } else { masked }
 }
 
 const punctuation = ascii_set(".,:;!?()[]")
@@ -94,20 +196,25 @@ fn is_error_code(previous_word: Str, word: Str) -> Bool {
   code_labels.has(previous_word) and word.size <= 3 and word.to_u64() is not none
 }
 
-fn is_in_word(text: Str, at: Int) -> Bool {
-  text.get(at) is some(byte) and (byte.is_letter() or byte.is_digit() or byte >= 0x80)
-}
+data Span { start: Int, end: Int }
 
-// Returns each place where the item is in the message, and isn't part of a longer word.
-fn mentions(message: Str, item: Str) -> List<Int> {
-  var places = List<Int>(), at = 0
+// Returns each place where the item is in the message, and isn't part of a longer word. A field's
+// code is never the item, or status=404 and status=503 could be taken for one failure.
+fn mentions(message: Str, item: Str) -> List<Span> {
+  if item.is_empty() { return [] }
+  spellings = spellings_of(item)
+  var places = List<Span>(), at = 0, code = Span { start: 0, end: 0 }
   while at < message.size {
-    if not item.is_empty()
-        and message.bytes[at..].starts_with(item)
-        and not is_in_word(message, at - 1)
-        and not is_in_word(message, at + item.size) {
-      places.push(at)
-      at += item.size
+    if fields.code_of(message, at) is some((word, start)) {
+      code = Span { start, end: start + word.size }
+    }
+
+    if spellings.first_where(it => message.bytes[at..].starts_with(it)) is some(spelling)
+        and starts_word(message, at)
+        and not is_in_word(message, at + spelling.size)
+        and not (code.start <= at and at + spelling.size <= code.end) {
+      places.push(Span { start: at, end: at + spelling.size })
+      at += spelling.size
     } else {
       at += 1
     }
@@ -116,33 +223,31 @@ fn mentions(message: Str, item: Str) -> List<Int> {
   places
 }
 
-fn mask_mentions(message: Str, places: [Int], item_size: Int) -> Text {
+// Inside either kind of quotes, the item may be escaped.
+fn spellings_of(item: Str) -> List<Text> {
+  if item.find_in(escapable) is none { return [item] }
+  doubled = item.replace(`\`, `\\`)
+  [doubled.replace(`"`, `\"`), doubled.replace("'", `\'`), item]
+}
+
+const escapable = ascii_set(`\"'`)
+
+// The n of an escaped line break isn't part of the next word.
+fn starts_word(text: Str, at: Int) -> Bool {
+  not is_in_word(text, at - 1) or text.bytes[..at] is [.., '\\', 'n' | 'r' | 't']
+}
+
+fn mask_mentions(message: Str, places: [Span]) -> Text {
   var masked = "", from = 0
-  for at in places {
-    masked.add("{message[from..at]}{mask}")
-    from = at + item_size
+  for place in places {
+    masked.add("{message[from..place.start]}{mask}")
+    from = place.end
   }
 
   masked + message[from..]
 }
 
 // The apostrophe in "can't" neither opens nor closes a quotation.
-fn mask_quotes(message: Str) -> Text {
-  var masked = List<u8>(), at = 0
-  while at < message.size {
-    masked.push(message[at])
-    if closing_quote(message, at) is some(end) {
-      masked.extend(mask)
-      masked.push(message[end])
-      at = end
-    }
-
-    at += 1
-  }
-
-  masked.utf8_lossy()
-}
-
 fn closing_quote(message: Str, start: Int) -> Int? {
   quote = message[start]
   if quote is not '"' | '\'' or is_in_word(message, start - 1) { return none }

@@ -32,3 +32,80 @@ test pattern {
 test "any message has a pattern of one line" (message: Text, item: Text) {
   expect not pattern(message, item).contains("\n")
 }
+
+fn pattern_for_ann(message: Str) -> Text { pattern(message, "ann") }
+
+test pattern_for_ann {
+  // Where a field may be
+  `{"error":"no such customer","id":1002}`    => `{"error":"no such customer","*":"*"}`
+  `{"a":[{"id":1,"Error": {"CODE":503}}]}`    => `{"*":[{"*":"*","error":{"code":503}}]}`
+  `{'id': 5, 'reason': "can't find ann"}`     => `{'*': "*", "reason":"can't find *"}`
+  "id=17;path=/a/b;status=503;took=1s"        => "*;status=503;took=*"
+  "error_code=1 zip-code=2 statuses=3"        => "error_code=* zip-code=* statuses=*"
+  `got '{"error":"busy","user":"bo"}' back`   => `got '"error":busy' back`
+  `got "{\"error\":\"busy\"}"`                => `got ""error":busy"`
+  `got "{"error":"busy"}"`                    => `got ""error":busy"`
+  `a stray " and {"error":"busy"}`            => `a stray " and {"error":busy}`
+  `dir="C:\" status=503`                      => `dir="C:\" status=503`
+
+  // Codes
+  `code=7 code="7" code='007' errno=-2`       => "code=7 code=7 code=007 errno=-2"
+  "code=1234 code=1.5 code=5xx code=1/2"      => "code=* code=* code=* code=*"
+  "(status=503) status=503. status=503,again" => "(status=503) status=503. status=503,again"
+  "status=503:Unavailable"                    => "status=503:Unavailable"
+
+  // Inside a value
+  `msg="no \"red\" or 'blue' at /x for ann"`  => `msg="no "*" or '*' at * for *"`
+  `msg="no "red" here" host="east"`           => `msg="no "*" here" host=*`
+  `msg="HTTP 503, 404 rows, status=7"`        => `msg="HTTP 503, * rows, status=7"`
+  `msg="{\"error\":\"busy\",\"id\":\"x\"}"`   => `msg={"error":busy,"*":"*"}`
+  `msg="no user:\nann\tin row\n7"`            => `msg="no user: * in row *"`
+  "msg=http://x/y?a=1&user=bo"                => "msg=*"
+  `{"detail":["too long","row 7"]}`           => `{"detail":"too long, row *"}`
+  `{"error":"cut sho`                         => `{"error":"cut sho"`
+
+  // Other fields
+  `note="status=503" ids=[1, "a"] n=1,234`    => "note=* ids=* n=*"
+  `{"error":"busy","trace":"at \"x\" cut sho` => `{"error":busy,"*":"*"`
+  "level=warn url=https://x/y?id=1&user=bo"   => "level=warn *"
+  `open "a b": no such file`                  => `open "*": no such file`
+}
+
+test "a field's code is never the item, and its name only if other failures say so" {
+  expect possible_patterns("status=404", "404") == ["status=404"]
+  expect possible_patterns("status=404", "status") == ["status=404", "*=*"]
+  expect pattern("no reply to status=404", "status=404") == "no reply to *"
+}
+
+// Random text would seldom have a field in it.
+const scraps: List<Text> = [
+  `"`,
+  "'",
+  `\`,
+  " ",
+  "=",
+  ":",
+  ",",
+  "[",
+  "]",
+  "é",
+  "7",
+  "id",
+  "msg",
+  `"error":`,
+  "code=",
+  `\n`,
+]
+
+type Scrap = Int where 0 <= it <= 15
+
+test "a message that's made of scraps of fields has patterns of one line" (
+  message: List<Scrap>,
+  item: List<Scrap>,
+) {
+  [text, name] = [message, item.first_items(2)].map(
+    list => list.map(at => copy scraps[at]).join("")
+  ) else panic("there are two")
+  expect possible_patterns(text, name)
+    .all(it => not it.contains("\n") and not it.contains("\u{FFFD}"))
+}
