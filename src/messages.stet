@@ -47,14 +47,12 @@ const mask = "*"
 // the item, quoted text, and any word that has a digit, a slash or an @ in it. The value of a field
 // that says what went wrong is read as a message of its own, unless it's a code.
 pub fn pattern(message: Str, item: Str) -> Text {
-  // An item such as 503 or "status" may be in a message by chance, and a number is masked anyway.
-  masked = if item.to_u64() is none and not fields.is_telling(item) {
-    mentions(message, item)
-  } else {
-    []
-  }
+  mask_details(mask_mentions(message, likeliest(mentions(message, item), item)))
+}
 
-  mask_details(mask_mentions(message, masked))
+// An item such as 503 or "status" may be in a message by chance, and a number is masked anyway.
+fn likeliest(places: [Span], item: Str) -> List<Span> {
+  if item.to_u64() is none and not fields.is_telling(item) { copy places } else { [] }
 }
 
 // Each mention doubles the number of patterns.
@@ -76,8 +74,9 @@ pub fn possible_patterns(message: Str, item: Str) -> List<Text> {
   }
 
   choices.push_unique(places)
-  var patterns: List<Text> = [pattern(message, item)]
-  for chosen in choices {
+  first = likeliest(places, item)
+  var patterns = List<Text>()
+  for chosen in choices.sorted_by(it => it != first) {
     patterns.push_unique(mask_details(mask_mentions(message, chosen)))
   }
 
@@ -201,16 +200,16 @@ data Span { start: Int, end: Int }
 // Returns each place where the item is in the message, and isn't part of a longer word. A field's
 // code is never the item, or status=404 and status=503 could be taken for one failure.
 fn mentions(message: Str, item: Str) -> List<Span> {
-  if item.is_empty() { return [] }
   spellings = spellings_of(item)
+  if item.is_empty() or not spellings.any(it => message.contains(it)) { return [] }
   var places = List<Span>(), at = 0, code = Span { start: 0, end: 0 }
   while at < message.size {
     if fields.code_of(message, at) is some((word, start)) {
       code = Span { start, end: start + word.size }
     }
 
-    if spellings.first_where(it => message.bytes[at..].starts_with(it)) is some(spelling)
-        and starts_word(message, at)
+    if starts_word(message, at)
+        and spellings.first_where(it => message.bytes[at..].starts_with(it)) is some(spelling)
         and not is_in_word(message, at + spelling.size)
         and not (code.start <= at and at + spelling.size <= code.end) {
       places.push(Span { start: at, end: at + spelling.size })
