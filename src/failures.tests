@@ -158,3 +158,8 @@ test "the item's mentions in other fields don't keep it from its group" {
   failures: List<(Text, Text)> = ["de", "no"].map(item => ("{item}", message.replace("ITEM", item)))
   expect grouped(failures) == [["de", "no"]]
 }
+
+test "an id that happens to be all digits stays with the other ids" {
+  expect grouped([("a1f3", `msg="no key:a1f3"`), ("2048", `msg="no key:2048"`)])
+    == [["a1f3", "2048"]]
+}
