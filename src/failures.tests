@@ -1,8 +1,8 @@
 // Items and messages are made of the same few words, so an item is often in a message by chance.
-const vocabulary: List<Text> = ["no", "in", "error", "HTTP", "7", "503", "a.txt", "it's"]
+const vocabulary: List<Text> = ["no", "in", "error", "HTTP", "7", "503", "a.txt", "it's", "a7"]
 
-type Word = Int where 0 <= it <= 7
-type Part = word(Word) | item | quoted_item
+type Word = Int where 0 <= it <= 8
+type Part = word(Word) | item | quoted_item | joined_item
 
 // What a script prints when it fails.
 type Wording = List<Part> where it.size <= 4
@@ -12,6 +12,7 @@ fn message_for(wording: Wording, item: Str) -> Text {
     :word(at) => copy vocabulary[at]
     :item => "{item}"
     :quoted_item => "'{item}':"
+    :joined_item => "key:{item}"
   })
 
   words.join(" ")
