@@ -25,27 +25,34 @@ fn possible_kinds(ending: Ending, item: Str) -> List<Kind> {
     .map(pattern => Kind { exit: ending.exit, pattern })
 }
 
-// How many of a job's listed items could have failed in each way.
-pub type Tally { counts: Map<Kind, Int> }
+// How many of a job's listed items could have failed in each way, and for how many of them that's
+// the likeliest reading.
+pub type Tally { counts: Map<Kind, Int>, likeliest: Map<Kind, Int> }
 
 pub fn Tally.new(job: Ledger) -> Tally {
-  var counts = Map<Kind, Int>()
+  var counts = Map<Kind, Int>(), likeliest = Map<Kind, Int>()
   for item in job.listed {
     ending = last_failure(job, item) else continue
-    for kind in possible_kinds(ending, item) { counts.increment(kind) }
+    for at, kind in possible_kinds(ending, item) {
+      counts.increment(kind)
+      if at == 0 { likeliest.increment(kind) }
+    }
   }
 
-  Tally { counts }
+  Tally { counts, likeliest }
 }
 
-// Of the ways to read the item's message, takes the one that fits the most items.
+// Of the ways to read the item's message, takes the one that fits the most items. Every item has to
+// break a tie in the same way, or those that share two readings could be split between them.
 pub fn Tally.group_of(self, job: Ledger, item: Str) -> Kind? {
   claim (result is none) == (job.state(item) is :done or job.entry(item).last is none)
   claim result is none or result?.exit == job.entry(item).last?.exit
 
   ending = try last_failure(job, item)
   kinds = possible_kinds(ending, item)
-  copy kinds.max_by(kind => @counts.get(kind) else 0) else panic("every message has a pattern")
+  copy kinds.max_by(
+    kind => (@counts.get(kind) else 0, @likeliest.get(kind) else 0, kind.pattern[..])
+  ) else panic("every message has a pattern")
 }
 
 // The largest group comes first.
