@@ -78,8 +78,9 @@ A group's heading shows what counts, with a `*` for the rest. So
 
 No rule can always know what quoted text means. `{"problem":"busy"}` and `{"problem":"gone"}` make
 one group, as do `error: "red" is unknown` and `error: "blue" is unknown`. A `\u00e9` escape makes a
-word with a digit, and only a message's first 1,000 bytes are kept. So check a group with
-`list --like` before you `redo` it.
+word with a digit. A message is one line, cut to 1,000 bytes, so print JSON on one line: a field past
+the cut is lost, and messages that are cut at different places may be in different groups. Check a
+group with `list --like` before you `redo` it.
 
 ## What's proved
 The proofs are about one run of the program. They stop where it calls the disk, the clock and the
@@ -131,8 +132,8 @@ system that starts commands, and take their answers as given.
   and that a command which ends within its grace keeps its result. Signals and kills have examples.
 - That a delay carries over to the next sitting, and that commands are stopped when their timeout or
   their grace is up, even if nothing is reading the runner's errors.
-- Parsing the options and the list, that the command gets the right item, and that the reports print
-  what the ledger holds.
+- Parsing the options and the list, which includes telling that it has only blank lines. Also that
+  the command gets the right item, and that the reports print what the ledger holds.
 - Picking out a command's message, and which messages are similar. `failures` and `--like` go by
   that, and so does a halt when an item fails again with the same exit. Messages with fields are
   drawn in several formats, and have to be grouped by their cause alone.
