@@ -47,9 +47,9 @@ commands get 30 seconds to finish (`--grace`), or until a second Ctrl-C, and are
 sitting also halts once 20 items fail in a row (`--halt-after`).
 
 A retry that fails as it did before doesn't count toward a halt, so **an outage can use up the
-attempts of items that are waiting to be retried**, and leave them failed. Once it's over, find their
-group with `failures`, and bring them back with `batchrun redo job --like ITEM`, where ITEM is any
-one of them. They get a fresh count of attempts in the next `run`.
+attempts of items that are waiting to be retried**, and leave them failed. Once it's over, find
+their group with `failures`, and bring them back with `batchrun redo job --like ITEM`, where ITEM is
+any one of them. They get a fresh count of attempts in the next `run`.
 
 | `run` exits with | When |
 |-|-|
