@@ -1,14 +1,14 @@
 # Notes
 
 ## Open questions
-The rule on fields leaves these open. Each has the answer that the program gives today.
+The rules on `--check` leave these open. Each has the answer that the program gives today.
 
-- **Does a field count inside quoted text?** It does if the quotation stands alone or is the value of
-  a field that counts, as in `got '{"error":"busy"}'`, since a field may be anywhere. It doesn't in
-  another field's value, so `body="status=503"` and `body="status=404"` make one group.
-- **What if a field's code is also the item?** It counts as a code, so the items 7 and 8 make two
-  groups if they fail with `error=7` and `error=8`. Otherwise `status=404` and `status=503` could
-  make one.
+- **Is a running command "left to run"?** It is, so an outage's checks go on while one runs, even with
+  nothing more to start. Otherwise it could fail long after the service was back, and be excused.
+- **What if an outage is still on when nothing is left to run?** `run` exits with 1, and not 3, since
+  another sitting would have nothing to do.
+- **Does a failure count toward a halt if time ran out before it was judged?** It does, as it would
+  without `--check`, so that sitting may exit with 4 and not 3.
 
 ## Rules that must always hold
 1. An item that's done, or has failed for good, never runs again unless I ask.
@@ -23,7 +23,11 @@ The rule on fields leaves these open. Each has the answer that the program gives
 8. A list that's refused, as an empty one always is, changes nothing and runs nothing.
 9. Failures whose fields differ in a word or code that counts are never in one group.
 10. Failures that differ only in the item, or in another field's number or quoted text, are in one
-    group.
+    group. The one exception is a field's code that's also the item. It counts as a code, so the
+    items 7 and 8 make two groups if they fail with `error=7` and `error=8`.
+11. No item's command starts during an outage, or before the sitting's first check has passed.
+12. An excused failure never fails an item, uses up an attempt or counts toward a halt. So rules 1, 6
+    and 7 are about the failures that stand.
 
 ## Other rules
 - A list has to be UTF-8 with no NUL bytes, or it's refused whole. Blank lines, a byte-order mark and
@@ -38,8 +42,9 @@ The rule on fields leaves these open. Each has the answer that the program gives
 - The allowance counts from when `run` is started, so it includes any wait for the list.
 - Running commands get the grace period when the allowance ends, so a sitting can overrun.
 - A sitting ends early, with exit code 3, if all that's left is due after its allowance.
-- If the sitting ends while an attempt is being saved, its command doesn't start. The item's history
-  shows that, and it doesn't count as an attempt.
+- If the sitting ends while an attempt is being saved, or another attempt then needs a check, its
+  command doesn't start. The item's history shows that. It doesn't count as an attempt, and the item
+  keeps its place in line.
 - A command that's stopped gets SIGTERM, and SIGKILL 5 seconds later. It's uncertain even if it then
   exits with 0. After a signal, the runner prints its summary and ends by that signal.
 - Commands have no input and no terminal to ask on. If the runner is killed, so is all that a running
@@ -62,6 +67,9 @@ The rule on fields leaves these open. Each has the answer that the program gives
 - A field's name is taken whole, so `error_code` and `http.status` are other fields. Their unquoted
   words count, as in `level=warn`. A code may have a minus sign. Each text in a list such as
   `"detail":["a","b"]` counts as a value, and a quoted value that's never closed runs to the end.
+- A field counts inside quoted text if the quotation stands alone or is the value of a field that
+  counts, as in `got '{"error":"busy"}'`. It doesn't in another field's value, so `body="status=503"`
+  and `body="status=404"` make one group.
 - Toward a halt, each item counts once, and timeouts and kills count too. A retry that fails as it
   did before doesn't, nor does a command that the sitting stopped. A halt lets running commands
   finish, and is only reported if there was more to start.
@@ -72,3 +80,13 @@ The rule on fields leaves these open. Each has the answer that the program gives
 - `redo` and `mark-done` change nothing if a named item isn't in the list. `redo` resets the count of
   attempts.
 - A changed command gets a warning, and doesn't make any item run again.
+- The first check runs when the first item is due. If `sh` itself can't be started for it, that's
+  taken as exit code 127 would be. A later check that can't run just fails.
+- A check is started and stopped as a command is, and its message is picked out in the same way. Its
+  grace also begins when the sitting stops for trouble with the program or the journal.
+- An attempt that ends during an outage is judged at once, and doesn't bring the next check forward.
+- Attempts count toward a halt in the order that they ended, however late they're judged. A retry's
+  delay also counts from the attempt's end. The line about an attempt is printed once it's judged.
+- Once an item has had its three excuses, its failures still wait for a check, and its interruptions
+  count toward a halt even in an outage. An interruption uses up no excuse.
+- A failure is excused once the journal says so. If that can't be written, the failure stands.
