@@ -12,7 +12,7 @@ import ./messages { Finder }
 import ./outbox { Outbox }
 import ./report
 import ./retry
-import ./schedule { Schedule }
+import ./schedule { Schedule, Turn }
 import ./streak { Streak }
 
 pub data Plan {
@@ -183,25 +183,25 @@ fn Sitting.start_next(edit self, signals: SignalQueue) {
   claim if (old self).heeds_streak() { @heeds_streak() }
 
   // Only an item that the schedule says is due is started.
-  claim before Sitting.start(_, item, _) {
+  claim before Sitting.start(_, turn, _) {
     last Schedule.take_due(_, now) returned due
-      and due == item
+      and due == turn
       and last Clock.monotonic returned now
   }
 
   @check_for_signal(signals)
   now = Clock.monotonic()
   if @outbox.is_full() or not @may_start(now) { return }
-  item = @schedule.take_due(now) else return
-  @start(item, signals) catch problem { @stop_for(:cannot_record(problem)) }
+  turn = @schedule.take_due(now) else return
+  @start(turn, signals) catch problem { @stop_for(:cannot_record(problem)) }
 }
 
-fn Sitting.start(edit self, item: Str, signals: SignalQueue) {
+fn Sitting.start(edit self, turn: Turn, signals: SignalQueue) {
   // A command starts only after its attempt is in the journal, which the ledger has to allow.
   claim before exec.start(_, _) {
     any Journal.record(_, event) returned _ {
       event is :started(recorded, _, is_safe_to_repeat)
-        and recorded == item
+        and recorded == turn.item
         and is_safe_to_repeat == (old @plan).policy.is_safe_to_repeat
     }
   }
@@ -227,19 +227,19 @@ fn Sitting.start(edit self, item: Str, signals: SignalQueue) {
     }
   }
 
-  @journal.record(:started(item, Clock.now(), @plan.policy.is_safe_to_repeat))
+  @journal.record(:started(turn.item, Clock.now(), @plan.policy.is_safe_to_repeat))
 
   // A busy disk can take many seconds over that.
   @catch_up()
   if @streak.is_too_long() { @stop_for(:halted) }
   @check_for_signal(signals)
   if not @may_start(Clock.monotonic()) {
-    @journal.record(:ended(item, Ending { at: Clock.now(), exit: :not_started }, false))
-    _ = @add_to_schedule(item, Clock.now())
+    @journal.record(:ended(turn.item, Ending { at: Clock.now(), exit: :not_started }, false))
+    @schedule.put_back(turn)
     return
   }
 
-  @launch(item)
+  @launch(turn.item)
 }
 
 fn Sitting.launch(edit self, item: Str) {
