@@ -3,7 +3,7 @@ import bytes
 import error
 import io
 import server/wal
-import ./ledger { Ending, Event, Ledger }
+import ./ledger { Event, Ledger, closes }
 
 const log_name = "history"
 
@@ -70,12 +70,14 @@ fn each_record(folder: Path, handle: fn([u8]) -> Bool) {
 
 // Creates the job if it's missing. An attempt that's still open belongs to a runner that died.
 pub fn open(folder: Path) -> Journal {
-  // Every such attempt is ended as lost, and nothing else is added.
+  // Every such attempt is ended as lost, or has its held failure upheld, and nothing else is added.
   claim if succeeds {
     every item: Text { not result.ledger.entry(item).is_running }
   }
 
-  claim before Journal.record(_, event) { event is :ended(_, ending, _) and ending.exit is :lost }
+  claim before Journal.record(_, event) {
+    event is :upheld(_) or (event is :ended(_, ending, _) and ending.exit is :lost)
+  }
 
   // Opening rewrites the log, so one that's cut short is refused first.
   if saved_length(folder) > 0 { each_record(folder, _ => true) }
@@ -93,12 +95,10 @@ pub fn open(folder: Path) -> Journal {
   opened = io.Folder.open_to_edit(folder) catch e { fail file_problem(e) }
   var journal = Journal { ledger, log, length, folder: opened, lock }
   now = Clock.now()
-  endings = journal.ledger.lost_attempts(now)
+  endings = journal.ledger.closing_events(now)
   for at, event in endings {
     invariant every item: Text {
-      if journal.ledger.entry(item).is_running {
-        endings[at..].has(:ended(item, Ending { at: now, exit: :lost }, false))
-      }
+      if journal.ledger.entry(item).is_running { closes(endings[at..], item, now) }
     }
 
     journal.record(event)

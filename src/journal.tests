@@ -1,5 +1,5 @@
 import system { FakeDisk }
-import ./ledger { Counts }
+import ./ledger { Counts, Ending }
 
 with Fs, Disk, FileInfo, FileControl = FakeDisk.new()
 
@@ -22,6 +22,17 @@ test "an open attempt is running while its runner lives, and uncertain afterward
   _ = take journal
   expect read("job").counts() == Counts { done: 1, pending: 1, uncertain: 1 }
   expect open("job").ledger.counts() == Counts { done: 1, pending: 1, uncertain: 1 }
+}
+
+test "a held failure is running while its runner lives, and stands afterward" {
+  var journal = half_finished_job()
+  journal.record(:held("b", Ending { at: Clock.now(), exit: :code(1) }, false))
+  expect read("job").entry("b").is_running
+  expect read("job").counts() == Counts { done: 1, pending: 2 }
+
+  _ = take journal
+  expect read("job").counts() == Counts { done: 1, pending: 1, failed: 1 }
+  expect open("job").ledger.counts() == Counts { done: 1, pending: 1, failed: 1 }
 }
 
 test "reading a job doesn't create it" {

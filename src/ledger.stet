@@ -24,15 +24,27 @@ pub type Event =
   // Only the user asks for these two.
   | redo(items: List<Text>, at: Moment)
   | marked_done(items: List<Text>, at: Moment)
+  // In a sitting with a check, a failure is held until it's judged, and is then upheld or excused.
+  | held(item: Text, ending: Ending, will_retry: Bool)
+  | upheld(item: Text)
+  | excused(item: Text, at: Moment)
 
 pub Event is Bytes { is_saved = true }
 
-// While an item runs, its other fields stay as they were before the attempt.
+pub data Outcome { ending: Ending, will_retry: Bool }
+
+// An item may itself bring the service down.
+const max_excuses = 3
+
+// While an item runs, its state, attempts and last ending stay as they were before the attempt. It
+// counts as running for as long as its failure is held.
 pub data Entry {
   state: State = :pending,
   is_running: Bool = false,
   attempts: Int = 0,
   last: Ending? = none,
+  held: Outcome? = none,
+  excuses: Int = 0,
 }
 
 pub data Counts { done: Int = 0, pending: Int = 0, failed: Int = 0, uncertain: Int = 0 }
@@ -48,6 +60,12 @@ pub type Ledger {
     entry.attempts >= 0 and (entry.attempts == 0) == (entry.last is none)
   }
 
+  claim every _, entry in @entries {
+    if entry.held is some(held) { entry.is_running and held.ending.exit.is_failure() }
+  }
+
+  claim every _, entry in @entries { 0 <= entry.excuses <= 3 }
+
 // A shell reports a command that signal N killed as exit code 128 + N.
 pub fn is_signal_code(code: Int) -> Bool { 129 <= code <= 159 }
 
@@ -60,10 +78,18 @@ pub fn Exit.is_interruption(self) -> Bool {
   }
 }
 
+// Whether the attempt is known to have failed.
+pub fn Exit.is_failure(self) -> Bool {
+  claim result == (self is :too_long | :code(_) and self is not :code(0 | 129..=159))
+
+  self is not :code(0) | :not_started and not @is_interruption()
+}
+
 pub fn Event.changes(self, item: Str) -> Bool {
   match self {
     :listed(_) | :command(_) => false
     :started(subject, _, _) | :ended(subject, _, _) => subject == item
+    :held(subject, _, _) | :upheld(subject) | :excused(subject, _) => subject == item
     :redo(items, _) | :marked_done(items, _) => items.has(item)
   }
 }
@@ -71,6 +97,8 @@ pub fn Event.changes(self, item: Str) -> Bool {
 pub fn Entry.may_start(self, is_safe_to_repeat: Bool) -> Bool {
   not @is_running and (@state is :pending or (@state is :uncertain and is_safe_to_repeat))
 }
+
+pub fn Entry.has_excuses_left(self) -> Bool { @excuses < max_excuses }
 
 fn Entry.after(self, ending: Ending, will_retry: Bool) -> Entry {
   if ending.exit is :not_started { return Entry { ..self, is_running: false } }
@@ -84,7 +112,16 @@ fn Entry.after(self, ending: Ending, will_retry: Bool) -> Entry {
     :failed
   }
 
-  Entry { state, attempts: @attempts + 1, last: ending }
+  Entry { state, attempts: @attempts + 1, last: ending, excuses: @excuses }
+}
+
+fn Entry.upheld(self) -> Entry {
+  held = @held else panic("only a held failure is judged")
+  @after(held.ending, held.will_retry)
+}
+
+fn Entry.excused(self) -> Entry {
+  Entry { ..self, is_running: false, held: none, excuses: @excuses + 1 }
 }
 
 pub fn Ledger.new() -> Ledger { Ledger {} }
@@ -98,13 +135,18 @@ pub fn Ledger.allows(self, event: Event) -> Bool {
     :listed(_) | :command(_) => true
     :started(item, _, is_safe_to_repeat) =>
       @listed.has(item) and @entry(item).may_start(is_safe_to_repeat)
-    :ended(item, _, _) => @entry(item).is_running
+    :ended(item, _, _) => @entry(item).is_running and @entry(item).held is none
+    :held(item, ending, _) =>
+      @entry(item).is_running and @entry(item).held is none and ending.exit.is_failure()
+    :upheld(item) => @entry(item).held is not none
+    :excused(item, _) => @entry(item).held is not none and @entry(item).has_excuses_left()
     :redo(items, _) | :marked_done(items, _) => items.all(item => not @entry(item).is_running)
   }
 }
 
 spec fn is_attempt_at(event: Event, item: Str) -> Bool {
-  event is :started(subject, _, _) | :ended(subject, _, _) and subject == item
+  (event is :started(subject, _, _) | :ended(subject, _, _) and subject == item)
+    or (event is :held(subject, _, _) | :upheld(subject) | :excused(subject, _) and subject == item)
 }
 
 spec fn is_users_request(event: Event, item: Str) -> Bool {
@@ -178,7 +220,46 @@ pub fn Ledger.apply(edit self, event: Event) -> Bool {
     if ending.exit is :not_started {
       @entry(item) == Entry { ..earlier, is_running: false }
     } else {
-      @entry(item) == Entry { state: @state(item), attempts: earlier.attempts + 1, last: ending }
+      @entry(item) == Entry {
+        state: @state(item),
+        attempts: earlier.attempts + 1,
+        last: ending,
+        excuses: earlier.excuses,
+      }
+    }
+  }
+
+  // Only a failure is held, never an interruption, and that changes nothing else about its item.
+  claim if result and event is :held(item, ending, will_retry) {
+    ending.exit.is_failure()
+      and @entry(item) == Entry { ..(old self).entry(item), held: Outcome { ending, will_retry } }
+  }
+
+  // A failure that's upheld counts as it would have with no check.
+  claim if result and event is :upheld(item) {
+    earlier = (old self).entry(item)
+    earlier.held is some(held)
+      and @entry(item) == Entry {
+        state: if held.will_retry { State.pending } else { State.failed },
+        attempts: earlier.attempts + 1,
+        last: held.ending,
+        excuses: earlier.excuses,
+      }
+  }
+
+  // One that's excused never fails its item, and costs it nothing but one of its three excuses.
+  claim if event is :excused(item, _) {
+    result == ((old self).entry(item).held is not none and (old self).entry(item).excuses < 3)
+  }
+
+  claim if result and event is :excused(item, _) { @state(item) is :pending | :uncertain }
+  claim if result and event is :excused(item, _) {
+    earlier = (old self).entry(item)
+    @entry(item) == Entry {
+      state: earlier.state,
+      attempts: earlier.attempts,
+      last: earlier.last,
+      excuses: earlier.excuses + 1,
     }
   }
 
@@ -213,6 +294,12 @@ pub fn Ledger.apply(edit self, event: Event) -> Bool {
     :listed(items) => @listed = Set.of(items)
     :started(item, _, _) => @entries[item] = Entry { ..@entry(item), is_running: true }
     :ended(item, ending, will_retry) => @entries[item] = @entry(item).after(ending, will_retry)
+    :held(item, ending, will_retry) => @entries[item] = Entry {
+      ..@entry(item),
+      held: Outcome { ending, will_retry },
+    }
+    :upheld(item) => @entries[item] = @entry(item).upheld()
+    :excused(item, _) => @entries[item] = @entry(item).excused()
     :redo(items, _) => @reset(items, :pending)
     :marked_done(items, _) => @reset(items, :done)
   }
@@ -229,21 +316,23 @@ fn Ledger.reset(edit self, items: [Text], state: State) {
   for item in items { @entries[item] = Entry { state } }
 }
 
-// Returns the events that end the attempts which a dead runner left open.
-pub fn Ledger.lost_attempts(self, now: Moment) -> List<Event> {
+// Returns the events that end the attempts which a dead runner left open. A failure that it hadn't
+// judged stands, and any other attempt is lost.
+pub fn Ledger.closing_events(self, now: Moment) -> List<Event> {
   claim every event in result {
-    event is :ended(item, ending, _) and ending.exit is :lost and @entry(item).is_running
+    (event is :upheld(_) or (event is :ended(_, ending, _) and ending.exit is :lost))
+      and @allows(event)
   }
 
   claim every item: Text {
-    if @entry(item).is_running {
-      result.has(:ended(item, Ending { at: now, exit: :lost }, false))
-    }
+    if @entry(item).is_running { closes(result, item, now) }
   }
 
   var events = List<Event>()
   for item, entry in @entries {
-    if entry.is_running {
+    if entry.held is not none {
+      events.push(:upheld(item))
+    } else if entry.is_running {
       events.push(:ended(item, Ending { at: now, exit: :lost }, false))
     }
   }
@@ -251,9 +340,13 @@ pub fn Ledger.lost_attempts(self, now: Moment) -> List<Event> {
   events
 }
 
+pub spec fn closes(events: [Event], item: Text, now: Moment) -> Bool {
+  events.has(:upheld(item)) or events.has(:ended(item, Ending { at: now, exit: :lost }, false))
+}
+
 // Returns the ledger as the next sitting will find it.
 pub fn Ledger.without_runner(take self, now: Moment) -> Ledger {
-  for event in @lost_attempts(now) { _ = @apply(event) }
+  for event in @closing_events(now) { _ = @apply(event) }
   self
 }
 

@@ -50,7 +50,7 @@ test "an attempt that was left open becomes uncertain" {
   var ledger = with_items(["a", "b"])
   expect ledger.apply(:started("a", noon, false))
   expect not ledger.apply(:started("a", noon, true))
-  for event in ledger.lost_attempts(noon) { expect ledger.apply(event) }
+  for event in ledger.closing_events(noon) { expect ledger.apply(event) }
   expect ledger.counts() == Counts { pending: 1, uncertain: 1 }
 }
 
@@ -61,4 +61,43 @@ test "an item that leaves the list isn't counted, and is still done when it come
   expect ledger.counts() == Counts { pending: 1 }
   expect ledger.apply(:listed(["c", "b", "a"]))
   expect ledger.counts() == Counts { done: 1, pending: 2 }
+}
+
+fn Ledger.hold(edit self, item: Str, will_retry: Bool = false) {
+  expect @apply(:started(item, noon, true))
+  expect @apply(:held(item, Ending { at: noon, exit: :code(1) }, will_retry))
+}
+
+test "an upheld failure counts as one that was never held, and can't then be excused" {
+  will_retry = each(false, true)
+  var checked = with_items(["a"]), plain = with_items(["a"])
+  checked.hold("a", will_retry)
+  expect checked.apply(:upheld("a")) and not checked.apply(:excused("a", noon))
+  plain.attempt("a", :code(1), will_retry)
+  expect checked.entry("a") == plain.entry("a")
+}
+
+test "an excused failure leaves an untried, retried or uncertain item as it was" {
+  var ledger = with_items(["a"])
+  earlier: Exit? = each(none, Exit.code(75), Exit.timed_out)
+  if earlier is some(exit) { ledger.attempt("a", exit, true) }
+  before = ledger.entry("a")
+  ledger.hold("a", each(false, true))
+  expect ledger.apply(:excused("a", noon))
+  expect ledger.entry("a") == Entry { ..before, excuses: 1 }
+}
+
+test "an item is excused three times at most, whatever comes between, until a redo" {
+  var ledger = with_items(["a"])
+  for _ in 0..3 {
+    ledger.hold("a")
+    expect ledger.apply(:excused("a", noon))
+    ledger.attempt("a", each(Exit.code(75), Exit.lost, Exit.not_started), true)
+  }
+
+  ledger.hold("a")
+  expect not ledger.apply(:excused("a", noon))
+  expect ledger.apply(:upheld("a")) and ledger.apply(:redo(["a"], noon))
+  ledger.hold("a")
+  expect ledger.apply(:excused("a", noon))
 }

@@ -77,10 +77,12 @@ pub fn history(events: [Event], now: ledger.Entry) -> Text {
   for event in events {
     (at, what): (Moment, Text) = match event {
       :started(_, at, _) => (at, "started")
-      :ended(_, ending, _) => (ending.at, with_message(ending.exit, ending.message))
+      :ended(_, ending, _) | :held(_, ending, _) =>
+        (ending.at, with_message(ending.exit, ending.message))
+      :excused(_, at) => (at, "excused by an outage")
       :redo(_, at) => (at, "redo requested")
       :marked_done(_, at) => (at, "marked done")
-      :listed(_) | :command(_) => continue
+      :listed(_) | :command(_) | :upheld(_) => continue
     }
 
     text.add(safe_line("{time.format(Moment.from_seconds(at.seconds()))}  {what}"))
