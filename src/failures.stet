@@ -5,6 +5,10 @@ import ./messages
 // What similar failures have in common.
 pub data Kind { exit: Exit, pattern: Text }
 
+pub fn Kind.new(ending: Ending, item: Str) -> Kind {
+  Kind { exit: ending.exit, pattern: messages.pattern(ending.message, item) }
+}
+
 pub data Group { kind: Kind, items: List<Text> }
 
 fn last_failure(job: Ledger, item: Str) -> Ending? {
@@ -16,8 +20,7 @@ pub fn kind_of(job: Ledger, item: Str) -> Kind? {
   claim (result is none) == (job.state(item) is :done or job.entry(item).last is none)
   claim result is none or result?.exit == job.entry(item).last?.exit
 
-  last = try last_failure(job, item)
-  Kind { exit: last.exit, pattern: messages.pattern(last.message, item) }
+  Kind.new(try last_failure(job, item), item)
 }
 
 fn possible_kinds(ending: Ending, item: Str) -> List<Kind> {

@@ -40,14 +40,24 @@ pub type Stop =
   | cannot_start(Text)
   | cannot_record(journal.Problem)
 
+// A command that's running, with its error message so far.
+data Running { turn: Turn, finder: Finder = Finder.new() }
+
+// An attempt whose end is in the journal.
+data Attempt {
+  turn: Turn,
+  ending: Ending,
+  ended_at: MonotonicTime,
+  earlier_failure: failures.Kind?,
+}
+
 type Sitting {
   plan: Plan,
   journal: Journal,
   schedule: Schedule = Schedule.new(),
   streak: Streak,
   commands: Children<Text>,
-  // The items that are running, each with its error message so far.
-  running: Map<Text, Finder> = Map(),
+  running: Map<Text, Running> = Map(),
   outbox: Outbox,
   // The items whose errors aren't being read, until the outbox has room.
   paused: List<Text> = [],
@@ -60,6 +70,7 @@ type Sitting {
   progress_shown_at: MonotonicTime,
 }
   claim @streak.limit == @plan.halt_after
+  claim every item, command in @running { command.turn.item == item }
   // A sitting that has begun to stop never goes back to work, and only a signal changes its reason.
   claim every method {
     old @stop is none or @stop == old @stop or @stop is some(:signaled(_))
@@ -79,7 +90,7 @@ pub fn run(take job: Journal, plan: Plan, began: MonotonicTime) -> (Stop, Journa
   }
 
   // There's one way into the count of failures, and one into the schedule.
-  claim never uses Streak.note except [Sitting.finish]
+  claim never uses Streak.note except [Sitting.settle]
   claim never uses Schedule.add_retry except [Sitting.add_to_schedule]
   claim never uses Schedule.add_untried except [Sitting.add_to_schedule]
 
@@ -102,7 +113,7 @@ pub fn run(take job: Journal, plan: Plan, began: MonotonicTime) -> (Stop, Journa
   }
 
   for item in sitting.journal.ledger.listed.keys() {
-    _ = sitting.add_to_schedule(item, Clock.now())
+    _ = sitting.add_to_schedule(item, Clock.now(), Clock.monotonic())
   }
 
   sockets.receive_signals([:int, :term, :hup], signals => sitting.work(signals))
@@ -135,8 +146,9 @@ fn Sitting.work(edit self, signals: SignalQueue) {
   }
 }
 
-// Returns how long the item has to wait, or none if it isn't to run.
-fn Sitting.add_to_schedule(edit self, item: Str, now: Moment) -> Duration? {
+// Returns how long the item has to wait, or none if it isn't to run. `now` and `from` are the same
+// time, on the two clocks.
+fn Sitting.add_to_schedule(edit self, item: Str, now: Moment, from: MonotonicTime) -> Duration? {
   // An item that's to run is offered once the rest of its delay has passed, and no sooner.
   claim (result is not none) == @plan.policy.should_run(@journal.ledger.entry(item))
   claim if result is some(wait) {
@@ -146,9 +158,7 @@ fn Sitting.add_to_schedule(edit self, item: Str, now: Moment) -> Duration? {
   claim if result is not none { @schedule.offers(item, MonotonicTime.distant_future()) }
   claim every other: Text, at: MonotonicTime {
     if @schedule.offers(other, at) and not (old @schedule).offers(other, at) {
-      other == item
-        and result is some(wait)
-        and (wait == 0s or any Clock.monotonic returned from { from + wait <= at })
+      other == item and result is some(wait) and (wait == 0s or from + wait <= at)
     }
   }
 
@@ -158,7 +168,7 @@ fn Sitting.add_to_schedule(edit self, item: Str, now: Moment) -> Duration? {
   if entry.attempts == 0 {
     @schedule.add_untried(item)
   } else {
-    @schedule.add_retry(item, Clock.monotonic() + wait)
+    @schedule.add_retry(item, from + wait)
   }
 
   wait
@@ -239,10 +249,12 @@ fn Sitting.start(edit self, turn: Turn, signals: SignalQueue) {
     return
   }
 
-  @launch(turn.item)
+  @launch(turn)
 }
 
-fn Sitting.launch(edit self, item: Str) {
+fn Sitting.launch(edit self, turn: Turn) {
+  item = turn.item
+
   // The command gets a session of its own, so Ctrl-C doesn't cut it off. If this program dies,
   // the command and all that it started are killed, so none of them overlaps the next sitting.
   options = exec.Start { output: :inherit, error: :pipe, group: :tree_until_exit }
@@ -251,7 +263,7 @@ fn Sitting.launch(edit self, item: Str) {
     panic("the ledger never starts an item that's running")
   }
 
-  @running[item] = Finder.new()
+  @running[item] = Running { turn }
 }
 
 // The first reason is the one that's reported, unless there's a signal.
@@ -351,8 +363,8 @@ fn Sitting.handle_events(edit self) {
           @paused.push(item)
         }
 
-        edit finder = @running.get(item) else panic("only a running command has events")
-        finder.add(chunk)
+        edit command = @running.get(item) else panic("only a running command has events")
+        command.finder.add(chunk)
       }
       :exited(item, result) => @finish(item, result.status)
       :output(_, _) | :writable(_) => {}
@@ -372,26 +384,10 @@ fn Sitting.finish(edit self, item: Str, status: exec.ExitStatus) {
 
   claim Journal.record.calls.size == 1
 
-  // A failure counts toward a halt if it's the item's first or has a different exit, unless the
-  // sitting stopped the command or couldn't start it.
-  claim if Journal.record returned _
-      and status is not :exited(0) | :canceled
-      and exit_of(status) is not :not_started
-      and (old @journal).ledger.entry(item).last?.exit != exit_of(status) {
-    @streak.items.has(item)
-  }
-
-  // A success starts the count again, and nothing else lowers it or adds another item.
-  claim if Journal.record returned _ and status is :exited(0) { @streak.items.is_empty() }
-  claim if status is not :exited(0) {
-    every other: Text {
-      other == item or @streak.items.has(other) == (old @streak).items.has(other)
-    }
-  }
-
-  // It halts at the user's limit, and not before.
+  // Every attempt that's recorded is then settled.
+  claim after Journal.record(_, _) returned _ { Sitting.settle called }
+  claim before Sitting.settle(_, attempt) { is_attempt(attempt, old self, item, status) }
   claim if (old self).heeds_streak() { @heeds_streak() }
-  claim if @stop is some(:halted) and old @stop is none { 0 < @streak.limit <= @streak.items.size }
 
   // A retry is scheduled for a whole delay after this ending.
   claim before Schedule.add_retry(_, retried, due) {
@@ -405,7 +401,8 @@ fn Sitting.finish(edit self, item: Str, status: exec.ExitStatus) {
 
   claim exit_of(status) is :not_started or Schedule.add_untried never called
 
-  finder = @running.swap_remove(item) else panic("only a running command has events")
+  Running { turn, finder } =
+    @running.swap_remove(item) else panic("only a running command has events")
   if why_unstartable(status) is some(reason) { @stop_for(:cannot_start(reason)) }
 
   ending = Ending { at: Clock.now(), exit: exit_of(status), message: finder.finish() }
@@ -417,13 +414,47 @@ fn Sitting.finish(edit self, item: Str, status: exec.ExitStatus) {
     return
   }
 
-  if ending.exit is not :stopped | :not_started {
-    prove @journal.ledger.entry(item).last is not none
-    prove (@journal.ledger.state(item) is :done) == (status is :exited(0))
-    @streak.note(item, earlier_failure, failures.kind_of(@journal.ledger, item))
+  @settle(Attempt { turn, ending, ended_at: Clock.monotonic(), earlier_failure })
+}
+
+// Whether this is the attempt that had been running in `earlier`, and has just ended in this way.
+spec fn is_attempt(attempt: Attempt, earlier: Sitting, item: Str, status: exec.ExitStatus) -> Bool {
+  attempt.turn.item == item
+    and attempt.ending.exit == exit_of(status)
+    and attempt.earlier_failure?.exit == earlier.journal.ledger.entry(item).last?.exit
+    and any Clock.monotonic returned now { attempt.ended_at == now }
+}
+
+// Counts an attempt toward a halt, schedules any retry and tells the user.
+fn Sitting.settle(edit self, attempt: Attempt) {
+  // A failure counts toward a halt if it's the item's first or has a different exit, unless the
+  // sitting stopped the command or couldn't start it.
+  claim if attempt.ending.exit is not :code(0) | :stopped | :not_started
+      and attempt.earlier_failure?.exit != attempt.ending.exit {
+    @streak.items.has(attempt.turn.item)
   }
 
-  wait = @add_to_schedule(item, ending.at)
+  // A success starts the count again, and nothing else lowers it or adds another item.
+  claim if attempt.ending.exit is :code(0) {
+    @streak.items.is_empty()
+  } else {
+    every other: Text {
+      other == attempt.turn.item or @streak.items.has(other) == (old @streak).items.has(other)
+    }
+  }
+
+  // It halts at the user's limit, and not before.
+  claim if (old self).heeds_streak() { @heeds_streak() }
+  claim if @stop is some(:halted) and old @stop is none { 0 < @streak.limit <= @streak.items.size }
+
+  Attempt { turn, ending, ended_at, earlier_failure } = attempt
+  item = turn.item
+  if ending.exit is not :stopped | :not_started {
+    failure = if ending.exit is :code(0) { none } else { failures.Kind.new(ending, item) }
+    @streak.note(item, earlier_failure, failure)
+  }
+
+  wait = @add_to_schedule(item, ending.at, ended_at)
   if @streak.is_too_long() and @schedule.next_due() is not none { @stop_for(:halted) }
   if ending.exit is :code(0) | :not_started { return }
   verdict = if wait is some(delay) { "retry in {delay}" } else { @journal.ledger.state(item).name }
