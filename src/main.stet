@@ -11,10 +11,12 @@ import ./report
 import ./retry
 import ./selection { Filter }
 import ./sitting
+import ./watch
 
-// There's one way to start a command, and one way to add to a journal.
-claim never uses exec.Exec.spawn except [sitting.Sitting.launch]
+// There's one way to start a command, one to start a check, and one to add to a journal.
+claim never uses exec.Exec.spawn except [sitting.Sitting.launch, sitting.Sitting.launch_check]
 claim never uses sitting.Sitting.launch except [sitting.Sitting.start]
+claim never uses sitting.Sitting.launch_check except [sitting.Sitting.start_check]
 claim never uses wal.BlockingLog.append except [journal.Journal.record]
 
 // Runs a command over a long list of items, in as many sittings as it takes. JOB is a folder that
@@ -48,27 +50,37 @@ type FailureCode = Int
     "has to be from 1 to 255, and not from 129 to 159, which mean that a command was killed"
 
 data RunOptions {
-  allowance: retry.Delay?,        // start nothing after this long
-  grace: retry.Delay = 30s,       // how long running commands then get to finish
-  timeout: TimeLimit?,            // stop a command that runs this long
-  parallel: Positive = 1,         // how many commands run at once
+  allowance: retry.Delay?,  // start nothing after this long
+  grace: retry.Delay = 30s,  // how long running commands then get to finish
+  timeout: TimeLimit?,  // stop a command that runs this long
+  parallel: Positive = 1,  // how many commands run at once
   retry_code: List<FailureCode>,  // an exit code that means a temporary failure, in place of 75
-  safe_to_repeat: Bool,           // retry items that were interrupted midway
-  retry_text: List<Phrase>,       // words in an error message that mean a temporary failure
-  retry_any_code: Bool,           // take every failure to be temporary
-  attempts: Positive = 5,         // how often to try an item
-  delay: retry.Delay = 10s,       // the wait before the first retry, which then doubles
-  max_delay: retry.Delay = 1h,    // the longest wait before a retry
-  halt_after: Size = 20,          // halt once this many items fail in a row, or 0 for never
+  safe_to_repeat: Bool,  // retry items that were interrupted midway
+  retry_text: List<Phrase>,  // words in an error message that mean a temporary failure
+  retry_any_code: Bool,  // take every failure to be temporary
+  attempts: Positive = 5,  // how often to try an item
+  delay: retry.Delay = 10s,  // the wait before the first retry, which then doubles
+  max_delay: retry.Delay = 1h,  // the longest wait before a retry
+  halt_after: Size = 20,  // halt once this many items fail in a row, or 0 for never
+  check: Phrase?,  // a shell line that succeeds while the service is up, to wait out outages
+  check_timeout: TimeLimit?,  // stop and fail a check that runs this long (default: 30s)
+  check_every: TimeLimit?,  // the wait between checks in an outage (default: 30s)
 }
+  where check is not none or check_timeout is none, "--check-timeout needs --check",
+    check is not none or check_every is none, "--check-every needs --check"
 
-RunOptions is cli.Cli { allowance as "--for", parallel as "-j --parallel" }
+RunOptions is cli.Cli {
+  allowance as "--for", parallel as "-j --parallel", check as "--check LINE"
+}
 
 // Something that the user has to mend.
 data Trouble { message: Text }
 
 // EX_TEMPFAIL, from sysexits.h.
 const default_retry_code = 75
+
+const default_check_timeout = 30s
+const default_check_interval = 30s
 
 const some_set_aside: u8 = 1
 const trouble: u8 = 2
@@ -93,6 +105,13 @@ fn RunOptions.plan(self, template: items.Template) -> sitting.Plan {
       and every at, code in @retry_code { result.policy.codes[at] == code }
   }
 
+  claim (result.check is none) == (@check is none)
+  claim if result.check is some(check) and @check is some(line) {
+    check.line == line
+      and check.timeout == (@check_timeout else 30s)
+      and check.interval == (@check_every else 30s)
+  }
+
   policy = retry.Policy {
     codes: if @retry_code.is_empty() {
       [default_retry_code]
@@ -115,6 +134,11 @@ fn RunOptions.plan(self, template: items.Template) -> sitting.Plan {
     grace: @grace,
     halt_after: @halt_after,
     timeout: @timeout else forever,
+    check: @check.map(line => watch.Check {
+      line,
+      timeout: @check_timeout else default_check_timeout,
+      interval: @check_every else default_check_interval,
+    }),
   }
 }
 
@@ -200,6 +224,7 @@ fn run(folder: Path, list: cli.FileOrDash, template: items.Template, options: Ru
       work_remains
     }
     :cannot_start(reason) => fail Trouble { message: "can't run {template[0]}: {reason}" }
+    :cannot_check(reason) => fail Trouble { message: "can't run the check: {reason}" }
     :cannot_record(problem) => fail problem
   }
 }

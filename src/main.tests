@@ -1107,3 +1107,128 @@ test "an outage or the end of the allowance is heeded wherever it falls among th
   works = List.filled(5, Work { seconds: 1, is_failure: each(false, true) })
   check_crowd(Crowd { works, more_places: 3, sync: 3, halt_after: 2, allowance: each(0..=30) })
 }
+
+const up = Script {}
+const down = Script { code: 7, steps: [:stdout("checking\n"), :stderr("trying\nno answer\n")] }
+const hang = Script { steps: [:sleep(1h)] }
+
+// The next checks go as `first` says, and all that come after them as `rest` does.
+fn checks_go(first: [Script], rest: Script = up) {
+  for script in first { Exec.register_once("sh", script) }
+  Exec.register("sh", rest)
+}
+
+fn taking(time: Duration, script: Script) -> Script {
+  Script { ..script, steps: script.steps + [ScriptStep.sleep(time)] }
+}
+
+fn sit_checked(options: Str = "") -> CommandResult { sit("--check health {options}") }
+
+fn start_checked(options: Str = "") -> HostProcess {
+  start_command("run job list --check health {options} -- work")
+}
+
+// The items that `work` has been started on, with a ? for each check.
+fn starts() -> Text {
+  Exec.calls
+    .filter(words => words[0] is "work" | "sh")
+    .map(words => if words[0] == "sh" { "?" } else { copy words[1] })
+    .join(" ")
+}
+
+test "a check runs once before the first command, with no item, and what it prints is dropped" {
+  with_list("a b", () => {
+    checks_go([taking(5s, Script { ..down, code: 0 })])
+    runner = start_command(`run job list -j 2 --check 'health {}' -- work`)
+    wait(4s)
+    expect starts() == "?" and Exec.calls.last() == ["sh", "-c", "--", `health {}`]
+    expect runner.wait_for_exit(1m) == 0 and starts() == "? a b" and runner.stdout() == ""
+    expect runner.stderr() == "{new_job}batchrun: 2 done, 0 pending, 0 failed, 0 uncertain\n"
+  })
+}
+
+test "a sitting with nothing to start runs no check" {
+  with_list("a", () => {
+    expect sit_checked("--for 0s").exit_code == 3
+    Exec.register_once("work", Script { code: 75 })
+    expect sit("--for 1s").exit_code == 3 and sit_checked("--for 1s").exit_code == 3
+    expect sit().exit_code == 0 and sit_checked().exit_code == 0
+    expect starts() == "a a"
+  })
+}
+
+test "a sitting that begins in an outage waits, and repeats the check after each one has ended" {
+  with_list("a", () => {
+    checks_go([taking(5s, down), taking(5s, Script { code: 127 })])
+    (option, interval) = each(("", 30s), ("--check-every 8s", 8s))
+    runner = start_checked(option)
+    wait(500ms)
+    for (before, after) in [("?", "? ?"), ("? ?", "? ? ? a")] {
+      wait(interval + 4s)
+      expect starts() == before
+      wait(1s)
+      expect starts() == after
+    }
+
+    expect runner.wait_for_exit(1m) == 0
+    expect runner.stderr().lines().filter(line => line.contains("outage")) == [
+      "batchrun: an outage has begun, as the check failed (exit code 7: no answer)",
+      "batchrun: the outage is over",
+    ]
+  })
+}
+
+test "a check that runs past its timeout fails" {
+  with_list("a", () => {
+    checks_go([hang])
+    (option, timeout) = each(("--timeout 2s", 30s), ("--check-timeout 5s", 5s))
+    runner = start_checked(option)
+    wait(timeout - 500ms)
+    expect not runner.stderr().contains("outage")
+    wait(1s)
+    expect runner.stderr().contains("an outage has begun, as the check failed (timed out)")
+    expect runner.wait_for_exit(1m) == 0 and starts() == "? ? a"
+  })
+}
+
+test "a first check that can't be run ends the sitting" {
+  with_list("a b c", () => {
+    checks_go([each(Script { code: 126 }, Script { code: 127 }, Script { runnable: false })])
+    result = sit_checked()
+    expect result.exit_code == 2 and result.stderr.contains("can't run the check")
+    expect worked_on() == "" and not result.stderr.contains("outage")
+    expect_counts(pending: 3)
+  })
+}
+
+test "mistakes in the check's options" {
+  with_list("a", () => {
+    (options, message) = each(
+      ("--check ''", "can't be empty"),
+      ("--check health --check-every 0s", "has to be more than 0s"),
+      ("--check health --check-timeout 0s", "has to be more than 0s"),
+      ("--check-every 30s", "--check-every needs --check"),
+      ("--check-timeout 30s", "--check-timeout needs --check"),
+    )
+
+    result = sit(options)
+    expect result.exit_code == 2 and result.stderr.contains(message) and starts() == ""
+  })
+}
+
+test "a sitting doesn't wait for a check that's due after its allowance" {
+  with_list("a", () => {
+    checks_go([], down)
+    expect start_checked("--for 80s").wait_for_exit(61s) == 3 and starts() == "? ? ?"
+  })
+}
+
+test "a signal ends the wait for the next check at once" {
+  with_list("a", () => {
+    checks_go([down])
+    runner = start_checked()
+    wait(10s)
+    runner.signal(:term)
+    expect runner.wait_for_exit(1s) == 143 and starts() == "?"
+  })
+}

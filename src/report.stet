@@ -42,7 +42,7 @@ pub fn status(job: Ledger) -> Text {
   text
 }
 
-fn with_message(exit: Exit, message: Str) -> Text {
+pub fn with_message(exit: Exit, message: Str) -> Text {
   if message.is_empty() { exit_text(exit) } else { "{exit_text(exit)}: {message}" }
 }
 

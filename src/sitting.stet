@@ -1,4 +1,6 @@
 // One sitting: the loop that starts commands, and journals how each one ended.
+part checking
+
 import children { Children }
 import exec
 import sockets { SignalQueue }
@@ -14,6 +16,7 @@ import ./report
 import ./retry
 import ./schedule { Schedule, Turn }
 import ./streak { Streak }
+import ./watch { Check, Watch }
 
 pub data Plan {
   template: Template,
@@ -23,6 +26,7 @@ pub data Plan {
   grace: Duration,
   timeout: Duration,
   halt_after: Int,
+  check: Check?,
 }
 
 // A command that's stopped gets SIGTERM, and SIGKILL 5 seconds later. One that has exited isn't
@@ -38,7 +42,10 @@ pub type Stop =
   | halted
   | signaled(SignalKind)
   | cannot_start(Text)
+  | cannot_check(Text)
   | cannot_record(journal.Problem)
+
+type Child = command(item: Text) | check
 
 // A command that's running, with its error message so far.
 data Running { turn: Turn, finder: Finder = Finder.new() }
@@ -56,8 +63,10 @@ type Sitting {
   journal: Journal,
   schedule: Schedule = Schedule.new(),
   streak: Streak,
-  commands: Children<Text>,
+  watch: Watch,
+  commands: Children<Child>,
   running: Map<Text, Running> = Map(),
+  running_check: RunningCheck? = none,
   outbox: Outbox,
   // The items whose errors aren't being read, until the outbox has room.
   paused: List<Text> = [],
@@ -105,7 +114,8 @@ pub fn run(take job: Journal, plan: Plan, began: MonotonicTime) -> (Stop, Journa
     plan,
     journal: job,
     streak: Streak.new(plan.halt_after),
-    commands: Children<Text>.new(0),
+    watch: Watch.new(plan.check is not none),
+    commands: Children<Child>.new(0),
     outbox: Outbox.new(if Exec.standard_stream(:error) is :ok(stream) { stream } else { none }),
     deadline,
     cutoff,
@@ -137,13 +147,19 @@ fn Sitting.work(edit self, signals: SignalQueue) {
   loop {
     invariant if (old self).heeds_streak() { @heeds_streak() }
 
+    @start_check(signals)
     @start_next(signals)
     @stop_overdue_commands()
-    next_start = @next_start()
-    if @running.is_empty() and next_start is none { return }
+    @stop_overdue_check()
+    (next_start, next_check) = (@next_start(), @next_check(Clock.monotonic()))
+    if @child_count() == 0 and next_start is none and next_check is none { return }
     @show_progress()
-    @wait(signals, next_start)
+    @wait(signals, next_start, next_check)
   }
+}
+
+fn Sitting.child_count(self) -> Int {
+  @running.size + if @running_check is none { 0 } else { 1 }
 }
 
 // Returns how long the item has to wait, or none if it isn't to run. `now` and `from` are the same
@@ -175,9 +191,9 @@ fn Sitting.add_to_schedule(edit self, item: Str, now: Moment, from: MonotonicTim
 }
 
 fn Sitting.may_start(self, at: MonotonicTime) -> Bool {
-  claim if result { at < @deadline and @stop is none }
+  claim if result { at < @deadline and @stop is none and @watch.is_clear() }
 
-  @stop is none and @running.size < @plan.max_running and at < @deadline
+  @stop is none and @watch.is_clear() and @running.size < @plan.max_running and at < @deadline
 }
 
 // When another command can start, unless that depends on one that's running.
@@ -259,7 +275,7 @@ fn Sitting.launch(edit self, turn: Turn) {
   // the command and all that it started are killed, so none of them overlaps the next sitting.
   options = exec.Start { output: :inherit, error: :pipe, group: :tree_until_exit }
   started = exec.start(exec.any_command(items.command_for(@plan.template, item)), options)
-  if not @commands.add(item, started, @plan.timeout, how_to_stop) {
+  if not @commands.add(:command(item), started, @plan.timeout, how_to_stop) {
     panic("the ledger never starts an item that's running")
   }
 
@@ -268,7 +284,9 @@ fn Sitting.launch(edit self, turn: Turn) {
 
 // The first reason is the one that's reported, unless there's a signal.
 fn Sitting.stop_for(edit self, take reason: Stop) {
-  if @stop is none { @stop = reason }
+  if @stop is not none { return }
+  @stop = reason
+  if edit @running_check is some(check) { check.cutoff = Clock.monotonic() + @plan.grace }
 }
 
 fn Sitting.stop_overdue_commands(edit self) {
@@ -281,7 +299,8 @@ fn Sitting.stop_overdue_commands(edit self) {
 
   if @cutoff is some(cutoff) and cutoff <= Clock.monotonic() {
     @catch_up()  // To stop a command that has exited would lose its result.
-    for item, _ in @running { @commands.stop(item) }
+    for item, _ in @running { @commands.stop(:command(item)) }
+    @stop_check()
     @cutoff = none
   }
 }
@@ -310,6 +329,8 @@ fn Sitting.handle_signal(edit self, signal: SignalKind) {
   @cutoff = min(cutoff, if is_repeat { now } else { now + @plan.grace })
   if not is_repeat and not @running.is_empty() {
     @outbox.say("waiting for {@running.size} running. Ctrl-C now would leave them uncertain")
+  } else if not is_repeat and @running_check is not none {
+    @outbox.say("waiting for the check. Ctrl-C now would stop it")
   }
 }
 
@@ -319,15 +340,20 @@ fn Sitting.show_progress(edit self) {
   @progress_shown_at = Clock.monotonic()
 }
 
-fn Sitting.wait(edit self, signals: SignalQueue, next_start: MonotonicTime?) {
+fn Sitting.wait(
+  edit self,
+  signals: SignalQueue,
+  next_start: MonotonicTime?,
+  next_check: MonotonicTime?,
+) {
   if not @outbox.is_full() {
-    for item in replace(edit @paused, []) { @commands.pause(item, :error, false) }
+    for item in replace(edit @paused, []) { @commands.pause(:command(item), :error, false) }
   }
 
   // A start that's held back by a full outbox can only wait until the deadline.
-  far_off = MonotonicTime.distant_future()
   start_at = if @outbox.is_full() { next_start.map(_ => @deadline) } else { next_start }
-  patience = max(min(start_at else far_off, @cutoff else far_off) - Clock.monotonic(), 0s)
+  wake_at = [start_at, next_check, @cutoff, @running_check?.cutoff].filter_map(at => at).min()
+  patience = max((wake_at else MonotonicTime.distant_future()) - Clock.monotonic(), 0s)
   (_, _, received) =
     tasks.race(() => @commands.wait(), () => @outbox.wait(), () => signals.next(wait: patience))
   if received is some(signal) { @handle_signal(signal) }
@@ -342,10 +368,10 @@ fn Sitting.catch_up(edit self) {
   loop {
     invariant if (old self).heeds_streak() { @heeds_streak() }
 
-    count = @running.size
+    count = @child_count()
     tasks.limit_waits(0s, () => @commands.wait())
     @handle_events()
-    if @running.size == count { return }
+    if @child_count() == count { return }
   }
 }
 
@@ -356,17 +382,22 @@ fn Sitting.handle_events(edit self) {
     invariant if (old self).heeds_streak() { @heeds_streak() }
 
     match event {
-      :error(item, chunk) => {
+      :error(:command(item), chunk) => {
         @outbox.add(chunk)
         if @outbox.is_full() {
-          @commands.pause(item, :error, true)
+          @commands.pause(:command(item), :error, true)
           @paused.push(item)
         }
 
         edit command = @running.get(item) else panic("only a running command has events")
         command.finder.add(chunk)
       }
-      :exited(item, result) => @finish(item, result.status)
+      :error(:check, chunk) => {
+        edit check = @running_check else panic("only a running check has events")
+        check.finder.add(chunk)
+      }
+      :exited(:command(item), result) => @finish(item, result.status)
+      :exited(:check, result) => @finish_check(result.status)
       :output(_, _) | :writable(_) => {}
     }
   }
