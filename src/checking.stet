@@ -14,8 +14,9 @@ fn Sitting.check(self) -> read Check { @plan.check else panic("this sitting need
 fn Sitting.next_check(self, now: MonotonicTime) -> MonotonicTime? {
   if @stop is not none or @running_check is not none { return none }
   due = match @watch.service {
+    :unwatched => return none
     :unchecked => try @schedule.next_due()
-    :up => return none
+    :up => if @watch.waiting.is_empty() { return none } else { now }
     :down(next_check) => if @has_work_left() { next_check } else { return none }
   }
 
@@ -42,6 +43,7 @@ fn Sitting.start_check(edit self, signals: SignalQueue) {
   claim if (old self).heeds_streak() { @heeds_streak() }
 
   if not @is_check_due(Clock.monotonic()) { return }
+  @catch_up()  // The check is to judge every attempt that has ended.
   @check_for_signal(signals)
   if @is_check_due(Clock.monotonic()) { @launch_check() }
 }
@@ -60,6 +62,7 @@ fn Sitting.launch_check(edit self) {
   }
 
   @running_check = RunningCheck {}
+  @watch.begin_check()
 }
 
 fn Sitting.stop_overdue_check(edit self) {
@@ -87,14 +90,17 @@ fn Sitting.finish_check(edit self, status: exec.ExitStatus) {
   exit = exit_of(status)
   if exit is :stopped { return }
   outcome = report.with_message(exit, check.finder.finish())
-  match @watch.service {
-    :unchecked if exit is :code(126 | 127) | :not_started | :too_long =>
-      return @stop_for(:cannot_check(outcome))
-    :unchecked | :up => if exit is not :code(0) {
-      @outbox.say("an outage has begun, as the check failed ({outcome})")
-    }
-    :down(_) => if exit is :code(0) { @outbox.say("the outage is over") }
+  if @watch.service is :unchecked and exit is :code(126 | 127) | :not_started | :too_long {
+    return @stop_for(:cannot_check(outcome))
   }
 
-  @watch.end_check(exit is :code(0), Clock.monotonic() + @check().interval)
+  (has_passed, is_outage) = (exit is :code(0), @watch.service is :down(_))
+  if has_passed and is_outage { @outbox.say("the outage is over") }
+  if not has_passed and not is_outage {
+    @outbox.say("an outage has begun, as the check failed ({outcome})")
+  }
+
+  for attempt in @watch.end_check(has_passed, Clock.monotonic() + @check().interval) {
+    @settle(attempt)
+  }
 }

@@ -683,14 +683,18 @@ test "a mistaken request changes nothing" {
   })
 }
 
+// The lines of an item's history, without their times.
+fn history_of(item: Str) -> List<Text> {
+  run_command("history job {item}").stdout
+    .lines()
+    .map(line => copy (line.cut_text("Z  ").1 else line))
+}
+
 test "an item's history has every attempt and request" {
   with_list("a b", () => {
     Exec.register_once("work", Script { code: 75, steps: [:stderr("busy")] }, ["a"])
     expect sit().exit_code == 0 and run_command("redo job a").exit_code == 0
-    lines = run_command("history job a").stdout
-      .lines()
-      .map(line => copy (line.cut_text("Z  ").1 else line))
-    expect lines == [
+    expect history_of("a") == [
       "started", "exit code 75: busy", "started", "exit code 0", "redo requested", "now pending",
     ]
     expect run_command("history job typo").exit_code == 2
@@ -1230,5 +1234,103 @@ test "a signal ends the wait for the next check at once" {
     wait(10s)
     runner.signal(:term)
     expect runner.wait_for_exit(1s) == 143 and starts() == "?"
+  })
+}
+
+const failure = Script { code: 1 }
+
+test "a failure that a failed check judges is excused, and its item keeps its place" {
+  with_list("a b c", () => {
+    Exec.register_once("work", failure, ["b"])
+    checks_go([up, down, down])
+    expect sit_checked("--check-every 50ms --attempts 1 --halt-after 1") == CommandResult {
+      stderr: new_job + """
+        batchrun: an outage has begun, as the check failed (exit code 7: no answer)
+        batchrun: b: excused (exit code 1)
+        batchrun: the outage is over
+        batchrun: 3 done, 0 pending, 0 failed, 0 uncertain
+
+        """,
+    }
+
+    expect starts() == "? a b ? ? ? b c"
+    expect history_of("b")
+      == ["started", "exit code 1", "excused by an outage", "started", "exit code 0", "now done"]
+  })
+}
+
+test "failures and interruptions that a passing check judges stand, and halt the sitting" {
+  with_list("a b c", () => {
+    (code, state) = each((1, "failed"), (137, "uncertain"))
+    Exec.register("work", Script { code })
+    checks_go([])
+    result = sit_checked("--halt-after 2")
+    expect result.exit_code == 4 and result.stderr.contains("2 {state}") and starts() == "? a ? b ?"
+    expect history_of("a") == ["started", "exit code {code}", "now {state}"]
+  })
+}
+
+test "an item that brings the service down is excused three times, until it's redone" {
+  with_list("a b c", () => {
+    fail_with("b", "no")
+    checks_go([up, down, up, down, up, down, up, down])
+    expect sit_checked().exit_code == 1 and starts() == "? a b ? ? b ? ? b ? ? b ? ? c"
+    expect_counts(done: 2, failed: 1)
+
+    // The next three are spread over sittings, and the failure after them counts toward a halt.
+    expect run_command("redo job b c").exit_code == 0
+    for exit_code in [3, 3, 3, 4] {
+      checks_go([up, down])
+      expect sit_checked("--for 10s --halt-after 1").exit_code == exit_code
+    }
+
+    expect_counts(done: 1, pending: 1, failed: 1)
+  })
+}
+
+test "an interruption in an outage is uncertain, but doesn't count toward a halt" {
+  with_list("a b c", () => {
+    Exec.register("work", each(Script { code: 137 }, hang), ["b"])
+    checks_go([up, down])
+    expect sit_checked("--halt-after 1 --timeout 5s").exit_code == 1 and starts() == "? a b ? ? c"
+    expect_counts(done: 2, uncertain: 1)
+    expect sit("--safe-to-repeat --attempts 1").exit_code == 1 and worked_on() == "a b c"
+  })
+}
+
+test "an interruption does count toward a halt once its item has no excuses left" {
+  with_list("a b", () => {
+    for code in [1, 1, 1, 137] { Exec.register_once("work", Script { code }) }
+    checks_go([up, down, up, down, up, down, up, down])
+    expect sit_checked("--halt-after 1").exit_code == 4 and worked_on() == "a a a a"
+  })
+}
+
+test "an excuse lasts into the next sitting, even one with no check" {
+  with_list("a b c", () => {
+    Exec.register_once("work", Script { code: each(1, 75) }, ["b"])
+    checks_go([up], down)
+    result = sit_checked("--check-every 50ms --for 3s")
+    expect result.exit_code == 3 and result.stderr.contains("no answer") and worked_on() == "a b"
+    expect_counts(done: 1, pending: 2)
+    expect run_command("failures job").stdout == ""
+    expect sit("--delay 1h --for 5s").exit_code == 0 and worked_on() == "a b b c"
+  })
+}
+
+test "until a failure is judged its item counts as running, and it stands if the runner dies" {
+  with_list("a b", () => {
+    fail_with("a", "no")
+    checks_go([up, hang])
+    runner = start_checked()
+    wait(5s)
+    expect run_command("status job").stdout.ends_with("(1 running now)\n")
+    expect items_that_are("pending") == ["a", "b"] and run_command("failures job").stdout == ""
+    expect history_of("a") == ["started", "exit code 1: no", "now running"]
+
+    if each(false, true) { runner.signal(:kill) } else { power_loss() }
+    expect_counts(pending: 1, failed: 1)
+    checks_go([down])
+    expect sit_checked().exit_code == 1 and worked_on() == "a b"
   })
 }

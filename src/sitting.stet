@@ -9,14 +9,14 @@ import unix { SignalKind }
 import ./failures
 import ./items { Template }
 import ./journal { Journal }
-import ./ledger { Ending, Exit }
+import ./ledger { Ending, Event, Exit }
 import ./messages { Finder }
 import ./outbox { Outbox }
 import ./report
 import ./retry
 import ./schedule { Schedule, Turn }
 import ./streak { Streak }
-import ./watch { Check, Watch }
+import ./watch { Attempt, Check, Watch }
 
 pub data Plan {
   template: Template,
@@ -49,14 +49,6 @@ type Child = command(item: Text) | check
 
 // A command that's running, with its error message so far.
 data Running { turn: Turn, finder: Finder = Finder.new() }
-
-// An attempt whose end is in the journal.
-data Attempt {
-  turn: Turn,
-  ending: Ending,
-  ended_at: MonotonicTime,
-  earlier_failure: failures.Kind?,
-}
 
 type Sitting {
   plan: Plan,
@@ -152,10 +144,14 @@ fn Sitting.work(edit self, signals: SignalQueue) {
     @stop_overdue_commands()
     @stop_overdue_check()
     (next_start, next_check) = (@next_start(), @next_check(Clock.monotonic()))
-    if @child_count() == 0 and next_start is none and next_check is none { return }
+    if @child_count() == 0 and next_start is none and next_check is none { break }
     @show_progress()
     @wait(signals, next_start, next_check)
   }
+
+  // No check will judge these now, so their failures stand.
+  for attempt in @watch.take_unjudged() { @settle(attempt) }
+  @check_for_signal(signals)
 }
 
 fn Sitting.child_count(self) -> Int {
@@ -378,6 +374,7 @@ fn Sitting.catch_up(edit self) {
 fn Sitting.handle_events(edit self) {
   claim if (old self).heeds_streak() { @heeds_streak() }
 
+  var check_status: exec.ExitStatus? = none
   while @commands.next() is some(event) {
     invariant if (old self).heeds_streak() { @heeds_streak() }
 
@@ -397,40 +394,49 @@ fn Sitting.handle_events(edit self) {
         check.finder.add(chunk)
       }
       :exited(:command(item), result) => @finish(item, result.status)
-      :exited(:check, result) => @finish_check(result.status)
+      :exited(:check, result) => check_status = result.status
       :output(_, _) | :writable(_) => {}
     }
   }
+
+  // The check comes last. If it ends an outage, those commands may well have ended during that.
+  if check_status is some(status) { @finish_check(status) }
 }
 
 fn Sitting.finish(edit self, item: Str, status: exec.ExitStatus) {
+  // An attempt's end is recorded at once. It's then settled, or else waits for a check.
+  claim Sitting.record_end(_, item, status).calls.size == 1
+  claim after Sitting.record_end(_, _, _) returned some(attempt) {
+    Sitting.settle(_, attempt) called or Watch.add(_, attempt) called
+  }
+
+  // With a check, only an outage lets anything but a success be settled without waiting.
+  claim before Sitting.settle(_, _) {
+    (old @watch).service is :unwatched | :down(_) or status is :exited(0)
+  }
+
+  claim if (old self).heeds_streak() { @heeds_streak() }
+
+  attempt = @record_end(item, status) else return
+  if @watch.must_wait(attempt.ending.exit) { @watch.add(attempt) } else { @settle(attempt) }
+}
+
+// Returns none if the journal can't be written.
+fn Sitting.record_end(edit self, item: Str, status: exec.ExitStatus) -> Attempt? {
   // What's recorded is how this item's command ended, and the policy's verdict on that.
   claim before Journal.record(_, event) {
-    event is :ended(recorded, ending, will_retry)
+    event is :ended(recorded, ending, will_retry) | :held(recorded, ending, will_retry)
       and recorded == item
       and ending.exit == exit_of(status)
       and will_retry
         == (old @plan).policy.will_retry(ending, (old @journal).ledger.entry(item).attempts)
+      and (event is :held(_, _, _)) == ((old @plan).check is not none and ending.exit.is_failure())
   }
 
   claim Journal.record.calls.size == 1
-
-  // Every attempt that's recorded is then settled.
-  claim after Journal.record(_, _) returned _ { Sitting.settle called }
-  claim before Sitting.settle(_, attempt) { is_attempt(attempt, old self, item, status) }
+  claim (result is not none) == (Journal.record returned _)
+  claim if result is some(attempt) { is_attempt(attempt, old self, item, status) }
   claim if (old self).heeds_streak() { @heeds_streak() }
-
-  // A retry is scheduled for a whole delay after this ending.
-  claim before Schedule.add_retry(_, retried, due) {
-    retried == item
-      and (exit_of(status) is :not_started
-        or any Clock.monotonic returned now {
-          due
-            == now + (old @plan).policy.delay_after((old @journal).ledger.entry(item).attempts + 1)
-        })
-  }
-
-  claim exit_of(status) is :not_started or Schedule.add_untried never called
 
   Running { turn, finder } =
     @running.swap_remove(item) else panic("only a running command has events")
@@ -439,13 +445,19 @@ fn Sitting.finish(edit self, item: Str, status: exec.ExitStatus) {
   ending = Ending { at: Clock.now(), exit: exit_of(status), message: finder.finish() }
   earlier_failure = failures.kind_of(@journal.ledger, item)
   will_retry = @plan.policy.will_retry(ending, @journal.ledger.entry(item).attempts)
-  @journal.record(:ended(item, ending, will_retry)) catch problem {
-    @outbox.say("{item}: {report.exit_text(ending.exit)}, but that couldn't be recorded")
-    @stop_for(:cannot_record(problem))
-    return
+  event: Event = if @plan.check is not none and ending.exit.is_failure() {
+    :held(item, ending, will_retry)
+  } else {
+    :ended(item, ending, will_retry)
   }
 
-  @settle(Attempt { turn, ending, ended_at: Clock.monotonic(), earlier_failure })
+  @journal.record(event) catch problem {
+    @outbox.say("{item}: {report.exit_text(ending.exit)}, but that couldn't be recorded")
+    @stop_for(:cannot_record(problem))
+    return none
+  }
+
+  Attempt { turn, ending, ended_at: Clock.monotonic(), earlier_failure }
 }
 
 // Whether this is the attempt that had been running in `earlier`, and has just ended in this way.
@@ -456,21 +468,44 @@ spec fn is_attempt(attempt: Attempt, earlier: Sitting, item: Str, status: exec.E
     and any Clock.monotonic returned now { attempt.ended_at == now }
 }
 
-// Counts an attempt toward a halt, schedules any retry and tells the user.
+// Whether a failure of this item's would be excused now.
+fn Sitting.excuses(self, item: Str) -> Bool {
+  claim result == (@watch.service is :down(_) and @journal.ledger.entry(item).excuses < 3)
+
+  @watch.service is :down(_) and @journal.ledger.entry(item).has_excuses_left()
+}
+
+// Acts on an attempt that has been judged, or isn't going to be.
 fn Sitting.settle(edit self, attempt: Attempt) {
-  // A failure counts toward a halt if it's the item's first or has a different exit, unless the
-  // sitting stopped the command or couldn't start it.
-  claim if attempt.ending.exit is not :code(0) | :stopped | :not_started
-      and attempt.earlier_failure?.exit != attempt.ending.exit {
-    @streak.items.has(attempt.turn.item)
+  spec subject = attempt.turn.item
+  spec exit = attempt.ending.exit
+
+  // A held failure is excused in an outage, if its item has excuses left, and otherwise stands.
+  claim before Journal.record(_, event) {
+    event is :excused(recorded, _) | :upheld(recorded)
+      and recorded == subject
+      and (event is :excused(_, _)) == (old self).excuses(subject)
+  }
+
+  claim (Journal.record called) == ((old @journal).ledger.entry(subject).held is not none)
+
+  // Neither that nor an interruption in its place counts toward a halt.
+  claim if exit is not :code(0) and (old self).excuses(subject) { identical(@streak, old @streak) }
+
+  // Any other failure counts if it's the item's first or has a different exit, unless the sitting
+  // stopped the command or couldn't start it.
+  claim if exit is not :code(0) | :stopped | :not_started
+      and not (old self).excuses(subject)
+      and attempt.earlier_failure?.exit != exit
+      and not Journal.record failed {
+    @streak.items.has(subject)
   }
 
   // A success starts the count again, and nothing else lowers it or adds another item.
-  claim if attempt.ending.exit is :code(0) {
-    @streak.items.is_empty()
-  } else {
+  claim if exit is :code(0) and not Journal.record failed { @streak.items.is_empty() }
+  claim if exit is not :code(0) {
     every other: Text {
-      other == attempt.turn.item or @streak.items.has(other) == (old @streak).items.has(other)
+      other == subject or @streak.items.has(other) == (old @streak).items.has(other)
     }
   }
 
@@ -478,17 +513,44 @@ fn Sitting.settle(edit self, attempt: Attempt) {
   claim if (old self).heeds_streak() { @heeds_streak() }
   claim if @stop is some(:halted) and old @stop is none { 0 < @streak.limit <= @streak.items.size }
 
-  Attempt { turn, ending, ended_at, earlier_failure } = attempt
-  item = turn.item
-  if ending.exit is not :stopped | :not_started {
-    failure = if ending.exit is :code(0) { none } else { failures.Kind.new(ending, item) }
-    @streak.note(item, earlier_failure, failure)
+  // An excused item gets its old place back. Any other's delay counts from when its attempt ended.
+  claim before Schedule.put_back(_, turn) {
+    turn == attempt.turn and any Journal.record(_, event) returned _ { event is :excused(_, _) }
   }
 
-  wait = @add_to_schedule(item, ending.at, ended_at)
+  claim before Sitting.add_to_schedule(_, retried, now, from) {
+    retried == subject and now == attempt.ending.at and from == attempt.ended_at
+  }
+
+  Attempt { turn, ending, ended_at, earlier_failure } = attempt
+  item = turn.item
+  (is_held, is_spared) = (@journal.ledger.entry(item).held is not none, @excuses(item))
+  if is_held {
+    @journal.record(
+      if is_spared { :excused(item, Clock.now()) } else { :upheld(item) }
+    ) catch problem {
+      @outbox.say("{item}: {report.exit_text(ending.exit)}, but its verdict couldn't be recorded")
+      return @stop_for(:cannot_record(problem))
+    }
+  }
+
+  if ending.exit is :code(0) {
+    @streak.note(item, earlier_failure, none)
+  } else if not is_spared and ending.exit is not :stopped | :not_started {
+    @streak.note(item, earlier_failure, failures.Kind.new(ending, item))
+  }
+
+  verdict = if is_held and is_spared {
+    @schedule.put_back(turn)
+    "excused"
+  } else if @add_to_schedule(item, ending.at, ended_at) is some(delay) {
+    "retry in {delay}"
+  } else {
+    @journal.ledger.state(item).name
+  }
+
   if @streak.is_too_long() and @schedule.next_due() is not none { @stop_for(:halted) }
   if ending.exit is :code(0) | :not_started { return }
-  verdict = if wait is some(delay) { "retry in {delay}" } else { @journal.ledger.state(item).name }
   @outbox.say("{item}: {verdict} ({report.exit_text(ending.exit)})")
 }
 
