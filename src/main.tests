@@ -1334,3 +1334,123 @@ test "until a failure is judged its item counts as running, and it stands if the
     expect sit_checked().exit_code == 1 and worked_on() == "a b"
   })
 }
+
+fn work_once(item: Str, time: Duration, code: Int) {
+  Exec.register_once("work", taking(time, Script { code }), ["{item}"])
+}
+
+test "a passing check doesn't judge a failure that came after it began" {
+  with_list("a b c", () => {
+    work_once("a", 1s, 1)
+    work_once("b", 3s, 1)
+    checks_go([up, taking(5s, up), down])
+    expect sit_checked("-j 2").exit_code == 1 and starts() == "? a b ? ? ? b c"
+    expect items_that_are("failed") == ["a"]
+  })
+}
+
+test "failures that are unjudged or end in an outage are all excused, and keep the list's order" {
+  with_list("a b c d e", () => {
+    // The check fails from 1s to 6s, and passes from 36s to 41s.
+    for (item, time) in [("d", 1s), ("b", 3s), ("c", 20s), ("a", 38s)] { work_once(item, time, 1) }
+    checks_go([up, taking(5s, down), taking(5s, up)])
+    expect sit_checked("-j 4 --halt-after 1").exit_code == 0
+    expect starts() == "? a b c d ? ? a b c d e"
+  })
+}
+
+test "attempts count toward a halt in the order that they ended, however late they're judged" {
+  with_list("a b c d", () => {
+    (success_time, exit_code) = each((2s, 1), (4s, 4))
+    work_once("a", 1s, 1)
+    work_once("b", 3s, 1)
+    work_once("c", success_time, 0)
+    checks_go([], taking(5s, up))
+    expect sit_checked("-j 3 --halt-after 2").exit_code == exit_code
+  })
+}
+
+test "a retry's delay counts from its failure, and an excused retry needs no new one" {
+  with_list("a", () => {
+    Exec.register("work", Script { code: 75 })
+    checks_go([up, taking(4s, up), down])
+    runner = start_checked("--check-every 3s --attempts 3")
+    expect_gaps([10s, 3s, 20s])
+    expect runner.wait_for_exit(1s) == 1 and runner.stderr().contains("a: retry in 10s")
+  })
+}
+
+test "a command doesn't start if another fails while its attempt is being saved" {
+  with_list("a b c", () => {
+    work_once("a", 1s, 1)
+    checks_go([up, down])
+    expect start_on_slow_disk("-j 2 --check health").wait_for_exit(5m) == 0
+    expect starts() == "? a ? ? a b c"
+    expect history_of("b") == ["started", "didn't start", "started", "exit code 0", "now done"]
+  })
+}
+
+test "a running check gets the grace, and gives no result if it's stopped" {
+  with_list("a b", () => {
+    fail_with("a", "no")
+    is_in_time = each(true, false)
+    checks_go([up, taking(if is_in_time { 14s } else { 16s }, down)])
+    is_by_signal = each(false, true)
+    runner = start_checked("--grace 10s {if is_by_signal { "" } else { "--for 5s" }}")
+    wait(5s)
+    if is_by_signal { runner.signal(:term) }
+    expect runner.wait_for_exit(10500ms) == if is_by_signal { 143 } else { 3 }
+    expect starts() == "? a ?" and runner.stderr().contains("outage") == is_in_time
+    expect items_that_are("pending").has("a") == is_in_time
+  })
+}
+
+test "after a halt, a running check gets only the grace, while commands get to finish" {
+  with_list("a b c d", () => {
+    for _ in 0..3 {
+      work_once("a", 1s, 1)
+      checks_go([up, down])
+      expect sit_checked("--for 5s").exit_code == 3
+    }
+
+    // The check hangs from 2s, and a halts the sitting at 5s.
+    work_once("a", 5s, 1)
+    work_once("b", 1s, 1)
+    (time, end) = each((8s, 15s), (20s, 20s))
+    work_once("c", time, 0)
+    checks_go([up, down, hang])
+    runner = start_checked("-j 3 --halt-after 1 --check-every 1s --grace 10s")
+    expect runner.wait_for_exit(end - 500ms) is none and runner.wait_for_exit(1s) == 4
+    expect_counts(done: 1, pending: 2, failed: 1)
+  })
+}
+
+test "a failure stands if its excuse can't be recorded" {
+  with_list("a b", () => {
+    fail_with("a", "no")
+    checks_go([up, taking(5s, down)])
+    runner = start_checked()
+    wait(2s)
+    set_disk_fault(:error)
+    expect runner.wait_for_exit(5m) == 2 and starts() == "? a ?"
+    expect runner.stderr().contains("a: exit code 1, but its verdict couldn't be recorded")
+    set_disk_fault(:ok)
+    expect_counts(pending: 1, failed: 1)
+  })
+}
+
+test "through kills, power cuts and disk faults, an item runs again only if it was excused" {
+  set_time_limit(120s)
+  with_list("a b", () => {
+    for item in ["a", "b"] { work_once(item, 1s, 1) }
+    checks_go([up, down])
+    _ = simulate(() => sit_checked("-j 2 --for 5m"))
+    power_loss()
+    _ = sit_checked()
+    expect items_that_are("pending").is_empty()
+    for item in ["a", "b"] {
+      excuses = history_of(item).count(line => line == "excused by an outage")
+      expect worked_on().count(item) <= 1 + excuses
+    }
+  })
+}
