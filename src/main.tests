@@ -7,7 +7,7 @@ import server/scenarios {
   CommandResult, HostProcess, run_command, check_all_or_nothing, move_clock, power_loss,
   read_file_bytes, remove_file, set_disk_fault, start_command, wait, write_file,
 }
-import ./model as timed { Cause, End, Item, Job, Sitting }
+import ./model as timed { Cause, Check, End, Item, Job, Sitting }
 
 with scenarios
 
@@ -920,6 +920,23 @@ fn play(sitting: Sitting) -> End {
     + "--delay {timed.first_delay}s --max-delay {timed.max_delay}s --halt-after {sitting.halt_after}"
   if sitting.is_safe { options.add(" --safe-to-repeat") }
   if sitting.cut is some((:allowance, tick)) { options.add(" --for {timed.cut_time(tick)}s") }
+  if sitting.checks is some(checks) {
+    // Each sitting has a line of its own, so that it can't get the checks that another left over.
+    line = "health-{Clock.now().seconds()}"
+    options.add(" --check {line} --check-timeout {timed.check_timeout}s")
+    options.add(" --check-every {timed.check_every}s")
+    time = Duration.from_seconds(timed.check_time)
+    Exec.register("sh", taking(time, up))
+    for check in checks {
+      script = match check {
+        :passes => taking(time, up)
+        :refuses => taking(time, down)
+        :hangs => hang
+      }
+
+      Exec.register_once("sh", script, [line])
+    }
+  }
 
   runner = start_command(
     "run job list {options} -- work \{} {if sitting.is_outage { "outage" } else { "" }}"
@@ -965,11 +982,11 @@ fn check_turns(turns: Turns) -> List<End> {
       now = ((Clock.now() - origin).seconds() + 1).round_up(10) + index
       wait(origin + Duration.from_seconds(now) - Clock.now())
 
-      earlier_starts = worked_on().words().count()
+      earlier_starts = starts().words().count()
       match turn {
         :sit(sitting) => {
           end = play(sitting)
-          seen = copy worked_on().words().filter_map(name => Item.from_name(name))[earlier_starts..]
+          seen = copy starts().words().map(name => Item.from_name(name))[earlier_starts..]
           expect (seen, end) == job.sit(sitting, now, seen)
           ends.push(end)
         }
@@ -1027,6 +1044,28 @@ test "an outage halts sittings as the timed model says, and costs no item" {
   recovery = Sitting { listed: [:good], halt_after: 2 }
   expect check_turns([:sit(outage), :sit(Sitting { ..outage, halt_after: 1 }), :sit(recovery)])
     == [:halted, :halted, :all_done]
+}
+
+test "sittings that all have a check agree with the timed model" (turns: Turns) {
+  set_time_limit(120s)
+  flapping: List<Check> = [:passes, :refuses, :passes, :refuses]
+  _ = check_turns(turns.map(turn => match turn {
+    :sit(sitting) => Turn.sit(Sitting { ..sitting, checks: sitting.checks else flapping })
+    else => turn
+  }))
+}
+
+test "outages that are cut short at any point are carried on as the timed model says" {
+  set_time_limit(120s)
+  checks: List<Check> = [:passes, :refuses, :passes, :hangs, :passes, :passes, :refuses]
+  first = Sitting {
+    listed: every_item,
+    is_safe: true,
+    checks,
+    cut: (each(Cause.all), each(0..=15)),
+  }
+
+  expect check_turns([:sit(first), :sit(Sitting { ..first, cut: none })])[1] == :some_set_aside
 }
 
 type Few = Int where 0 <= it <= 3

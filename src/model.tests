@@ -10,6 +10,12 @@ pub const grace = 10
 pub const first_delay = 30
 pub const max_delay = 50
 pub const max_attempts = 3
+pub const check_time = 10
+pub const check_timeout = 40
+pub const check_every = 20
+
+pub type Check = passes | refuses | hangs
+type Checks = List<Check> where it.size <= 10
 
 // What cuts a sitting short, if it's still going by then.
 pub type Cause = allowance | sigterm | sigkill | power_cut
@@ -24,6 +30,8 @@ pub data Sitting {
   is_outage: Bool = false,
   halt_after: HaltLimit = 0,
   cut: (Cause, Tick)? = none,
+  // With --check, how the first checks go. The rest pass.
+  checks: Checks? = none,
 }
 
 // A cut comes between the tens of seconds, so that it never ties with a command's start or end.
@@ -37,6 +45,7 @@ data Known {
   last: Outcome? = none,
   // This is none for a lost attempt, until the next command that changes the job finds it.
   ended_at: Int? = none,
+  excuses: Int = 0,
 }
 
 pub type Job { items: Map<Item, Known>, pub readonly listed: List<Item> }
@@ -79,6 +88,7 @@ fn Known.after(self, outcome: Outcome, now: Int) -> Known {
     attempts: @attempts + 1,
     last: outcome,
     ended_at: if outcome is :lost { none } else { now },
+    excuses: @excuses,
   }
 }
 
@@ -93,9 +103,20 @@ table work(item: Item, is_outage: Bool) -> (Outcome, Int) {
 
 pub type End = all_done | some_set_aside | out_of_time | halted | terminated | died | refused
 
-// Returns the items that the sitting starts, and how it ends. Retries that are all due may go in
-// any order, so among those it follows `seen`, which is what the program started.
-pub fn Job.sit(edit self, sitting: Sitting, began: Int, seen: [Item]) -> (List<Item>, End) {
+// `latest` is whether the latest check that gave a result passed.
+data Checker { to_come: List<Check>, latest: Bool? = none }
+
+// Returns when the check ends. It gives no result if it's still running at the cutoff.
+fn Checker.run(edit self, now: Int, cutoff: Int) -> Int {
+  check = if @to_come.is_empty() { Check.passes } else { @to_come.remove(0) }
+  end = now + if check is :hangs { check_timeout } else { check_time }
+  if end < cutoff { @latest = check is :passes }
+  min(end, cutoff)
+}
+
+// Returns the items that the sitting starts, with none for a check, and how it ends. Retries that
+// are all due may go in any order, so among those it follows `seen`, which the program started.
+pub fn Job.sit(edit self, sitting: Sitting, began: Int, seen: [Item?]) -> (List<Item?>, End) {
   if sitting.listed.is_empty() { return ([], :refused) }
   @open(began)
   @listed = Set.of(sitting.listed).into_list()
@@ -110,7 +131,15 @@ pub fn Job.sit(edit self, sitting: Sitting, began: Int, seen: [Item]) -> (List<I
     :sigkill | :power_cut => :died
   }
 
-  var now = began, started = List<Item>(), streak = Set<Item>()
+  (cut_outcome, cutoff) = if cut_end is :died {
+    (Outcome.lost, cut_at)
+  } else {
+    (Outcome.stopped, cut_at + grace)
+  }
+
+  has_check = sitting.checks is not none
+  var checker = Checker { to_come: sitting.checks else [] }
+  var now = began, started = List<Item?>(), streak = Set<Item>()
   loop {
     if now >= cut_at and cause is not :allowance { return (started, cut_end) }
     left = @listed.filter(item => @known(item).wants_to_run(sitting.is_safe))
@@ -121,12 +150,18 @@ pub fn Job.sit(edit self, sitting: Sitting, began: Int, seen: [Item]) -> (List<I
       )
 
     if 0 < sitting.halt_after <= streak.size { return (started, :halted) }
-    now = max(now, next_due)
+    if next_due >= cut_at and cause is :allowance { return (started, cut_end) }
+    now = if checker.latest == false { now + check_every } else { max(now, next_due) }
     if now >= cut_at { return (started, cut_end) }
+    if has_check and checker.latest != true {
+      started.push(none)
+      now = checker.run(now, cutoff)
+      continue
+    }
 
     due = left.filter(item => @known(item).due() <= now)
     retries = due.filter(item => @known(item).attempts > 0)
-    item = if seen.get(started.size) is some(chosen) and retries.has(chosen) {
+    item = if seen.get(started.size) is some(some(chosen)) and retries.has(chosen) {
       chosen
     } else {
       retries.first() else due[0]
@@ -134,14 +169,24 @@ pub fn Job.sit(edit self, sitting: Sitting, began: Int, seen: [Item]) -> (List<I
 
     started.push(item)
     (natural_outcome, time) = work(item, sitting.is_outage)
-    (cut_outcome, cutoff) = if cut_end is :died {
-      (Outcome.lost, cut_at)
-    } else {
-      (Outcome.stopped, cut_at + grace)
-    }
-
     outcome = if now + time < cutoff { natural_outcome } else { cut_outcome }
     now = min(now + time, cutoff)
+    after = @known(item).after(outcome, now)
+    if has_check and outcome is not :success and now < cut_at {
+      started.push(none)
+      now = checker.run(now, cutoff)
+    }
+
+    if checker.latest == false and after.excuses < 3 {
+      is_interrupted = after.state == "uncertain"
+      @items[item] = if is_interrupted {
+        after
+      } else {
+        Known { ..@known(item), excuses: after.excuses + 1 }
+      }
+
+      continue
+    }
 
     if outcome is :success {
       streak.clear()
@@ -149,6 +194,6 @@ pub fn Job.sit(edit self, sitting: Sitting, began: Int, seen: [Item]) -> (List<I
       streak.add(item)
     }
 
-    @items[item] = @known(item).after(outcome, now)
+    @items[item] = after
   }
 }
