@@ -8,6 +8,7 @@ import server/scenarios {
   read_file_bytes, remove_file, set_disk_fault, start_command, wait, write_file,
 }
 import ./model as timed { Cause, Check, End, Item, Job, Sitting }
+import ./outage_model { Night, Story, Try, unit }
 
 with scenarios
 
@@ -1491,5 +1492,57 @@ test "through kills, power cuts and disk faults, an item runs again only if it w
       excuses = history_of(item).count(line => line == "excused by an outage")
       expect worked_on().count(item) <= 1 + excuses
     }
+  })
+}
+
+// Compares each start, each item's state and the exit code with the model's.
+fn check_night(night: Night) {
+  with_list("0 1 2 3", () => {
+    answer_polls_at_once()
+    for item in 0..4 {
+      for number in 0..4 {
+        (time, result) = night.work(item, number)
+        work_once("{item}", Duration.from_ms(time), result.code)
+      }
+    }
+
+    checks_go(
+      night.checks.map(
+        check => taking(Duration.from_ms(check.units * unit), if check.passes { up } else { down })
+      )
+    )
+    runner = start_checked(
+      "-j {1 + night.more_places} --halt-after {night.halt_after} --for {night.deadline()}ms "
+        + "--grace {unit}ms --check-every {unit}ms --check-timeout 1h"
+    )
+
+    exit_code = runner.wait_for_exit(24h) else panic("the sitting never ended")
+    states =
+      List.filled_by(4, item => copy (history_of("{item}").last() else "").trim_prefix("now "))
+    expect Story { starts: starts().words().map(word => copy word), states, exit_code }
+      == night.story()
+  })
+}
+
+test "with several commands at a time, outages go as their model says" (night: Night) {
+  set_time_limit(120s)
+  check_night(night)
+}
+
+test "a service that keeps going down uses up excuses as the model says, whenever time runs out" {
+  set_time_limit(120s)
+  checks = List.filled_by(12, at => outage_model.Check { units: 1, passes: at % 2 == 0 })
+  (quick, slow) = (Try { units: 0, result: :failure }, Try { units: 2, result: :failure })
+  check_night(Night {
+    tries: [
+      List.filled(4, quick),
+      List.filled(4, slow),
+      [quick, Try { ..slow, result: :killed }],
+      [],
+    ],
+    checks,
+    more_places: each(1, 2),
+    halt_after: each(1, 3),
+    allowance: each(0..=20),
   })
 }
