@@ -105,3 +105,38 @@ wait $!
 # Output and errors that go to one file don't overwrite each other.
 "$PROGRAM" run shared two -- sh -c 'echo "out $1"; echo "err $1" >&2' sh > both 2>&1
 [ "$(grep -c '^out [ab]$\|^err [ab]$\|^batchrun: 2 done\|^journal: ' both)" = 6 ] || { cat both; exit 1; }
+
+# An outage is waited out. The file `down` says how many more checks will fail.
+printf 'a\nb\nc\n' > ids
+echo 0 > down
+cat > health <<'END'
+echo checked
+echo x >> checks
+n=$(cat down)
+[ "$n" = 0 ] && exit 0
+echo $((n - 1)) > down
+echo "no answer" >&2
+exit 1
+END
+cat > work <<'END'
+echo "$1 $(grep -c x checks)"
+if [ "$1" = b ] && [ ! -e once ]; then touch once; echo 2 > down; exit 1; fi
+END
+expect_exit 0 run outage ids --check 'sh health' --check-every 50ms --attempts 1 --halt-after 1 -- sh work {}
+printf 'a 1\nb 1\nb 4\nc 4\n' | diff - out
+expect_text err 'an outage has begun, as the check failed (exit code 1: no answer)'
+
+expect_exit 2 run unchecked ids --check ./no-such-program -- echo {}
+expect_text err "can't run the check: exit code 127"
+diff /dev/null out
+
+# A check has no item and no input, and isn't held up by printing a lot.
+line='head -c 3000000 /dev/zero >&2; [ $# = 0 ] && ! read -r _'
+expect_exit 0 run unchecked ids --check "$line" --for 20s -- true < ids
+[ "$(wc -c < err)" -lt 1000 ] || { echo "the check's errors were passed on"; exit 1; }
+
+# A check that's stopped fails, even if it then exits with 0, and leaves nothing running.
+line='trap "exit 0" TERM; sleep 60 & echo $! > check.pid; wait'
+expect_exit 3 run hung ids --check "$line" --check-timeout 1s --for 20s -- echo {}
+expect_text err 'the check failed (timed out)'
+await is_gone "$(cat check.pid)"
