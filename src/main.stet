@@ -63,8 +63,8 @@ data RunOptions {
   max_delay: retry.Delay = 1h,  // the longest wait before a retry
   halt_after: Size = 20,  // halt once this many items fail in a row, or 0 for never
   check: Phrase?,  // a shell line that succeeds while the service is up, to wait out outages
-  check_timeout: TimeLimit?,  // stop and fail a check that runs this long (default: 30s)
-  check_every: TimeLimit?,  // the wait between checks in an outage (default: 30s)
+  check_timeout: TimeLimit?,  // stop and fail a check that runs this long (30s by default)
+  check_every: TimeLimit?,  // the wait between checks in an outage (30s by default)
 }
   where check is not none or check_timeout is none, "--check-timeout needs --check",
     check is not none or check_every is none, "--check-every needs --check"
