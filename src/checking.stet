@@ -84,6 +84,8 @@ fn Sitting.finish_check(edit self, status: exec.ExitStatus) {
     has_passed == (status is :exited(0)) and status is not :canceled
   }
 
+  // Every other check's result is taken in.
+  claim status is :canceled or Watch.end_check called or @stop is not none
   claim if (old self).heeds_streak() { @heeds_streak() }
 
   check = @running_check.take() else panic("only a running check has events")

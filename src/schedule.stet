@@ -10,6 +10,7 @@ pub type Turn {
 
 pub type Schedule { untried: Heap<Turn> = Heap(), retries: Heap<Turn> = Heap(), added: Int = 0 }
   claim is_heap(@untried.items(), is_earlier) and is_heap(@retries.items(), is_earlier)
+  claim every turn in @untried.items() { turn.number is not none }
 
 pub spec fn Turn.is_due(self, at: MonotonicTime) -> Bool { @number is not none or @due <= at }
 

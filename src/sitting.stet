@@ -72,10 +72,13 @@ type Sitting {
 }
   claim @streak.limit == @plan.halt_after
   claim every item, command in @running { command.turn.item == item }
+  claim (@watch.service is :unwatched) == (@plan.check is none)
   // A sitting that has begun to stop never goes back to work, and only a signal changes its reason.
   claim every method {
     old @stop is none or @stop == old @stop or @stop is some(:signaled(_))
   }
+
+  claim every method { @plan == old @plan and @deadline == old @deadline }
 
 // Works through the job's list, with an allowance that counts from `began`. Returns why it stopped,
 // and hands the journal back.
@@ -86,14 +89,22 @@ pub fn run(take job: Journal, plan: Plan, began: MonotonicTime) -> (Stop, Journa
     current.stop is none and not (0 < plan.halt_after <= current.streak.items.size)
   }
 
+  // With a check, none starts unless the service is up and no attempt is waiting to be judged.
+  claim before Sitting.launch(current, _) {
+    current.plan.check is none
+      or (current.watch.service is :up and current.watch.waiting.is_empty())
+  }
+
   claim before Sitting.stop_for(current, reason) {
     reason is not :halted or 0 < plan.halt_after <= current.streak.items.size
   }
 
-  // There's one way into the count of failures, and one into the schedule.
+  // There's one way into the count of failures, and one into the schedule, apart from being put
+  // back.
   claim never uses Streak.note except [Sitting.settle]
   claim never uses Schedule.add_retry except [Sitting.add_to_schedule]
   claim never uses Schedule.add_untried except [Sitting.add_to_schedule]
+  claim never uses Schedule.put_back except [Sitting.start, Sitting.settle]
 
   // Every start goes by the plan and the deadline that the sitting was given.
   claim before Sitting.start(current, _, _) {
@@ -136,8 +147,17 @@ fn Sitting.work(edit self, signals: SignalQueue) {
   claim never uses Console
   claim never uses Stdout
 
+  claim before Sitting.start(current, _, _) {
+    current.plan == old @plan and current.deadline == old @deadline
+  }
+
+  // Only a check's result changes what's known about the service.
+  claim never uses Watch.new
+  claim never uses Watch.end_check except [Sitting.finish_check]
+
   loop {
     invariant if (old self).heeds_streak() { @heeds_streak() }
+    invariant @plan == old @plan and @deadline == old @deadline
 
     @start_check(signals)
     @start_next(signals)
@@ -243,11 +263,12 @@ fn Sitting.start(edit self, turn: Turn, signals: SignalQueue) {
   }
 
   // By then, the sitting has also looked again at the commands that are running.
-  claim before exec.start(_, _) {
-    after Journal.record(_, event) returned _ {
-      event is not :started(_, _, _) or Children.wait called
-    }
+  claim before exec.start(_, _) { Children.wait called }
+  claim before Journal.record(_, event) {
+    event is not :started(_, _, _) or Children.wait never called
   }
+
+  claim if (old self).heeds_streak() { @heeds_streak() }
 
   @journal.record(:started(turn.item, Clock.now(), @plan.policy.is_safe_to_repeat))
 
@@ -417,6 +438,18 @@ fn Sitting.finish(edit self, item: Str, status: exec.ExitStatus) {
 
   claim if (old self).heeds_streak() { @heeds_streak() }
 
+  // A retry that's scheduled now is for a whole delay after this ending.
+  claim before Schedule.add_retry(_, retried, due) {
+    retried == item
+      and (exit_of(status) is :not_started
+        or any Clock.monotonic returned now {
+          due
+            == now + (old @plan).policy.delay_after((old @journal).ledger.entry(item).attempts + 1)
+        })
+  }
+
+  claim exit_of(status) is :not_started or Schedule.add_untried never called
+
   attempt = @record_end(item, status) else return
   if @watch.must_wait(attempt.ending.exit) { @watch.add(attempt) } else { @settle(attempt) }
 }
@@ -465,7 +498,10 @@ spec fn is_attempt(attempt: Attempt, earlier: Sitting, item: Str, status: exec.E
   attempt.turn.item == item
     and attempt.ending.exit == exit_of(status)
     and attempt.earlier_failure?.exit == earlier.journal.ledger.entry(item).last?.exit
-    and any Clock.monotonic returned now { attempt.ended_at == now }
+    and (any Clock.monotonic returned now { attempt.ended_at == now })
+    and any Journal.record(_, event) returned _ {
+      event is :ended(_, ending, _) | :held(_, ending, _) and ending == attempt.ending
+    }
 }
 
 // Whether a failure of this item's would be excused now.

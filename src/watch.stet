@@ -27,7 +27,7 @@ pub type Watch {
   claim @service is :unchecked | :up or @waiting.is_empty()
 
 pub fn Watch.new(has_check: Bool) -> Watch {
-  claim result.is_clear() == not has_check
+  claim result.is_clear() == not has_check and result.service is not :up
 
   Watch { service: if has_check { :unchecked } else { :unwatched } }
 }
@@ -42,11 +42,16 @@ pub fn Watch.must_wait(self, exit: Exit) -> Bool {
 
 pub fn Watch.add(edit self, take attempt: Attempt) {
   require @must_wait(attempt.ending.exit)
+  claim @service == old @service and @covered == old @covered
 
   @waiting.push(attempt)
 }
 
-pub fn Watch.begin_check(edit self) { @covered = @waiting.size }
+pub fn Watch.begin_check(edit self) {
+  claim @service == old @service
+
+  @covered = @waiting.size
+}
 
 // Returns the attempts that are now judged. `next_check` is when to try again, if this one failed.
 pub fn Watch.end_check(edit self, has_passed: Bool, next_check: MonotonicTime) -> List<Attempt> {
@@ -67,7 +72,11 @@ pub fn Watch.end_check(edit self, has_passed: Bool, next_check: MonotonicTime) -
 }
 
 // Returns the attempts that are left when the sitting ends.
-pub fn Watch.take_unjudged(edit self) -> List<Attempt> { @take_first(@waiting.size) }
+pub fn Watch.take_unjudged(edit self) -> List<Attempt> {
+  claim @service == old @service
+
+  @take_first(@waiting.size)
+}
 
 fn Watch.take_first(edit self, count: Size) -> List<Attempt> {
   require count <= @waiting.size
