@@ -46,18 +46,56 @@ When the time given by `--for` is up, or at Ctrl-C, SIGTERM or SIGHUP, nothing m
 commands get 30 seconds to finish (`--grace`), or until a second Ctrl-C, and are then stopped. A
 sitting also halts once 20 items fail in a row (`--halt-after`).
 
-A retry that fails as it did before doesn't count toward a halt, so **an outage can use up the
-attempts of items that are waiting to be retried**, and leave them failed. Once it's over, find
-their group with `failures`, and bring them back with `batchrun redo job --like ITEM`, where ITEM is
-any one of them. They get a fresh count of attempts in the next `run`.
+A retry that fails as it did before doesn't count toward a halt, so without `--check`, **an outage
+can use up the attempts of items that are waiting to be retried**, and leave them failed. Once it's
+over, find their group with `failures`, and bring them back with `batchrun redo job --like ITEM`,
+where ITEM is any one of them. They get a fresh count of attempts in the next `run`.
 
 | `run` exits with | When |
 |-|-|
 | 0 | every item is done |
 | 1 | nothing is left to run, but some items are failed or uncertain |
-| 2 | there's trouble with the command line, the list, the program or the journal |
+| 2 | there's trouble with the command line, the list, the program, the check or the journal |
 | 3 | time ran out, and there's more to do |
 | 4 | it halted, because everything was failing |
+
+## Waiting out an outage
+If you can tell when the service behind your command is up, say how:
+
+    batchrun run job ids --check 'curl -fs "$API/health"' -- ./process {}
+
+**The check** is run by `sh -c`, with no item and no input, and what it prints isn't passed on. It
+passes if it exits with 0. It fails otherwise, or if it runs past `--check-timeout` (30s). It runs
+before a sitting's first command, and after any attempt that fails or is interrupted. If the first
+one exits with 126 or 127, `run` says that it can't run the check, and exits with 2.
+
+One check runs at a time, outside `-j`, and judges the attempts that had ended before it began. No
+command starts while an attempt waits for that, and the reports count a failure's item as still
+running. If the check passes, the failure stands, as it would with no check, and may halt the sitting.
+
+**An outage** lasts from a failed check until one passes, and `run` prints a line as it begins and as
+it ends. Running commands go on, and none starts. While anything is left to run, the check is repeated
+`--check-every` (30s) after the last one ended. Both times have to be more than 0s, and need `--check`.
+
+A failure, temporary or not, is **excused** if a failed check judges it, or if it ends or is still
+unjudged during an outage:
+
+- Its item is as it was before the attempt, in state, count of attempts, last failure and place in
+  line, also in later sittings. It needs no new delay, and doesn't count toward a halt. `history`
+  shows the failure, and then `excused by an outage`.
+- An item may itself bring the service down, so it's excused three times at most, until you `redo`
+  it. Its later failures stand.
+- An interruption is never excused. It's uncertain, and counts as an attempt. But where a failure
+  would be excused, it doesn't count toward a halt.
+
+No check starts once time is up, a signal has come or the sitting has halted. A running one gets
+`--grace`, and gives no result if it's then stopped. A failure stands if the sitting ends, or the
+runner dies, before it's judged. If there's more to do, and an outage outlasts `--for` or its next
+check is due after that, `run` exits with 3.
+
+**An outage that ends before the check runs goes unnoticed**, and the failures that it caused stand.
+`--check` doesn't stay with the job, so give it in each sitting. Once a job has had a failure under
+`--check`, builds from before that option can't open it.
 
 ## Which failures are similar
 `failures`, `--like` and the halt all go by one rule, also for failures that are already recorded.
@@ -96,7 +134,7 @@ system that starts commands, and take their answers as given.
   only for listed items that match the names and filters that were given.
 - In the ledger, only exit code 0 or a `mark-done` makes an item done, and an interruption makes it
   uncertain. A command that may have run, and gave no exit code, is recorded as interrupted. So is
-  every attempt that's still open when a job is opened to be changed.
+  every attempt that has no recorded end when a job is opened to be changed.
 
 **The list and the options**
 - A sitting's ledger has the distinct items that were read from the list, and its done, pending,
@@ -105,23 +143,38 @@ system that starts commands, and take their answers as given.
 - Each of `run`'s options, once parsed, reaches the sitting unchanged.
 
 **Retries**
-- The ledger counts each attempt once, when it ends, unless its command never started.
+- The ledger counts each attempt once, when it ends or its failure comes to stand, unless its command
+  never started.
 - A failure is given a retry if, and only if, it has a code or a phrase that you called temporary
   and the item has attempts left. An uncertain item is scheduled only while it has attempts left.
-- Delays double up to their limit. When a command ends, any retry of it is scheduled a whole delay
-  later, and only items that are due are started. The schedule gives out an item whenever one is
-  due. If the clock was set back to before an item's last attempt, none of its delay is left.
+- Delays double up to their limit. A retry that's scheduled as its command ends, as all are with no
+  `--check`, is for a whole delay later, and only items that are due are started. The schedule gives
+  out an item whenever one is due. If the clock was set back to before an item's last attempt, none
+  of its delay is left.
 
 **Stopping**
 - After an attempt has been saved, the clock, the signals and the running commands are checked once
   more. The command doesn't start if time is up or a signal has come.
-- No command starts once `--halt-after` failures in a row have been recorded, and no sitting halts
-  before that. An item's first failure counts, and so does one with a different exit from its last,
-  even a timeout or a kill. Only a success starts the count again.
+- No command starts once `--halt-after` failures in a row have been counted, and no sitting halts
+  before that. Unless an outage lets it off, an item's first failure counts, and so does one with a
+  different exit from its last, even a timeout or a kill. Only a success starts the count again.
 - A first signal cuts the time that commands have left to `--grace` at most. A later SIGTERM or
   SIGHUP changes nothing.
 
+**Outages**
+- With `--check`, no command starts until a check has exited with 0, while the latest one to give a
+  result has failed, or while an attempt waits to be judged.
+- An excused failure leaves its item's state, count of attempts and last failure as they were, and
+  doesn't count toward a halt. An interruption is never excused.
+- When a failure is judged, it's excused if, and only if, there's an outage and its item has had
+  fewer than three excuses. One that stands changes the ledger as it would with no check.
+- A check doesn't start while another is running, or once time is up or the sitting is stopping.
+
 ## What's only tested
+- That checks run when they should, each judges the right attempts, and they're stopped in time. Also
+  that an excused item keeps its place, and that a retry which waited for a check gets its delay.
+  Drawn outages are compared with src/model.tests, and with src/outage_model.tests for several
+  commands at a time.
 - That the ledger is read back from the journal correctly after kills, power cuts and disk faults,
   that a damaged or shortened one is refused, and that two runners never share an item. These are
   tested in simulation, and slow/fifty-thousand.sh takes 50,000 items through real kills.

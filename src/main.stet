@@ -50,21 +50,21 @@ type FailureCode = Int
     "has to be from 1 to 255, and not from 129 to 159, which mean that a command was killed"
 
 data RunOptions {
-  allowance: retry.Delay?,  // start nothing after this long
-  grace: retry.Delay = 30s,  // how long running commands then get to finish
-  timeout: TimeLimit?,  // stop a command that runs this long
-  parallel: Positive = 1,  // how many commands run at once
+  allowance: retry.Delay?,        // start nothing after this long
+  grace: retry.Delay = 30s,       // how long running commands then get to finish
+  timeout: TimeLimit?,            // stop a command that runs this long
+  parallel: Positive = 1,         // how many commands run at once
   retry_code: List<FailureCode>,  // an exit code that means a temporary failure, in place of 75
-  safe_to_repeat: Bool,  // retry items that were interrupted midway
-  retry_text: List<Phrase>,  // words in an error message that mean a temporary failure
-  retry_any_code: Bool,  // take every failure to be temporary
-  attempts: Positive = 5,  // how often to try an item
-  delay: retry.Delay = 10s,  // the wait before the first retry, which then doubles
-  max_delay: retry.Delay = 1h,  // the longest wait before a retry
-  halt_after: Size = 20,  // halt once this many items fail in a row, or 0 for never
-  check: Phrase?,  // a shell line that succeeds while the service is up, to wait out outages
-  check_timeout: TimeLimit?,  // stop and fail a check that runs this long (30s by default)
-  check_every: TimeLimit?,  // the wait between checks in an outage (30s by default)
+  safe_to_repeat: Bool,           // retry items that were interrupted midway
+  retry_text: List<Phrase>,       // words in an error message that mean a temporary failure
+  retry_any_code: Bool,           // take every failure to be temporary
+  attempts: Positive = 5,         // how often to try an item
+  delay: retry.Delay = 10s,       // the wait before the first retry, which then doubles
+  max_delay: retry.Delay = 1h,    // the longest wait before a retry
+  halt_after: Size = 20,          // halt once this many items fail in a row, or 0 for never
+  check: Phrase?,                 // a shell line that succeeds while the service is up
+  check_timeout: TimeLimit?,      // fail a check that runs this long (30s by default)
+  check_every: TimeLimit?,        // the wait between checks in an outage (30s by default)
 }
   where check is not none or check_timeout is none, "--check-timeout needs --check",
     check is not none or check_every is none, "--check-every needs --check"
