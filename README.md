@@ -172,9 +172,9 @@ system that starts commands, and take their answers as given.
 
 ## What's only tested
 - That checks run when they should, each judges the right attempts, and they're stopped in time. Also
-  that an excused item keeps its place, and that a retry which waited for a check gets its delay.
-  Drawn outages are compared with src/model.tests, and with src/outage_model.tests for several
-  commands at a time.
+  that every attempt which waited for a check is then counted or excused, that its retry gets its
+  delay, and that an excused item keeps its place. Drawn outages are compared with src/model.tests,
+  and with src/outage_model.tests for several commands at a time.
 - That the ledger is read back from the journal correctly after kills, power cuts and disk faults,
   that a damaged or shortened one is refused, and that two runners never share an item. These are
   tested in simulation, and slow/fifty-thousand.sh takes 50,000 items through real kills.
