@@ -1,14 +1,17 @@
 # Notes
 
 ## Open questions
-The rules on `--check` leave these open. Each has the answer that the program gives today.
+The rules on `--trim` don't say what happens to a job that has sittings both with it and without. If
+`  17` and `17` were then two items, finished work would run again, against rules 1 and 2. Each
+question has the answer that the program gives today.
 
-- **Is a running command "left to run"?** It is, so an outage's checks go on while one runs, even with
-  nothing more to start. Otherwise it could fail long after the service was back, and be excused.
-- **What if an outage is still on when nothing is left to run?** `run` exits with 1, and not 3, since
-  another sitting would have nothing to do.
-- **Does a failure count toward a halt if time ran out before it was judged?** It does, as it would
-  without `--check`, so that sitting may exit with 4 and not 3.
+- **What if `  17` was tried before the job's first `--trim`?** `17` takes over its state, attempts,
+  delay and history. So if the padding made it fail, it stays failed until a `redo`.
+- **What if it was tried with several paddings, or also with none?** If `17` itself is done or failed,
+  it stays so. Otherwise it takes the record that's furthest along: done, then failed, then
+  uncertain, then the most attempts, then the most excuses. Lines that have left the list count too.
+- **What if a later sitting leaves `--trim` out?** The list is trimmed all the same, and `run` says so
+  if it has any padding. Items whose padding matters need a new job.
 
 ## Rules that must always hold
 1. An item that's done, or has failed for good, never runs again unless I ask.
@@ -28,10 +31,12 @@ The rules on `--check` leave these open. Each has the answer that the program gi
 11. No item's command starts during an outage, or before the sitting's first check has passed.
 12. An excused failure never fails an item, uses up an attempt or counts toward a halt. So rules 1, 6
     and 7 are about the failures that stand.
+13. With `--trim`, no command is given an item that begins or ends with a space or a tab.
+14. With `--trim`, lines of a list that differ only in their padding count as one item.
 
 ## Other rules
 - A list has to be UTF-8 with no NUL bytes, or it's refused whole. Blank lines, a byte-order mark and
-  the CR of CR LF are dropped. Other spaces are part of an item.
+  the CR of CR LF are dropped. Other spaces are part of an item, unless `--trim` drops them.
 - Only exit code 75 is temporary, unless the user names others.
 - A failed item is finished, even if it was one of the failures that halted a sitting.
 - "Safe to repeat" has to be declared in each sitting, and doesn't stay with the job.
@@ -90,3 +95,6 @@ The rules on `--check` leave these open. Each has the answer that the program gi
 - Once an item has had its three excuses, its failures still wait for a check, and its interruptions
   count toward a halt even in an outage. An interruption uses up no excuse.
 - A failure is excused once the journal says so. If that can't be written, the failure stands.
+- An outage's checks go on while a command runs, even with nothing more to start.
+- If an outage is still on when nothing is left to run, `run` exits with 1, and not 3.
+- A failure that's unjudged when time runs out counts toward a halt, so that sitting may exit with 4.
