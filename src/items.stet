@@ -3,6 +3,7 @@
 pub data InvalidLine { line_number: Int, problem: LogLine }
 
 const placeholder = `{}`
+const padding = ascii_set(" \t")
 
 // Returns the lines that aren't blank. Spaces are part of an item, as they are of a file's name.
 pub fn parse(list: [u8]) -> List<Text> {
@@ -17,6 +18,12 @@ pub fn parse(list: [u8]) -> List<Text> {
 
   items
 }
+
+// Drops the spaces and tabs at either end, and no other kind of whitespace.
+pub fn trim(line: Str) -> Text { line.trim_chars(padding) }
+
+// Returns each trimmed item once, in the place of its first line.
+pub fn trim_all(lines: [Text]) -> List<Text> { Set.of(lines.map(line => trim(line))).into_list() }
 
 // A program and its arguments. The program can't depend on the item, since one that won't start
 // is taken to be no fault of the item's.

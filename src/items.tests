@@ -12,3 +12,14 @@ test command_for {
 
 expect Template.of([]) is none
 expect Template.of([`./{}`]) is none
+
+test trim {
+  "17"                => "17"
+  " \t 17\t \t"       => "17"
+  " a \t b "          => "a \t b"
+  " \u{A0} a \u{A0} " => "\u{A0} a \u{A0}"
+  " \u{C}a\r "        => "\u{C}a\r"
+  " \u{FEFF}é\u{B}\t" => "\u{FEFF}é\u{B}"
+}
+
+expect trim_all([" b", "a ", "b", "\tc", "a\t"]) == ["b", "a", "c"]

@@ -50,6 +50,7 @@ type FailureCode = Int
     "has to be from 1 to 255, and not from 129 to 159, which mean that a command was killed"
 
 data RunOptions {
+  trim: Bool,                     // drop the spaces and tabs around each item
   allowance: retry.Delay?,        // start nothing after this long
   grace: retry.Delay = 30s,       // how long running commands then get to finish
   timeout: TimeLimit?,            // stop a command that runs this long
@@ -175,8 +176,9 @@ fn run(folder: Path, list: cli.FileOrDash, template: items.Template, options: Ru
 
   // It works on the distinct items that were read, in their order, by the options that were given.
   claim before sitting.run(given, plan, _) {
-    plan == options.plan(template)
-      and any read_list(_) returned wanted { given.ledger.listed.keys() == wanted }
+    plan == options.plan(template) and any read_list(_) returned wanted {
+      given.ledger.listed.keys() == if options.trim { items.trim_all(wanted) } else { wanted }
+    }
   }
 
   // The job isn't touched, or created, until a list with some items in it has been read.
@@ -193,7 +195,8 @@ fn run(folder: Path, list: cli.FileOrDash, template: items.Template, options: Ru
   ]
 
   began = Clock.monotonic()  // The list may be slow to come down a pipe.
-  listed = read_list(list)
+  lines = read_list(list)
+  listed = if options.trim { items.trim_all(lines) } else { lines }
   var job = journal.open(folder)
   if listed != job.ledger.listed.keys() { job.record(:listed(listed)) }
   if template != job.ledger.template {

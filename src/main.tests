@@ -1546,3 +1546,55 @@ test "a service that keeps going down uses up excuses as the model says, wheneve
     allowance: each(0..=20),
   })
 }
+
+// The same as `worked_on`, for items that have spaces in them.
+fn items_given() -> List<Text> {
+  Exec.calls.filter(words => words[0] == "work").map(words => copy words[1])
+}
+
+test "--trim drops the padding from a file and from a pipe, and makes like lines one item" {
+  with_list("", () => {
+    write_file("list", "\u{FEFF}  17\r\n\t18 \t\r\n   \n a  b \n17 \n")
+    expect sit("--trim")
+      == CommandResult { stderr: "{new_job}batchrun: 3 done, 0 pending, 0 failed, 0 uncertain\n" }
+    expect run_command("run job - --trim -- work", input: "   19\n  18\n17\n a\tb\n19\t")
+      == CommandResult { stderr: "batchrun: 4 done, 0 pending, 0 failed, 0 uncertain\n" }
+    expect items_given() == ["17", "18", "a  b", "19", "a\tb"]
+    expect run_command("list job").stdout == "19\n18\n17\na\tb\n"
+  })
+}
+
+test "a trimmed item is shown and named without its padding, and the list isn't rewritten" {
+  with_list("", () => {
+    list = " ann \n\tbo\ncy\u{A0} \n  di\nbo  \n"
+    write_file("list", list)
+    for name in ["bo", "di"] { fail_with(name, "no account for {name}") }
+    checks_go([])
+    expect sit("--trim {each("", "-j 3 --check health")}").exit_code == 1
+    expect items_given() == ["ann", "bo", "cy\u{A0}", "di"]
+    expect_counts(done: 2, failed: 2)
+    expect run_command("list job --like bo").stdout == "bo\ndi\n"
+    expect history_of("bo") == ["started", "exit code 1: no account for bo", "now failed"]
+    expect run_command("redo job di").stdout == "1 item will run in the next sitting\n"
+    expect run_command("mark-done job bo").stdout == "1 item marked done\n"
+    expect read_file_bytes("list") == copy list.bytes
+  })
+}
+
+test "padding is part of the item in a job that's never given --trim" {
+  with_list("", () => {
+    write_file("list", " a\na\na \n")
+    expect sit().exit_code == 0 and items_given() == [" a", "a", "a "]
+    expect_counts(done: 3)
+    expect history_of("a") == ["started", "exit code 0", "now done"]
+  })
+}
+
+test "a job whose lists were cleaned by hand can go on with --trim" {
+  with_list("1 2", () => {
+    expect sit().exit_code == 0
+    expect run_command("run job - --trim -- work", input: "  1\n  2\n 10\n")
+      == CommandResult { stderr: "batchrun: 3 done, 0 pending, 0 failed, 0 uncertain\n" }
+    expect items_given() == ["1", "2", "10"]
+  })
+}
