@@ -1,6 +1,7 @@
 // What's known about each item of a job, and the events that may change it. The journal is a list
 // of these events, so a ledger is the same whether it was built live or read back after a crash.
 import bytes { Bytes }
+import ./items as lists { trim }
 
 pub type State = pending | done | failed | uncertain
 
@@ -28,6 +29,8 @@ pub type Event =
   | held(item: Text, ending: Ending, will_retry: Bool)
   | upheld(item: Text)
   | excused(item: Text, at: Moment)
+  // The job's first list under --trim. Items take over what's known about their padded lines.
+  | trimmed(items: List<Text>)
 
 pub Event is Bytes { is_saved = true }
 
@@ -53,6 +56,7 @@ pub data Counts { done: Int = 0, pending: Int = 0, failed: Int = 0, uncertain: I
 pub type Ledger {
   pub readonly listed: Set<Text> = Set(),
   pub readonly template: List<Text> = [],
+  pub readonly is_trimmed: Bool = false,
   entries: Map<Text, Entry> = Map(),
 }
   claim every _, entry in @entries { not (entry.is_running and entry.state is :done | :failed) }
@@ -87,7 +91,7 @@ pub fn Exit.is_failure(self) -> Bool {
 
 pub fn Event.changes(self, item: Str) -> Bool {
   match self {
-    :listed(_) | :command(_) => false
+    :listed(_) | :trimmed(_) | :command(_) => false
     :started(subject, _, _) | :ended(subject, _, _) => subject == item
     :held(subject, _, _) | :upheld(subject) | :excused(subject, _) => subject == item
     :redo(items, _) | :marked_done(items, _) => items.has(item)
@@ -124,6 +128,18 @@ fn Entry.excused(self) -> Entry {
   Entry { ..self, is_running: false, held: none, excuses: @excuses + 1 }
 }
 
+// No state lets an item run where one of a lower rank wouldn't.
+table rank(state: State) -> Int {
+  :pending   => 0
+  :uncertain => 1
+  :failed    => 2
+  :done      => 3
+}
+
+fn Entry.is_further_along(self, other: Entry) -> Bool {
+  (rank(@state), @attempts, @excuses) > (rank(other.state), other.attempts, other.excuses)
+}
+
 pub fn Ledger.new() -> Ledger { Ledger {} }
 
 pub fn Ledger.entry(self, item: Str) -> Entry { @entries.get(item) else Entry {} }
@@ -133,6 +149,8 @@ pub fn Ledger.state(self, item: Str) -> State { @entry(item).state }
 pub fn Ledger.allows(self, event: Event) -> Bool {
   match event {
     :listed(_) | :command(_) => true
+    // A second time, the padded lines' entries would undo any `redo` since the first.
+    :trimmed(_) => not @is_trimmed and @entries.all((_, entry) => not entry.is_running)
     :started(item, _, is_safe_to_repeat) =>
       @listed.has(item) and @entry(item).may_start(is_safe_to_repeat)
     :ended(item, _, _) => @entry(item).is_running and @entry(item).held is none
@@ -292,6 +310,11 @@ pub fn Ledger.apply(edit self, event: Event) -> Bool {
   match event {
     :command(template) => @template = template
     :listed(items) => @listed = Set.of(items)
+    :trimmed(items) => {
+      @take_over_padded_entries()
+      @listed = Set.of(items)
+      @is_trimmed = true
+    }
     :started(item, _, _) => @entries[item] = Entry { ..@entry(item), is_running: true }
     :ended(item, ending, will_retry) => @entries[item] = @entry(item).after(ending, will_retry)
     :held(item, ending, will_retry) => @entries[item] = Entry {
@@ -314,6 +337,16 @@ fn Ledger.reset(edit self, items: [Text], state: State) {
   }
 
   for item in items { @entries[item] = Entry { state } }
+}
+
+// Unless it's finished itself, each trimmed item gets the entry that's furthest along.
+fn Ledger.take_over_padded_entries(edit self) {
+  earlier = copy @entries
+  for line, entry in earlier {
+    item = trim(line)
+    is_finished = earlier.get(item)?.state is some(:done | :failed)
+    if not is_finished and entry.is_further_along(@entry(item)) { @entries[item] = entry }
+  }
 }
 
 // Returns the events that end the attempts which a dead runner left open. A failure that it hadn't

@@ -101,3 +101,47 @@ test "an item is excused three times at most, whatever comes between, until a re
   ledger.hold("a")
   expect ledger.apply(:excused("a", noon))
 }
+
+// The state of a trimmed item, after an attempt with no padding and with two kinds of it. Exit code
+// 75 is temporary.
+fn state_once_trimmed(bare: Exit, first: Exit, second: Exit) -> State {
+  var ledger = with_items(["a", " a", "a\t"])
+  for (line, exit) in [(" a", first), ("a", bare), ("a\t", second)] {
+    ledger.attempt(line, exit, exit is :code(75))
+  }
+
+  expect ledger.apply(:trimmed(["a"]))
+  ledger.state("a")
+}
+
+test state_once_trimmed {
+  :not_started, :not_started, :code(75) => :pending
+  :not_started, :code(0), :code(1)      => :done
+  :not_started, :code(1), :code(0)      => :done
+  :code(75), :lost, :code(75)           => :uncertain
+  :lost, :code(75), :code(75)           => :uncertain
+  :lost, :code(1), :lost                => :failed
+  :code(0), :code(1), :lost             => :done
+  :code(1), :code(0), :code(0)          => :failed
+}
+
+test "a trimmed item keeps the attempts and excuses of its most tried line, even an unlisted one" {
+  var ledger = with_items(["a", " a", "a "])
+  for line in ledger.listed.keys() { ledger.attempt(line, :code(75), true) }
+  most_tried = each("a", " a", "a ")
+  ledger.hold(most_tried, true)
+  expect ledger.apply(each(Event.upheld(most_tried), Event.excused(most_tried, noon)))
+  before = ledger.entry(most_tried)
+  expect ledger.apply(:listed(["b"])) and ledger.apply(:trimmed(["b"]))
+  after = ledger.entry("a")
+  expect (after.attempts, after.excuses, after.last)
+    == (before.attempts, before.excuses, before.last)
+}
+
+test "a job is trimmed only once, and not while an item is running" {
+  var ledger = with_items([" a"])
+  ledger.hold(" a")
+  expect not ledger.apply(:trimmed(["a"]))
+  expect ledger.apply(:upheld(" a")) and ledger.apply(:trimmed(["a"]))
+  expect not ledger.apply(:trimmed(["a"]))
+}

@@ -82,7 +82,7 @@ pub fn history(events: [Event], now: ledger.Entry) -> Text {
       :excused(_, at) => (at, "excused by an outage")
       :redo(_, at) => (at, "redo requested")
       :marked_done(_, at) => (at, "marked done")
-      :listed(_) | :command(_) | :upheld(_) => continue
+      :listed(_) | :trimmed(_) | :command(_) | :upheld(_) => continue
     }
 
     text.add(safe_line("{time.format(Moment.from_seconds(at.seconds()))}  {what}"))
