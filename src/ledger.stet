@@ -146,6 +146,8 @@ pub fn Ledger.entry(self, item: Str) -> Entry { @entries.get(item) else Entry {}
 
 pub fn Ledger.state(self, item: Str) -> State { @entry(item).state }
 
+pub fn Ledger.has_padded_entries(self) -> Bool { @entries.any((line, _) => trim(line) != line) }
+
 pub fn Ledger.allows(self, event: Event) -> Bool {
   match event {
     :listed(_) | :command(_) => true

@@ -165,6 +165,26 @@ fn read_list(list: cli.FileOrDash) -> List<Text> {
   Set.of(lines).into_list()
 }
 
+// A job that has been trimmed stays so, or its padded lines would come back as untried items.
+fn record_list(edit job: journal.Journal, lines: List<Text>, should_trim: Bool) {
+  listed = if should_trim or job.ledger.is_trimmed { items.trim_all(lines) } else { lines }
+  if should_trim and not job.ledger.is_trimmed {
+    job.record(:trimmed(listed))
+    if job.ledger.has_padded_entries() {
+      report.say(
+        "items keep what became of their padded lines, so done and failed ones only run again "
+          + "after `redo`"
+      )
+    }
+  } else if listed != job.ledger.listed.keys() {
+    job.record(:listed(listed))
+  }
+
+  if not should_trim and listed != lines {
+    report.say("trimming the items, since this job has been given --trim before")
+  }
+}
+
 // All that was recorded is safe already, so a failure here doesn't fail the command.
 fn close(take job: journal.Journal) {
   job.close() catch e { report.say("couldn't save the journal's length: {e.reason}") }
@@ -177,7 +197,8 @@ fn run(folder: Path, list: cli.FileOrDash, template: items.Template, options: Ru
   // It works on the distinct items that were read, in their order, by the options that were given.
   claim before sitting.run(given, plan, _) {
     plan == options.plan(template) and any read_list(_) returned wanted {
-      given.ledger.listed.keys() == if options.trim { items.trim_all(wanted) } else { wanted }
+      given.ledger.listed.keys()
+        == if given.ledger.is_trimmed { items.trim_all(wanted) } else { wanted }
     }
   }
 
@@ -196,9 +217,8 @@ fn run(folder: Path, list: cli.FileOrDash, template: items.Template, options: Ru
 
   began = Clock.monotonic()  // The list may be slow to come down a pipe.
   lines = read_list(list)
-  listed = if options.trim { items.trim_all(lines) } else { lines }
   var job = journal.open(folder)
-  if listed != job.ledger.listed.keys() { job.record(:listed(listed)) }
+  record_list(edit job, lines, options.trim)
   if template != job.ledger.template {
     // This may be a mended script, or it may be the wrong job's folder.
     if not job.ledger.template.is_empty() {

@@ -1598,3 +1598,70 @@ test "a job whose lists were cleaned by hand can go on with --trim" {
     expect items_given() == ["1", "2", "10"]
   })
 }
+
+test "work that was done with padding isn't repeated once the job is given --trim" {
+  with_list("", () => {
+    write_file("list", " good\nbad \n\tkilled\n lost\n new\n")
+    fail_with("bad ", "no")
+    fail_with("\tkilled", "Killed", code: 137)
+    runner = start_command("run job list -- work")
+    wait(1500ms)
+    runner.signal(:kill)
+
+    expect sit("--trim") == CommandResult {
+      exit_code: 1,
+      stderr: "batchrun: items keep what became of their padded lines, so done and failed ones "
+        + "only run again after `redo`\nbatchrun: 2 done, 0 pending, 1 failed, 2 uncertain\n",
+    }
+
+    expect items_given() == [" good", "bad ", "\tkilled", " lost", "new"]
+    expect run_command("redo job bad").exit_code == 0
+    expect sit("--trim").exit_code == 1 and items_given()[5..] == ["bad"]
+    expect sit("--trim --safe-to-repeat").exit_code == 0
+    expect items_given()[6..] == ["killed", "lost"]
+  })
+}
+
+test "a padded line's delay and count of attempts carry over to its item" {
+  with_list("\ta", () => {
+    Exec.register("work", Script { code: 75 })
+    options = "--attempts 2 --delay 1m"
+    expect sit("{options} --for 10s").exit_code == 3
+    expect sit("{options} --for 10s --trim").exit_code == 3 and items_given() == ["\ta"]
+    expect sit("{options} --trim").exit_code == 1 and items_given() == ["\ta", "a"]
+  })
+}
+
+test "forgetting --trim in a later sitting repeats nothing" {
+  with_list("\ta", () => {
+    expect sit("--trim").exit_code == 0
+    write_file("list", "\ta\n b\n")
+    expect sit() == CommandResult {
+      stderr: "batchrun: trimming the items, since this job has been given --trim before\n"
+        + "batchrun: 2 done, 0 pending, 0 failed, 0 uncertain\n",
+    }
+
+    expect items_given() == ["a", "b"]
+  })
+}
+
+test "--trim doesn't stay with a job if its list was refused" {
+  with_list("\ta", () => {
+    expect sit("--for 0s").exit_code == 3
+    expect run_command("run job - --trim -- work", input: each(" \t\n", " \u{0}")).exit_code == 2
+    expect sit().exit_code == 0 and items_given() == ["\ta"]
+  })
+}
+
+test "through kills, power cuts and disk faults, a job's first --trim repeats and loses nothing" {
+  set_time_limit(120s)
+  with_list("\ta b\t", () => {
+    expect sit("--for 500ms").exit_code == 3
+    _ = simulate(() => sit("--trim"))
+    power_loss()
+    expect items_that_are("done").any(item => item.trim() == "a")
+    _ = sit()
+    expect worked_on().count("a") == 1 and worked_on().count("b") <= 1
+    expect items_that_are("pending").is_empty()
+  })
+}
