@@ -15,12 +15,24 @@ fn last_failure(job: Ledger, item: Str) -> Ending? {
   if job.state(item) is :done { none } else { job.entry(item).last }
 }
 
+// A failure from before the job was trimmed may have the item in its message with the padding.
+fn spelling(job: Ledger, item: Str) -> Text {
+  entry = job.entry(item)
+  if entry.padded_line is some(line)
+      and entry.last is some(last)
+      and messages.has_item(last.message, line) {
+    line
+  } else {
+    item
+  }
+}
+
 // Goes by the item's message alone. Returns none if the item is done or hasn't been tried.
 pub fn kind_of(job: Ledger, item: Str) -> Kind? {
   claim (result is none) == (job.state(item) is :done or job.entry(item).last is none)
   claim result is none or result?.exit == job.entry(item).last?.exit
 
-  Kind.new(try last_failure(job, item), item)
+  Kind.new(try last_failure(job, item), spelling(job, item))
 }
 
 fn possible_kinds(ending: Ending, item: Str) -> List<Kind> {
@@ -36,7 +48,7 @@ pub fn Tally.new(job: Ledger) -> Tally {
   var counts = Map<Kind, Int>(), likeliest = Map<Kind, Int>()
   for item in job.listed {
     ending = last_failure(job, item) else continue
-    for at, kind in possible_kinds(ending, item) {
+    for at, kind in possible_kinds(ending, spelling(job, item)) {
       counts.increment(kind)
       if at == 0 { likeliest.increment(kind) }
     }
@@ -52,7 +64,7 @@ pub fn Tally.group_of(self, job: Ledger, item: Str) -> Kind? {
   claim result is none or result?.exit == job.entry(item).last?.exit
 
   ending = try last_failure(job, item)
-  kinds = possible_kinds(ending, item)
+  kinds = possible_kinds(ending, spelling(job, item))
   copy kinds.max_by(
     kind => (@counts.get(kind) else 0, @likeliest.get(kind) else 0, kind.pattern[..])
   ) else panic("every message has a pattern")

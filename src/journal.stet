@@ -3,6 +3,7 @@ import bytes
 import error
 import io
 import server/wal
+import ./items
 import ./ledger { Event, Ledger, closes }
 
 const log_name = "history"
@@ -163,12 +164,15 @@ fn read_log(folder: Path) -> Ledger {
   ledger
 }
 
-// Returns the events that changed an item, oldest first.
-pub fn history(folder: Path, item: Str) -> List<Event> {
+// Returns the events that changed an item, oldest first. In a trimmed job, its padded lines count.
+pub fn history(folder: Path, item: Str, is_trimmed: Bool) -> List<Event> {
   var events = List<Event>()
   each_record(folder, record => {
     event = bytes.try_decode<Event>(record) else return false
-    if event.changes(item) { events.push(event) }
+    if event.changes(line => line == item or (is_trimmed and items.trim(line) == item)) {
+      events.push(event)
+    }
+
     true
   })
 

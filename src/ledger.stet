@@ -48,6 +48,8 @@ pub data Entry {
   last: Ending? = none,
   held: Outcome? = none,
   excuses: Int = 0,
+  // The padded line that this entry was taken over from, until the item has an attempt of its own.
+  padded_line: Text? = none,
 }
 
 pub data Counts { done: Int = 0, pending: Int = 0, failed: Int = 0, uncertain: Int = 0 }
@@ -89,12 +91,12 @@ pub fn Exit.is_failure(self) -> Bool {
   self is not :code(0) | :not_started and not @is_interruption()
 }
 
-pub fn Event.changes(self, item: Str) -> Bool {
+pub fn Event.changes(self, is_wanted: fn(Str) -> Bool) -> Bool {
   match self {
     :listed(_) | :trimmed(_) | :command(_) => false
-    :started(subject, _, _) | :ended(subject, _, _) => subject == item
-    :held(subject, _, _) | :upheld(subject) | :excused(subject, _) => subject == item
-    :redo(items, _) | :marked_done(items, _) => items.has(item)
+    :started(subject, _, _) | :ended(subject, _, _) => is_wanted(subject)
+    :held(subject, _, _) | :upheld(subject) | :excused(subject, _) => is_wanted(subject)
+    :redo(items, _) | :marked_done(items, _) => items.any(item => is_wanted(item))
   }
 }
 
@@ -280,6 +282,7 @@ pub fn Ledger.apply(edit self, event: Event) -> Bool {
       attempts: earlier.attempts,
       last: earlier.last,
       excuses: earlier.excuses + 1,
+      padded_line: earlier.padded_line,
     }
   }
 
@@ -347,7 +350,9 @@ fn Ledger.take_over_padded_entries(edit self) {
   for line, entry in earlier {
     item = trim(line)
     is_finished = earlier.get(item)?.state is some(:done | :failed)
-    if not is_finished and entry.is_further_along(@entry(item)) { @entries[item] = entry }
+    if not is_finished and entry.is_further_along(@entry(item)) {
+      @entries[item] = Entry { ..entry, padded_line: line }
+    }
   }
 }
 

@@ -306,7 +306,7 @@ fn perform(command: Command) -> u8 {
     }
     :history(job, item) => {
       known = journal.read(job.path())
-      events = journal.history(job.path(), item)
+      events = journal.history(job.path(), item, known.is_trimmed)
       if events.is_empty() and not known.listed.has(item) {
         fail selection.Mistake.not_listed(item)
       }

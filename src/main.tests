@@ -1665,3 +1665,26 @@ test "through kills, power cuts and disk faults, a job's first --trim repeats an
     expect items_that_are("pending").is_empty()
   })
 }
+
+test "a trimmed item's history has the attempts and requests from before --trim" {
+  with_list("\ta \tb", () => {
+    fail_with("\ta", "bad URL")
+    expect sit().exit_code == 1 and run_command("redo job --state failed").exit_code == 0
+    expect sit("--trim").exit_code == 0
+    expect history_of("a")
+      == ["started", "exit code 1: bad URL", "redo requested", "started", "exit code 0", "now done"]
+  })
+}
+
+test "failures from before and after --trim are in one group, whatever the padding was" {
+  with_list("\t\tann bo\t carol \tdi", () => {
+    wording = each("bad URL <http://api/ITEM>", "no account for ITEM")
+    for line in ["\t\tann", "bo\t", "carol", "\tdi", "di"] {
+      fail_with(line, wording.replace("ITEM", line))
+    }
+
+    expect sit().exit_code == 1 and sit("--trim").exit_code == 1
+    expect run_command("redo job di").exit_code == 0 and sit("--trim").exit_code == 1
+    expect run_command("list job --like ann").stdout == "ann\nbo\ncarol\ndi\n"
+  })
+}

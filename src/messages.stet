@@ -222,6 +222,8 @@ fn mentions(message: Str, item: Str) -> List<Span> {
   places
 }
 
+pub fn has_item(message: Str, item: Str) -> Bool { not mentions(message, item).is_empty() }
+
 // Inside either kind of quotes, the item may be escaped.
 fn spellings_of(item: Str) -> List<Text> {
   if item.find_in(escapable) is none { return [item] }
