@@ -9,6 +9,7 @@ import server/scenarios {
 }
 import ./model as timed { Cause, Check, End, Item, Job, Sitting }
 import ./outage_model { Night, Story, Try, unit }
+import ./trim_model { Line, Name }
 
 with scenarios
 
@@ -916,9 +917,11 @@ type Turns = List<Turn> where it.size <= 5
 
 // Runs one sitting, and cuts it short as it asks.
 fn play(sitting: Sitting) -> End {
-  write_file("list", sitting.listed.map(item => item.name).join("\n"))
+  padding = if sitting.is_padded { " \t" } else { "" }
+  write_file("list", sitting.listed.map(item => "{padding}{item.name}{padding}").join("\n"))
   var options = "--timeout {timed.timeout}s --grace {timed.grace}s --attempts {timed.max_attempts} "
     + "--delay {timed.first_delay}s --max-delay {timed.max_delay}s --halt-after {sitting.halt_after}"
+  if sitting.is_padded { options.add(" --trim") }
   if sitting.is_safe { options.add(" --safe-to-repeat") }
   if sitting.cut is some((:allowance, tick)) { options.add(" --for {timed.cut_time(tick)}s") }
   if sitting.checks is some(checks) {
@@ -1686,5 +1689,40 @@ test "failures from before and after --trim are in one group, whatever the paddi
     expect sit().exit_code == 1 and sit("--trim").exit_code == 1
     expect run_command("redo job di").exit_code == 0 and sit("--trim").exit_code == 1
     expect run_command("list job --like ann").stdout == "ann\nbo\ncarol\ndi\n"
+  })
+}
+
+type PaddedStep = sit(lines: List<Line>, should_trim: Bool) | redo(like: Name)
+type PaddedSteps = List<PaddedStep> where it.size <= 6
+
+test "sittings with and without --trim agree with their model" (steps: PaddedSteps) {
+  set_time_limit(120s)
+  with_list("good", () => {
+    expect sit("--for 0s").exit_code == 3
+    var job = trim_model.Job { listed: [Line { name: :good }] }, given = List<Text>()
+    for step in steps {
+      match step {
+        :sit(lines, should_trim) => {
+          for line in lines {
+            script = Script { code: line.name.exit_code }
+            Exec.register("work", script, [line.text()])
+            Exec.register("work", script, [line.name.name])
+          }
+
+          write_file("list", lines.map(line => line.text()).join("\n"))
+          _ = sit("--halt-after 0 {if should_trim { "--trim" } else { "" }}")
+          given += job.sit(lines, should_trim)
+        }
+        :redo(like) => {
+          expect run_command("redo job --state {like.outcome}").exit_code == 0
+          job.redo(like.outcome)
+        }
+      }
+
+      expect items_given() == given
+      for state in ["done", "pending", "failed", "uncertain"] {
+        expect items_that_are(state) == job.items_that_are(state).map(item => item.text())
+      }
+    }
   })
 }

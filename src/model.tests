@@ -32,6 +32,8 @@ pub data Sitting {
   cut: (Cause, Tick)? = none,
   // With --check, how the first checks go. The rest pass.
   checks: Checks? = none,
+  // The list is padded, and `run` is given --trim, which together make no difference.
+  is_padded: Bool = false,
 }
 
 // A cut comes between the tens of seconds, so that it never ties with a command's start or end.

@@ -140,3 +140,14 @@ line='trap "exit 0" TERM; sleep 60 & echo $! > check.pid; wait'
 expect_exit 3 run hung ids --check "$line" --check-timeout 1s --for 20s -- echo {}
 expect_text err 'the check failed (timed out)'
 await is_gone "$(cat check.pid)"
+
+# --trim drops the padding, from a file or a pipe, and stays with the job.
+expect_exit 0 run --help
+expect_text out '--trim'
+printf '\357\273\277  17\r\n\t18 \t\r\n   \n a  b \n17 \n' > padded
+expect_exit 0 run trimmed padded --trim -- printf '[%s]\n' {}
+printf '[17]\n[18]\n[a  b]\n' | diff - out
+printf '   19\n  18\n17\n a\tb\n19\t' | expect_exit 0 run trimmed - --trim -- printf '[%s]\n' {}
+printf '[19]\n[a\tb]\n' | diff - out
+expect_exit 0 run trimmed padded -- printf '[%s]\n' {}
+diff /dev/null out
