@@ -19,11 +19,39 @@ pub fn parse(list: [u8]) -> List<Text> {
   items
 }
 
+spec fn is_padding(bytes: [u8]) -> Bool {
+  every byte in bytes { byte is ' ' | '\t' }
+}
+
+pub spec fn is_padded(item: Str) -> Bool {
+  item.size > 0 and (item[0] is ' ' | '\t' or item[item.size - 1] is ' ' | '\t')
+}
+
 // Drops the spaces and tabs at either end, and no other kind of whitespace.
-pub fn trim(line: Str) -> Text { line.trim_chars(padding) }
+pub fn trim(line: Str) -> Text {
+  claim not is_padded(result)
+  claim is_padded(line) or result == line
+
+  line.trim_chars(padding)
+}
+
+// Whatever padding is put around an item, trimming gives back just that item.
+pub proof fn only_padding_is_dropped(line: Str, before: [u8], item: Str, after: [u8]) {
+  require line.bytes == before + item.bytes + after
+  require is_padding(before) and is_padding(after) and not is_padded(item)
+  claim trim(line) == item
+}
 
 // Returns each trimmed item once, in the place of its first line.
-pub fn trim_all(lines: [Text]) -> List<Text> { Set.of(lines.map(line => trim(line))).into_list() }
+pub fn trim_all(lines: [Text]) -> List<Text> {
+  claim result.all_distinct(item => item)
+  claim every line in lines { result.has(trim(line)) }
+  claim every item in result {
+    not is_padded(item) and any line in lines { trim(line) == item }
+  }
+
+  Set.of(lines.map(line => trim(line))).into_list()
+}
 
 // A program and its arguments. The program can't depend on the item, since one that won't start
 // is taken to be no fault of the item's.

@@ -175,6 +175,26 @@ spec fn is_users_request(event: Event, item: Str) -> Bool {
   event is :redo(items, _) | :marked_done(items, _) and items.has(item)
 }
 
+// Whether the event trimmed the job, and gave the item the entry of one of its padded lines.
+spec fn takes_over(event: Event, earlier: Ledger, later: Ledger, item: Str) -> Bool {
+  event is :trimmed(_) and is_taken_over(later.entry(item), earlier, item)
+}
+
+spec fn is_taken_over(entry: Entry, earlier: Ledger, item: Str) -> Bool {
+  entry.padded_line is some(line)
+    and trim(line) == item
+    and entry == Entry { ..earlier.entry(line), padded_line: line }
+    and entry.is_further_along(earlier.entry(item))
+}
+
+spec fn is_as_settled(later: State, earlier: State) -> Bool {
+  match earlier {
+    :done | :failed => later is :done | :failed
+    :uncertain => later is not :pending
+    :pending => true
+  }
+}
+
 // Returns false, and changes nothing, if the event isn't allowed.
 pub fn Ledger.apply(edit self, event: Event) -> Bool {
   claim result == (old self).allows(event)
@@ -200,15 +220,20 @@ pub fn Ledger.apply(edit self, event: Event) -> Bool {
     }
   }
 
-  // An item becomes done when its command exits with 0, and in no other way unless the user asks.
+  // An item becomes done when its command exits with 0, and in no other way unless the user asks
+  // or it takes over from a padded line.
   claim every item: Text {
-    if result and (old self).state(item) is not :done and not is_users_request(event, item) {
+    if result
+        and (old self).state(item) is not :done
+        and not is_users_request(event, item)
+        and not takes_over(event, old self, self, item) {
       (@state(item) is :done)
         == (event is :ended(ended, ending, _) and ended == item and ending.exit is :code(0))
     }
   }
 
-  // An interruption makes an item uncertain, and only a repeat or the user can change that.
+  // An interruption makes an item uncertain, and only a repeat, the user or a padded line that
+  // finished can change that.
   claim if result
       and event is :ended(item, ending, _)
       and ending.exit is :signal(_) | :timed_out | :stopped | :lost | :code(129..=159) {
@@ -220,6 +245,7 @@ pub fn Ledger.apply(edit self, event: Event) -> Bool {
         and not (old self).entry(item).is_running
         and not is_users_request(event, item) {
       @state(item) is :uncertain
+        or (takes_over(event, old self, self, item) and @state(item) is :done | :failed)
     }
   }
 
@@ -294,10 +320,17 @@ pub fn Ledger.apply(edit self, event: Event) -> Bool {
     every item in items { @state(item) is :done }
   }
 
-  // No event touches an item that it doesn't name.
+  // Trimming never lets finished work run again, or makes interrupted work pending.
+  claim if result and event is :trimmed(_) {
+    every line: Text { is_as_settled(@state(trim(line)), (old self).state(line)) }
+  }
+
+  claim @is_trimmed == (old @is_trimmed or (result and event is :trimmed(_)))
+
+  // Apart from that, no event touches an item that it doesn't name.
   claim every item: Text {
     if not is_attempt_at(event, item) and not is_users_request(event, item) {
-      @entry(item) == (old self).entry(item)
+      @entry(item) == (old self).entry(item) or takes_over(event, old self, self, item)
     }
   }
 
@@ -308,8 +341,13 @@ pub fn Ledger.apply(edit self, event: Event) -> Bool {
     }
   }
 
-  claim if event is :listed(items) and items.all_distinct(item => item) { @listed.keys() == items }
-  claim event is :listed(_) or identical(@listed, old @listed)
+  claim if result
+      and event is :listed(items) | :trimmed(items)
+      and items.all_distinct(item => item) {
+    @listed.keys() == items
+  }
+
+  claim event is :listed(_) | :trimmed(_) or identical(@listed, old @listed)
 
   if not @allows(event) { return false }
   match event {
@@ -346,8 +384,25 @@ fn Ledger.reset(edit self, items: [Text], state: State) {
 
 // Unless it's finished itself, each trimmed item gets the entry that's furthest along.
 fn Ledger.take_over_padded_entries(edit self) {
+  claim every line: Text { is_as_settled(@state(trim(line)), (old self).state(line)) }
+  claim every item: Text {
+    @entry(item) == (old self).entry(item)
+      or ((old self).state(item) is :pending | :uncertain
+        and is_taken_over(@entry(item), old self, item))
+  }
+
   earlier = copy @entries
   for line, entry in earlier {
+    invariant every other: Text {
+      _rest.has(other) or is_as_settled(@state(trim(other)), (old self).state(other))
+    }
+
+    invariant every item: Text {
+      @entry(item) == (old self).entry(item)
+        or ((old self).state(item) is :pending | :uncertain
+          and is_taken_over(@entry(item), old self, item))
+    }
+
     item = trim(line)
     is_finished = earlier.get(item)?.state is some(:done | :failed)
     if not is_finished and entry.is_further_along(@entry(item)) {

@@ -167,6 +167,13 @@ fn read_list(list: cli.FileOrDash) -> List<Text> {
 
 // A job that has been trimmed stays so, or its padded lines would come back as untried items.
 fn record_list(edit job: journal.Journal, lines: List<Text>, should_trim: Bool) {
+  proved require lines.all_distinct(line => line)
+  claim if succeeds {
+    job.ledger.is_trimmed == (should_trim or (old job).ledger.is_trimmed)
+      and job.ledger.listed.keys()
+        == if job.ledger.is_trimmed { items.trim_all(lines) } else { lines }
+  }
+
   listed = if should_trim or job.ledger.is_trimmed { items.trim_all(lines) } else { lines }
   if should_trim and not job.ledger.is_trimmed {
     job.record(:trimmed(listed))
@@ -201,6 +208,17 @@ fn run(folder: Path, list: cli.FileOrDash, template: items.Template, options: Ru
         == if given.ledger.is_trimmed { items.trim_all(wanted) } else { wanted }
     }
   }
+
+  // They're trimmed if, and only if, this sitting or an earlier one was given --trim.
+  claim before journal.Journal.record(_, event) { event is not :trimmed(_) or options.trim }
+  claim before sitting.run(given, _, _) {
+    any journal.open(_) returned opened {
+      given.ledger.is_trimmed == (options.trim or opened.ledger.is_trimmed)
+    }
+  }
+
+  // With --trim, no command is given an item that begins or ends with a space or a tab.
+  claim before sitting.Sitting.launch(_, turn) { not (options.trim and items.is_padded(turn.item)) }
 
   // The job isn't touched, or created, until a list with some items in it has been read.
   claim before journal.open(_) {
@@ -292,6 +310,11 @@ fn perform(command: Command) -> u8 {
         command is :mark_done(_, named, filter) and was_chosen(changed, named, filter)
       else => true
     }
+  }
+
+  // Only --trim trims a job.
+  claim before journal.Journal.record(_, event) {
+    event is not :trimmed(_) or (command is :run(_, _, _, options) and options.trim)
   }
 
   // Only `run` starts commands.

@@ -45,7 +45,8 @@ pub fn select(job: Ledger, named: [Text], filter: Filter) -> List<Text> {
   // A mistyped name is refused, and so is an example that hasn't failed, but nothing else is.
   claim succeeds
     == (named.all(item => job.listed.has(item))
-      and (filter.like is not some(example) or failures.kind_of(job, example) is not none))
+      and (filter.like is not some(example)
+        or (job.state(example) is not :done and job.entry(example).last is not none)))
 
   for item in named {
     if not job.listed.has(item) { fail Mistake.not_listed(item) }

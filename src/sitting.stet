@@ -79,6 +79,9 @@ type Sitting {
   }
 
   claim every method { @plan == old @plan and @deadline == old @deadline }
+  claim every method {
+    identical(@journal.ledger.listed, (old @journal).ledger.listed)
+  }
 
 // Works through the job's list, with an allowance that counts from `began`. Returns why it stopped,
 // and hands the journal back.
@@ -87,6 +90,14 @@ pub fn run(take job: Journal, plan: Plan, began: MonotonicTime) -> (Stop, Journa
   // stop.
   claim before Sitting.launch(current, _) {
     current.stop is none and not (0 < plan.halt_after <= current.streak.items.size)
+  }
+
+  // Commands are started only on items of the list that the sitting was given.
+  claim before Sitting.launch(_, turn) { (old job).ledger.listed.has(turn.item) }
+
+  // It records nothing that the user has to ask for.
+  claim before Journal.record(_, event) {
+    event is not :trimmed(_) | :redo(_, _) | :marked_done(_, _)
   }
 
   // With a check, none starts unless the service is up and no attempt is waiting to be judged.
@@ -151,6 +162,8 @@ fn Sitting.work(edit self, signals: SignalQueue) {
     current.plan == old @plan and current.deadline == old @deadline
   }
 
+  claim before Sitting.launch(_, launched) { (old @journal).ledger.listed.has(launched.item) }
+
   // Only a check's result changes what's known about the service.
   claim never uses Watch.new
   claim never uses Watch.end_check except [Sitting.finish_check]
@@ -158,6 +171,7 @@ fn Sitting.work(edit self, signals: SignalQueue) {
   loop {
     invariant if (old self).heeds_streak() { @heeds_streak() }
     invariant @plan == old @plan and @deadline == old @deadline
+    invariant identical(@journal.ledger.listed, (old @journal).ledger.listed)
 
     @start_check(signals)
     @start_next(signals)
@@ -249,6 +263,11 @@ fn Sitting.start(edit self, turn: Turn, signals: SignalQueue) {
   }
 
   claim exec.start.calls.size <= 1
+  claim before Journal.record(_, event) {
+    event is not :trimmed(_) | :redo(_, _) | :marked_done(_, _)
+  }
+
+  claim before Sitting.launch(_, launched) { (old @journal).ledger.listed.has(launched.item) }
 
   // It doesn't start if time was up, or the sitting was stopping, once the attempt had been saved.
   claim before exec.start(_, _) {
@@ -286,6 +305,10 @@ fn Sitting.start(edit self, turn: Turn, signals: SignalQueue) {
 }
 
 fn Sitting.launch(edit self, turn: Turn) {
+  claim before exec.start(command, _) {
+    identical(command, exec.any_command(items.command_for((old @plan).template, turn.item)))
+  }
+
   item = turn.item
 
   // The command gets a session of its own, so Ctrl-C doesn't cut it off. If this program dies,
