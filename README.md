@@ -59,6 +59,27 @@ where ITEM is any one of them. They get a fresh count of attempts in the next `r
 | 3 | time ran out, and there's more to do |
 | 4 | it halted, because everything was failing |
 
+## Trimming padded lists
+Queries and spreadsheets often pad their columns. Spaces are part of an item, as they can be of a
+file's name, unless you give `--trim`:
+
+    query | batchrun run job - --trim -- ./process {}
+
+Blank lines, a byte-order mark and the CR of CR LF are dropped first, as always. Then the spaces and
+tabs at each end of a line are dropped. Those inside it stay, and so does any other character, such
+as a no-break space. Lines that are then the same are one item, in the place of the first. Commands
+get the trimmed item, the reports show it, and that's how you name it to `history`, `redo`,
+`mark-done` and `--like`. Your list isn't rewritten.
+
+Adding or forgetting `--trim` never makes finished work run again:
+
+- **If a job has already tried padded lines, their items keep the result,** with its attempts and
+  history. So if `  17` failed because of its padding, `17` is failed too, until you bring it back
+  with `batchrun redo job --like 17`. Of several paddings, done counts first, then failed, then
+  uncertain, but an item that was done or failed with no padding stays as it was.
+- **`--trim` stays with the job,** so its later lists are trimmed even without the option. Use a new
+  job for items whose padding matters. Builds from before `--trim` can't open a job that has had it.
+
 ## Waiting out an outage
 If you can tell when the service behind your command is up, say how:
 
@@ -135,12 +156,20 @@ system that starts commands, and take their answers as given.
 - In the ledger, only exit code 0 or a `mark-done` makes an item done, and an interruption makes it
   uncertain. A command that may have run, and gave no exit code, is recorded as interrupted. So is
   every attempt that has no recorded end when a job is opened to be changed.
+- The one exception is a job's first `--trim`, when an unfinished item may take over the record of
+  one of its own padded lines. If any of those was done or failed, the item is then done or failed,
+  and if any was uncertain, it isn't pending.
 
 **The list and the options**
 - A sitting's ledger has the distinct items that were read from the list, and its done, pending,
-  failed and uncertain items add up to those. A new list changes nothing that's known about any item.
+  failed and uncertain items add up to those. Apart from a job's first `--trim`, a new list changes
+  nothing that's known about any item.
+- The items are trimmed if, and only if, the sitting is given `--trim` or the ledger says that the job
+  has been. Trimming drops the spaces and tabs at the ends, and nothing else, so lines that differ
+  only in those are one item.
+- With `--trim`, no command is started on an item that begins or ends with a space or a tab.
 - `run` opens or creates the job only once it has read a list with some items in it.
-- Each of `run`'s options, once parsed, reaches the sitting unchanged.
+- Each of `run`'s other options, once parsed, reaches the sitting unchanged.
 
 **Retries**
 - The ledger counts each attempt once, when it ends or its failure comes to stand, unless its command
@@ -185,6 +214,9 @@ system that starts commands, and take their answers as given.
   and that a command which ends within its grace keeps its result. Signals and kills have examples.
 - That a delay carries over to the next sitting, and that commands are stopped when their timeout or
   their grace is up, even if nothing is reading the runner's errors.
+- That a trimmed item has the place of its first line, which padded line's record it takes over, and
+  that it keeps its history and its group of failures. Drawn sittings with and without `--trim` are
+  compared with src/trim_model.tests.
 - Parsing the options and the list, which includes telling that it has only blank lines. Also that
   the command gets the right item, and that the reports print what the ledger holds.
 - Picking out a command's message, and which messages are similar. `failures` and `--like` go by
