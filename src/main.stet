@@ -50,7 +50,7 @@ type FailureCode = Int
     "has to be from 1 to 255, and not from 129 to 159, which mean that a command was killed"
 
 data RunOptions {
-  trim: Bool,                     // drop the spaces and tabs around each item
+  trim: Bool,                     // drop the spaces and tabs around each item, from now on
   allowance: retry.Delay?,        // start nothing after this long
   grace: retry.Delay = 30s,       // how long running commands then get to finish
   timeout: TimeLimit?,            // stop a command that runs this long
