@@ -142,51 +142,51 @@ the cut is lost, and messages that are cut at different places may be in differe
 group with `list --like` before you `redo` it.
 
 ## What's proved
-The proofs are about one run of the program. They stop where it calls the disk, the clock and the
-system that starts commands, and take their answers as given.
+The proofs are about one run of the program, and its *ledger*, the record of each item's state. They
+take the answers of the disk, the clock and the system that starts commands as given. Each run reads
+its ledger back from the journal, and **that's only tested**, so every rule that spans sittings
+rests on tests too.
 
-**Nothing runs twice, or without a trace**
-- A command starts only after an attempt at its item has been accepted by the ledger (the record of
-  each item's state) and appended to the journal. The ledger is asked on every start, and the
-  runner would panic before it went against the answer.
+**Finished items don't run again, and nothing runs without a trace**
+- A command starts only after the ledger has accepted an attempt at its item, and that attempt is in
+  the journal. This is checked on every start, and the runner would panic rather than go on.
 - The ledger accepts no attempt at a done or failed item, and none at an uncertain one unless the
   attempt is declared safe to repeat.
 - Only a `redo` or a `mark-done` changes a done or failed item. Only those commands record one, and
   only for listed items that match the names and filters that were given.
-- In the ledger, only exit code 0 or a `mark-done` makes an item done, and an interruption makes it
-  uncertain. A command that may have run, and gave no exit code, is recorded as interrupted. So is
-  every attempt that has no recorded end when a job is opened to be changed.
-- The one exception is a job's first `--trim`, when an unfinished item may take over the record of
-  one of its own padded lines. If any of those was done or failed, the item is then done or failed,
-  and if any was uncertain, it isn't pending.
+- Apart from trimming, only exit code 0 or a `mark-done` makes an item done.
+- An interruption makes an item uncertain. A command that may have run, and gave no exit code, is
+  recorded as interrupted. So is an attempt that a dead runner left without an end.
+- When a job is trimmed, a pending or uncertain item may take over the record of one of its own
+  padded lines, even after a `redo`. If any of those lines was done or failed, the item is then done
+  or failed, though not always the same one of the two. If any was uncertain, the item isn't pending.
 
 **The list and the options**
 - A sitting's ledger has the distinct items that were read from the list, and its done, pending,
-  failed and uncertain items add up to those. Apart from a job's first `--trim`, a new list changes
-  nothing that's known about any item.
+  failed and uncertain items add up to those. Apart from trimming, a new list changes nothing that's
+  known about any item.
 - The items are trimmed if, and only if, the sitting is given `--trim` or the ledger says that the job
   has been. Trimming drops the spaces and tabs at the ends, and nothing else, so lines that differ
   only in those are one item.
 - With `--trim`, no command is started on an item that begins or ends with a space or a tab.
-- `run` opens or creates the job only once it has read a list with some items in it.
 - Each of `run`'s other options, once parsed, reaches the sitting unchanged.
+- `run` opens or creates the job only once it has read a list with some items in it.
 
 **Retries**
-- The ledger counts each attempt once, when it ends or its failure comes to stand, unless its command
-  never started.
-- A failure is given a retry if, and only if, it has a code or a phrase that you called temporary
-  and the item has attempts left. An uncertain item is scheduled only while it has attempts left.
-- Delays double up to their limit. A retry that's scheduled as its command ends, as all are with no
-  `--check`, is for a whole delay later, and only items that are due are started. The schedule gives
-  out an item whenever one is due. If the clock was set back to before an item's last attempt, none
-  of its delay is left.
+- The ledger counts each attempt once, unless it's excused or its command never started.
+- A failure that isn't excused leaves its item pending if, and only if, it has a code or a phrase
+  that you called temporary and the item has attempts left. That the retry then runs is only tested.
+- An uncertain item is retried only while it has attempts left.
+- Delays double up to their limit. Without `--check`, a retry in the same sitting waits for its whole
+  delay. If the clock was set back to before an item's last attempt, none of its delay is left.
 
 **Stopping**
 - After an attempt has been saved, the clock, the signals and the running commands are checked once
   more. The command doesn't start if time is up or a signal has come.
-- No command starts once `--halt-after` failures in a row have been counted, and no sitting halts
-  before that. Unless an outage lets it off, an item's first failure counts, and so does one with a
-  different exit from its last, even a timeout or a kill. Only a success starts the count again.
+- No command starts once `--halt-after` different items have been counted as failing in a row, and no
+  sitting halts before that. Only a success starts the count again.
+- Unless an outage lets it off, an item's first failure counts toward a halt, and so does one with a
+  different exit from its last. Timeouts and kills count as failures here.
 - A first signal cuts the time that commands have left to `--grace` at most. A later SIGTERM or
   SIGHUP changes nothing.
 
@@ -214,11 +214,12 @@ system that starts commands, and take their answers as given.
   and that a command which ends within its grace keeps its result. Signals and kills have examples.
 - That a delay carries over to the next sitting, and that commands are stopped when their timeout or
   their grace is up, even if nothing is reading the runner's errors.
-- That a trimmed item has the place of its first line, which padded line's record it takes over, and
-  that it keeps its history and its group of failures. Drawn sittings with and without `--trim` are
-  compared with src/trim_model.tests.
+- That records are taken over only at a job's first `--trim`, and which padded line's record an item
+  gets. Also that a trimmed item has the place of its first line, and keeps its history and its group
+  of failures. Drawn sittings with and without `--trim` are compared with src/trim_model.tests.
 - Parsing the options and the list, which includes telling that it has only blank lines. Also that
-  the command gets the right item, and that the reports print what the ledger holds.
+  the command gets the right item, that each exit is taken for the right command or check, and that
+  the reports print what the ledger holds.
 - Picking out a command's message, and which messages are similar. `failures` and `--like` go by
   that, and so does a halt when an item fails again with the same exit. Messages with fields are
   drawn in several formats, and have to be grouped by their cause alone.
