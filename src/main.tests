@@ -13,8 +13,8 @@ import ./trim_model { Line, Name }
 
 with scenarios
 
-// The log's library prints this, which also gives away a mistyped job name.
-const new_job = "journal: history wasn't in job, so a new empty one was created there\n"
+// This also gives away a mistyped job name.
+const new_job = "batchrun: starting a new job in job\n"
 
 // Runs a scene in which the file `list` has these items, and `work` takes a second and succeeds.
 fn with_list(list: Str, scene: fn()) {

@@ -104,7 +104,8 @@ wait $!
 
 # Output and errors that go to one file don't overwrite each other.
 "$PROGRAM" run shared two -- sh -c 'echo "out $1"; echo "err $1" >&2' sh > both 2>&1
-[ "$(grep -c '^out [ab]$\|^err [ab]$\|^batchrun: 2 done\|^journal: ' both)" = 6 ] || { cat both; exit 1; }
+[ "$(grep -c '^out [ab]$\|^err [ab]$\|^batchrun: \(2 done\|starting a new job in shared$\)' both)" = 6 ] ||
+  { cat both; exit 1; }
 
 # An outage is waited out. The file `down` says how many more checks will fail.
 printf 'a\nb\nc\n' > ids
