@@ -120,6 +120,7 @@ test "runners that start together never share an item" {
     results = simulate(only: [], () => tasks.map_index(3, _ => sit()))
     expect worked_on() == "a b c"
     expect results.all(result => result.exit_code == 0 or result.stderr.contains("in use"))
+    expect results.count(result => result.stderr.contains(new_job)) == 1
   })
 }
 
@@ -682,6 +683,37 @@ test "a mistaken request changes nothing" {
     }
 
     expect_counts(done: 1)
+  })
+}
+
+table Folder | given: Str {
+  plain      | "job"
+  spaced     | "my job"
+  nested     | "./jobs/may/"
+}
+
+type Visit = sitting | no_time | empty_list | status | redo
+type Visits = List<(Folder, Visit)> where it.size <= 5
+
+test "a job is announced once, as it's created, and by nobody but batchrun" (visits: Visits) {
+  with_list("a", () => {
+    var created = Set<Folder>()
+    for (folder, visit) in visits {
+      result = run_command(match visit {
+        :sitting => "run '{folder.given}' list -- work"
+        :no_time => "run '{folder.given}' list --for 0s -- work"
+        :empty_list => "run '{folder.given}' - -- work"
+        :status => "status '{folder.given}'"
+        :redo => "redo '{folder.given}' a"
+      })
+
+      is_created = visit is :sitting | :no_time and not created.has(folder)
+      if is_created { created.add(folder) }
+      lines = result.stderr.lines()
+      expect lines.all(line => line.starts_with("batchrun: "))
+      expect lines.filter(line => line.contains("new job"))
+        == if is_created { ["batchrun: starting a new job in {folder.given}"] } else { [] }
+    }
   })
 }
 
