@@ -37,6 +37,7 @@ question has the answer that the program gives today.
 ## Other rules
 - A list has to be UTF-8 with no NUL bytes, or it's refused whole. Blank lines, a byte-order mark and
   the CR of CR LF are dropped. Other spaces are part of an item, unless `--trim` drops them.
+- `run` says that it's starting a new job if the folder's journal has never had a list.
 - Only exit code 75 is temporary, unless the user names others.
 - A failed item is finished, even if it was one of the failures that halted a sitting.
 - "Safe to repeat" has to be declared in each sitting, and doesn't stay with the job.

@@ -2,6 +2,7 @@
 import bytes
 import error
 import io
+import system
 import server/wal
 import ./items
 import ./ledger { Event, Ledger, closes }
@@ -113,6 +114,18 @@ pub fn open_existing(folder: Path) -> Journal {
   open(folder)
 }
 
+// Leaves out what the library says at a new log's first record, which reads as if a history had
+// been lost.
+type QuietCreation {}
+
+QuietCreation is Log {
+  fn record(self, said: system.LogRecord) {
+    if not said.message.ends_with("so a new empty one was created there") { Log.record(said) }
+  }
+
+  forward line, is_enabled
+}
+
 // Returns once the event is on the disk. The log is never compacted, as it's the job's history.
 pub fn Journal.record(edit self, event: Event) {
   claim before wal.BlockingLog.append(_, record) { record == bytes.encode(event) }
@@ -128,7 +141,10 @@ pub fn Journal.record(edit self, event: Event) {
   }
 
   if not @ledger.allows(event) { panic("the ledger doesn't allow this event") }
-  @log.append(bytes.encode(event)) catch e { fail Problem.failed("{e}") }
+  with Log = QuietCreation {} {
+    @log.append(bytes.encode(event)) catch e { fail Problem.failed("{e}") }
+  }
+
   @length += 1
   _ = @ledger.apply(event)
 }

@@ -197,7 +197,12 @@ fn close(take job: journal.Journal) {
   job.close() catch e { report.say("couldn't save the journal's length: {e.reason}") }
 }
 
-fn run(folder: Path, list: cli.FileOrDash, template: items.Template, options: RunOptions) -> u8 {
+fn run(
+  folder: cli.File,
+  list: cli.FileOrDash,
+  template: items.Template,
+  options: RunOptions,
+) -> u8 {
   // A sitting never makes a request on the user's behalf.
   claim before journal.Journal.record(_, event) { event is not :redo(_, _) | :marked_done(_, _) }
 
@@ -235,7 +240,10 @@ fn run(folder: Path, list: cli.FileOrDash, template: items.Template, options: Ru
 
   began = Clock.monotonic()  // The list may be slow to come down a pipe.
   lines = read_list(list)
-  var job = journal.open(folder)
+  var job = journal.open(folder.path())
+
+  // This gives away a mistyped folder.
+  if job.ledger.listed.is_empty() { report.say("starting a new job in {folder.text()}") }
   record_list(edit job, lines, options.trim)
   if template != job.ledger.template {
     // This may be a mended script, or it may be the wrong job's folder.
@@ -321,7 +329,7 @@ fn perform(command: Command) -> u8 {
   claim command is :run(_, _, _, _) or exec.start never called
 
   match command {
-    :run(job, list, template, options) => run(job.path(), list, template, options)
+    :run(job, list, template, options) => run(job, list, template, options)
     :failures(job) => print(report.failure_groups(journal.read(job.path())))
     :list(job, filter) => {
       chosen = selection.select(journal.read(job.path()), [], filter)
