@@ -1724,6 +1724,19 @@ test "failures from before and after --trim are in one group, whatever the paddi
   })
 }
 
+test "a job's first --trim doesn't cancel a redo" {
+  with_list("", () => {
+    write_file("list", "  17\n17\n  18\n")
+    fail_with("17", "no")
+    expect sit().exit_code == 1
+    expect run_command("redo job 17").stdout == "1 item will run in the next sitting\n"
+    Exec.register_once("work", Script {}, ["17"])
+    result = sit("--trim")
+    expect result.exit_code == 0 and result.stderr.contains("2 done")
+    expect items_given() == ["  17", "17", "  18", "17"]
+  })
+}
+
 type PaddedStep = sit(lines: List<Line>, should_trim: Bool) | redo(like: Name)
 type PaddedSteps = List<PaddedStep> where it.size <= 6
 
