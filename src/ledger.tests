@@ -145,3 +145,79 @@ test "a job is trimmed only once, and not while an item is running" {
   expect ledger.apply(:upheld(" a")) and ledger.apply(:trimmed(["a"]))
   expect not ledger.apply(:trimmed(["a"]))
 }
+
+// What may happen to a line. An attempt is named for the state that it leaves.
+table Deed  | exit_code: Int {
+  done      | 0
+  failed    | 1
+  pending   | 75
+  uncertain | 137
+  excused   | 1
+  redo      | 0
+  mark_done | 0
+}
+
+// Returns false if the line can't be tried now, or has no excuses left.
+fn Ledger.perform(edit self, line: Str, deed: Deed) -> Bool {
+  if deed is :redo { return @apply(:redo([line], noon)) }
+  if deed is :mark_done { return @apply(:marked_done([line], noon)) }
+  if not @entry(line).may_start(true) { return false }
+  if deed is not :excused {
+    @attempt(line, :code(deed.exit_code), deed is :pending)
+    return true
+  }
+
+  if not @entry(line).has_excuses_left() { return false }
+  @hold(line)
+  @apply(:excused(line, noon))
+}
+
+// A line's state, attempts and excuses. The states are in NOTES.md's order of how far along they
+// are.
+type Record = (Int, Int, Int)
+const progress: List<Text> = ["pending", "uncertain", "failed", "done"]
+
+fn step_of(state: Str) -> Int { progress.find(state) else panic("that's no state") }
+
+fn Ledger.record(self, line: Str) -> Record {
+  (step_of(@state(line).name), @entry(line).attempts, @entry(line).excuses)
+}
+
+// What these deeds come to, on a line that had none before them.
+fn record_after(deeds: [Deed]) -> Record {
+  var state = "pending", attempts = 0, excuses = 0
+  for deed in deeds {
+    match deed {
+      :redo => (state, attempts, excuses) = ("pending", 0, 0)
+      :mark_done => (state, attempts, excuses) = ("done", 0, 0)
+      :excused => excuses += 1
+      else => (state, attempts) = (deed.name, attempts + 1)
+    }
+  }
+
+  (step_of(state), attempts, excuses)
+}
+
+table Spelling | line: Str {
+  bare         | "a"
+  before       | " a"
+  after        | "a\t"
+}
+
+test "a first --trim goes by all that has happened since the item's latest redo, and no more" (
+  steps: List<(Spelling, Deed)>,
+) {
+  var ledger = with_items(Spelling.all.map(it => copy it.line)), since = List<(Spelling, Deed)>()
+  for (spelling, deed) in steps {
+    if spelling is :bare and deed is :redo { since.clear() }
+    if ledger.perform(spelling.line, deed) { since.push((spelling, deed)) }
+  }
+
+  records = Spelling.all.map(
+    spelling => record_after(since.filter(step => step.0 == spelling).map(step => step.1))
+  )
+
+  expect ledger.apply(:trimmed(["a"]))
+  expect ledger.record("a")
+    == if records[0].0 >= step_of("failed") { records[0] } else { records.max() }
+}

@@ -18,14 +18,20 @@ pub data Line { before: Padding = :bare, name: Name, after: Padding = :bare }
 
 pub fn Line.text(self) -> Text { "{@before.text}{@name.name}{@after.text}" }
 
-pub data Job { is_trimmed: Bool = false, listed: List<Line> = [], tried: List<Line> = [] }
+pub data Job {
+  is_trimmed: Bool = false,
+  listed: List<Line> = [],
+  tried: List<Line> = [],
+  // The lines that were tried before the latest redo of their unpadded items, and not since.
+  outdated: List<Line> = [],
+}
 
 // Returns what the sitting's commands are given.
 pub fn Job.sit(edit self, lines: [Line], should_trim: Bool) -> List<Text> {
   if lines.is_empty() { return [] }
-  if should_trim {
+  if should_trim and not @is_trimmed {
     @is_trimmed = true
-    @tried = @tried.map(line => Line { name: line.name })
+    @tried = @tried.filter(line => not @outdated.has(line)).map(line => Line { name: line.name })
   }
 
   @listed.clear()
@@ -35,6 +41,7 @@ pub fn Job.sit(edit self, lines: [Line], should_trim: Bool) -> List<Text> {
 
   untried = @listed.filter(item => not @tried.has(item))
   @tried += untried
+  @outdated.retain(line => not untried.has(line))
   untried.map(item => item.text())
 }
 
@@ -45,4 +52,5 @@ pub fn Job.items_that_are(self, state: Str) -> List<Line> {
 pub fn Job.redo(edit self, state: Str) {
   chosen = @items_that_are(state)
   @tried.retain(item => not chosen.has(item))
+  @outdated += @tried.filter(line => chosen.has(Line { name: line.name }))
 }
