@@ -1,18 +1,5 @@
 # Notes
 
-## Open questions
-The rules on `--trim` don't say what happens to a job that has sittings both with it and without. If
-`  17` and `17` were then two items, finished work would run again, against rules 1 and 2. Each
-question has the answer that the program gives today.
-
-- **What if `  17` was tried before the job's first `--trim`?** `17` takes over its state, attempts,
-  delay and history. So if the padding made it fail, it stays failed until a `redo`.
-- **What if it was tried with several paddings, or also with none?** If `17` itself is done or failed,
-  it stays so. Otherwise it takes the record that's furthest along: done, then failed, then
-  uncertain, then the most attempts, then the most excuses. Lines that have left the list count too.
-- **What if a later sitting leaves `--trim` out?** The list is trimmed all the same, and `run` says so
-  if it has any padding. Items whose padding matters need a new job.
-
 ## Rules that must always hold
 1. An item that's done, or has failed for good, never runs again unless I ask.
 2. An item that was interrupted midway runs again only if I declare the job safe to repeat, or ask.
@@ -37,6 +24,12 @@ question has the answer that the program gives today.
 ## Other rules
 - A list has to be UTF-8 with no NUL bytes, or it's refused whole. Blank lines, a byte-order mark and
   the CR of CR LF are dropped. Other spaces are part of an item, unless `--trim` drops them.
+- At a job's first `--trim`, an item that isn't done or failed itself takes the record that's furthest
+  along among its own and its padded lines': done, then failed, then uncertain, then the most
+  attempts, then the most excuses. Lines that have left the list count too. The record has the state,
+  attempts, excuses and delay, but none from before the latest `redo` of the unpadded item.
+- A job that an earlier build trimmed keeps its states, even where that cancelled a `redo`.
+- If a later sitting leaves `--trim` out, `run` says that it's trimming only if the list has padding.
 - `run` says that it's starting a new job if the folder's journal has never had a list.
 - Only exit code 75 is temporary, unless the user names others.
 - A failed item is finished, even if it was one of the failures that halted a sitting.

@@ -77,8 +77,10 @@ Adding or forgetting `--trim` never makes finished work run again:
   history. So if `  17` failed because of its padding, `17` is failed too, until you bring it back
   with `batchrun redo job --like 17`. Of several paddings, done counts first, then failed, then
   uncertain, but an item that was done or failed with no padding stays as it was.
+- **A `redo` still holds.** What `  17` did before your latest `redo` of `17` doesn't count at the
+  first `--trim`, and what it did afterward does.
 - **`--trim` stays with the job,** so its later lists are trimmed even without the option. Use a new
-  job for items whose padding matters. Builds from before `--trim` can't open a job that has had it.
+  job for items whose padding matters. Earlier builds can't open a job that this one has trimmed.
 
 ## Waiting out an outage
 If you can tell when the service behind your command is up, say how:

@@ -29,15 +29,25 @@ pub type Event =
   | held(item: Text, ending: Ending, will_retry: Bool)
   | upheld(item: Text)
   | excused(item: Text, at: Moment)
-  // The job's first list under --trim. Items take over what's known about their padded lines.
-  | trimmed(items: List<Text>)
+  // The job's first list under --trim. Each item takes over what its padded lines have done since
+  // its latest `redo`.
+  | trimmed_since_redos(items: List<Text>)
+  // Earlier builds took over all that those had done, and their jobs keep the states that it gave.
+  | trimmed_across_redos(items: List<Text>)
 
-pub Event is Bytes { is_saved = true }
+pub Event is Bytes {
+  is_saved = true
+  trimmed_across_redos as "trimmed"
+}
 
 pub data Outcome { ending: Ending, will_retry: Bool }
 
 // An item may itself bring the service down.
 const max_excuses = 3
+
+// When an entry got its state, and each of its attempts and excuses. The clock may be set back, so
+// a date is the number of `redo`s that the job had had by then.
+pub data Dates { state: Int = 0, attempts: List<Int> = [], excuses: List<Int> = [] }
 
 // While an item runs, its state, attempts and last ending stay as they were before the attempt. It
 // counts as running for as long as its failure is held.
@@ -48,6 +58,7 @@ pub data Entry {
   last: Ending? = none,
   held: Outcome? = none,
   excuses: Int = 0,
+  dates: Dates = Dates {},
   // The padded line that this entry was taken over from, until the item has an attempt of its own.
   padded_line: Text? = none,
 }
@@ -60,6 +71,9 @@ pub type Ledger {
   pub readonly template: List<Text> = [],
   pub readonly is_trimmed: Bool = false,
   entries: Map<Text, Entry> = Map(),
+  today: Int = 0,
+  // The date of each item's latest `redo`.
+  redone_on: Map<Text, Int> = Map(),
 }
   claim every _, entry in @entries { not (entry.is_running and entry.state is :done | :failed) }
   claim every _, entry in @entries {
@@ -71,6 +85,7 @@ pub type Ledger {
   }
 
   claim every _, entry in @entries { 0 <= entry.excuses <= 3 }
+  claim every _, entry in @entries { entry.dates.excuses.size == entry.excuses }
 
 // A shell reports a command that signal N killed as exit code 128 + N.
 pub fn is_signal_code(code: Int) -> Bool { 129 <= code <= 159 }
@@ -91,9 +106,11 @@ pub fn Exit.is_failure(self) -> Bool {
   self is not :code(0) | :not_started and not @is_interruption()
 }
 
+pub spec fn Event.trims(self) -> Bool { self is :trimmed_since_redos(_) | :trimmed_across_redos(_) }
+
 pub fn Event.changes(self, is_wanted: fn(Str) -> Bool) -> Bool {
   match self {
-    :listed(_) | :trimmed(_) | :command(_) => false
+    :listed(_) | :trimmed_since_redos(_) | :trimmed_across_redos(_) | :command(_) => false
     :started(subject, _, _) | :ended(subject, _, _) => is_wanted(subject)
     :held(subject, _, _) | :upheld(subject) | :excused(subject, _) => is_wanted(subject)
     :redo(items, _) | :marked_done(items, _) => items.any(item => is_wanted(item))
@@ -106,7 +123,7 @@ pub fn Entry.may_start(self, is_safe_to_repeat: Bool) -> Bool {
 
 pub fn Entry.has_excuses_left(self) -> Bool { @excuses < max_excuses }
 
-fn Entry.after(self, ending: Ending, will_retry: Bool) -> Entry {
+fn Entry.after(self, ending: Ending, will_retry: Bool, today: Int) -> Entry {
   if ending.exit is :not_started { return Entry { ..self, is_running: false } }
   state: State = if ending.exit is :code(0) {
     :done
@@ -118,16 +135,32 @@ fn Entry.after(self, ending: Ending, will_retry: Bool) -> Entry {
     :failed
   }
 
-  Entry { state, attempts: @attempts + 1, last: ending, excuses: @excuses }
+  dates = Dates { ..@dates, state: today, attempts: @dates.attempts + [today] }
+  Entry { state, attempts: @attempts + 1, last: ending, excuses: @excuses, dates }
 }
 
-fn Entry.upheld(self) -> Entry {
+fn Entry.upheld(self, today: Int) -> Entry {
   held = @held else panic("only a held failure is judged")
-  @after(held.ending, held.will_retry)
+  @after(held.ending, held.will_retry, today)
 }
 
-fn Entry.excused(self) -> Entry {
-  Entry { ..self, is_running: false, held: none, excuses: @excuses + 1 }
+fn Entry.excused(self, today: Int) -> Entry {
+  dates = Dates { ..@dates, excuses: @dates.excuses + [today] }
+  Entry { ..self, is_running: false, held: none, excuses: @excuses + 1, dates }
+}
+
+// Leaves out all that came before that date.
+fn Entry.since(self, date: Int) -> Entry {
+  attempts = @dates.attempts.filter(it => it >= date)
+  excuses = @dates.excuses.filter(it => it >= date)
+  Entry {
+    ..self,
+    state: if @dates.state >= date { @state } else { :pending },
+    attempts: attempts.size,
+    last: if attempts.is_empty() { none } else { @last },
+    excuses: excuses.size,
+    dates: Dates { ..@dates, attempts, excuses },
+  }
 }
 
 // No state lets an item run where one of a lower rank wouldn't.
@@ -148,13 +181,20 @@ pub fn Ledger.entry(self, item: Str) -> Entry { @entries.get(item) else Entry {}
 
 pub fn Ledger.state(self, item: Str) -> State { @entry(item).state }
 
+// What `item` could take over from `line`.
+fn Ledger.legacy(self, line: Str, item: Str, heeds_redos: Bool) -> Entry {
+  entry = Entry { ..@entry(line), padded_line: line }
+  if heeds_redos and @redone_on.get(item) is some(date) { entry.since(date) } else { entry }
+}
+
 pub fn Ledger.has_padded_entries(self) -> Bool { @entries.any((line, _) => trim(line) != line) }
 
 pub fn Ledger.allows(self, event: Event) -> Bool {
   match event {
     :listed(_) | :command(_) => true
     // A second time, the padded lines' entries would undo any `redo` since the first.
-    :trimmed(_) => not @is_trimmed and @entries.all((_, entry) => not entry.is_running)
+    :trimmed_since_redos(_) | :trimmed_across_redos(_) =>
+      not @is_trimmed and @entries.all((_, entry) => not entry.is_running)
     :started(item, _, is_safe_to_repeat) =>
       @listed.has(item) and @entry(item).may_start(is_safe_to_repeat)
     :ended(item, _, _) => @entry(item).is_running and @entry(item).held is none
@@ -177,7 +217,7 @@ spec fn is_users_request(event: Event, item: Str) -> Bool {
 
 // Whether the event trimmed the job, and gave the item the entry of one of its padded lines.
 spec fn takes_over(event: Event, earlier: Ledger, later: Ledger, item: Str) -> Bool {
-  event is :trimmed(_) and is_taken_over(later.entry(item), earlier, item)
+  event.trims() and is_taken_over(later.entry(item), earlier, item)
 }
 
 spec fn is_taken_over(entry: Entry, earlier: Ledger, item: Str) -> Bool {
@@ -321,11 +361,11 @@ pub fn Ledger.apply(edit self, event: Event) -> Bool {
   }
 
   // Trimming never lets finished work run again, or makes interrupted work pending.
-  claim if result and event is :trimmed(_) {
+  claim if result and event.trims() {
     every line: Text { is_as_settled(@state(trim(line)), (old self).state(line)) }
   }
 
-  claim @is_trimmed == (old @is_trimmed or (result and event is :trimmed(_)))
+  claim @is_trimmed == (old @is_trimmed or (result and event.trims()))
 
   // Apart from that, no event touches an item that it doesn't name.
   claim every item: Text {
@@ -342,31 +382,36 @@ pub fn Ledger.apply(edit self, event: Event) -> Bool {
   }
 
   claim if result
-      and event is :listed(items) | :trimmed(items)
+      and event is :listed(items) | :trimmed_since_redos(items) | :trimmed_across_redos(items)
       and items.all_distinct(item => item) {
     @listed.keys() == items
   }
 
-  claim event is :listed(_) | :trimmed(_) or identical(@listed, old @listed)
+  claim event is :listed(_) or event.trims() or identical(@listed, old @listed)
 
   if not @allows(event) { return false }
   match event {
     :command(template) => @template = template
     :listed(items) => @listed = Set.of(items)
-    :trimmed(items) => {
-      @take_over_padded_entries()
+    :trimmed_since_redos(items) | :trimmed_across_redos(items) => {
+      @take_over_padded_entries(heeds_redos: event is :trimmed_since_redos(_))
       @listed = Set.of(items)
       @is_trimmed = true
     }
     :started(item, _, _) => @entries[item] = Entry { ..@entry(item), is_running: true }
-    :ended(item, ending, will_retry) => @entries[item] = @entry(item).after(ending, will_retry)
+    :ended(item, ending, will_retry) =>
+      @entries[item] = @entry(item).after(ending, will_retry, @today)
     :held(item, ending, will_retry) => @entries[item] = Entry {
       ..@entry(item),
       held: Outcome { ending, will_retry },
     }
-    :upheld(item) => @entries[item] = @entry(item).upheld()
-    :excused(item, _) => @entries[item] = @entry(item).excused()
-    :redo(items, _) => @reset(items, :pending)
+    :upheld(item) => @entries[item] = @entry(item).upheld(@today)
+    :excused(item, _) => @entries[item] = @entry(item).excused(@today)
+    :redo(items, _) => {
+      @today += 1
+      for item in items { @redone_on[item] = @today }
+      @reset(items, :pending)
+    }
     :marked_done(items, _) => @reset(items, :done)
   }
 
@@ -379,11 +424,13 @@ fn Ledger.reset(edit self, items: [Text], state: State) {
     @entry(item) == if items.has(item) { Entry { state } } else { (old self).entry(item) }
   }
 
-  for item in items { @entries[item] = Entry { state } }
+  for item in items {
+    @entries[item] = Entry { state, dates: Dates { state: @today } }
+  }
 }
 
 // Unless it's finished itself, each trimmed item gets the entry that's furthest along.
-fn Ledger.take_over_padded_entries(edit self) {
+fn Ledger.take_over_padded_entries(edit self, heeds_redos: Bool) {
   claim every line: Text { is_as_settled(@state(trim(line)), (old self).state(line)) }
   claim every item: Text {
     @entry(item) == (old self).entry(item)
@@ -391,8 +438,8 @@ fn Ledger.take_over_padded_entries(edit self) {
         and is_taken_over(@entry(item), old self, item))
   }
 
-  earlier = copy @entries
-  for line, entry in earlier {
+  earlier = copy self
+  for line, _ in earlier.entries {
     invariant every other: Text {
       _rest.has(other) or is_as_settled(@state(trim(other)), (old self).state(other))
     }
@@ -404,10 +451,9 @@ fn Ledger.take_over_padded_entries(edit self) {
     }
 
     item = trim(line)
-    is_finished = earlier.get(item)?.state is some(:done | :failed)
-    if not is_finished and entry.is_further_along(@entry(item)) {
-      @entries[item] = Entry { ..entry, padded_line: line }
-    }
+    if earlier.state(item) is :done | :failed { continue }
+    legacy = earlier.legacy(line, item, heeds_redos)
+    if legacy.is_further_along(@entry(item)) { @entries[item] = legacy }
   }
 }
 

@@ -84,7 +84,8 @@ test "an excused failure leaves an untried, retried or uncertain item as it was"
   before = ledger.entry("a")
   ledger.hold("a", each(false, true))
   expect ledger.apply(:excused("a", noon))
-  expect ledger.entry("a") == Entry { ..before, excuses: 1 }
+  expect ledger.entry("a")
+    == Entry { ..before, excuses: 1, dates: Dates { ..before.dates, excuses: [0] } }
 }
 
 test "an item is excused three times at most, whatever comes between, until a redo" {
@@ -110,7 +111,7 @@ fn state_once_trimmed(bare: Exit, first: Exit, second: Exit) -> State {
     ledger.attempt(line, exit, exit is :code(75))
   }
 
-  expect ledger.apply(:trimmed(["a"]))
+  expect ledger.apply(:trimmed_since_redos(["a"]))
   ledger.state("a")
 }
 
@@ -132,7 +133,7 @@ test "a trimmed item keeps the attempts and excuses of its most tried line, even
   ledger.hold(most_tried, true)
   expect ledger.apply(each(Event.upheld(most_tried), Event.excused(most_tried, noon)))
   before = ledger.entry(most_tried)
-  expect ledger.apply(:listed(["b"])) and ledger.apply(:trimmed(["b"]))
+  expect ledger.apply(:listed(["b"])) and ledger.apply(:trimmed_since_redos(["b"]))
   after = ledger.entry("a")
   expect (after.attempts, after.excuses, after.last)
     == (before.attempts, before.excuses, before.last)
@@ -141,9 +142,9 @@ test "a trimmed item keeps the attempts and excuses of its most tried line, even
 test "a job is trimmed only once, and not while an item is running" {
   var ledger = with_items([" a"])
   ledger.hold(" a")
-  expect not ledger.apply(:trimmed(["a"]))
-  expect ledger.apply(:upheld(" a")) and ledger.apply(:trimmed(["a"]))
-  expect not ledger.apply(:trimmed(["a"]))
+  expect not ledger.apply(:trimmed_since_redos(["a"]))
+  expect ledger.apply(:upheld(" a")) and ledger.apply(:trimmed_since_redos(["a"]))
+  expect not ledger.apply(:trimmed_since_redos(["a"]))
 }
 
 // What may happen to a line. An attempt is named for the state that it leaves.
@@ -217,7 +218,19 @@ test "a first --trim goes by all that has happened since the item's latest redo,
     spelling => record_after(since.filter(step => step.0 == spelling).map(step => step.1))
   )
 
-  expect ledger.apply(:trimmed(["a"]))
+  expect ledger.apply(:trimmed_since_redos(["a"]))
   expect ledger.record("a")
     == if records[0].0 >= step_of("failed") { records[0] } else { records.max() }
 }
+
+test "a job that an earlier build trimmed across a redo keeps its states" {
+  var ledger = with_items(["a", " a"])
+  ledger.attempt(" a", :code(0))
+  expect ledger.apply(:redo(["a"], noon))
+  saved = bytes.encode(EarlierEvent.trimmed(["a"]))
+  expect ledger.apply(bytes.try_decode<Event>(saved) else panic("it's still read"))
+  expect ledger.state("a") == :done and not ledger.allows(:trimmed_since_redos(["a"]))
+}
+
+type EarlierEvent = trimmed(List<Text>)
+EarlierEvent is Bytes

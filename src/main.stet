@@ -176,7 +176,7 @@ fn record_list(edit job: journal.Journal, lines: List<Text>, should_trim: Bool) 
 
   listed = if should_trim or job.ledger.is_trimmed { items.trim_all(lines) } else { lines }
   if should_trim and not job.ledger.is_trimmed {
-    job.record(:trimmed(listed))
+    job.record(:trimmed_since_redos(listed))
     if job.ledger.has_padded_entries() {
       report.say(
         "items keep what became of their padded lines, so done and failed ones only run again "
@@ -215,7 +215,7 @@ fn run(
   }
 
   // They're trimmed if, and only if, this sitting or an earlier one was given --trim.
-  claim before journal.Journal.record(_, event) { event is not :trimmed(_) or options.trim }
+  claim before journal.Journal.record(_, event) { not event.trims() or options.trim }
   claim before sitting.run(given, _, _) {
     any journal.open(_) returned opened {
       given.ledger.is_trimmed == (options.trim or opened.ledger.is_trimmed)
@@ -322,7 +322,7 @@ fn perform(command: Command) -> u8 {
 
   // Only --trim trims a job.
   claim before journal.Journal.record(_, event) {
-    event is not :trimmed(_) or (command is :run(_, _, _, options) and options.trim)
+    not event.trims() or (command is :run(_, _, _, options) and options.trim)
   }
 
   // Only `run` starts commands.

@@ -97,7 +97,7 @@ pub fn run(take job: Journal, plan: Plan, began: MonotonicTime) -> (Stop, Journa
 
   // It records nothing that the user has to ask for.
   claim before Journal.record(_, event) {
-    event is not :trimmed(_) | :redo(_, _) | :marked_done(_, _)
+    not event.trims() and event is not :redo(_, _) | :marked_done(_, _)
   }
 
   // With a check, none starts unless the service is up and no attempt is waiting to be judged.
@@ -264,7 +264,7 @@ fn Sitting.start(edit self, turn: Turn, signals: SignalQueue) {
 
   claim exec.start.calls.size <= 1
   claim before Journal.record(_, event) {
-    event is not :trimmed(_) | :redo(_, _) | :marked_done(_, _)
+    not event.trims() and event is not :redo(_, _) | :marked_done(_, _)
   }
 
   claim before Sitting.launch(_, launched) { (old @journal).ledger.listed.has(launched.item) }
