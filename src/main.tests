@@ -16,12 +16,48 @@ with scenarios
 // This also gives away a mistyped job name.
 const new_job = "batchrun: starting a new job in job\n"
 
+// Stands for a sitting of a build that kept byte-order marks. It takes each line of `list` as it
+// is, or trims it if it's given an argument, and each fails if its name says so.
+fn earlier_build() -> u8 {
+  var job = journal.open("job")
+  lines = Set.of(io.read_text("list").split('\n').map(line => copy line)).into_list()
+  job.record(
+    if Env.args().is_empty() {
+      :listed(lines)
+    } else {
+      :trimmed_across_redos(items.trim_all(lines))
+    }
+  )
+
+  for item in job.ledger.listed.keys() {
+    if not job.ledger.entry(item).may_start(false) { continue }
+    code = Name.all.first_where(it => item.contains(it.name))?.exit_code else 0
+    ending = ledger.Ending { at: Clock.now(), exit: :code(code), message: "no account for {item}" }
+    job.record(:started(item, Clock.now(), false))
+    job.record(:ended(item, ending, false))
+  }
+
+  job.close()
+  0
+}
+
+fn sit_with_earlier_build(lines: [Text], should_trim: Bool = false) {
+  write_file("list", lines.join("\n"))
+  expect run_command(if should_trim { "--trim" } else { "" }, program: "earlier").exit_code == 0
+}
+
 // Runs a scene in which the file `list` has these items, and `work` takes a second and succeeds.
 fn with_list(list: Str, scene: fn()) {
-  scenarios.run(main, autostart: false, files: [("list", list.replace(" ", "\n"))], () => {
-    Exec.register("work", Script { steps: [:sleep(1s)] })
-    scene()
-  })
+  scenarios.run(
+    main,
+    autostart: false,
+    files: [("list", list.replace(" ", "\n"))],
+    other_programs: _ => earlier_build() catch _ { 1 },
+    () => {
+      Exec.register("work", Script { steps: [:sleep(1s)] })
+      scene()
+    },
+  )
 }
 
 fn sit(options: Str = "") -> CommandResult { run_command("run job list {options} -- work") }
@@ -1769,5 +1805,33 @@ test "sittings with and without --trim agree with their model" (steps: PaddedSte
         expect items_that_are(state) == job.items_that_are(state).map(item => item.text())
       }
     }
+  })
+}
+
+test "a byte-order mark is dropped from the start of any line, and from nowhere else" {
+  with_list("\u{FEFF}ann\r bo\r ", () => {
+    expect sit().stderr.starts_with(new_job) and items_given() == ["ann", "bo"]
+    list = "bo\r\n\u{FEFF}ann\r\n\u{FEFF}\r\n\u{FEFF}\u{FEFF}cy\r\nd\u{FEFF}i\r\n"
+    expect run_command("run job - -- work", input: list)
+      == CommandResult { stderr: "batchrun: 4 done, 0 pending, 0 failed, 0 uncertain\n" }
+    expect items_given() == ["ann", "bo", "cy", "d\u{FEFF}i"]
+  })
+}
+
+test "an item takes over from a marked line that an earlier build tried, until it's redone" {
+  with_list("", () => {
+    sit_with_earlier_build(["bad1", "\u{FEFF}good", "\u{FEFF}bad2", "\u{FEFF}killed"])
+    expect sit().exit_code == 1 and items_given() == []
+    expect_counts(done: 1, failed: 2, uncertain: 1)
+    expect run_command("list job --like bad1").stdout == "bad1\nbad2\n"
+    expect run_command("redo job good").exit_code == 0 and sit().exit_code == 1
+    expect history_of("good") == [
+      "started",
+      "exit code 0: no account for \u{FEFF}good",
+      "redo requested",
+      "started",
+      "exit code 0",
+      "now done",
+    ]
   })
 }
