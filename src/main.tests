@@ -1773,41 +1773,6 @@ test "a job's first --trim doesn't cancel a redo" {
   })
 }
 
-type PaddedStep = sit(lines: List<Line>, should_trim: Bool) | redo(like: Name)
-type PaddedSteps = List<PaddedStep> where it.size <= 6
-
-test "sittings with and without --trim agree with their model" (steps: PaddedSteps) {
-  set_time_limit(120s)
-  with_list("good", () => {
-    expect sit("--for 0s").exit_code == 3
-    var job = trim_model.Job { listed: [Line { name: :good }] }, given = List<Text>()
-    for step in steps {
-      match step {
-        :sit(lines, should_trim) => {
-          for line in lines {
-            script = Script { code: line.name.exit_code }
-            Exec.register("work", script, [line.text()])
-            Exec.register("work", script, [line.name.name])
-          }
-
-          write_file("list", lines.map(line => line.text()).join("\n"))
-          _ = sit("--halt-after 0 {if should_trim { "--trim" } else { "" }}")
-          given += job.sit(lines, should_trim)
-        }
-        :redo(like) => {
-          expect run_command("redo job --state {like.outcome}").exit_code == 0
-          job.redo(like.outcome)
-        }
-      }
-
-      expect items_given() == given
-      for state in ["done", "pending", "failed", "uncertain"] {
-        expect items_that_are(state) == job.items_that_are(state).map(item => item.text())
-      }
-    }
-  })
-}
-
 test "a byte-order mark is dropped from the start of any line, and from nowhere else" {
   with_list("\u{FEFF}ann\r bo\r ", () => {
     expect sit().stderr.starts_with(new_job) and items_given() == ["ann", "bo"]
@@ -1833,5 +1798,71 @@ test "an item takes over from a marked line that an earlier build tried, until i
       "exit code 0",
       "now done",
     ]
+  })
+}
+
+// Byte-order marks make no difference to the model.
+data Marked { marks: Few, line: Line }
+
+fn Marked.text(self) -> Text { "\u{FEFF}".repeat(@marks) + @line.text() }
+
+type PaddedStep = sit(lines: List<Marked>, should_trim: Bool) | redo(like: Name)
+type PaddedSteps = List<PaddedStep> where it.size <= 6
+
+// Compares what's run and listed after each step with what the model of this job says.
+fn check_padded_steps(take job: trim_model.Job, steps: [PaddedStep]) {
+  var given = List<Text>()
+  for step in steps {
+    match step {
+      :sit(marked, should_trim) => {
+        lines = marked.map(it => it.line)
+        for line in lines {
+          script = Script { code: line.name.exit_code }
+          Exec.register("work", script, [line.text()])
+          Exec.register("work", script, [line.name.name])
+        }
+
+        write_file("list", marked.map(it => it.text()).join("\n"))
+        _ = sit("--halt-after 0 {if should_trim { "--trim" } else { "" }}")
+        given += job.sit(lines, should_trim)
+      }
+      :redo(like) => {
+        expect run_command("redo job --state {like.outcome}").exit_code == 0
+        job.redo(like.outcome)
+      }
+    }
+
+    expect items_given() == given
+    for state in ["done", "pending", "failed", "uncertain"] {
+      expect items_that_are(state) == job.items_that_are(state).map(item => item.text())
+    }
+  }
+}
+
+test "sittings with and without --trim agree with their model" (steps: PaddedSteps) {
+  set_time_limit(120s)
+  with_list("good", () => {
+    expect sit("--for 0s").exit_code == 3
+    check_padded_steps(trim_model.Job { listed: [Line { name: :good }] }, steps)
+  })
+}
+
+type MarkedList = List<Marked> where 1 <= it.size <= 5
+
+test "so do those that carry on a job whose marked lines an earlier build has tried" (
+  earlier: MarkedList,
+  was_trimmed: Bool,
+  should_trim: Bool,
+  steps: PaddedSteps,
+) {
+  set_time_limit(120s)
+  with_list("", () => {
+    var job = trim_model.Job {}
+    for is_trimmed in [false, was_trimmed] {
+      sit_with_earlier_build(earlier.map(it => it.text()), is_trimmed)
+      _ = job.sit(earlier.map(it => it.line), is_trimmed)
+    }
+
+    check_padded_steps(job, [PaddedStep.sit(earlier.reversed(), should_trim)] + steps)
   })
 }
