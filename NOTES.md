@@ -1,5 +1,12 @@
 # Notes
 
+## Open questions
+Each has the answer that the program gives today.
+
+- **What if an earlier build ran both `ann` and a marked `ann`, and the marked one is then redone?**
+  As with a padded line, `ann` stays done or failed if it was so itself, and doesn't run. Until a job's
+  next `run`, its list still has the marked line, so make the `redo` after a `run --for 0s`.
+
 ## Rules that must always hold
 1. An item that's done, or has failed for good, never runs again unless I ask.
 2. An item that was interrupted midway runs again only if I declare the job safe to repeat, or ask.
@@ -20,10 +27,14 @@
     and 7 are about the failures that stand.
 13. With `--trim`, no command is given an item that begins or ends with a space or a tab.
 14. With `--trim`, lines of a list that differ only in their padding count as one item.
+15. Byte-order marks at the start of a line are no part of its item, wherever the line is in the list.
 
 ## Other rules
-- A list has to be UTF-8 with no NUL bytes, or it's refused whole. Blank lines, a byte-order mark and
-  the CR of CR LF are dropped. Other spaces are part of an item, unless `--trim` drops them.
+- A list has to be UTF-8 with no NUL bytes, or it's refused whole. Blank lines and the CR of CR LF
+  are dropped. Other spaces are part of an item, unless `--trim` drops them.
+- If an earlier build tried marked lines, the job's next `run` hands their records to the clean items,
+  once, by the rule for a first `--trim`. In a job that it had trimmed, that includes a line whose mark
+  came after padding, since the journal can't tell the two apart.
 - At a job's first `--trim`, an item that isn't done or failed itself takes the record that's furthest
   along among its own and its padded lines': done, then failed, then uncertain, then the most
   attempts, then the most excuses. Lines that have left the list count too. The record has the state,

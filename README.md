@@ -27,6 +27,11 @@ line, and `-` reads it from standard input. You may reorder, extend or shorten i
 The other commands go by the list that `run` was last given, and `--for 0s` takes in a new list
 without running anything.
 
+Byte-order marks at the start of any line are dropped, so you can sort or join a spreadsheet's
+exports. One elsewhere in a line stays. If an earlier build has tried a marked line, the clean item
+takes over its result at the next `run`, as it would from a padded line (see below). Earlier builds
+can't open that job afterward.
+
 A list with no items is refused, and the job stays exactly as it was. But a list that was cut off
 partway, as when the program that feeds `-` dies, can't be told from one that you shortened. If that
 matters, save the list to a file first: `query > ids && batchrun run job ids -- ./process`.
@@ -65,7 +70,7 @@ file's name, unless you give `--trim`:
 
     query | batchrun run job - --trim -- ./process {}
 
-Blank lines, a byte-order mark and the CR of CR LF are dropped first, as always. Then the spaces and
+Byte-order marks, blank lines and the CR of CR LF are dropped first, as always. Then the spaces and
 tabs at each end of a line are dropped. Those inside it stay, and so does any other character, such
 as a no-break space. Lines that are then the same are one item, in the place of the first. Commands
 get the trimmed item, the reports show it, and that's how you name it to `history`, `redo`,

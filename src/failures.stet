@@ -1,4 +1,5 @@
 // Groups the items whose latest attempts went wrong in the same way.
+import ./items as lists { trim }
 import ./ledger { Ending, Exit, Ledger }
 import ./messages
 
@@ -15,16 +16,16 @@ fn last_failure(job: Ledger, item: Str) -> Ending? {
   if job.state(item) is :done { none } else { job.entry(item).last }
 }
 
-// A failure from before the job was trimmed may have the item in its message with the padding.
+// A failure that was taken over may have the item in its message with the padding or the mark.
 fn spelling(job: Ledger, item: Str) -> Text {
   entry = job.entry(item)
-  if entry.padded_line is some(line)
-      and entry.last is some(last)
-      and messages.has_item(last.message, line) {
-    line
-  } else {
-    item
+  if entry.former_line is some(line) and entry.last is some(last) {
+    for it in [line, trim(line)] {
+      if messages.has_item(last.message, it) { return it }
+    }
   }
+
+  item
 }
 
 // Goes by the item's message alone. Returns none if the item is done or hasn't been tried.

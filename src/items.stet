@@ -4,20 +4,33 @@ pub data InvalidLine { line_number: Int, problem: LogLine }
 
 const placeholder = `{}`
 const padding = ascii_set(" \t")
+const mark = "\u{FEFF}"
 
 // Returns the lines that aren't blank. Spaces are part of an item, as they are of a file's name.
 pub fn parse(list: [u8]) -> List<Text> {
   var items = List<Text>(), line_number = 0
-  for line in (list.strip_prefix("\u{FEFF}") else list).split('\n') {
+  for line in list.split('\n') {
     line_number += 1
-    item = (line.strip_suffix("\r") else line).utf8()
+    text = (line.strip_suffix("\r") else line).utf8()
       else fail InvalidLine { line_number, problem: "isn't UTF-8" }
+    item = unmark(text)
     if item.has(0) { fail InvalidLine { line_number, problem: "has a NUL byte" } }
     if not item.is_blank() { items.push(item) }
   }
 
   items
 }
+
+// Drops the byte-order marks at the start. An export's mark goes with its first line, wherever
+// sorting or joining puts that.
+pub fn unmark(line: Str) -> Text {
+  var rest = line
+  while rest.strip_prefix(mark) is some(after) { rest = after }
+  rest
+}
+
+// Whether a byte-order mark begins the line, or would once it's trimmed.
+pub fn is_marked(line: Str) -> Bool { line.trim_chars(padding).starts_with(mark) }
 
 spec fn is_padding(bytes: [u8]) -> Bool {
   every byte in bytes { byte is ' ' | '\t' }

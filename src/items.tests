@@ -1,6 +1,10 @@
 expect parse("") == []
 expect parse("a\nb") == ["a", "b"]
 expect parse("\u{FEFF}a\r\n\r\n  \n b c \n") == ["a", " b c "]
+
+expect parse("a\n\u{FEFF}\u{FEFF} b\n\u{FEFF} \r\n \u{FEFF}c\u{FEFF}")
+  == ["a", " b", " \u{FEFF}c\u{FEFF}"]
+
 expect parse("a\n\nb\u{0}c\n") fails InvalidLine { line_number: 3, .. }
 expect parse(['a', '\n', 0xFF]) fails InvalidLine { line_number: 2, .. }
 

@@ -180,15 +180,19 @@ fn read_log(folder: Path) -> Ledger {
   ledger
 }
 
-// Returns the events that changed an item, oldest first. In a trimmed job, its padded lines count.
-pub fn history(folder: Path, item: Str, is_trimmed: Bool) -> List<Event> {
-  var events = List<Event>()
+// Returns the events that changed an item, oldest first. In a trimmed job, its padded lines count,
+// and so do its marked lines from before the job was unmarked.
+pub fn history(folder: Path, item: Str, job: Ledger) -> List<Event> {
+  var events = List<Event>(), is_before_unmarking = job.is_unmarked
   each_record(folder, record => {
     event = bytes.try_decode<Event>(record) else return false
-    if event.changes(line => line == item or (is_trimmed and items.trim(line) == item)) {
-      events.push(event)
-    }
+    if event is :unmarked(_) { is_before_unmarking = false }
+    is_about_item = event.changes(line => {
+      clean = if is_before_unmarking { items.unmark(line) } else { line }
+      line == item or item == if job.is_trimmed { items.trim(clean) } else { clean }
+    })
 
+    if is_about_item { events.push(event) }
     true
   })
 

@@ -1,7 +1,7 @@
 // What's known about each item of a job, and the events that may change it. The journal is a list
 // of these events, so a ledger is the same whether it was built live or read back after a crash.
 import bytes { Bytes }
-import ./items as lists { trim }
+import ./items as lists { is_marked, trim, unmark }
 
 pub type State = pending | done | failed | uncertain
 
@@ -34,6 +34,9 @@ pub type Event =
   | trimmed_since_redos(items: List<Text>)
   // Earlier builds took over all that those had done, and their jobs keep the states that it gave.
   | trimmed_across_redos(items: List<Text>)
+  // Earlier builds also left byte-order marks on items. This list has none, and each item takes
+  // over from its marked lines as it would from padded ones.
+  | unmarked(items: List<Text>)
 
 pub Event is Bytes {
   is_saved = true
@@ -59,8 +62,8 @@ pub data Entry {
   held: Outcome? = none,
   excuses: Int = 0,
   dates: Dates = Dates {},
-  // The padded line that this entry was taken over from, until the item has an attempt of its own.
-  padded_line: Text? = none,
+  // The padded or marked line that this entry came from, until the item has an attempt of its own.
+  former_line: Text? = none,
 }
 
 pub data Counts { done: Int = 0, pending: Int = 0, failed: Int = 0, uncertain: Int = 0 }
@@ -70,6 +73,7 @@ pub type Ledger {
   pub readonly listed: Set<Text> = Set(),
   pub readonly template: List<Text> = [],
   pub readonly is_trimmed: Bool = false,
+  pub readonly is_unmarked: Bool = false,
   entries: Map<Text, Entry> = Map(),
   today: Int = 0,
   // The date of each item's latest `redo`.
@@ -110,7 +114,8 @@ pub spec fn Event.trims(self) -> Bool { self is :trimmed_since_redos(_) | :trimm
 
 pub fn Event.changes(self, is_wanted: fn(Str) -> Bool) -> Bool {
   match self {
-    :listed(_) | :trimmed_since_redos(_) | :trimmed_across_redos(_) | :command(_) => false
+    :listed(_) | :trimmed_since_redos(_) | :trimmed_across_redos(_) | :unmarked(_) | :command(_) =>
+      false
     :started(subject, _, _) | :ended(subject, _, _) => is_wanted(subject)
     :held(subject, _, _) | :upheld(subject) | :excused(subject, _) => is_wanted(subject)
     :redo(items, _) | :marked_done(items, _) => items.any(item => is_wanted(item))
@@ -181,11 +186,23 @@ pub fn Ledger.entry(self, item: Str) -> Entry { @entries.get(item) else Entry {}
 
 pub fn Ledger.state(self, item: Str) -> State { @entry(item).state }
 
-// What `item` could take over from `line`.
-fn Ledger.legacy(self, line: Str, item: Str, heeds_redos: Bool) -> Entry {
-  entry = Entry { ..@entry(line), padded_line: line }
-  if heeds_redos and @redone_on.get(item) is some(date) { entry.since(date) } else { entry }
+// The item that this line stands for, once the event has trimmed or unmarked the job.
+fn Ledger.heir(self, line: Str, event: Event) -> Text {
+  if event is not :unmarked(_) { return trim(line) }
+  if not @is_trimmed { return unmark(line) }
+
+  // A padded line has handed its entry on already, and that may have been redone since.
+  if trim(line) == line { trim(unmark(line)) } else { line }
 }
+
+// What that item could take over from the line.
+fn Ledger.legacy(self, line: Str, event: Event) -> Entry {
+  entry = Entry { ..@entry(line), former_line: @entry(line).former_line else line }
+  if event is :trimmed_across_redos(_) { return entry }
+  entry.since(@redone_on.get(@heir(line, event)) else return entry)
+}
+
+pub fn Ledger.has_marked_entries(self) -> Bool { @entries.any((line, _) => is_marked(line)) }
 
 pub fn Ledger.has_padded_entries(self) -> Bool { @entries.any((line, _) => trim(line) != line) }
 
@@ -195,6 +212,7 @@ pub fn Ledger.allows(self, event: Event) -> Bool {
     // A second time, the padded lines' entries would undo any `redo` since the first.
     :trimmed_since_redos(_) | :trimmed_across_redos(_) =>
       not @is_trimmed and @entries.all((_, entry) => not entry.is_running)
+    :unmarked(_) => not @is_unmarked and @entries.all((_, entry) => not entry.is_running)
     :started(item, _, is_safe_to_repeat) =>
       @listed.has(item) and @entry(item).may_start(is_safe_to_repeat)
     :ended(item, _, _) => @entry(item).is_running and @entry(item).held is none
@@ -221,9 +239,9 @@ spec fn takes_over(event: Event, earlier: Ledger, later: Ledger, item: Str) -> B
 }
 
 spec fn is_taken_over(entry: Entry, earlier: Ledger, item: Str) -> Bool {
-  entry.padded_line is some(line)
+  entry.former_line is some(line)
     and trim(line) == item
-    and entry == Entry { ..earlier.entry(line), padded_line: line }
+    and entry == Entry { ..earlier.entry(line), former_line: line }
     and entry.is_further_along(earlier.entry(item))
 }
 
@@ -348,7 +366,7 @@ pub fn Ledger.apply(edit self, event: Event) -> Bool {
       attempts: earlier.attempts,
       last: earlier.last,
       excuses: earlier.excuses + 1,
-      padded_line: earlier.padded_line,
+      former_line: earlier.former_line,
     }
   }
 
@@ -394,9 +412,14 @@ pub fn Ledger.apply(edit self, event: Event) -> Bool {
     :command(template) => @template = template
     :listed(items) => @listed = Set.of(items)
     :trimmed_since_redos(items) | :trimmed_across_redos(items) => {
-      @take_over_padded_entries(heeds_redos: event is :trimmed_since_redos(_))
+      @hand_over_entries(event)
       @listed = Set.of(items)
       @is_trimmed = true
+    }
+    :unmarked(items) => {
+      @hand_over_entries(event)
+      @listed = Set.of(items)
+      @is_unmarked = true
     }
     :started(item, _, _) => @entries[item] = Entry { ..@entry(item), is_running: true }
     :ended(item, ending, will_retry) =>
@@ -429,8 +452,8 @@ fn Ledger.reset(edit self, items: [Text], state: State) {
   }
 }
 
-// Unless it's finished itself, each trimmed item gets the entry that's furthest along.
-fn Ledger.take_over_padded_entries(edit self, heeds_redos: Bool) {
+// Unless it's finished itself, each heir gets the entry that's furthest along.
+fn Ledger.hand_over_entries(edit self, event: Event) {
   claim every line: Text { is_as_settled(@state(trim(line)), (old self).state(line)) }
   claim every item: Text {
     @entry(item) == (old self).entry(item)
@@ -450,9 +473,9 @@ fn Ledger.take_over_padded_entries(edit self, heeds_redos: Bool) {
           and is_taken_over(@entry(item), old self, item))
     }
 
-    item = trim(line)
+    item = earlier.heir(line, event)
     if earlier.state(item) is :done | :failed { continue }
-    legacy = earlier.legacy(line, item, heeds_redos)
+    legacy = earlier.legacy(line, event)
     if legacy.is_further_along(@entry(item)) { @entries[item] = legacy }
   }
 }

@@ -234,3 +234,36 @@ test "a job that an earlier build trimmed across a redo keeps its states" {
 
 type EarlierEvent = trimmed(List<Text>)
 EarlierEvent is Bytes
+
+test "marked lines hand on what padded ones would, whether the job is trimmed before or after" (
+  steps: List<(Spelling, Deed)>,
+  is_trimmed_first: Bool,
+  has_padding: Bool,
+) {
+  lines: List<Text> = if has_padding {
+    ["a", "\u{FEFF} a", "\u{FEFF}a\t"]
+  } else {
+    ["a", "\u{FEFF}a", "\u{FEFF}\u{FEFF}a"]
+  }
+
+  var marked = with_items(lines), padded = with_items(Spelling.all.map(it => copy it.line))
+  for (spelling, deed) in steps {
+    expect marked.perform(lines[Int(spelling)], deed) == padded.perform(spelling.line, deed)
+  }
+
+  events: List<Event> = [:trimmed_since_redos(["a"]), :unmarked(["a"])]
+  expect padded.apply(events[0])
+  for event in if is_trimmed_first { events } else { events.reversed() } {
+    expect marked.apply(event)
+  }
+
+  expect marked.record("a") == padded.record("a")
+}
+
+test "a redo of a marked line in a trimmed job isn't undone by that line's old padding" {
+  var ledger = with_items(["\u{FEFF}a "])
+  ledger.attempt("\u{FEFF}a ", :code(0))
+  expect ledger.apply(:trimmed_across_redos(["\u{FEFF}a"]))
+  expect ledger.apply(:redo(["\u{FEFF}a"], noon)) and ledger.apply(:unmarked(["a"]))
+  expect ledger.state("a") == :pending and not ledger.allows(:unmarked(["a"]))
+}

@@ -174,6 +174,13 @@ fn record_list(edit job: journal.Journal, lines: List<Text>, should_trim: Bool) 
         == if job.ledger.is_trimmed { items.trim_all(lines) } else { lines }
   }
 
+  // Marked lines are taken over just once, and before this build lists any such item of its own, as
+  // it does if --trim drops the padding in front of a mark.
+  if not job.ledger.is_unmarked
+      and (job.ledger.has_marked_entries() or lines.any(line => items.is_marked(line))) {
+    job.record(:unmarked(if job.ledger.is_trimmed { items.trim_all(lines) } else { lines }))
+  }
+
   listed = if should_trim or job.ledger.is_trimmed { items.trim_all(lines) } else { lines }
   if should_trim and not job.ledger.is_trimmed {
     job.record(:trimmed_since_redos(listed))
@@ -337,7 +344,7 @@ fn perform(command: Command) -> u8 {
     }
     :history(job, item) => {
       known = journal.read(job.path())
-      events = journal.history(job.path(), item, known.is_trimmed)
+      events = journal.history(job.path(), item, known)
       if events.is_empty() and not known.listed.has(item) {
         fail selection.Mistake.not_listed(item)
       }

@@ -1866,3 +1866,33 @@ test "so do those that carry on a job whose marked lines an earlier build has tr
     check_padded_steps(job, [PaddedStep.sit(earlier.reversed(), should_trim)] + steps)
   })
 }
+
+test "a mark that follows padding stays, even with --trim, and its item is one of its own" {
+  with_list("\t\u{FEFF}a", () => {
+    expect sit(each("", "--trim")).exit_code == 0
+    write_file("list", "b")
+    expect sit("--trim").exit_code == 0
+    write_file("list", "a\n\t\u{FEFF}a")
+    expect sit().exit_code == 0 and items_given()[1..] == ["b", "a"]
+    expect run_command("list job").stdout == "a\n\u{FEFF}a\n"
+    expect history_of("a") == ["started", "exit code 0", "now done"]
+  })
+}
+
+test "a marked and padded line's failure stays in its group" {
+  with_list("", () => {
+    sit_with_earlier_build(["bad1", "\u{FEFF}bad2 ", "\u{FEFF} bad3"], each(false, true))
+    expect sit("--trim").exit_code == 1 and items_given() == []
+    expect run_command("list job --like bad1").stdout == "bad1\nbad2\nbad3\n"
+  })
+}
+
+test "through kills, power cuts and disk faults, dropping an old job's marks repeats nothing" {
+  set_time_limit(120s)
+  with_list("", () => {
+    sit_with_earlier_build(["b", "\u{FEFF}\ta"])
+    _ = simulate(() => sit("--trim"))
+    power_loss()
+    expect sit().exit_code == 0 and items_given() == []
+  })
+}

@@ -82,8 +82,12 @@ pub fn history(events: [Event], now: ledger.Entry) -> Text {
       :excused(_, at) => (at, "excused by an outage")
       :redo(_, at) => (at, "redo requested")
       :marked_done(_, at) => (at, "marked done")
-      :listed(_) | :trimmed_since_redos(_) | :trimmed_across_redos(_) | :command(_) | :upheld(_) =>
-        continue
+      :listed(_)
+        | :trimmed_since_redos(_)
+        | :trimmed_across_redos(_)
+        | :unmarked(_)
+        | :command(_)
+        | :upheld(_) => continue
     }
 
     text.add(safe_line("{time.format(Moment.from_seconds(at.seconds()))}  {what}"))
