@@ -102,6 +102,15 @@ exec 3<&-
 sleep 1 < pager
 wait $!
 
+# Nothing more starts once the output is closed, and a script that can't print hasn't failed.
+prints='echo "$1" >> "$0"; trap "" PIPE; echo RAN || exit 1; until [ -e "$0.gone" ]; do sleep 0.1; done'
+{ "$PROGRAM" run headed many -- sh -c "$prints" worked 2> err || echo $? > code; } |
+  { head -1 > out; exec <&-; touch worked.gone; }
+expect_text err 'the output was closed'
+expect_text err '2 done, 298 pending, 0 failed, 0 uncertain'
+echo 2 | diff - code
+printf '1\n2\n' | diff - worked
+
 # Output and errors that go to one file don't overwrite each other.
 "$PROGRAM" run shared two -- sh -c 'echo "out $1"; echo "err $1" >&2' sh > both 2>&1
 [ "$(grep -c '^out [ab]$\|^err [ab]$\|^batchrun: \(2 done\|starting a new job in shared$\)' both)" = 6 ] ||
