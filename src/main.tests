@@ -1896,3 +1896,77 @@ test "through kills, power cuts and disk faults, dropping an old job's marks rep
     expect sit().exit_code == 0 and items_given() == []
   })
 }
+
+// A command that works for a while, may print its item, works some more, and exits.
+data Printer { before: Few, prints: Bool, after: Few, name: Name }
+type Printers = List<Printer> where 1 <= it.size <= 6
+
+// The reader leaves half a second after `leaves_at`, and the grace is a second and a half.
+data Pipeline { printers: Printers, more_places: Few, leaves_at: Few, has_check: Bool }
+
+fn check_pipeline(pipeline: Pipeline) {
+  Pipeline { printers, more_places, leaves_at, has_check } = pipeline
+  with_list(List.filled_by(printers.size, at => "{at}").join(" "), () => {
+    answer_polls_at_once()
+    checks_go([])
+
+    // No two items take the same number of milliseconds, so none ends just as another prints.
+    var times = List<(Duration, Duration)>()
+    for at, it in printers {
+      offset = Duration.from_ms(1 << at)
+      (before, after) = (Duration.from_seconds(it.before) + offset, Duration.from_seconds(it.after))
+      steps: List<ScriptStep> = [
+        :sleep(before),
+        :stdout(if it.prints { "{at}\n" } else { "" }),
+        :sleep(after),
+      ]
+      Exec.register("work", Script { code: it.name.exit_code, steps }, ["{at}"])
+      times.push((before, before + after))
+    }
+
+    runner = start_command(
+      "run job list -j {1 + more_places} --grace 1500ms {if has_check { "--check up" } else { "" }} -- work"
+    )
+    left_at = Duration.from_seconds(leaves_at) + 500ms
+    wait(left_at)
+    runner.close_output()
+    exit_code = runner.wait_for_exit(1m)
+
+    // When each would start if nothing stopped it, and when one first prints to nobody.
+    var starts = List<Duration>(), free = List.filled(1 + more_places, 0s), cut_at = forever
+    for at, (prints_after, ends_after) in times {
+      free.sort()
+      starts.push(free[0])
+      if printers[at].prints and free[0] + prints_after > left_at {
+        cut_at = min(cut_at, free[0] + prints_after)
+      }
+
+      free[0] += ends_after
+    }
+
+    for at, it in printers {
+      end = starts[at] + times[at].1
+      state = if starts[at] >= cut_at {
+        "pending"
+      } else if end < cut_at or (it.name is :good and end < cut_at + 1500ms) {
+        it.name.outcome
+      } else {
+        "uncertain"
+      }
+
+      expect items_that_are(state).has("{at}")
+    }
+
+    expect worked_on().words().count() == starts.count(start => start < cut_at)
+    expect runner.stderr().count("the output was closed") == if cut_at == forever { 0 } else { 1 }
+    expect exit_code
+      == if cut_at < forever { 2 } else if printers.all(it => it.name is :good) { 0 } else { 1 }
+  })
+}
+
+test "once a command prints to a closed output, none starts, and none that's running fails" (
+  pipeline: Pipeline,
+) {
+  set_time_limit(120s)
+  check_pipeline(pipeline)
+}
