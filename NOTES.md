@@ -6,6 +6,8 @@ Each has the answer that the program gives today.
 - **What if an earlier build ran both `ann` and a marked `ann`, and the marked one is then redone?**
   As with a padded line, `ann` stays done or failed if it was so itself, and doesn't run. Until a job's
   next `run`, its list still has the marked line, so make the `redo` after a `run --for 0s`.
+- **Is a terminal that hangs up a closed output?** No, since output to a terminal is to work as before.
+  So a running command that then can't print, and exits with 1, is failed.
 
 ## Rules that must always hold
 1. An item that's done, or has failed for good, never runs again unless I ask.
@@ -28,6 +30,8 @@ Each has the answer that the program gives today.
 13. With `--trim`, no command is given an item that begins or ends with a space or a tab.
 14. With `--trim`, lines of a list that differ only in their padding count as one item.
 15. Byte-order marks at the start of a line are no part of its item, wherever the line is in the list.
+16. Once a command has printed to a pipe that has lost its reader, no command starts. Work that was cut
+    off by that is never recorded as failed.
 
 ## Other rules
 - A list has to be UTF-8 with no NUL bytes, or it's refused whole. Blank lines and the CR of CR LF
@@ -59,7 +63,14 @@ Each has the answer that the program gives today.
   exits with 0. After a signal, the runner prints its summary and ends by that signal.
 - Commands have no input and no terminal to ask on. If the runner is killed, so is all that a running
   command has started. What a finished command leaves running is left alone, but its standard error
-  is closed.
+  is closed. If `run`'s output is a pipe, so is its standard output, once the sitting ends.
+- A socket on standard output counts as a pipe, and so does anything but a terminal if /dev/stdout
+  can't be looked at.
+- While the output's reader is behind, no command starts and those that print wait. The runner keeps
+  128 KB at most for it, which a kill would lose, and exits as it does for a reader of its errors.
+- What commands print once the output is closed is dropped, and they aren't told. The sitting then
+  exits with 2, even if it had halted, run out of time or done every item, but a signal still ends it
+  by that signal. Any write that fails on that pipe counts as its being closed.
 - If nothing is reading the runner's standard error, it keeps about 1 MB for the reader. After that
   no command starts, and those that print errors wait. Timeouts, the grace and signals still apply,
   but the runner only exits once the reader has taken the rest, or has gone.

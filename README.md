@@ -44,12 +44,17 @@ and never put `{}` inside the script. The commands' output and errors are passed
 |-|-|
 | exits with 0 | **done** |
 | exits with 75, or as `--retry-code`, `--retry-text` or `--retry-any-code` says | **pending**, and is retried after 10s, 20s, 40s and so on (`--delay`, `--max-delay`). Its fifth attempt is its last (`--attempts`), and then it's failed |
-| is killed, exits with 129 to 159 as a shell then does, runs past `--timeout`, or loses its runner | **uncertain**. It's retried only with `--safe-to-repeat`, while it has attempts left |
+| is killed, exits with 129 to 159 as a shell then does, runs past `--timeout`, loses its runner, or fails once the output is closed | **uncertain**. It's retried only with `--safe-to-repeat`, while it has attempts left |
 | exits with any other code | **failed** |
 
 When the time given by `--for` is up, or at Ctrl-C, SIGTERM or SIGHUP, nothing more starts. Running
 commands get 30 seconds to finish (`--grace`), or until a second Ctrl-C, and are then stopped. A
 sitting also halts once 20 items fail in a row (`--halt-after`).
+
+If `run`'s output is a pipe that loses its reader, as with `| head`, nothing more starts once a command
+has printed to it. `run` says that its output was closed, and exits with 2. Running commands get the
+grace, and what they print is lost. Each is done if it exits with 0, and **otherwise uncertain**, so at
+most `-j` items are hurt. If one exits with another code, earlier builds can't open the job.
 
 A retry that fails as it did before doesn't count toward a halt, so without `--check`, **an outage
 can use up the attempts of items that are waiting to be retried**, and leave them failed. Once it's
@@ -60,7 +65,7 @@ where ITEM is any one of them. They get a fresh count of attempts in the next `r
 |-|-|
 | 0 | every item is done |
 | 1 | nothing is left to run, but some items are failed or uncertain |
-| 2 | there's trouble with the command line, the list, the program, the check or the journal |
+| 2 | there's trouble with the command line, the list, the program, the check or the journal, or its output was closed |
 | 3 | time ran out, and there's more to do |
 | 4 | it halted, because everything was failing |
 

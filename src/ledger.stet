@@ -10,10 +10,11 @@ pub type Exit =
   | code(Int)
   | signal(Int)
   | timed_out
-  | stopped      // The sitting ended before the command did.
-  | lost         // The runner died, or lost track of the command.
-  | too_long     // The system refused the command line, which has the item in it.
-  | not_started  // The program couldn't be started, through no fault of the item's.
+  | stopped       // The sitting ended before the command did.
+  | lost          // The runner died, or lost track of the command.
+  | too_long      // The system refused the command line, which has the item in it.
+  | not_started   // The program couldn't be started, through no fault of the item's.
+  | cut_off(Int)  // It exited with this code once the sitting's output was closed.
 
 pub data Ending { at: Moment, exit: Exit, message: Text = "" }
 
@@ -98,7 +99,7 @@ pub fn is_signal_code(code: Int) -> Bool { 129 <= code <= 159 }
 pub fn Exit.is_interruption(self) -> Bool {
   match self {
     :code(code) => is_signal_code(code)
-    :signal(_) | :timed_out | :stopped | :lost => true
+    :signal(_) | :timed_out | :stopped | :lost | :cut_off(_) => true
     :too_long | :not_started => false
   }
 }
@@ -294,7 +295,12 @@ pub fn Ledger.apply(edit self, event: Event) -> Bool {
   // finished can change that.
   claim if result
       and event is :ended(item, ending, _)
-      and ending.exit is :signal(_) | :timed_out | :stopped | :lost | :code(129..=159) {
+      and ending.exit is :signal(_)
+        | :timed_out
+        | :stopped
+        | :lost
+        | :cut_off(_)
+        | :code(129..=159) {
     @state(item) is :uncertain
   }
 

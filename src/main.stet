@@ -279,6 +279,7 @@ fn run(
       Signals.exit_with_signal(signal)  // So that a shell's loop around this program stops too.
       work_remains
     }
+    :output_closed => trouble
     :cannot_start(reason) => fail Trouble { message: "can't run {template[0]}: {reason}" }
     :cannot_check(reason) => fail Trouble { message: "can't run the check: {reason}" }
     :cannot_record(problem) => fail problem

@@ -47,11 +47,12 @@ fn sit_with_earlier_build(lines: [Text], should_trim: Bool = false) {
 }
 
 // Runs a scene in which the file `list` has these items, and `work` takes a second and succeeds.
+// The output seems to be a file, since it's slow to simulate a long wait on a pipe.
 fn with_list(list: Str, scene: fn()) {
   scenarios.run(
     main,
     autostart: false,
-    files: [("list", list.replace(" ", "\n"))],
+    files: [("list", list.replace(" ", "\n")), ("/dev/stdout", "")],
     other_programs: _ => earlier_build() catch _ { 1 },
     () => {
       Exec.register("work", Script { steps: [:sleep(1s)] })
@@ -1897,6 +1898,27 @@ test "through kills, power cuts and disk faults, dropping an old job's marks rep
   })
 }
 
+fn with_piped_output(list: Str, scene: fn()) {
+  with_list(list, () => {
+    remove_file("/dev/stdout")
+    scene()
+  })
+}
+
+test "through kills, power cuts and disk faults, piped output is passed on once at most" {
+  set_time_limit(120s)
+  with_piped_output("a b", () => {
+    for item in ["a", "b"] {
+      Exec.register("work", Script { steps: [:stdout(item)] }, [item])
+    }
+
+    first = simulate(() => sit("-j 2"))
+    printed = first.stdout + sit().stdout
+    expect ["a", "b"].all(item => printed.count(item) <= 1 and worked_on().count(item) <= 1)
+    expect first.exit_code != 0 or printed is "ab" | "ba"
+  })
+}
+
 // A command that works for a while, may print its item, works some more, and exits.
 data Printer { before: Few, prints: Bool, after: Few, name: Name }
 type Printers = List<Printer> where 1 <= it.size <= 6
@@ -1906,7 +1928,7 @@ data Pipeline { printers: Printers, more_places: Few, leaves_at: Few, has_check:
 
 fn check_pipeline(pipeline: Pipeline) {
   Pipeline { printers, more_places, leaves_at, has_check } = pipeline
-  with_list(List.filled_by(printers.size, at => "{at}").join(" "), () => {
+  with_piped_output(List.filled_by(printers.size, at => "{at}").join(" "), () => {
     answer_polls_at_once()
     checks_go([])
 
@@ -1969,4 +1991,36 @@ test "once a command prints to a closed output, none starts, and none that's run
 ) {
   set_time_limit(120s)
   check_pipeline(pipeline)
+}
+
+const printing_failure = Script { code: 75, steps: [:sleep(3s), :stdout("b\n")] }
+
+test "a failure with the output closed isn't retried, and its history says why" {
+  with_piped_output("a b c", () => {
+    Exec.register("work", printing_failure, ["b"])
+
+    // The system may refuse to open the streams again, and then they're written to directly.
+    for _ in 0..each(0, 2) { exec.Exec.standard_stream.answer_next(:failed(:denied)) }
+    runner = start_command("run job list --retry-any-code -- work")
+    wait(2s)
+    runner.close_output()
+    expect runner.wait_for_exit(1m) == 2
+    expect history_of("b") == ["started", "exit code 75 with the output closed", "now uncertain"]
+    expect sit().exit_code == 1 and worked_on() == "a b c"
+  })
+}
+
+test "a closed output decides the exit code of a sitting that was ending, unless a signal does" {
+  with_piped_output("a b c", () => {
+    Exec.register("work", taking(1s, failure), ["a"])
+    Exec.register("work", printing_failure, ["b"])
+    (options, is_signaled) = each(("--halt-after 1", false), ("--for 500ms", false), ("", true))
+    runner = start_command("run job list -j 2 {options} -- work")
+    wait(500ms)
+    runner.close_output()
+    if is_signaled { runner.signal(:int) }
+    expect runner.wait_for_exit(1m) == if is_signaled { 130 } else { 2 }
+    expect runner.stderr().contains("the output was closed")
+    expect_counts(pending: 1, failed: 1, uncertain: 1)
+  })
 }

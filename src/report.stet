@@ -19,6 +19,7 @@ pub fn exit_text(exit: Exit) -> Text {
     :lost => "its end wasn't recorded"
     :too_long => "too long for a command line"
     :not_started => "didn't start"
+    :cut_off(code) => "exit code {code} with the output closed"
   }
 }
 

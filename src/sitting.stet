@@ -12,6 +12,7 @@ import ./journal { Journal }
 import ./ledger { Ending, Event, Exit }
 import ./messages { Finder }
 import ./outbox { Outbox }
+import ./relay { Relay }
 import ./report
 import ./retry
 import ./schedule { Schedule, Turn }
@@ -41,6 +42,7 @@ pub type Stop =
   | out_of_time
   | halted
   | signaled(SignalKind)
+  | output_closed
   | cannot_start(Text)
   | cannot_check(Text)
   | cannot_record(journal.Problem)
@@ -59,6 +61,9 @@ type Sitting {
   commands: Children<Child>,
   running: Map<Text, Running> = Map(),
   running_check: RunningCheck? = none,
+  // There's none if the output is a terminal or a file, which commands write to themselves.
+  relay: Relay?,
+  is_output_closed: Bool = false,
   outbox: Outbox,
   // The items whose errors aren't being read, until the outbox has room.
   paused: List<Text> = [],
@@ -130,7 +135,8 @@ pub fn run(take job: Journal, plan: Plan, began: MonotonicTime) -> (Stop, Journa
     streak: Streak.new(plan.halt_after),
     watch: Watch.new(plan.check is not none),
     commands: Children<Child>.new(0),
-    outbox: Outbox.new(if Exec.standard_stream(:error) is :ok(stream) { stream } else { none }),
+    relay: open_relay(),
+    outbox: open_outbox(:error),
     deadline,
     cutoff,
     progress_shown_at: Clock.monotonic(),
@@ -141,10 +147,28 @@ pub fn run(take job: Journal, plan: Plan, began: MonotonicTime) -> (Stop, Journa
   }
 
   sockets.receive_signals([:int, :term, :hup], signals => sitting.work(signals))
+  if edit sitting.relay is some(output) { output.flush() }
+  sitting.heed_closed_output()
   sitting.outbox.flush()
-  stop = sitting.stop
-    else if sitting.schedule.next_due() is none { :finished } else { :out_of_time }
-  (stop, take sitting.journal)
+  (sitting.why_it_ended(), take sitting.journal)
+}
+
+fn open_outbox(stream: exec.Stream) -> Outbox {
+  Outbox.new(stream, if Exec.standard_stream(stream) is :ok(conn) { conn } else { none })
+}
+
+fn open_relay() -> Relay? {
+  if not relay.is_needed() { return none }
+
+  // With no descriptors left for this, the first command won't start either.
+  :ok(reading_end, writing_end) = Exec.pipe() else return none
+  Relay.new(reading_end, writing_end, open_outbox(:output))
+}
+
+// A halt lets commands run on, and one of them may then find the output closed.
+fn Sitting.why_it_ended(self) -> Stop {
+  if @is_output_closed and @stop is some(:halted) { return :output_closed }
+  @stop else if @schedule.next_due() is none { :finished } else { :out_of_time }
 }
 
 // A long streak of failures goes unheeded only while there's nothing to start.
@@ -155,8 +179,8 @@ spec fn Sitting.heeds_streak(self) -> Bool {
 fn Sitting.work(edit self, signals: SignalQueue) {
   // A print that waits for its reader would keep commands from being stopped in time.
   claim never uses Log except [Journal.record, Outbox.send]
-  claim never uses Console
-  claim never uses Stdout
+  claim never uses Console except [Outbox.send]
+  claim never uses Stdout except [Outbox.send]
 
   claim before Sitting.start(current, _, _) {
     current.plan == old @plan and current.deadline == old @deadline
@@ -247,7 +271,7 @@ fn Sitting.start_next(edit self, signals: SignalQueue) {
 
   @check_for_signal(signals)
   now = Clock.monotonic()
-  if @outbox.is_full() or not @may_start(now) { return }
+  if @is_backed_up() or not @may_start(now) { return }
   turn = @schedule.take_due(now) else return
   @start(turn, signals) catch problem { @stop_for(:cannot_record(problem)) }
 }
@@ -313,7 +337,13 @@ fn Sitting.launch(edit self, turn: Turn) {
 
   // The command gets a session of its own, so Ctrl-C doesn't cut it off. If this program dies,
   // the command and all that it started are killed, so none of them overlaps the next sitting.
-  options = exec.Start { output: :inherit, error: :pipe, group: :tree_until_exit }
+  options = exec.Start {
+    output: if @relay is some(output) { :conn(output.inlet()) } else { :inherit },
+    input_permit: exec.any_input(),  // Any Conn needs this, though that one can only be written to.
+    error: :pipe,
+    group: :tree_until_exit,
+  }
+
   started = exec.start(exec.any_command(items.command_for(@plan.template, item)), options)
   if not @commands.add(:command(item), started, @plan.timeout, how_to_stop) {
     panic("the ledger never starts an item that's running")
@@ -374,6 +404,22 @@ fn Sitting.handle_signal(edit self, signal: SignalKind) {
   }
 }
 
+// No command starts ahead of the output's reader, or many done items' output could be lost.
+fn Sitting.is_backed_up(self) -> Bool { @outbox.is_full() or @relay?.is_backed_up() == true }
+
+fn Sitting.pass_on_output(edit self) {
+  if edit @relay is some(output) { output.pass_on() }
+  @heed_closed_output()
+}
+
+fn Sitting.heed_closed_output(edit self) {
+  if @is_output_closed or @relay?.is_closed() != true { return }
+  @stop_for(:output_closed)
+  @is_output_closed = true
+  @cutoff = @cutoff.map(cutoff => min(cutoff, Clock.monotonic() + @plan.grace))
+  @outbox.say("the output was closed, so nothing more will start")
+}
+
 fn Sitting.show_progress(edit self) {
   if Clock.monotonic() - @progress_shown_at < progress_interval { return }
   @outbox.say("so far, {report.summary(@journal.ledger.counts())}")
@@ -390,12 +436,16 @@ fn Sitting.wait(
     for item in replace(edit @paused, []) { @commands.pause(:command(item), :error, false) }
   }
 
-  // A start that's held back by a full outbox can only wait until the deadline.
-  start_at = if @outbox.is_full() { next_start.map(_ => @deadline) } else { next_start }
+  // A start that's held back by a slow reader can only wait until the deadline.
+  start_at = if @is_backed_up() { next_start.map(_ => @deadline) } else { next_start }
   wake_at = [start_at, next_check, @cutoff, @running_check?.cutoff].filter_map(at => at).min()
   patience = max((wake_at else MonotonicTime.distant_future()) - Clock.monotonic(), 0s)
-  (_, _, received) =
-    tasks.race(() => @commands.wait(), () => @outbox.wait(), () => signals.next(wait: patience))
+  (_, _, _, received) = tasks.race(
+    () => @commands.wait(),
+    () => if @relay is some(output) { output.wait() } else { _ = tasks.sleep(forever) },
+    () => @outbox.wait(),
+    () => signals.next(wait: patience),
+  )
   if received is some(signal) { @handle_signal(signal) }
   @outbox.send()
   @handle_events()
@@ -418,6 +468,7 @@ fn Sitting.catch_up(edit self) {
 fn Sitting.handle_events(edit self) {
   claim if (old self).heeds_streak() { @heeds_streak() }
 
+  @pass_on_output()  // This comes first, since a command that has ended may have been cut off.
   var check_status: exec.ExitStatus? = none
   while @commands.next() is some(event) {
     invariant if (old self).heeds_streak() { @heeds_streak() }
@@ -477,6 +528,16 @@ fn Sitting.finish(edit self, item: Str, status: exec.ExitStatus) {
   if @watch.must_wait(attempt.ending.exit) { @watch.add(attempt) } else { @settle(attempt) }
 }
 
+// Once the output is closed, nobody can tell a failure from work that was cut off.
+fn Sitting.exit_for(self, status: exec.ExitStatus) -> Exit {
+  exit = exit_of(status)
+  if @is_output_closed and exit is :code(code) and exit.is_failure() {
+    :cut_off(code)
+  } else {
+    exit
+  }
+}
+
 // Returns none if the journal can't be written.
 fn Sitting.record_end(edit self, item: Str, status: exec.ExitStatus) -> Attempt? {
   // What's recorded is how this item's command ended, and the policy's verdict on that.
@@ -498,7 +559,7 @@ fn Sitting.record_end(edit self, item: Str, status: exec.ExitStatus) -> Attempt?
     @running.swap_remove(item) else panic("only a running command has events")
   if why_unstartable(status) is some(reason) { @stop_for(:cannot_start(reason)) }
 
-  ending = Ending { at: Clock.now(), exit: exit_of(status), message: finder.finish() }
+  ending = Ending { at: Clock.now(), exit: @exit_for(status), message: finder.finish() }
   earlier_failure = failures.kind_of(@journal.ledger, item)
   will_retry = @plan.policy.will_retry(ending, @journal.ledger.entry(item).attempts)
   event: Event = if @plan.check is not none and ending.exit.is_failure() {

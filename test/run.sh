@@ -111,6 +111,38 @@ expect_text err '2 done, 298 pending, 0 failed, 0 uncertain'
 echo 2 | diff - code
 printf '1\n2\n' | diff - worked
 
+# That holds for a reader that leaves while it's behind, and if it was reading the errors too.
+is_printed() { [ "$("$PROGRAM" list behind --state done 2> /dev/null)" = 1 ]; }
+{ "$PROGRAM" run behind many -- sh -c 'head -c 100000 /dev/zero' 2>&1 || echo $? > code; } |
+  await is_printed
+echo 2 | diff - code
+expect_exit 0 status behind
+expect_text out 'pending   299'
+
+# Commands that print nothing don't mind.
+{ "$PROGRAM" run quiet two -- true 2> err; echo $? > code; } | true
+echo 0 | diff - code
+
+# A slow reader of the output loses nothing, and doesn't keep a command from being stopped in time.
+"$PROGRAM" run slow-reader two -j 2 -- sh -c 'head -c 5000000 /dev/zero' 2> err |
+  { sleep 1; wc -c > out; }
+echo 10000000 | diff - out
+rm -r paged
+"$PROGRAM" run paged one --timeout 1s -- sh -c 'head -c 5000000 /dev/zero' > pager 2> err &
+exec 3< pager
+await is_set_aside
+cat <&3 > /dev/null
+wait $! || [ $? = 1 ]
+
+# Lines stay whole, from several commands and on both streams.
+lines='for _ in $(seq 5000); do echo "a line of output from $1"; done; echo "error from $1" >&2'
+seq 8 | "$PROGRAM" run whole - -j 8 -- sh -c "$lines" sh 2>&1 | { sleep 1; grep -v '^batchrun: '; } |
+  sort -u | wc -l > out
+echo 16 | diff - out
+
+# Commands write to a file themselves.
+expect_exit 0 run direct one -- sh -c '[ -f /dev/stdout ]'
+
 # Output and errors that go to one file don't overwrite each other.
 "$PROGRAM" run shared two -- sh -c 'echo "out $1"; echo "err $1" >&2' sh > both 2>&1
 [ "$(grep -c '^out [ab]$\|^err [ab]$\|^batchrun: \(2 done\|starting a new job in shared$\)' both)" = 6 ] ||
