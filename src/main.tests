@@ -523,6 +523,47 @@ test "a retry counts toward a halt only if a field that says what went wrong has
   })
 }
 
+test "one cause makes one group, however the item is quoted" {
+  with_list("", () => {
+    write_file("list", "ann\ncy\nbo\nAnn Lee\ndi\nO'Brien\n")
+    fail_with("ann", "cat: ann: No such file")
+    fail_with("bo", "cat: ‘bo’: No such file")
+    fail_with("Ann Lee", "cat: 'Ann Lee': No such file")
+    fail_with("O'Brien", `cat: "O'Brien": No such file`)
+    for item in ["cy", "di"] { fail_with(item, "cat: ‘{item}’: Permission denied") }
+    expect sit().exit_code == 1
+    expect run_command("list job --like ann").stdout == "ann\nbo\nAnn Lee\nO'Brien\n"
+    expect run_command("list job --like cy").stdout == "cy\ndi\n"
+    expect run_command("failures job").stdout.lines().filter(line => not line.starts_with(" ")) == [
+      "4 failed: exit code 1: cat: *: No such file",
+      "2 failed: exit code 1: cat: *: Permission denied",
+    ]
+  })
+}
+
+test "a retry doesn't count toward a halt if only the quotes or other quoted text have changed" {
+  with_list("ann 17 status", () => {
+    (first, second, exit_code) = each(
+      ("no user ITEM", "no user ‘ITEM’", 1),
+      ("no user 'ITEM'", `no user "ITEM"`, 1),
+      ("no user 'ITEM'", "no user 'root'", 1),
+      ("no file 'ITEM.abc'", "no file 'ITEM.xyz'", 1),
+      ("no user ‘ITEM’", "no group ‘ITEM’", 4),
+    )
+
+    for (wording, options, expected) in [
+      (first, "--for 5s", 3),
+      (second, "--halt-after 1", exit_code),
+    ] {
+      for item in ["ann", "17", "status"] {
+        fail_with(item, wording.replace("ITEM", item), code: 75)
+      }
+
+      expect sit(options).exit_code == expected
+    }
+  })
+}
+
 test "a failure can be temporary by its message" {
   with_list("a b", () => {
     fail_with("a", "Connection Reset by peer")
