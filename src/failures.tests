@@ -164,3 +164,98 @@ test "an id that happens to be all digits stays with the other ids" {
   expect grouped([("a1f3", `msg="no key:a1f3"`), ("2048", `msg="no key:2048"`)])
     == [["a1f3", "2048"]]
 }
+
+table Quotes | opening: Str | closing: Str {
+  bare       | ""           | ""
+  single     | "'"          | "'"
+  double     | `"`          | `"`
+  curly      | "‘"          | "’"
+  two_curly  | "“"          | "”"
+  german     | "„"          | "“"
+  french     | "«\u{A0}"    | "\u{A0}»"
+  old_gnu    | "`"          | "'"
+}
+
+// Each is a different cause. The quotes go at < and >, and [ ] is a field's text.
+const causes: List<Text> = [
+  "cat: <ITEM>: No such file",
+  "cat: <ITEM>: Permission denied",
+  "cat: <ITEM>: 404 from server",
+  "cat: <data/ITEM>: Is a directory",
+  "cannot move <ITEM> to <ITEM.bak>",
+  "<ITEM> is gone",
+  "no user <ITEM>",
+  "no user ‘root’",
+  "no user ‘admin’",
+  "no user 'root'",
+  "KeyError(<ITEM>)",
+  `{"error":[no user <ITEM>],"id":7}`,
+  `{"error":[no group <ITEM>],"id":7}`,
+  "msg=[cannot open <in/ITEM>] took=3s",
+]
+
+const awkward_items: List<Text> = [
+  "ann",
+  "bo",
+  "Ann Lee",
+  "O'Brien",
+  `say "hi" now`,
+  "17",
+  "404",
+  "a.txt",
+  "José",
+  `a\b`,
+]
+
+type CauseNumber = Int where 0 <= it <= 13
+type AwkwardItem = Int where 0 <= it <= 9
+data Quoted { cause: CauseNumber, quotes: Quotes }
+
+fn Quoted.message(self, item: Str) -> Text {
+  text =
+    causes[@cause].replace("<", @quotes.opening).replace(">", @quotes.closing).replace("ITEM", item)
+  (before, some(rest)) = text.cut('[') else return text
+  (inside, after) = rest.cut(']')
+  "{before}{Format.json.quoted(inside)}{after else ""}"
+}
+
+// Where all of the items are in single quotes, nothing tells them from other quoted text.
+fn may_be_joined(failures: Map<Text, Quoted>) -> Bool {
+  failures.all((_, it) => causes[it.cause] != "no user <ITEM>" or it.quotes is :single)
+}
+
+fn check_quoted(failures: [(AwkwardItem, Quoted)]) {
+  by_item = Map.of(failures, ((at, failure)) => (copy awkward_items[at], failure))
+  cause_of = Map.of(
+    by_item.keys(),
+    item => (
+      copy item,
+      {
+        cause = copy causes[(by_item.get(item) else panic("it's a key")).cause]
+        if cause == "no user 'root'" and may_be_joined(by_item) { "no user <ITEM>" } else { cause }
+      },
+    ),
+  )
+
+  found = grouped(by_item.map((item, failure) => (copy item, failure.message(item))))
+  for _, cause in cause_of {
+    expect found.has(cause_of.filter_map((other, its) => if its == cause { other } else { none }))
+  }
+}
+
+test "however their items are quoted, failures are in one group if, and only if, they have one cause" (
+  failures: List<(AwkwardItem, Quoted)>,
+) {
+  check_quoted(failures)
+}
+
+test "that holds for every cause and way of quoting" {
+  cause = each(0..=13)
+  shift = each(0..Quotes.all.size)
+  check_quoted(
+    List.filled_by(
+      awkward_items.size,
+      at => (AwkwardItem(at), Quoted { cause, quotes: Quotes.all[(at + shift) % Quotes.all.size] }),
+    )
+  )
+}
