@@ -21,9 +21,10 @@ Each has the answer that the program gives today.
 7. No command starts once my time is up, or once everything has started failing.
 8. A list that's refused, as an empty one always is, changes nothing and runs nothing.
 9. Failures whose fields differ in a word or code that counts are never in one group.
-10. Failures that differ only in the item, or in another field's number or quoted text, are in one
-    group. The one exception is a field's code that's also the item. It counts as a code, so the
-    items 7 and 8 make two groups if they fail with `error=7` and `error=8`.
+10. Failures that differ only in the item, however it's quoted, or in another field's number or
+    quoted text, are in one group, within the limits that README.md gives. A field's code that's also
+    the item counts as a code, so the items 7 and 8 make two groups if they fail with `error=7` and
+    `error=8`.
 11. No item's command starts during an outage, or before the sitting's first check has passed.
 12. An excused failure never fails an item, uses up an attempt or counts toward a halt. So rules 1, 6
     and 7 are about the failures that stand.
@@ -94,6 +95,7 @@ Each has the answer that the program gives today.
 - Toward a halt, each item counts once, and timeouts and kills count too. A retry that fails as it
   did before doesn't, nor does a command that the sitting stopped. A halt lets running commands
   finish, and is only reported if there was more to start.
+- A retry fails as it did before if it has the same exit, and some reading fits both messages.
 - After a signal, commands get `--grace` or what was left of it. A further SIGTERM or SIGHUP is
   ignored.
 - Only one `run`, `redo` or `mark-done` can use a job at a time, and another is refused. The reports

@@ -144,6 +144,11 @@ and so do some fields:
   number of up to three digits, quoted or not, is a code and does count.
 - Quoted text and numbers in other fields don't count, and nor does any other quoted text.
 
+Quote marks around the item don't count, whether they're straight, curly, `«»`, backticks or none. Nor
+do those around a word that has the item in it, as in `'out/ann.txt'`. So `cat: ann: No such file` and
+`cat: ‘bo’: No such file` are similar. A quoted item may still pass for other quoted text, as `'ann'`
+does for `'root'`, unless that would part it from an item that's quoted in another way.
+
 A group's heading shows what counts, with a `*` for the rest. So
 `{"error":"rate limited","id":17}` is under `{"error":"rate limited","*":"*"}`.
 
@@ -152,6 +157,16 @@ one group, as do `error: "red" is unknown` and `error: "blue" is unknown`. A `\u
 word with a digit. A message is one line, cut to 1,000 bytes, so print JSON on one line: a field past
 the cut is lost, and messages that are cut at different places may be in different groups. Check a
 group with `list --like` before you `redo` it.
+
+One cause may still make several groups if:
+
+- the item is printed in another form, as GNU tools print `José` as `'Jos'$'\303\251'` in the C locale.
+  A backslash before a quote or a backslash is understood, and so is a shell's `'\''`.
+- it's touched by a letter, a digit, a color code, or a character that's neither ASCII nor a quote
+  mark, as in `找不到用户ann`. Or it's padded, and begins or ends the message.
+- the quotes that vary are around several words, as in `'no user ann'` and `"no user O'Brien"`, or
+  around a path that's part of a longer word, as in `path="/data/Ann Lee"` beside `path=/data/bo`.
+- other text in curly quotes varies. Only straight quotes make text not count.
 
 ## What's proved
 The proofs are about one run of the program, and its *ledger*, the record of each item's state. They
@@ -234,4 +249,4 @@ rests on tests too.
   the reports print what the ledger holds.
 - Picking out a command's message, and which messages are similar. `failures` and `--like` go by
   that, and so does a halt when an item fails again with the same exit. Messages with fields are
-  drawn in several formats, and have to be grouped by their cause alone.
+  drawn in several formats, and messages with items in several kinds of quotes. Both have to be grouped by their cause alone.

@@ -6,9 +6,18 @@ import ./messages
 // What similar failures have in common.
 pub data Kind { exit: Exit, pattern: Text }
 
-pub fn Kind.new(ending: Ending, item: Str) -> Kind {
-  Kind { exit: ending.exit, pattern: messages.pattern(ending.message, item) }
+// One failure, with each way to read its message. The likeliest comes first.
+pub data Readings { exit: Exit, patterns: List<Text> }
+
+pub fn Readings.new(ending: Ending, item: Str) -> Readings {
+  Readings { exit: ending.exit, patterns: messages.possible_patterns(ending.message, item) }
 }
+
+pub fn Readings.is_like(self, other: Readings) -> Bool {
+  @exit == other.exit and @patterns.any(pattern => other.patterns.has(pattern))
+}
+
+fn Readings.kinds(self) -> List<Kind> { @patterns.map(pattern => Kind { exit: @exit, pattern }) }
 
 pub data Group { kind: Kind, items: List<Text> }
 
@@ -28,34 +37,34 @@ fn spelling(job: Ledger, item: Str) -> Text {
   item
 }
 
-// Goes by the item's message alone. Returns none if the item is done or hasn't been tried.
-pub fn kind_of(job: Ledger, item: Str) -> Kind? {
+// Returns none if the item is done or hasn't been tried.
+pub fn readings_of(job: Ledger, item: Str) -> Readings? {
   claim (result is none) == (job.state(item) is :done or job.entry(item).last is none)
   claim result is none or result?.exit == job.entry(item).last?.exit
 
-  Kind.new(try last_failure(job, item), spelling(job, item))
+  Readings.new(try last_failure(job, item), spelling(job, item))
 }
 
-fn possible_kinds(ending: Ending, item: Str) -> List<Kind> {
-  messages.possible_patterns(ending.message, item)
-    .map(pattern => Kind { exit: ending.exit, pattern })
-}
+// The failures that have one likeliest reading, and the patterns that fit every one of them.
+data Peers { count: Int, patterns: List<Text> }
 
-// How many of a job's listed items could have failed in each way, and for how many of them that's
-// the likeliest reading.
-pub type Tally { counts: Map<Kind, Int>, likeliest: Map<Kind, Int> }
+// How many of a job's listed items could have failed in each way, and those for which that's the
+// likeliest reading.
+pub type Tally { counts: Map<Kind, Int>, peers: Map<Kind, Peers> }
 
 pub fn Tally.new(job: Ledger) -> Tally {
-  var counts = Map<Kind, Int>(), likeliest = Map<Kind, Int>()
+  var counts = Map<Kind, Int>(), by_likeliest = Map<Kind, Peers>()
   for item in job.listed {
-    ending = last_failure(job, item) else continue
-    for at, kind in possible_kinds(ending, spelling(job, item)) {
-      counts.increment(kind)
-      if at == 0 { likeliest.increment(kind) }
-    }
+    readings = readings_of(job, item) else continue
+    kinds = readings.kinds()
+    for kind in kinds { counts.increment(kind) }
+    edit peers =
+      by_likeliest.get_or_insert_by(kinds[0], () => Peers { count: 0, patterns: readings.patterns })
+    peers.count += 1
+    peers.patterns.retain(pattern => readings.patterns.has(pattern))
   }
 
-  Tally { counts, likeliest }
+  Tally { counts, peers: by_likeliest }
 }
 
 // Of the ways to read the item's message, takes the one that fits the most items. Every item has to
@@ -65,9 +74,19 @@ pub fn Tally.group_of(self, job: Ledger, item: Str) -> Kind? {
   claim result is none or result?.exit == job.entry(item).last?.exit
 
   ending = try last_failure(job, item)
-  kinds = possible_kinds(ending, spelling(job, item))
+  spelled = spelling(job, item)
+  var kinds = Readings.new(ending, spelled).kinds()
+
+  // A quoted item may pass for other quoted text, but not if that parts it from items that a tool
+  // has quoted in another way.
+  if kinds.size > 1
+      and @peers.get(kinds[0]) is some(peers)
+      and messages.has_quoted_item(ending.message, spelled) {
+    kinds.retain(kind => peers.patterns.has(kind.pattern))
+  }
+
   copy kinds.max_by(
-    kind => (@counts.get(kind) else 0, @likeliest.get(kind) else 0, kind.pattern[..])
+    kind => (@counts.get(kind) else 0, @peers.get(kind)?.count else 0, kind.pattern[..])
   ) else panic("every message has a pattern")
 }
 

@@ -18,6 +18,8 @@ test "the message doesn't depend on how the output was split" (errors: List<u8>)
   expect message_in(errors, 1) == message_in(errors, 64)
 }
 
+fn pattern(message: Str, item: Str) -> Text { copy possible_patterns(message, item)[0] }
+
 test pattern {
   "no such user: ann", "ann"                    => "no such user: *"
   "cannot plan for ann", "ann"                  => "cannot plan for *"
@@ -27,6 +29,30 @@ test pattern {
   "error 1048576 in row 12", "12"               => "error * in row *"
   `can't open 'it's mine': "no" "unclosed`, "x" => `can't open '*': "*" "unclosed`
   "bounced   for bo@example.com.", "é"          => "bounced for *."
+}
+
+fn pattern_with_quotes(message: Str, item: Str) -> Text { pattern(message, item) }
+
+test pattern_with_quotes {
+  // The item's quotes go, with a word that it's in
+  "cannot create ‘ann’: File exists", "ann" => "cannot create *: File exists"
+  "no ‘ann.txt’, or ‘out/ann’", "ann"       => "no *.txt, or *"
+  "cat: 'a b/a b.txt': gone", "a b"         => "cat: *: gone"
+  `KeyError: "'ann'"`, "ann"                => "KeyError: *"
+  `cat: 'it'\''s $5': gone`, "it's $5"      => "cat: *: gone"
+  `no ‘O\’Neil’`, "O’Neil"                  => "no *"
+  "用户“ann”不存在", "ann"                  => "用户*不存在"
+
+  // A mark may touch it without being around it
+  "ann’s account is “gone ann”", "ann"      => "*’s account is “gone *”"
+  "no 'ann's file' here", "ann"             => "no '*' here"
+
+  // Other quotes stay
+  "no ‘red’ or 'blue' or \"green\"", "ann"  => "no ‘red’ or '*' or \"*\""
+  "no ‘annex’ or ‘joann’ or ‘anné’", "ann"  => "no ‘annex’ or ‘joann’ or ‘anné’"
+  "open('in/ann'):busy", "ann"              => "open('*'):busy"
+  `{"ann":17,"ok":true}`, "ann"             => `{"*":"*","*":true}`
+  `{"path": "in/ann"}`, "ann"               => `{"*": "*"}`
 }
 
 test "any message has a pattern of one line" (message: Text, item: Text) {
@@ -95,9 +121,11 @@ const scraps: List<Text> = [
   `"error":`,
   "code=",
   `\n`,
+  "‘",
+  "’",
 ]
 
-type Scrap = Int where 0 <= it <= 15
+type Scrap = Int where 0 <= it <= 17
 
 test "a message that's made of scraps of fields has patterns of one line" (
   message: List<Scrap>,

@@ -560,7 +560,7 @@ fn Sitting.record_end(edit self, item: Str, status: exec.ExitStatus) -> Attempt?
   if why_unstartable(status) is some(reason) { @stop_for(:cannot_start(reason)) }
 
   ending = Ending { at: Clock.now(), exit: @exit_for(status), message: finder.finish() }
-  earlier_failure = failures.kind_of(@journal.ledger, item)
+  earlier_failure = failures.readings_of(@journal.ledger, item)
   will_retry = @plan.policy.will_retry(ending, @journal.ledger.entry(item).attempts)
   event: Event = if @plan.check is not none and ending.exit.is_failure() {
     :held(item, ending, will_retry)
@@ -657,7 +657,7 @@ fn Sitting.settle(edit self, attempt: Attempt) {
   if ending.exit is :code(0) {
     @streak.note(item, earlier_failure, none)
   } else if not is_spared and ending.exit is not :stopped | :not_started {
-    @streak.note(item, earlier_failure, failures.Kind.new(ending, item))
+    @streak.note(item, earlier_failure, failures.Readings.new(ending, item))
   }
 
   verdict = if is_held and is_spared {

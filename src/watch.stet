@@ -1,13 +1,13 @@
 // What a sitting knows about the service behind the user's command, and which attempts a check has
 // yet to judge.
-import ./failures { Kind }
+import ./failures { Readings }
 import ./ledger { Ending, Exit }
 import ./schedule { Turn }
 
 pub data Check { line: Text, timeout: Duration, interval: Duration }
 
 // An attempt whose end is in the journal.
-pub data Attempt { turn: Turn, ending: Ending, ended_at: MonotonicTime, earlier_failure: Kind? }
+pub data Attempt { turn: Turn, ending: Ending, ended_at: MonotonicTime, earlier_failure: Readings? }
 
 pub type Service =
   | unwatched  // The sitting has no check.

@@ -183,6 +183,17 @@ expect_exit 3 run hung ids --check "$line" --check-timeout 1s --for 20s -- echo 
 expect_text err 'the check failed (timed out)'
 await is_gone "$(cat check.pid)"
 
+# Real tools quote an item by what's in it, and by the locale.
+printf '%s\n' ann bo 'Ann Lee' "O'Brien" > names
+for locale in C C.UTF-8; do
+  expect_exit 1 run "cat-$locale" names -- env LC_ALL=$locale cat {}
+  expect_exit 1 run "mkdir-$locale" names -- env LC_ALL=$locale mkdir {}/below
+  for job in "cat-$locale" "mkdir-$locale"; do
+    expect_exit 0 list "$job" --like ann
+    diff names out
+  done
+done
+
 # --trim drops the padding, from a file or a pipe, and stays with the job.
 expect_exit 0 run --help
 expect_text out '--trim'
