@@ -8,6 +8,10 @@ const mark = "\u{FEFF}"
 
 // Returns the lines that aren't blank. Spaces are part of an item, as they are of a file's name.
 pub fn parse(list: [u8]) -> List<Text> {
+  claim if succeeds {
+    every item in result { not item.starts_with(mark) }
+  }
+
   var items = List<Text>(), line_number = 0
   for line in list.split('\n') {
     line_number += 1
@@ -24,6 +28,9 @@ pub fn parse(list: [u8]) -> List<Text> {
 // Drops the byte-order marks at the start. An export's mark goes with its first line, wherever
 // sorting or joining puts that.
 pub fn unmark(line: Str) -> Text {
+  claim not result.starts_with(mark) and line.ends_with(result)
+  claim line.starts_with(mark) or result == line
+
   var rest = line
   while rest.strip_prefix(mark) is some(after) { rest = after }
   rest

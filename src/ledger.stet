@@ -91,6 +91,9 @@ pub type Ledger {
 
   claim every _, entry in @entries { 0 <= entry.excuses <= 3 }
   claim every _, entry in @entries { entry.dates.excuses.size == entry.excuses }
+  claim every _, entry in @entries { entry.dates.attempts.size == entry.attempts }
+  claim @today >= 0 and every _, date in @redone_on { date <= @today }
+  claim every _, entry in @entries { entry.dates.state <= @today }
 
 // A shell reports a command that signal N killed as exit code 128 + N.
 pub fn is_signal_code(code: Int) -> Bool { 129 <= code <= 159 }
@@ -112,6 +115,8 @@ pub fn Exit.is_failure(self) -> Bool {
 }
 
 pub spec fn Event.trims(self) -> Bool { self is :trimmed_since_redos(_) | :trimmed_across_redos(_) }
+
+pub spec fn Event.hands_over(self) -> Bool { @trims() or self is :unmarked(_) }
 
 pub fn Event.changes(self, is_wanted: fn(Str) -> Bool) -> Bool {
   match self {
@@ -198,6 +203,10 @@ fn Ledger.heir(self, line: Str, event: Event) -> Text {
 
 // What that item could take over from the line.
 fn Ledger.legacy(self, line: Str, event: Event) -> Entry {
+  // Only a redo of that item leaves anything out.
+  claim @redone_on.has(@heir(line, event))
+    or result == Entry { ..@entry(line), former_line: result.former_line }
+
   entry = Entry { ..@entry(line), former_line: @entry(line).former_line else line }
   if event is :trimmed_across_redos(_) { return entry }
   entry.since(@redone_on.get(@heir(line, event)) else return entry)
@@ -234,16 +243,27 @@ spec fn is_users_request(event: Event, item: Str) -> Bool {
   event is :redo(items, _) | :marked_done(items, _) and items.has(item)
 }
 
-// Whether the event trimmed the job, and gave the item the entry of one of its padded lines.
+// Whether the event gave the item the entry of one of its padded or marked lines.
 spec fn takes_over(event: Event, earlier: Ledger, later: Ledger, item: Str) -> Bool {
-  event.trims() and is_taken_over(later.entry(item), earlier, item)
+  event.hands_over() and is_taken_over(later.entry(item), earlier, item, event)
 }
 
-spec fn is_taken_over(entry: Entry, earlier: Ledger, item: Str) -> Bool {
-  entry.former_line is some(line)
-    and trim(line) == item
-    and entry == Entry { ..earlier.entry(line), former_line: line }
-    and entry.is_further_along(earlier.entry(item))
+spec fn is_taken_over(entry: Entry, earlier: Ledger, item: Str, event: Event) -> Bool {
+  entry.is_further_along(earlier.entry(item)) and any line, _ in earlier.entries {
+    earlier.heir(line, event) == item and entry == earlier.legacy(line, event)
+  }
+}
+
+// Whether the item's latest `redo` came after the line had got its state.
+spec fn Ledger.is_outdated(self, line: Str, item: Str) -> Bool {
+  @redone_on.get(item) is some(date) and @entry(line).dates.state < date
+}
+
+// Whether the line's heir is as settled as the line was, unless the user has since asked otherwise.
+spec fn is_handed_over(earlier: Ledger, later: Ledger, line: Str, event: Event) -> Bool {
+  item = earlier.heir(line, event)
+  is_as_settled(later.state(item), earlier.state(line))
+    or (event is not :trimmed_across_redos(_) and earlier.is_outdated(line, item))
 }
 
 spec fn is_as_settled(later: State, earlier: State) -> Bool {
@@ -280,7 +300,7 @@ pub fn Ledger.apply(edit self, event: Event) -> Bool {
   }
 
   // An item becomes done when its command exits with 0, and in no other way unless the user asks
-  // or it takes over from a padded line.
+  // or it takes over from a padded or marked line.
   claim every item: Text {
     if result
         and (old self).state(item) is not :done
@@ -291,8 +311,8 @@ pub fn Ledger.apply(edit self, event: Event) -> Bool {
     }
   }
 
-  // An interruption makes an item uncertain, and only a repeat, the user or a padded line that
-  // finished can change that.
+  // An interruption makes an item uncertain, and only a repeat, the user or a line that it takes
+  // over from, and that finished, can change that.
   claim if result
       and event is :ended(item, ending, _)
       and ending.exit is :signal(_)
@@ -337,6 +357,7 @@ pub fn Ledger.apply(edit self, event: Event) -> Bool {
         attempts: earlier.attempts + 1,
         last: ending,
         excuses: earlier.excuses,
+        dates: @entry(item).dates,
       }
     }
   }
@@ -356,6 +377,7 @@ pub fn Ledger.apply(edit self, event: Event) -> Bool {
         attempts: earlier.attempts + 1,
         last: held.ending,
         excuses: earlier.excuses,
+        dates: @entry(item).dates,
       }
   }
 
@@ -372,24 +394,59 @@ pub fn Ledger.apply(edit self, event: Event) -> Bool {
       attempts: earlier.attempts,
       last: earlier.last,
       excuses: earlier.excuses + 1,
+      dates: @entry(item).dates,
       former_line: earlier.former_line,
     }
   }
 
   claim if result and event is :redo(items, _) {
-    every item in items { @entry(item) == Entry { state: :pending, attempts: 0 } }
+    every item in items {
+      @entry(item) == Entry { state: :pending, attempts: 0, dates: @entry(item).dates }
+    }
   }
 
   claim if result and event is :marked_done(items, _) {
     every item in items { @state(item) is :done }
   }
 
-  // Trimming never lets finished work run again, or makes interrupted work pending.
-  claim if result and event.trims() {
-    every line: Text { is_as_settled(@state(trim(line)), (old self).state(line)) }
+  // Trimming and unmarking never let finished work run again, or make interrupted work pending,
+  // unless its item has been redone since.
+  claim if result and event.hands_over() {
+    every line: Text { is_handed_over(old self, self, line, event) }
+  }
+
+  // Nor do they cancel a redo. An item is set aside only for what a line did after that.
+  claim if event is :trimmed_since_redos(_) | :unmarked(_) {
+    every item: Text {
+      @state(item) == (old self).state(item) or any line, _ in (old self).entries {
+        (old self).heir(line, event) == item
+          and (old self).state(line) == @state(item)
+          and not (old self).is_outdated(line, item)
+      }
+    }
+  }
+
+  // A redo comes after all that other lines have done, and before all that they do later.
+  claim if result and event is :redo(items, _) {
+    every item in items {
+      every line: Text { items.has(line) or @is_outdated(line, item) }
+    }
+  }
+
+  claim if not event.hands_over() {
+    every line: Text, item: Text {
+      if @state(line) != (old self).state(line) {
+        not @is_outdated(line, item)
+      } else {
+        (old self).is_outdated(line, item)
+          or not @is_outdated(line, item)
+          or (event is :redo(items, _) and items.has(item))
+      }
+    }
   }
 
   claim @is_trimmed == (old @is_trimmed or (result and event.trims()))
+  claim @is_unmarked == (old @is_unmarked or (result and event is :unmarked(_)))
 
   // Apart from that, no event touches an item that it doesn't name.
   claim every item: Text {
@@ -406,12 +463,15 @@ pub fn Ledger.apply(edit self, event: Event) -> Bool {
   }
 
   claim if result
-      and event is :listed(items) | :trimmed_since_redos(items) | :trimmed_across_redos(items)
+      and event is :listed(items)
+        | :trimmed_since_redos(items)
+        | :trimmed_across_redos(items)
+        | :unmarked(items)
       and items.all_distinct(item => item) {
     @listed.keys() == items
   }
 
-  claim event is :listed(_) or event.trims() or identical(@listed, old @listed)
+  claim event is :listed(_) or event.hands_over() or identical(@listed, old @listed)
 
   if not @allows(event) { return false }
   match event {
@@ -437,8 +497,7 @@ pub fn Ledger.apply(edit self, event: Event) -> Bool {
     :upheld(item) => @entries[item] = @entry(item).upheld(@today)
     :excused(item, _) => @entries[item] = @entry(item).excused(@today)
     :redo(items, _) => {
-      @today += 1
-      for item in items { @redone_on[item] = @today }
+      @date_redo(items)
       @reset(items, :pending)
     }
     :marked_done(items, _) => @reset(items, :done)
@@ -447,10 +506,25 @@ pub fn Ledger.apply(edit self, event: Event) -> Bool {
   true
 }
 
+fn Ledger.date_redo(edit self, items: [Text]) {
+  claim @today == old @today + 1
+  claim every item: Text {
+    @redone_on.get(item) == if items.has(item) { @today } else { (old @redone_on).get(item) }
+  }
+
+  @today += 1
+  for item in items { @redone_on[item] = @today }
+}
+
 fn Ledger.reset(edit self, items: [Text], state: State) {
   claim identical(@listed, old @listed)
   claim every item: Text {
-    @entry(item) == if items.has(item) { Entry { state } } else { (old self).entry(item) }
+    @entry(item)
+      == if items.has(item) {
+        Entry { state, dates: Dates { state: @today } }
+      } else {
+        (old self).entry(item)
+      }
   }
 
   for item in items {
@@ -460,23 +534,23 @@ fn Ledger.reset(edit self, items: [Text], state: State) {
 
 // Unless it's finished itself, each heir gets the entry that's furthest along.
 fn Ledger.hand_over_entries(edit self, event: Event) {
-  claim every line: Text { is_as_settled(@state(trim(line)), (old self).state(line)) }
+  claim every line: Text { is_handed_over(old self, self, line, event) }
   claim every item: Text {
     @entry(item) == (old self).entry(item)
       or ((old self).state(item) is :pending | :uncertain
-        and is_taken_over(@entry(item), old self, item))
+        and is_taken_over(@entry(item), old self, item, event))
   }
 
   earlier = copy self
   for line, _ in earlier.entries {
     invariant every other: Text {
-      _rest.has(other) or is_as_settled(@state(trim(other)), (old self).state(other))
+      _rest.has(other) or is_handed_over(old self, self, other, event)
     }
 
     invariant every item: Text {
       @entry(item) == (old self).entry(item)
         or ((old self).state(item) is :pending | :uncertain
-          and is_taken_over(@entry(item), old self, item))
+          and is_taken_over(@entry(item), old self, item, event))
     }
 
     item = earlier.heir(line, event)

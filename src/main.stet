@@ -19,6 +19,9 @@ claim never uses sitting.Sitting.launch except [sitting.Sitting.start]
 claim never uses sitting.Sitting.launch_check except [sitting.Sitting.start_check]
 claim never uses wal.BlockingLog.append except [journal.Journal.record]
 
+// That event is only read, from the jobs of earlier builds.
+claim before journal.Journal.record(_, event) { event is not :trimmed_across_redos(_) }
+
 // Runs a command over a long list of items, in as many sittings as it takes. JOB is a folder that
 // holds the journal of attempts.
 type Command =

@@ -78,6 +78,9 @@ type Sitting {
   claim @streak.limit == @plan.halt_after
   claim every item, command in @running { command.turn.item == item }
   claim (@watch.service is :unwatched) == (@plan.check is none)
+  // A sitting that has found its output closed is stopping, and doesn't forget why.
+  claim not @is_output_closed or @stop is not none
+  claim every method { @is_output_closed or not old @is_output_closed }
   // A sitting that has begun to stop never goes back to work, and only a signal changes its reason.
   claim every method {
     old @stop is none or @stop == old @stop or @stop is some(:signaled(_))
@@ -97,12 +100,14 @@ pub fn run(take job: Journal, plan: Plan, began: MonotonicTime) -> (Stop, Journa
     current.stop is none and not (0 < plan.halt_after <= current.streak.items.size)
   }
 
+  claim before Sitting.launch(current, _) { not current.is_output_closed }
+
   // Commands are started only on items of the list that the sitting was given.
   claim before Sitting.launch(_, turn) { (old job).ledger.listed.has(turn.item) }
 
   // It records nothing that the user has to ask for.
   claim before Journal.record(_, event) {
-    not event.trims() and event is not :redo(_, _) | :marked_done(_, _)
+    not event.hands_over() and event is not :redo(_, _) | :marked_done(_, _)
   }
 
   // With a check, none starts unless the service is up and no attempt is waiting to be judged.
@@ -288,7 +293,7 @@ fn Sitting.start(edit self, turn: Turn, signals: SignalQueue) {
 
   claim exec.start.calls.size <= 1
   claim before Journal.record(_, event) {
-    not event.trims() and event is not :redo(_, _) | :marked_done(_, _)
+    not event.hands_over() and event is not :redo(_, _) | :marked_done(_, _)
   }
 
   claim before Sitting.launch(_, launched) { (old @journal).ledger.listed.has(launched.item) }
@@ -413,6 +418,8 @@ fn Sitting.pass_on_output(edit self) {
 }
 
 fn Sitting.heed_closed_output(edit self) {
+  claim @is_output_closed == (old @is_output_closed or @relay?.is_closed() == true)
+
   if @is_output_closed or @relay?.is_closed() != true { return }
   @stop_for(:output_closed)
   @is_output_closed = true
@@ -466,9 +473,11 @@ fn Sitting.catch_up(edit self) {
 }
 
 fn Sitting.handle_events(edit self) {
+  // What a command printed is passed on before its end is judged, since it may have been cut off.
+  claim before Sitting.finish(_, _, _) { Sitting.pass_on_output called }
   claim if (old self).heeds_streak() { @heeds_streak() }
 
-  @pass_on_output()  // This comes first, since a command that has ended may have been cut off.
+  @pass_on_output()
   var check_status: exec.ExitStatus? = none
   while @commands.next() is some(event) {
     invariant if (old self).heeds_streak() { @heeds_streak() }
@@ -530,6 +539,12 @@ fn Sitting.finish(edit self, item: Str, status: exec.ExitStatus) {
 
 // Once the output is closed, nobody can tell a failure from work that was cut off.
 fn Sitting.exit_for(self, status: exec.ExitStatus) -> Exit {
+  claim if @is_output_closed and not never_ran(status) and status is not :exited(0) {
+    result.is_interruption()
+  } else {
+    result == exit_of(status)
+  }
+
   exit = exit_of(status)
   if @is_output_closed and exit is :code(code) and exit.is_failure() {
     :cut_off(code)
@@ -544,7 +559,7 @@ fn Sitting.record_end(edit self, item: Str, status: exec.ExitStatus) -> Attempt?
   claim before Journal.record(_, event) {
     event is :ended(recorded, ending, will_retry) | :held(recorded, ending, will_retry)
       and recorded == item
-      and ending.exit == exit_of(status)
+      and ending.exit == (old self).exit_for(status)
       and will_retry
         == (old @plan).policy.will_retry(ending, (old @journal).ledger.entry(item).attempts)
       and (event is :held(_, _, _)) == ((old @plan).check is not none and ending.exit.is_failure())
@@ -580,7 +595,7 @@ fn Sitting.record_end(edit self, item: Str, status: exec.ExitStatus) -> Attempt?
 // Whether this is the attempt that had been running in `earlier`, and has just ended in this way.
 spec fn is_attempt(attempt: Attempt, earlier: Sitting, item: Str, status: exec.ExitStatus) -> Bool {
   attempt.turn.item == item
-    and attempt.ending.exit == exit_of(status)
+    and attempt.ending.exit == earlier.exit_for(status)
     and attempt.earlier_failure?.exit == earlier.journal.ledger.entry(item).last?.exit
     and (any Clock.monotonic returned now { attempt.ended_at == now })
     and any Journal.record(_, event) returned _ {
