@@ -22,10 +22,10 @@ Build it with `stet release -o out/batchrun`, and put out/ on your PATH. It's fo
     batchrun redo job --like 13        # makes all that failed as 13 did pending again
     batchrun mark-done job 23 33       # for items that you've checked or done by hand
 
-`job` is a folder that holds the journal, so copy or move it whole. The list has one item on each
-line, and `-` reads it from standard input. You may reorder, extend or shorten it between sittings.
-The other commands go by the list that `run` was last given, and `--for 0s` takes in a new list
-without running anything.
+`job` is a folder that holds the journal, so copy or move it whole. `run` says when it starts a new
+one. The list has one item on each line, and `-` reads it from standard input. You may reorder, extend
+or shorten it between sittings. The other commands go by the list that `run` was last given, and
+`--for 0s` takes in a new list without running anything.
 
 Byte-order marks at the start of any line are dropped, so you can sort or join a spreadsheet's
 exports. One elsewhere in a line stays. If an earlier build has tried a marked line, the clean item
@@ -81,7 +81,7 @@ as a no-break space. Lines that are then the same are one item, in the place of 
 get the trimmed item, the reports show it, and that's how you name it to `history`, `redo`,
 `mark-done` and `--like`. Your list isn't rewritten.
 
-Adding or forgetting `--trim` never makes finished work run again:
+Adding or forgetting `--trim` never makes finished work run again, unless you've asked for that:
 
 - **If a job has already tried padded lines, their items keep the result,** with its attempts and
   history. So if `  17` failed because of its padding, `17` is failed too, until you bring it back
@@ -181,17 +181,21 @@ rests on tests too.
   attempt is declared safe to repeat.
 - Only a `redo` or a `mark-done` changes a done or failed item. Only those commands record one, and
   only for listed items that match the names and filters that were given.
-- Apart from trimming, only exit code 0 or a `mark-done` makes an item done.
+- Apart from taking over a padded or marked line's record, only exit code 0 or a `mark-done` makes an
+  item done.
 - An interruption makes an item uncertain. A command that may have run, and gave no exit code, is
   recorded as interrupted. So is an attempt that a dead runner left without an end.
-- When a job is trimmed, a pending or uncertain item may take over the record of one of its own
-  padded lines, even after a `redo`. If any of those lines was done or failed, the item is then done
-  or failed, though not always the same one of the two. If any was uncertain, the item isn't pending.
+- When a job is trimmed, or its marks are dropped, a pending or uncertain item may take over the
+  record of one of its own padded or marked lines. If any of those lines became done or failed since
+  the item's latest `redo`, the item is then done or failed, though not always the same one of the
+  two. If any became uncertain, the item isn't pending.
+- It never takes over a state that the line got before that `redo`, unless an earlier build trimmed it.
 
 **The list and the options**
 - A sitting's ledger has the distinct items that were read from the list, and its done, pending,
-  failed and uncertain items add up to those. Apart from trimming, a new list changes nothing that's
-  known about any item.
+  failed and uncertain items add up to those. Apart from those takeovers, a new list changes nothing
+  that's known about any item.
+- No item begins with a byte-order mark as it's read from the list, before any trimming.
 - The items are trimmed if, and only if, the sitting is given `--trim` or the ledger says that the job
   has been. Trimming drops the spaces and tabs at the ends, and nothing else, so lines that differ
   only in those are one item.
@@ -216,6 +220,8 @@ rests on tests too.
   different exit from its last. Timeouts and kills count as failures here.
 - A first signal cuts the time that commands have left to `--grace` at most. A later SIGTERM or
   SIGHUP changes nothing.
+- Once the sitting has found its output closed, no command starts, and one that may have run and
+  doesn't exit with 0 is recorded as interrupted. Finding that out is only tested.
 
 **Outages**
 - With `--check`, no command starts until a check has exited with 0, while the latest one to give a
@@ -241,12 +247,16 @@ rests on tests too.
   and that a command which ends within its grace keeps its result. Signals and kills have examples.
 - That a delay carries over to the next sitting, and that commands are stopped when their timeout or
   their grace is up, even if nothing is reading the runner's errors.
-- That records are taken over only at a job's first `--trim`, and which padded line's record an item
-  gets. Also that a trimmed item has the place of its first line, and keeps its history and its group
-  of failures. Drawn sittings with and without `--trim` are compared with src/trim_model.tests.
+- That a closed output is noticed in time, that running commands then get the grace, and that piped
+  output is passed on whole. Drawn sittings lose their reader, and test/run.sh uses real pipes.
+- That records are taken over only at a job's first `--trim`, or once for an earlier build's marked
+  lines, and which line's record an item gets, with how many attempts and excuses. Also that a trimmed
+  item has the place of its first line, and keeps its history and its group of failures. Drawn
+  sittings with and without marks and `--trim` are compared with src/trim_model.tests.
 - Parsing the options and the list, which includes telling that it has only blank lines. Also that
   the command gets the right item, that each exit is taken for the right command or check, and that
   the reports print what the ledger holds.
 - Picking out a command's message, and which messages are similar. `failures` and `--like` go by
   that, and so does a halt when an item fails again with the same exit. Messages with fields are
-  drawn in several formats, and messages with items in several kinds of quotes. Both have to be grouped by their cause alone.
+  drawn in several formats, and messages with items in several kinds of quotes. Both have to be
+  grouped by their cause alone.
