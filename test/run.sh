@@ -104,18 +104,18 @@ wait $!
 
 # Nothing more starts once the output is closed, and a script that can't print hasn't failed.
 prints='echo "$1" >> "$0"; trap "" PIPE; echo RAN || exit 1; until [ -e "$0.gone" ]; do sleep 0.1; done'
-{ "$PROGRAM" run headed many -- sh -c "$prints" worked 2> err || echo $? > code; } |
+{ "$PROGRAM" run headed many -- sh -c "$prints" worked 2> err || echo $? > headed.code; } |
   { head -1 > out; exec <&-; touch worked.gone; }
 expect_text err 'the output was closed'
 expect_text err '2 done, 298 pending, 0 failed, 0 uncertain'
-echo 2 | diff - code
+echo 2 | diff - headed.code
 printf '1\n2\n' | diff - worked
 
 # That holds for a reader that leaves while it's behind, and if it was reading the errors too.
 is_printed() { [ "$("$PROGRAM" list behind --state done 2> /dev/null)" = 1 ]; }
-{ "$PROGRAM" run behind many -- sh -c 'head -c 100000 /dev/zero' 2>&1 || echo $? > code; } |
+{ "$PROGRAM" run behind many -- sh -c 'head -c 100000 /dev/zero' 2>&1 || echo $? > behind.code; } |
   await is_printed
-echo 2 | diff - code
+echo 2 | diff - behind.code
 expect_exit 0 status behind
 expect_text out 'pending   299'
 
