@@ -165,7 +165,8 @@ One cause may still make several groups if:
 - it's touched by a letter, a digit, a color code, or a character that's neither ASCII nor a quote
   mark, as in `找不到用户ann`. Or it's padded, and begins or ends the message.
 - the quotes that vary are around several words, as in `'no user ann'` and `"no user O'Brien"`, or
-  around a path that's part of a longer word, as in `path="/data/Ann Lee"` beside `path=/data/bo`.
+  around a path that's part of a longer word, a field or a list, as in `path="/data/Ann Lee"` beside
+  `path=/data/bo`.
 - other text in curly quotes varies. Only straight quotes make text not count.
 
 ## What's proved

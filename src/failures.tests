@@ -259,3 +259,11 @@ test "that holds for every cause and way of quoting" {
     )
   )
 }
+
+test "a path to the item doesn't hide the cause that's in the same list" {
+  wording = each(`{"detail": ["CAUSE", "in/ITEM"]}`, `{"detail": [ "in/ITEM", "CAUSE" ]}`)
+  failures: List<(Text, Text)> = [("ann", "busy"), ("bo", "gone")].map(
+    ((item, cause)) => ("{item}", wording.replace("ITEM", item).replace("CAUSE", cause))
+  )
+  expect grouped(failures) == [["ann"], ["bo"]]
+}

@@ -83,8 +83,8 @@ fn is_key(text: Str, quoted: Span) -> Bool {
     and text.get(quoted.end) is some(':')
 }
 
-// The quotation has to stand alone, and be no field's value. Otherwise a slash or a digit in it
-// could hide what's next to it.
+// The quotation has to stand alone, and be no value of a field or a list. Otherwise a slash or a
+// digit in it could hide what's next to it.
 fn quoted_word(text: Str, part: Span) -> Span? {
   var (start, end) = (part.start, part.end)
   while start > 0 and not text[start - 1].is_space() and not mark_ends_at(text, start) {
@@ -96,7 +96,7 @@ fn quoted_word(text: Str, part: Span) -> Span? {
   quoted = try enclosing(text, word)
   before = text.bytes[..quoted.start]
   stands_alone = before is [] | [.., ' ']
-    and before is not [.., '"' | '\'', ':', ' ']
+    and before is not [.., '"' | '\'', ':', ' '] | [.., ',' | '[', ' ']
     and text.get(text.bytes.skip(quoted.end, punctuation)) is none | some(' ' | '"' | '\'')
   if stands_alone { word } else { none }
 }
