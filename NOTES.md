@@ -1,14 +1,5 @@
 # Notes
 
-## Open questions
-Each has the answer that the program gives today.
-
-- **What if an earlier build ran both `ann` and a marked `ann`, and the marked one is then redone?**
-  As with a padded line, `ann` stays done or failed if it was so itself, and doesn't run. Until a job's
-  next `run`, its list still has the marked line, so make the `redo` after a `run --for 0s`.
-- **Is a terminal that hangs up a closed output?** No, since output to a terminal is to work as before.
-  So a running command that then can't print, and exits with 1, is failed.
-
 ## Rules that must always hold
 1. An item that's done, or has failed for good, never runs again unless I ask.
 2. An item that was interrupted midway runs again only if I declare the job safe to repeat, or ask.
@@ -40,6 +31,9 @@ Each has the answer that the program gives today.
 - If an earlier build tried marked lines, the job's next `run` hands their records to the clean items,
   once, by the rule for a first `--trim`. In a job that it had trimmed, that includes a line whose mark
   came after padding, since the journal can't tell the two apart.
+- If an earlier build ran both `ann` and a marked `ann`, a `redo` of just the marked one leaves `ann`
+  done or failed, as it would with a padded line. The job's list has the marked line until its next
+  `run`, so make the `redo` after a `run --for 0s`.
 - At a job's first `--trim`, an item that isn't done or failed itself takes the record that's furthest
   along among its own and its padded lines': done, then failed, then uncertain, then the most
   attempts, then the most excuses. Lines that have left the list count too. The record has the state,
@@ -65,6 +59,8 @@ Each has the answer that the program gives today.
 - Commands have no input and no terminal to ask on. If the runner is killed, so is all that a running
   command has started. What a finished command leaves running is left alone, but its standard error
   is closed. If `run`'s output is a pipe, so is its standard output, once the sitting ends.
+- A terminal that hangs up isn't a closed output, so a running command that then can't print, and exits
+  with 1, is failed.
 - A socket on standard output counts as a pipe, and so does anything but a terminal if /dev/stdout
   can't be looked at.
 - While the output's reader is behind, no command starts and those that print wait. The runner keeps
