@@ -49,20 +49,21 @@ pub data Outcome { ending: Ending, will_retry: Bool }
 // An item may itself bring the service down.
 const max_excuses = 3
 
-// When an entry got its state, and each of its attempts and excuses. The clock may be set back, so
-// a date is the number of `redo`s that the job had had by then.
-pub data Dates { state: Int = 0, attempts: List<Int> = [], excuses: List<Int> = [] }
+// Each `redo` begins a new round of the job. Rounds tell what came before a `redo` from what came
+// after it, which times can't do, since the clock may be set back.
+pub type Round = Int
 
 // While an item runs, its state, attempts and last ending stay as they were before the attempt. It
 // counts as running for as long as its failure is held.
 pub data Entry {
   state: State = :pending,
   is_running: Bool = false,
-  attempts: Int = 0,
   last: Ending? = none,
   held: Outcome? = none,
-  excuses: Int = 0,
-  dates: Dates = Dates {},
+  // The round in which it got its state, and that of each of its attempts and excuses.
+  state_round: Round = 0,
+  attempt_rounds: List<Round> = [],
+  excuse_rounds: List<Round> = [],
   // The padded or marked line that this entry came from, until the item has an attempt of its own.
   former_line: Text? = none,
 }
@@ -76,24 +77,19 @@ pub type Ledger {
   pub readonly is_trimmed: Bool = false,
   pub readonly is_unmarked: Bool = false,
   entries: Map<Text, Entry> = Map(),
-  today: Int = 0,
-  // The date of each item's latest `redo`.
-  redone_on: Map<Text, Int> = Map(),
+  round: Round = 0,
+  // The round that each item's latest `redo` began.
+  redo_rounds: Map<Text, Round> = Map(),
 }
   claim every _, entry in @entries { not (entry.is_running and entry.state is :done | :failed) }
-  claim every _, entry in @entries {
-    entry.attempts >= 0 and (entry.attempts == 0) == (entry.last is none)
-  }
-
+  claim every _, entry in @entries { (entry.attempts() == 0) == (entry.last is none) }
   claim every _, entry in @entries {
     if entry.held is some(held) { entry.is_running and held.ending.exit.is_failure() }
   }
 
-  claim every _, entry in @entries { 0 <= entry.excuses <= 3 }
-  claim every _, entry in @entries { entry.dates.excuses.size == entry.excuses }
-  claim every _, entry in @entries { entry.dates.attempts.size == entry.attempts }
-  claim @today >= 0 and every _, date in @redone_on { date <= @today }
-  claim every _, entry in @entries { entry.dates.state <= @today }
+  claim every _, entry in @entries { entry.excuses() <= 3 }
+  claim @round >= 0 and every _, round in @redo_rounds { round <= @round }
+  claim every _, entry in @entries { entry.state_round <= @round }
 
 // A shell reports a command that signal N killed as exit code 128 + N.
 pub fn is_signal_code(code: Int) -> Bool { 129 <= code <= 159 }
@@ -132,9 +128,13 @@ pub fn Entry.may_start(self, is_safe_to_repeat: Bool) -> Bool {
   not @is_running and (@state is :pending or (@state is :uncertain and is_safe_to_repeat))
 }
 
-pub fn Entry.has_excuses_left(self) -> Bool { @excuses < max_excuses }
+pub fn Entry.attempts(self) -> Int { @attempt_rounds.size }
 
-fn Entry.after(self, ending: Ending, will_retry: Bool, today: Int) -> Entry {
+pub fn Entry.excuses(self) -> Int { @excuse_rounds.size }
+
+pub fn Entry.has_excuses_left(self) -> Bool { @excuses() < max_excuses }
+
+fn Entry.after(self, ending: Ending, will_retry: Bool, round: Round) -> Entry {
   if ending.exit is :not_started { return Entry { ..self, is_running: false } }
   state: State = if ending.exit is :code(0) {
     :done
@@ -146,31 +146,33 @@ fn Entry.after(self, ending: Ending, will_retry: Bool, today: Int) -> Entry {
     :failed
   }
 
-  dates = Dates { ..@dates, state: today, attempts: @dates.attempts + [today] }
-  Entry { state, attempts: @attempts + 1, last: ending, excuses: @excuses, dates }
+  Entry {
+    state,
+    last: ending,
+    state_round: round,
+    attempt_rounds: @attempt_rounds + [round],
+    excuse_rounds: @excuse_rounds,
+  }
 }
 
-fn Entry.upheld(self, today: Int) -> Entry {
+fn Entry.upheld(self, round: Round) -> Entry {
   held = @held else panic("only a held failure is judged")
-  @after(held.ending, held.will_retry, today)
+  @after(held.ending, held.will_retry, round)
 }
 
-fn Entry.excused(self, today: Int) -> Entry {
-  dates = Dates { ..@dates, excuses: @dates.excuses + [today] }
-  Entry { ..self, is_running: false, held: none, excuses: @excuses + 1, dates }
+fn Entry.excused(self, round: Round) -> Entry {
+  Entry { ..self, is_running: false, held: none, excuse_rounds: @excuse_rounds + [round] }
 }
 
-// Leaves out all that came before that date.
-fn Entry.since(self, date: Int) -> Entry {
-  attempts = @dates.attempts.filter(it => it >= date)
-  excuses = @dates.excuses.filter(it => it >= date)
+// Leaves out all that came before that round.
+fn Entry.since(self, first: Round) -> Entry {
+  attempt_rounds = @attempt_rounds.filter(round => round >= first)
   Entry {
     ..self,
-    state: if @dates.state >= date { @state } else { :pending },
-    attempts: attempts.size,
-    last: if attempts.is_empty() { none } else { @last },
-    excuses: excuses.size,
-    dates: Dates { ..@dates, attempts, excuses },
+    state: if @state_round >= first { @state } else { :pending },
+    last: if attempt_rounds.is_empty() { none } else { @last },
+    attempt_rounds,
+    excuse_rounds: @excuse_rounds.filter(round => round >= first),
   }
 }
 
@@ -183,7 +185,7 @@ table rank(state: State) -> Int {
 }
 
 fn Entry.is_further_along(self, other: Entry) -> Bool {
-  (rank(@state), @attempts, @excuses) > (rank(other.state), other.attempts, other.excuses)
+  (rank(@state), @attempts(), @excuses()) > (rank(other.state), other.attempts(), other.excuses())
 }
 
 pub fn Ledger.new() -> Ledger { Ledger {} }
@@ -204,12 +206,12 @@ fn Ledger.heir(self, line: Str, event: Event) -> Text {
 // What that item could take over from the line.
 fn Ledger.legacy(self, line: Str, event: Event) -> Entry {
   // Only a redo of that item leaves anything out.
-  claim @redone_on.has(@heir(line, event))
+  claim @redo_rounds.has(@heir(line, event))
     or result == Entry { ..@entry(line), former_line: result.former_line }
 
   entry = Entry { ..@entry(line), former_line: @entry(line).former_line else line }
   if event is :trimmed_across_redos(_) { return entry }
-  entry.since(@redone_on.get(@heir(line, event)) else return entry)
+  entry.since(@redo_rounds.get(@heir(line, event)) else return entry)
 }
 
 pub fn Ledger.has_marked_entries(self) -> Bool { @entries.any((line, _) => is_marked(line)) }
@@ -256,7 +258,7 @@ spec fn is_taken_over(entry: Entry, earlier: Ledger, item: Str, event: Event) ->
 
 // Whether the item's latest `redo` came after the line had got its state.
 spec fn Ledger.is_outdated(self, line: Str, item: Str) -> Bool {
-  @redone_on.get(item) is some(date) and @entry(line).dates.state < date
+  @redo_rounds.get(item) is some(round) and @entry(line).state_round < round
 }
 
 // Whether the line's heir is as settled as the line was, unless the user has since asked otherwise.
@@ -354,10 +356,10 @@ pub fn Ledger.apply(edit self, event: Event) -> Bool {
     } else {
       @entry(item) == Entry {
         state: @state(item),
-        attempts: earlier.attempts + 1,
         last: ending,
-        excuses: earlier.excuses,
-        dates: @entry(item).dates,
+        state_round: @round,
+        attempt_rounds: earlier.attempt_rounds + [@round],
+        excuse_rounds: earlier.excuse_rounds,
       }
     }
   }
@@ -374,16 +376,16 @@ pub fn Ledger.apply(edit self, event: Event) -> Bool {
     earlier.held is some(held)
       and @entry(item) == Entry {
         state: if held.will_retry { State.pending } else { State.failed },
-        attempts: earlier.attempts + 1,
         last: held.ending,
-        excuses: earlier.excuses,
-        dates: @entry(item).dates,
+        state_round: @round,
+        attempt_rounds: earlier.attempt_rounds + [@round],
+        excuse_rounds: earlier.excuse_rounds,
       }
   }
 
   // One that's excused never fails its item, and costs it nothing but one of its three excuses.
   claim if event is :excused(item, _) {
-    result == ((old self).entry(item).held is not none and (old self).entry(item).excuses < 3)
+    result == ((old self).entry(item).held is not none and (old self).entry(item).excuses() < 3)
   }
 
   claim if result and event is :excused(item, _) { @state(item) is :pending | :uncertain }
@@ -391,17 +393,17 @@ pub fn Ledger.apply(edit self, event: Event) -> Bool {
     earlier = (old self).entry(item)
     @entry(item) == Entry {
       state: earlier.state,
-      attempts: earlier.attempts,
       last: earlier.last,
-      excuses: earlier.excuses + 1,
-      dates: @entry(item).dates,
+      state_round: earlier.state_round,
+      attempt_rounds: earlier.attempt_rounds,
+      excuse_rounds: earlier.excuse_rounds + [@round],
       former_line: earlier.former_line,
     }
   }
 
   claim if result and event is :redo(items, _) {
     every item in items {
-      @entry(item) == Entry { state: :pending, attempts: 0, dates: @entry(item).dates }
+      @entry(item) == Entry { state: :pending, state_round: @round }
     }
   }
 
@@ -489,15 +491,15 @@ pub fn Ledger.apply(edit self, event: Event) -> Bool {
     }
     :started(item, _, _) => @entries[item] = Entry { ..@entry(item), is_running: true }
     :ended(item, ending, will_retry) =>
-      @entries[item] = @entry(item).after(ending, will_retry, @today)
+      @entries[item] = @entry(item).after(ending, will_retry, @round)
     :held(item, ending, will_retry) => @entries[item] = Entry {
       ..@entry(item),
       held: Outcome { ending, will_retry },
     }
-    :upheld(item) => @entries[item] = @entry(item).upheld(@today)
-    :excused(item, _) => @entries[item] = @entry(item).excused(@today)
+    :upheld(item) => @entries[item] = @entry(item).upheld(@round)
+    :excused(item, _) => @entries[item] = @entry(item).excused(@round)
     :redo(items, _) => {
-      @date_redo(items)
+      @begin_round(items)
       @reset(items, :pending)
     }
     :marked_done(items, _) => @reset(items, :done)
@@ -506,30 +508,24 @@ pub fn Ledger.apply(edit self, event: Event) -> Bool {
   true
 }
 
-fn Ledger.date_redo(edit self, items: [Text]) {
-  claim @today == old @today + 1
+fn Ledger.begin_round(edit self, redone: [Text]) {
+  claim @round == old @round + 1
   claim every item: Text {
-    @redone_on.get(item) == if items.has(item) { @today } else { (old @redone_on).get(item) }
+    @redo_rounds.get(item) == if redone.has(item) { @round } else { (old @redo_rounds).get(item) }
   }
 
-  @today += 1
-  for item in items { @redone_on[item] = @today }
+  @round += 1
+  for item in redone { @redo_rounds[item] = @round }
 }
 
 fn Ledger.reset(edit self, items: [Text], state: State) {
   claim identical(@listed, old @listed)
   claim every item: Text {
     @entry(item)
-      == if items.has(item) {
-        Entry { state, dates: Dates { state: @today } }
-      } else {
-        (old self).entry(item)
-      }
+      == if items.has(item) { Entry { state, state_round: @round } } else { (old self).entry(item) }
   }
 
-  for item in items {
-    @entries[item] = Entry { state, dates: Dates { state: @today } }
-  }
+  for item in items { @entries[item] = Entry { state, state_round: @round } }
 }
 
 // Unless it's finished itself, each heir gets the entry that's furthest along.

@@ -42,7 +42,7 @@ test "an interrupted item stays uncertain if its repeat never starts" {
   var ledger = with_items(["a"])
   ledger.attempt("a", :timed_out)
   ledger.attempt("a", :not_started)
-  expect ledger.state("a") == :uncertain and ledger.entry("a").attempts == 1
+  expect ledger.state("a") == :uncertain and ledger.entry("a").attempts() == 1
   expect not ledger.apply(:started("a", noon, false))
 }
 
@@ -84,8 +84,7 @@ test "an excused failure leaves an untried, retried or uncertain item as it was"
   before = ledger.entry("a")
   ledger.hold("a", each(false, true))
   expect ledger.apply(:excused("a", noon))
-  expect ledger.entry("a")
-    == Entry { ..before, excuses: 1, dates: Dates { ..before.dates, excuses: [0] } }
+  expect ledger.entry("a") == Entry { ..before, excuse_rounds: [0] }
 }
 
 test "an item is excused three times at most, whatever comes between, until a redo" {
@@ -135,8 +134,8 @@ test "a trimmed item keeps the attempts and excuses of its most tried line, even
   before = ledger.entry(most_tried)
   expect ledger.apply(:listed(["b"])) and ledger.apply(:trimmed_since_redos(["b"]))
   after = ledger.entry("a")
-  expect (after.attempts, after.excuses, after.last)
-    == (before.attempts, before.excuses, before.last)
+  expect (after.attempts(), after.excuses(), after.last)
+    == (before.attempts(), before.excuses(), before.last)
 }
 
 test "a job is trimmed only once, and not while an item is running" {
@@ -181,7 +180,7 @@ const progress: List<Text> = ["pending", "uncertain", "failed", "done"]
 fn step_of(state: Str) -> Int { progress.find(state) else panic("that's no state") }
 
 fn Ledger.record(self, line: Str) -> Record {
-  (step_of(@state(line).name), @entry(line).attempts, @entry(line).excuses)
+  (step_of(@state(line).name), @entry(line).attempts(), @entry(line).excuses())
 }
 
 // What these deeds come to, on a line that had none before them.

@@ -38,10 +38,10 @@ pub fn Policy.will_retry(self, ending: Ending, earlier_attempts: Int) -> Bool {
 // always hangs or takes the runner down would hold up every sitting.
 pub fn Policy.should_run(self, entry: Entry) -> Bool {
   claim if result and entry.state is not :pending {
-    entry.state is :uncertain and @is_safe_to_repeat and entry.attempts < @max_attempts
+    entry.state is :uncertain and @is_safe_to_repeat and entry.attempts() < @max_attempts
   }
 
-  entry.may_start(@is_safe_to_repeat and entry.attempts < @max_attempts)
+  entry.may_start(@is_safe_to_repeat and entry.attempts() < @max_attempts)
 }
 
 // The wait after an item's latest attempt, which doubles with each one.
@@ -80,12 +80,12 @@ pub fn Policy.wait_left(self, entry: Entry, now: Moment) -> Duration {
   // An item that has been tried waits for the rest of its delay, and one that hasn't doesn't wait.
   claim if entry.last is some(last) and last.at <= now {
     elapsed = now - last.at
-    elapsed + result == max(@delay_after(entry.attempts), elapsed)
+    elapsed + result == max(@delay_after(entry.attempts()), elapsed)
   } else {
     result == 0s
   }
 
   last = entry.last else return 0s
   if now < last.at { return 0s }  // The clock was set back, so the time that has passed is unknown.
-  max(@delay_after(entry.attempts) - (now - last.at), 0s)
+  max(@delay_after(entry.attempts()) - (now - last.at), 0s)
 }

@@ -36,7 +36,7 @@ test is_temporary_message {
 }
 
 test "a delay runs on between sittings, and a wrong clock doesn't lengthen it" {
-  entry = Entry { attempts: 2, last: Ending { at: noon, exit: :code(75) } }
+  entry = Entry { attempt_rounds: [0, 0], last: Ending { at: noon, exit: :code(75) } }
   expect policy.wait_left(entry, noon + 5s) == 15s
   expect policy.wait_left(entry, noon + 1h) == 0s
   expect policy.wait_left(entry, noon - 24h * 365) == 0s

@@ -240,7 +240,7 @@ fn Sitting.add_to_schedule(edit self, item: Str, now: Moment, from: MonotonicTim
   entry = @journal.ledger.entry(item)
   if not @plan.policy.should_run(entry) { return none }
   wait = @plan.policy.wait_left(entry, now)
-  if entry.attempts == 0 {
+  if entry.attempts() == 0 {
     @schedule.add_untried(item)
   } else {
     @schedule.add_retry(item, from + wait)
@@ -527,7 +527,8 @@ fn Sitting.finish(edit self, item: Str, status: exec.ExitStatus) {
       and (exit_of(status) is :not_started
         or any Clock.monotonic returned now {
           due
-            == now + (old @plan).policy.delay_after((old @journal).ledger.entry(item).attempts + 1)
+            == now
+              + (old @plan).policy.delay_after((old @journal).ledger.entry(item).attempts() + 1)
         })
   }
 
@@ -561,7 +562,7 @@ fn Sitting.record_end(edit self, item: Str, status: exec.ExitStatus) -> Attempt?
       and recorded == item
       and ending.exit == (old self).exit_for(status)
       and will_retry
-        == (old @plan).policy.will_retry(ending, (old @journal).ledger.entry(item).attempts)
+        == (old @plan).policy.will_retry(ending, (old @journal).ledger.entry(item).attempts())
       and (event is :held(_, _, _)) == ((old @plan).check is not none and ending.exit.is_failure())
   }
 
@@ -576,7 +577,7 @@ fn Sitting.record_end(edit self, item: Str, status: exec.ExitStatus) -> Attempt?
 
   ending = Ending { at: Clock.now(), exit: @exit_for(status), message: finder.finish() }
   earlier_failure = failures.readings_of(@journal.ledger, item)
-  will_retry = @plan.policy.will_retry(ending, @journal.ledger.entry(item).attempts)
+  will_retry = @plan.policy.will_retry(ending, @journal.ledger.entry(item).attempts())
   event: Event = if @plan.check is not none and ending.exit.is_failure() {
     :held(item, ending, will_retry)
   } else {
@@ -605,7 +606,7 @@ spec fn is_attempt(attempt: Attempt, earlier: Sitting, item: Str, status: exec.E
 
 // Whether a failure of this item's would be excused now.
 fn Sitting.excuses(self, item: Str) -> Bool {
-  claim result == (@watch.service is :down(_) and @journal.ledger.entry(item).excuses < 3)
+  claim result == (@watch.service is :down(_) and @journal.ledger.entry(item).excuses() < 3)
 
   @watch.service is :down(_) and @journal.ledger.entry(item).has_excuses_left()
 }
