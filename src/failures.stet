@@ -1,5 +1,4 @@
 // Groups the items whose latest attempts went wrong in the same way.
-import ./items as lists { trim }
 import ./ledger { Ending, Exit, Ledger }
 import ./messages
 
@@ -25,16 +24,12 @@ fn last_failure(job: Ledger, item: Str) -> Ending? {
   if job.state(item) is :done { none } else { job.entry(item).last }
 }
 
-// A failure that was taken over may have the item in its message with the padding or the mark.
+// How the item is written in its failure's message. One that was taken over may be padded or
+// marked.
 fn spelling(job: Ledger, item: Str) -> Text {
   entry = job.entry(item)
-  if entry.former_line is some(line) and entry.last is some(last) {
-    for it in [line, trim(line)] {
-      if messages.has_item(last.message, it) { return it }
-    }
-  }
-
-  item
+  last = entry.last else return item
+  entry.line_spellings().first_where(it => messages.has_item(last.message, it)) else item
 }
 
 // Returns none if the item is done or hasn't been tried.

@@ -4,7 +4,6 @@ import error
 import io
 import system
 import server/wal
-import ./items
 import ./ledger { Event, Ledger, closes }
 
 const log_name = "history"
@@ -180,19 +179,13 @@ fn read_log(folder: Path) -> Ledger {
   ledger
 }
 
-// Returns the events that changed an item, oldest first. In a trimmed job, its padded lines count,
-// and so do its marked lines from before the job was unmarked.
+// Returns the events that changed an item, or a line that stands for it, oldest first.
 pub fn history(folder: Path, item: Str, job: Ledger) -> List<Event> {
   var events = List<Event>(), is_before_unmarking = job.is_unmarked
   each_record(folder, record => {
     event = bytes.try_decode<Event>(record) else return false
     if event is :unmarked(_) { is_before_unmarking = false }
-    is_about_item = event.changes(line => {
-      clean = if is_before_unmarking { items.unmark(line) } else { line }
-      line == item or item == if job.is_trimmed { items.trim(clean) } else { clean }
-    })
-
-    if is_about_item { events.push(event) }
+    if event.changes(line => job.stands_for(line, item, is_before_unmarking)) { events.push(event) }
     true
   })
 

@@ -1,5 +1,7 @@
 // What's known about each item of a job, and the events that may change it. The journal is a list
 // of these events, so a ledger is the same whether it was built live or read back after a crash.
+part takeover
+
 import bytes { Bytes }
 import ./items as lists { is_marked, trim, unmark }
 
@@ -30,13 +32,12 @@ pub type Event =
   | held(item: Text, ending: Ending, will_retry: Bool)
   | upheld(item: Text)
   | excused(item: Text, at: Moment)
-  // The job's first list under --trim. Each item takes over what its padded lines have done since
-  // its latest `redo`.
+  // These three give a new list, with a takeover (takeover.stet). This one is the job's first under
+  // --trim, and each item takes over what its padded lines have done since its latest `redo`.
   | trimmed_since_redos(items: List<Text>)
-  // Earlier builds took over all that those had done, and their jobs keep the states that it gave.
+  // Only earlier builds wrote this one, which takes over all that the padded lines have done.
   | trimmed_across_redos(items: List<Text>)
-  // Earlier builds also left byte-order marks on items. This list has none, and each item takes
-  // over from its marked lines as it would from padded ones.
+  // Items take over from the lines on which earlier builds left byte-order marks.
   | unmarked(items: List<Text>)
 
 pub Event is Bytes {
@@ -64,8 +65,8 @@ pub data Entry {
   state_round: Round = 0,
   attempt_rounds: List<Round> = [],
   excuse_rounds: List<Round> = [],
-  // The padded or marked line that this entry came from, until the item has an attempt of its own.
-  former_line: Text? = none,
+  // The padded or marked line whose entry this was, until the item has an attempt of its own.
+  taken_over_from: Text? = none,
 }
 
 pub data Counts { done: Int = 0, pending: Int = 0, failed: Int = 0, uncertain: Int = 0 }
@@ -109,10 +110,6 @@ pub fn Exit.is_failure(self) -> Bool {
 
   self is not :code(0) | :not_started and not @is_interruption()
 }
-
-pub spec fn Event.trims(self) -> Bool { self is :trimmed_since_redos(_) | :trimmed_across_redos(_) }
-
-pub spec fn Event.hands_over(self) -> Bool { @trims() or self is :unmarked(_) }
 
 pub fn Event.changes(self, is_wanted: fn(Str) -> Bool) -> Bool {
   match self {
@@ -164,59 +161,11 @@ fn Entry.excused(self, round: Round) -> Entry {
   Entry { ..self, is_running: false, held: none, excuse_rounds: @excuse_rounds + [round] }
 }
 
-// Leaves out all that came before that round.
-fn Entry.since(self, first: Round) -> Entry {
-  attempt_rounds = @attempt_rounds.filter(round => round >= first)
-  Entry {
-    ..self,
-    state: if @state_round >= first { @state } else { :pending },
-    last: if attempt_rounds.is_empty() { none } else { @last },
-    attempt_rounds,
-    excuse_rounds: @excuse_rounds.filter(round => round >= first),
-  }
-}
-
-// No state lets an item run where one of a lower rank wouldn't.
-table rank(state: State) -> Int {
-  :pending   => 0
-  :uncertain => 1
-  :failed    => 2
-  :done      => 3
-}
-
-fn Entry.is_further_along(self, other: Entry) -> Bool {
-  (rank(@state), @attempts(), @excuses()) > (rank(other.state), other.attempts(), other.excuses())
-}
-
 pub fn Ledger.new() -> Ledger { Ledger {} }
 
 pub fn Ledger.entry(self, item: Str) -> Entry { @entries.get(item) else Entry {} }
 
 pub fn Ledger.state(self, item: Str) -> State { @entry(item).state }
-
-// The item that this line stands for, once the event has trimmed or unmarked the job.
-fn Ledger.heir(self, line: Str, event: Event) -> Text {
-  if event is not :unmarked(_) { return trim(line) }
-  if not @is_trimmed { return unmark(line) }
-
-  // A padded line has handed its entry on already, and that may have been redone since.
-  if trim(line) == line { trim(unmark(line)) } else { line }
-}
-
-// What that item could take over from the line.
-fn Ledger.legacy(self, line: Str, event: Event) -> Entry {
-  // Only a redo of that item leaves anything out.
-  claim @redo_rounds.has(@heir(line, event))
-    or result == Entry { ..@entry(line), former_line: result.former_line }
-
-  entry = Entry { ..@entry(line), former_line: @entry(line).former_line else line }
-  if event is :trimmed_across_redos(_) { return entry }
-  entry.since(@redo_rounds.get(@heir(line, event)) else return entry)
-}
-
-pub fn Ledger.has_marked_entries(self) -> Bool { @entries.any((line, _) => is_marked(line)) }
-
-pub fn Ledger.has_padded_entries(self) -> Bool { @entries.any((line, _) => trim(line) != line) }
 
 pub fn Ledger.allows(self, event: Event) -> Bool {
   match event {
@@ -243,37 +192,6 @@ spec fn is_attempt_at(event: Event, item: Str) -> Bool {
 
 spec fn is_users_request(event: Event, item: Str) -> Bool {
   event is :redo(items, _) | :marked_done(items, _) and items.has(item)
-}
-
-// Whether the event gave the item the entry of one of its padded or marked lines.
-spec fn takes_over(event: Event, earlier: Ledger, later: Ledger, item: Str) -> Bool {
-  event.hands_over() and is_taken_over(later.entry(item), earlier, item, event)
-}
-
-spec fn is_taken_over(entry: Entry, earlier: Ledger, item: Str, event: Event) -> Bool {
-  entry.is_further_along(earlier.entry(item)) and any line, _ in earlier.entries {
-    earlier.heir(line, event) == item and entry == earlier.legacy(line, event)
-  }
-}
-
-// Whether the item's latest `redo` came after the line had got its state.
-spec fn Ledger.is_outdated(self, line: Str, item: Str) -> Bool {
-  @redo_rounds.get(item) is some(round) and @entry(line).state_round < round
-}
-
-// Whether the line's heir is as settled as the line was, unless the user has since asked otherwise.
-spec fn is_handed_over(earlier: Ledger, later: Ledger, line: Str, event: Event) -> Bool {
-  item = earlier.heir(line, event)
-  is_as_settled(later.state(item), earlier.state(line))
-    or (event is not :trimmed_across_redos(_) and earlier.is_outdated(line, item))
-}
-
-spec fn is_as_settled(later: State, earlier: State) -> Bool {
-  match earlier {
-    :done | :failed => later is :done | :failed
-    :uncertain => later is not :pending
-    :pending => true
-  }
 }
 
 // Returns false, and changes nothing, if the event isn't allowed.
@@ -307,7 +225,7 @@ pub fn Ledger.apply(edit self, event: Event) -> Bool {
     if result
         and (old self).state(item) is not :done
         and not is_users_request(event, item)
-        and not takes_over(event, old self, self, item) {
+        and not item_took_over(old self, self, item, event) {
       (@state(item) is :done)
         == (event is :ended(ended, ending, _) and ended == item and ending.exit is :code(0))
     }
@@ -331,7 +249,7 @@ pub fn Ledger.apply(edit self, event: Event) -> Bool {
         and not (old self).entry(item).is_running
         and not is_users_request(event, item) {
       @state(item) is :uncertain
-        or (takes_over(event, old self, self, item) and @state(item) is :done | :failed)
+        or (item_took_over(old self, self, item, event) and @state(item) is :done | :failed)
     }
   }
 
@@ -397,7 +315,7 @@ pub fn Ledger.apply(edit self, event: Event) -> Bool {
       state_round: earlier.state_round,
       attempt_rounds: earlier.attempt_rounds,
       excuse_rounds: earlier.excuse_rounds + [@round],
-      former_line: earlier.former_line,
+      taken_over_from: earlier.taken_over_from,
     }
   }
 
@@ -411,49 +329,10 @@ pub fn Ledger.apply(edit self, event: Event) -> Bool {
     every item in items { @state(item) is :done }
   }
 
-  // Trimming and unmarking never let finished work run again, or make interrupted work pending,
-  // unless its item has been redone since.
-  claim if result and event.hands_over() {
-    every line: Text { is_handed_over(old self, self, line, event) }
-  }
-
-  // Nor do they cancel a redo. An item is set aside only for what a line did after that.
-  claim if event is :trimmed_since_redos(_) | :unmarked(_) {
-    every item: Text {
-      @state(item) == (old self).state(item) or any line, _ in (old self).entries {
-        (old self).heir(line, event) == item
-          and (old self).state(line) == @state(item)
-          and not (old self).is_outdated(line, item)
-      }
-    }
-  }
-
-  // A redo comes after all that other lines have done, and before all that they do later.
-  claim if result and event is :redo(items, _) {
-    every item in items {
-      every line: Text { items.has(line) or @is_outdated(line, item) }
-    }
-  }
-
-  claim if not event.hands_over() {
-    every line: Text, item: Text {
-      if @state(line) != (old self).state(line) {
-        not @is_outdated(line, item)
-      } else {
-        (old self).is_outdated(line, item)
-          or not @is_outdated(line, item)
-          or (event is :redo(items, _) and items.has(item))
-      }
-    }
-  }
-
-  claim @is_trimmed == (old @is_trimmed or (result and event.trims()))
-  claim @is_unmarked == (old @is_unmarked or (result and event is :unmarked(_)))
-
-  // Apart from that, no event touches an item that it doesn't name.
+  // Apart from a takeover, no event touches an item that it doesn't name.
   claim every item: Text {
     if not is_attempt_at(event, item) and not is_users_request(event, item) {
-      @entry(item) == (old self).entry(item) or takes_over(event, old self, self, item)
+      @entry(item) == (old self).entry(item) or item_took_over(old self, self, item, event)
     }
   }
 
@@ -473,21 +352,55 @@ pub fn Ledger.apply(edit self, event: Event) -> Bool {
     @listed.keys() == items
   }
 
-  claim event is :listed(_) or event.hands_over() or identical(@listed, old @listed)
+  claim event is :listed(_) or event.is_takeover() or identical(@listed, old @listed)
+
+  // A takeover never lets finished work run again, or makes interrupted work pending, unless its
+  // item has been redone since.
+  claim if result and event.is_takeover() {
+    every line: Text { keeps_line_settled(old self, self, line, event) }
+  }
+
+  // Nor does it cancel a redo. An item is set aside only for what a line did after that.
+  claim if event is :trimmed_since_redos(_) | :unmarked(_) {
+    every item: Text {
+      @state(item) == (old self).state(item) or any line, _ in (old self).entries {
+        (old self).item_taking_over(line, event) == item
+          and (old self).state(line) == @state(item)
+          and not (old self).is_outdated(line, item)
+      }
+    }
+  }
+
+  // A redo comes after all that other lines have done, and before all that they do later.
+  claim if result and event is :redo(items, _) {
+    every item in items {
+      every line: Text { items.has(line) or @is_outdated(line, item) }
+    }
+  }
+
+  claim if not event.is_takeover() {
+    every line: Text, item: Text {
+      if @state(line) != (old self).state(line) {
+        not @is_outdated(line, item)
+      } else {
+        (old self).is_outdated(line, item)
+          or not @is_outdated(line, item)
+          or (event is :redo(items, _) and items.has(item))
+      }
+    }
+  }
+
+  claim @is_trimmed == (old @is_trimmed or (result and event.trims()))
+  claim @is_unmarked == (old @is_unmarked or (result and event is :unmarked(_)))
 
   if not @allows(event) { return false }
   match event {
     :command(template) => @template = template
     :listed(items) => @listed = Set.of(items)
-    :trimmed_since_redos(items) | :trimmed_across_redos(items) => {
-      @hand_over_entries(event)
+    :trimmed_since_redos(items) | :trimmed_across_redos(items) | :unmarked(items) => {
+      @take_over(event)
       @listed = Set.of(items)
-      @is_trimmed = true
-    }
-    :unmarked(items) => {
-      @hand_over_entries(event)
-      @listed = Set.of(items)
-      @is_unmarked = true
+      if event is :unmarked(_) { @is_unmarked = true } else { @is_trimmed = true }
     }
     :started(item, _, _) => @entries[item] = Entry { ..@entry(item), is_running: true }
     :ended(item, ending, will_retry) =>
@@ -526,34 +439,6 @@ fn Ledger.reset(edit self, items: [Text], state: State) {
   }
 
   for item in items { @entries[item] = Entry { state, state_round: @round } }
-}
-
-// Unless it's finished itself, each heir gets the entry that's furthest along.
-fn Ledger.hand_over_entries(edit self, event: Event) {
-  claim every line: Text { is_handed_over(old self, self, line, event) }
-  claim every item: Text {
-    @entry(item) == (old self).entry(item)
-      or ((old self).state(item) is :pending | :uncertain
-        and is_taken_over(@entry(item), old self, item, event))
-  }
-
-  earlier = copy self
-  for line, _ in earlier.entries {
-    invariant every other: Text {
-      _rest.has(other) or is_handed_over(old self, self, other, event)
-    }
-
-    invariant every item: Text {
-      @entry(item) == (old self).entry(item)
-        or ((old self).state(item) is :pending | :uncertain
-          and is_taken_over(@entry(item), old self, item, event))
-    }
-
-    item = earlier.heir(line, event)
-    if earlier.state(item) is :done | :failed { continue }
-    legacy = earlier.legacy(line, event)
-    if legacy.is_further_along(@entry(item)) { @entries[item] = legacy }
-  }
 }
 
 // Returns the events that end the attempts which a dead runner left open. A failure that it hadn't

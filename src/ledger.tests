@@ -102,6 +102,8 @@ test "an item is excused three times at most, whatever comes between, until a re
   expect ledger.apply(:excused("a", noon))
 }
 
+// Takeovers
+
 // The state of a trimmed item, after an attempt with no padding and with two kinds of it. Exit code
 // 75 is temporary.
 fn state_once_trimmed(bare: Exit, first: Exit, second: Exit) -> State {
@@ -234,7 +236,7 @@ test "a job that an earlier build trimmed across a redo keeps its states" {
 type EarlierEvent = trimmed(List<Text>)
 EarlierEvent is Bytes
 
-test "marked lines hand on what padded ones would, whether the job is trimmed before or after" (
+test "an item takes over from marked lines as it would from padded ones, whether the job is trimmed before or after" (
   steps: List<(Spelling, Deed)>,
   is_trimmed_first: Bool,
   has_padding: Bool,

@@ -107,7 +107,7 @@ pub fn run(take job: Journal, plan: Plan, began: MonotonicTime) -> (Stop, Journa
 
   // It records nothing that the user has to ask for.
   claim before Journal.record(_, event) {
-    not event.hands_over() and event is not :redo(_, _) | :marked_done(_, _)
+    not event.is_takeover() and event is not :redo(_, _) | :marked_done(_, _)
   }
 
   // With a check, none starts unless the service is up and no attempt is waiting to be judged.
@@ -293,7 +293,7 @@ fn Sitting.start(edit self, turn: Turn, signals: SignalQueue) {
 
   claim exec.start.calls.size <= 1
   claim before Journal.record(_, event) {
-    not event.hands_over() and event is not :redo(_, _) | :marked_done(_, _)
+    not event.is_takeover() and event is not :redo(_, _) | :marked_done(_, _)
   }
 
   claim before Sitting.launch(_, launched) { (old @journal).ledger.listed.has(launched.item) }
