@@ -73,6 +73,11 @@ pub fn trim_all(lines: [Text]) -> List<Text> {
   Set.of(lines.map(line => trim(line))).into_list()
 }
 
+// The items of a job that has this list.
+pub fn from_lines(lines: [Text], is_trimmed: Bool) -> List<Text> {
+  if is_trimmed { trim_all(lines) } else { lines }
+}
+
 // A program and its arguments. The program can't depend on the item, since one that won't start
 // is taken to be no fault of the item's.
 pub type Template = List<Text>

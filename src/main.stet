@@ -11,6 +11,7 @@ import ./report
 import ./retry
 import ./selection { Filter }
 import ./sitting
+import ./upgrade
 import ./watch
 
 // There's one way to start a command, one to start a check, and one to add to a journal.
@@ -177,14 +178,7 @@ fn record_list(edit job: journal.Journal, lines: List<Text>, should_trim: Bool) 
         == if job.ledger.is_trimmed { items.trim_all(lines) } else { lines }
   }
 
-  // Marked lines are taken over just once, and before this build lists any such item of its own, as
-  // it does if --trim drops the padding in front of a mark.
-  if not job.ledger.is_unmarked
-      and (job.ledger.has_marked_entries() or lines.any(line => items.is_marked(line))) {
-    job.record(:unmarked(if job.ledger.is_trimmed { items.trim_all(lines) } else { lines }))
-  }
-
-  listed = if should_trim or job.ledger.is_trimmed { items.trim_all(lines) } else { lines }
+  listed = items.from_lines(lines, should_trim or job.ledger.is_trimmed)
   if should_trim and not job.ledger.is_trimmed {
     job.record(:trimmed_since_redos(listed))
     if job.ledger.has_padded_entries() {
@@ -254,6 +248,7 @@ fn run(
 
   // This gives away a mistyped folder.
   if job.ledger.listed.is_empty() { report.say("starting a new job in {folder.text()}") }
+  upgrade.take_over_marked_lines(edit job, lines)
   record_list(edit job, lines, options.trim)
   if template != job.ledger.template {
     // This may be a mended script, or it may be the wrong job's folder.
