@@ -48,6 +48,8 @@ pub fn Relay.wait(self) {
 
 // Blocks until all that the commands have printed is written, or the reader has gone away.
 pub fn Relay.flush(edit self) {
+  // `pass_on` reads nothing while the outbox has a backlog, so that goes first. One read then
+  // empties our pipe, and what it read may be a new backlog.
   @outbox.flush()
   @pass_on()
   @outbox.flush()

@@ -18,6 +18,7 @@ import ./relay { Relay }
 import ./report
 import ./retry
 import ./schedule { Schedule, Turn }
+import ./shutdown { Shutdown, Stop }
 import ./streak { Streak }
 import ./watch { Attempt, Check, Watch }
 
@@ -38,17 +39,6 @@ const how_to_stop = exec.StopOptions { grace: 5s, read_after: 200ms }
 
 const progress_interval = 1m
 
-// Why a sitting ended.
-pub type Stop =
-  | finished
-  | out_of_time
-  | halted
-  | signaled(SignalKind)
-  | output_closed
-  | cannot_start(Text)
-  | cannot_check(Text)
-  | cannot_record(journal.Problem)
-
 type Child = command(item: Text) | check
 
 // A command that's running, with its error message so far.
@@ -65,27 +55,27 @@ type Sitting {
   running_check: RunningCheck? = none,
   // There's none if the output is a terminal or a file, which commands write to themselves.
   relay: Relay?,
-  is_output_closed: Bool = false,
   outbox: Outbox,
   // The items whose errors aren't being read, until the outbox has room.
   paused: List<Text> = [],
-  // Once this is set no command starts, and the loop only waits for those that are running.
-  stop: Stop? = none,
+  shutdown: Shutdown,
   // When the time allowance ends.
   deadline: MonotonicTime,
-  // When the commands that are still running will be stopped, or none once they have been.
-  cutoff: MonotonicTime?,
   progress_shown_at: MonotonicTime,
 }
-  claim @streak.limit == @plan.halt_after
+  claim @streak.limit == @plan.halt_after and @shutdown.grace == @plan.grace
   claim every item, command in @running { command.turn.item == item }
   claim (@watch.service is :unwatched) == (@plan.check is none)
   // A sitting that has found its output closed is stopping, and doesn't forget why.
-  claim not @is_output_closed or @stop is not none
-  claim every method { @is_output_closed or not old @is_output_closed }
-  // A sitting that has begun to stop never goes back to work, and only a signal changes its reason.
+  claim not @is_output_closed() or @shutdown.reason is not none
+  claim every method { @is_output_closed() or not (old self).is_output_closed() }
+  // A sitting that has begun to stop never goes back to work. Only a signal changes its reason, or
+  // a closed output after a halt.
   claim every method {
-    old @stop is none or @stop == old @stop or @stop is some(:signaled(_))
+    old @shutdown.reason is none
+      or @shutdown.reason == old @shutdown.reason
+      or @shutdown.reason is some(:signaled(_))
+      or (old @shutdown.reason is some(:halted) and @shutdown.reason is some(:output_closed))
   }
 
   claim every method { @plan == old @plan and @deadline == old @deadline }
@@ -99,10 +89,10 @@ pub fn run(take job: Journal, plan: Plan, began: MonotonicTime) -> (Stop, Journa
   // No command starts once too many items have failed in a row, or the sitting has a reason to
   // stop.
   claim before Sitting.launch(current, _) {
-    current.stop is none and not (0 < plan.halt_after <= current.streak.items.size)
+    current.shutdown.reason is none and not (0 < plan.halt_after <= current.streak.items.size)
   }
 
-  claim before Sitting.launch(current, _) { not current.is_output_closed }
+  claim before Sitting.launch(current, _) { not current.is_output_closed() }
 
   // Commands are started only on items of the list that the sitting was given.
   claim before Sitting.launch(_, turn) { (old job).ledger.listed.has(turn.item) }
@@ -135,7 +125,7 @@ pub fn run(take job: Journal, plan: Plan, began: MonotonicTime) -> (Stop, Journa
   }
 
   deadline = began + plan.allowance
-  cutoff = deadline + plan.grace
+  shutdown = Shutdown.new(deadline, plan.grace)
   var sitting = Sitting {
     plan,
     journal: job,
@@ -144,8 +134,8 @@ pub fn run(take job: Journal, plan: Plan, began: MonotonicTime) -> (Stop, Journa
     commands: Children<Child>.new(0),
     relay: open_relay(),
     outbox: open_outbox(:error),
+    shutdown,
     deadline,
-    cutoff,
     progress_shown_at: Clock.monotonic(),
   }
 
@@ -154,15 +144,14 @@ pub fn run(take job: Journal, plan: Plan, began: MonotonicTime) -> (Stop, Journa
   }
 
   sockets.receive_signals([:int, :term, :hup], signals => sitting.work(signals))
-  if edit sitting.relay is some(output) { output.flush() }
-  sitting.heed_closed_output()
+  sitting.flush_output()
   sitting.outbox.flush()
   (sitting.why_it_ended(), take sitting.journal)
 }
 
 // A long streak of failures goes unheeded only while there's nothing to start.
 spec fn Sitting.heeds_streak(self) -> Bool {
-  not @streak.is_too_long() or @stop is not none or @schedule.next_due() is none
+  not @streak.is_too_long() or @shutdown.reason is not none or @schedule.next_due() is none
 }
 
 fn Sitting.work(edit self, signals: SignalQueue) {
@@ -223,7 +212,8 @@ fn Sitting.wait(
 
   // A start that's held back by a slow reader can only wait until the deadline.
   start_at = if @is_backed_up() { next_start.map(_ => @deadline) } else { next_start }
-  wake_at = [start_at, next_check, @cutoff, @running_check?.cutoff].filter_map(at => at).min()
+  wake_at =
+    [start_at, next_check, @shutdown.cutoff, @shutdown.check_cutoff].filter_map(at => at).min()
   patience = max((wake_at else MonotonicTime.distant_future()) - Clock.monotonic(), 0s)
   (_, _, _, received) = tasks.race(
     () => @commands.wait(),

@@ -2,17 +2,13 @@
 part of sitting
 
 // A check that's running, with its error message so far.
-data RunningCheck {
-  finder: Finder = Finder.new(),
-  // When it will be stopped after a halt, which lets commands finish but only gives it the grace.
-  cutoff: MonotonicTime? = none,
-}
+data RunningCheck { finder: Finder = Finder.new() }
 
 fn Sitting.check(self) -> read Check { @plan.check else panic("this sitting needs no check") }
 
 // When a check can next start, unless that depends on something that's running.
 fn Sitting.next_check(self, now: MonotonicTime) -> MonotonicTime? {
-  if @stop is not none or @running_check is not none { return none }
+  if @shutdown.reason is not none or @running_check is not none { return none }
   due = match @watch.service {
     :unwatched => return none
     :unchecked => try @schedule.next_due()
@@ -34,7 +30,7 @@ fn Sitting.start_check(edit self, signals: SignalQueue) {
   // One check runs at a time, and none starts once time is up or the sitting is stopping.
   claim before Sitting.launch_check(current) {
     current.running_check is none
-      and current.stop is none
+      and current.shutdown.reason is none
       and last SignalQueue.next returned none
       and last Clock.monotonic returned now
       and now < old @deadline
@@ -65,19 +61,6 @@ fn Sitting.launch_check(edit self) {
   @watch.begin_check()
 }
 
-fn Sitting.stop_overdue_check(edit self) {
-  if @running_check?.cutoff is some(cutoff) and cutoff <= Clock.monotonic() {
-    @catch_up()  // To stop a check that has exited would lose its result.
-    @stop_check()
-  }
-}
-
-fn Sitting.stop_check(edit self) {
-  edit check = @running_check else return
-  check.cutoff = none
-  @commands.stop(:check)
-}
-
 fn Sitting.finish_check(edit self, status: exec.ExitStatus) {
   // Only exit code 0 passes, and a check that the sitting stopped gives no result.
   claim before Watch.end_check(_, has_passed, _) {
@@ -85,7 +68,7 @@ fn Sitting.finish_check(edit self, status: exec.ExitStatus) {
   }
 
   // Every other check's result is taken in.
-  claim status is :canceled or Watch.end_check called or @stop is not none
+  claim status is :canceled or Watch.end_check called or @shutdown.reason is not none
   claim if (old self).heeds_streak() { @heeds_streak() }
 
   check = @running_check.take() else panic("only a running check has events")

@@ -44,7 +44,9 @@ fn Sitting.settle(edit self, attempt: Attempt) {
 
   // It halts at the user's limit, and not before.
   claim if (old self).heeds_streak() { @heeds_streak() }
-  claim if @stop is some(:halted) and old @stop is none { 0 < @streak.limit <= @streak.items.size }
+  claim if @shutdown.reason is some(:halted) and old @shutdown.reason is none {
+    0 < @streak.limit <= @streak.items.size
+  }
 
   // An excused item gets its old place back. Any other's delay counts from when its attempt ended.
   claim before Schedule.put_back(_, turn) {

@@ -16,17 +16,26 @@ fn open_relay() -> Relay? {
 // No command starts ahead of the output's reader, or many done items' output could be lost.
 fn Sitting.is_backed_up(self) -> Bool { @outbox.is_full() or @relay?.is_backed_up() == true }
 
+fn Sitting.is_output_closed(self) -> Bool { @relay?.is_closed() == true }
+
 fn Sitting.pass_on_output(edit self) {
-  if edit @relay is some(output) { output.pass_on() }
-  @heed_closed_output()
+  edit output = @relay else return
+  was_closed = output.is_closed()
+  output.pass_on()
+  if output.is_closed() and not was_closed { stop_for_closed_output(edit @shutdown, edit @outbox) }
 }
 
-fn Sitting.heed_closed_output(edit self) {
-  claim @is_output_closed == (old @is_output_closed or @relay?.is_closed() == true)
+// Blocks until the reader has taken the rest of the output, or has gone away.
+fn Sitting.flush_output(edit self) {
+  edit output = @relay else return
+  was_closed = output.is_closed()
+  output.flush()
+  if output.is_closed() and not was_closed { stop_for_closed_output(edit @shutdown, edit @outbox) }
+}
 
-  if @is_output_closed or @relay?.is_closed() != true { return }
-  @stop_for(:output_closed)
-  @is_output_closed = true
-  @cutoff = @cutoff.map(cutoff => min(cutoff, Clock.monotonic() + @plan.grace))
-  @outbox.say("the output was closed, so nothing more will start")
+// This can't be a method, since the sitting's claim about a closed output only holds again after
+// it.
+fn stop_for_closed_output(edit shutdown: Shutdown, edit outbox: Outbox) {
+  shutdown.stop_for(:output_closed, Clock.monotonic())
+  outbox.say("the output was closed, so nothing more will start")
 }

@@ -34,14 +34,14 @@ fn Sitting.finish(edit self, item: Str, status: exec.ExitStatus) {
 
 // Once the output is closed, nobody can tell a failure from work that was cut off.
 fn Sitting.exit_for(self, status: exec.ExitStatus) -> Exit {
-  claim if @is_output_closed and not never_ran(status) and status is not :exited(0) {
+  claim if @is_output_closed() and not never_ran(status) and status is not :exited(0) {
     result.is_interruption()
   } else {
     result == exit_of(status)
   }
 
   exit = exit_of(status)
-  if @is_output_closed and exit is :code(code) and exit.is_failure() {
+  if @is_output_closed() and exit is :code(code) and exit.is_failure() {
     :cut_off(code)
   } else {
     exit

@@ -30,9 +30,14 @@ fn Sitting.add_to_schedule(edit self, item: Str, now: Moment, from: MonotonicTim
 }
 
 fn Sitting.may_start(self, at: MonotonicTime) -> Bool {
-  claim if result { at < @deadline and @stop is none and @watch.is_clear() }
+  claim if result {
+    at < @deadline and @shutdown.reason is none and @watch.is_clear()
+  }
 
-  @stop is none and @watch.is_clear() and @running.size < @plan.max_running and at < @deadline
+  @shutdown.reason is none
+    and @watch.is_clear()
+    and @running.size < @plan.max_running
+    and at < @deadline
 }
 
 // When another command can start, unless that depends on one that's running.
@@ -80,7 +85,7 @@ fn Sitting.start(edit self, turn: Turn, signals: SignalQueue) {
 
   // It doesn't start if time was up, or the sitting was stopping, once the attempt had been saved.
   claim before exec.start(_, _) {
-    old @stop is none
+    old @shutdown.reason is none
       and after Journal.record(_, _) returned _ {
         any Clock.monotonic returned now { now < old @deadline }
       }
