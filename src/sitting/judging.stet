@@ -1,6 +1,11 @@
 // What a sitting does about an attempt whose end is in the journal.
 part of sitting
 
+type Verdict =
+  | stands
+  | stands_in_outage  // It would be excused if it were a failure, so it's no reason to halt.
+  | excused
+
 // Whether a failure of this item's would be excused now.
 fn Sitting.excuses(self, item: Str) -> Bool {
   claim result == (@watch.service is :down(_) and @journal.ledger.entry(item).excuses() < 3)
@@ -57,34 +62,49 @@ fn Sitting.settle(edit self, attempt: Attempt) {
     retried == subject and now == attempt.ending.at and from == attempt.ended_at
   }
 
-  Attempt { turn, ending, ended_at, earlier_failure } = attempt
-  item = turn.item
-  (is_held, is_spared) = (@journal.ledger.entry(item).held is not none, @excuses(item))
-  if is_held {
-    @journal.record(
-      if is_spared { :excused(item, Clock.now()) } else { :upheld(item) }
-    ) catch problem {
-      @outbox.say("{item}: {report.exit_text(ending.exit)}, but its verdict couldn't be recorded")
-      return @stop_for(:cannot_record(problem))
-    }
+  (item, ending) = (attempt.turn.item, attempt.ending)
+  verdict = @record_verdict(item) catch problem {
+    @outbox.say("{item}: {report.exit_text(ending.exit)}, but its verdict couldn't be recorded")
+    return @stop_for(:cannot_record(problem))
   }
 
+  @count_toward_halt(attempt, verdict)
+  outcome = @reschedule(attempt, verdict)
+  if @streak.is_too_long() and @schedule.next_due() is not none { @stop_for(:halted) }
+  if ending.exit is not :code(0) | :not_started {
+    @outbox.say("{item}: {outcome} ({report.exit_text(ending.exit)})")
+  }
+}
+
+// Only a held failure's verdict goes in the journal, since any other attempt has counted already.
+fn Sitting.record_verdict(edit self, item: Str) -> Verdict {
+  (is_held, is_excusable) = (@journal.ledger.entry(item).held is not none, @excuses(item))
+  if not is_held {
+    return if is_excusable { :stands_in_outage } else { :stands }
+  }
+
+  @journal.record(if is_excusable { :excused(item, Clock.now()) } else { :upheld(item) })
+  if is_excusable { :excused } else { :stands }
+}
+
+fn Sitting.count_toward_halt(edit self, attempt: Attempt, verdict: Verdict) {
+  Attempt { turn, ending, earlier_failure, .. } = attempt
   if ending.exit is :code(0) {
-    @streak.note(item, earlier_failure, none)
-  } else if not is_spared and ending.exit is not :stopped | :not_started {
-    @streak.note(item, earlier_failure, failures.Readings.new(ending, item))
+    @streak.note(turn.item, earlier_failure, none)
+  } else if verdict is :stands and ending.exit is not :stopped | :not_started {
+    @streak.note(turn.item, earlier_failure, failures.Readings.new(ending, turn.item))
   }
+}
 
-  verdict = if is_held and is_spared {
-    @schedule.put_back(turn)
+// Puts the item in line if it's to run again. Returns what became of it, in the user's words.
+fn Sitting.reschedule(edit self, attempt: Attempt, verdict: Verdict) -> Text {
+  item = attempt.turn.item
+  if verdict is :excused {
+    @schedule.put_back(attempt.turn)
     "excused"
-  } else if @add_to_schedule(item, ending.at, ended_at) is some(delay) {
+  } else if @add_to_schedule(item, attempt.ending.at, attempt.ended_at) is some(delay) {
     "retry in {delay}"
   } else {
     @journal.ledger.state(item).name
   }
-
-  if @streak.is_too_long() and @schedule.next_due() is not none { @stop_for(:halted) }
-  if ending.exit is :code(0) | :not_started { return }
-  @outbox.say("{item}: {verdict} ({report.exit_text(ending.exit)})")
 }
