@@ -21,6 +21,7 @@ pub type Outbox {
   // Whether a write has found that the reader is gone.
   pub readonly is_closed: Bool = false,
 }
+  claim every method { @is_closed or not old @is_closed }
 
 pub fn Outbox.new(stream: Stream, conn: net.ConnId?) -> Outbox { Outbox { stream, conn } }
 

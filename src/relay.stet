@@ -9,6 +9,7 @@ import ./outbox { Outbox }
 const max_read_bytes = 1 << 16
 
 pub type Relay { reading_end: net.Conn, writing_end: net.Conn, outbox: Outbox }
+  claim every method { @is_closed() or not (old self).is_closed() }
 
 // Whether standard output is a pipe or a socket, or may be one.
 pub fn is_needed() -> Bool {

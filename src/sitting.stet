@@ -69,19 +69,20 @@ type Sitting {
   // A sitting that has found its output closed is stopping, and doesn't forget why.
   claim not @is_output_closed() or @shutdown.reason is not none
   claim every method { @is_output_closed() or not (old self).is_output_closed() }
-  // A sitting that has begun to stop never goes back to work. Only a signal changes its reason, or
-  // a closed output after a halt.
-  claim every method {
-    old @shutdown.reason is none
-      or @shutdown.reason == old @shutdown.reason
-      or @shutdown.reason is some(:signaled(_))
-      or (old @shutdown.reason is some(:halted) and @shutdown.reason is some(:output_closed))
-  }
-
+  claim every method { stays_stopping(old @shutdown.reason, @shutdown.reason) }
   claim every method { @plan == old @plan and @deadline == old @deadline }
   claim every method {
     identical(@journal.ledger.listed, (old @journal).ledger.listed)
   }
+
+// A sitting that has begun to stop never goes back to work. Only a signal changes its reason, or a
+// closed output after a halt.
+spec fn stays_stopping(earlier: Stop?, later: Stop?) -> Bool {
+  earlier is none
+    or later == earlier
+    or later is some(:signaled(_))
+    or (earlier is some(:halted) and later is some(:output_closed))
+}
 
 // Works through the job's list, with an allowance that counts from `began`. Returns why it stopped,
 // and hands the journal back.
@@ -111,6 +112,8 @@ pub fn run(take job: Journal, plan: Plan, began: MonotonicTime) -> (Stop, Journa
   claim before Sitting.stop_for(current, reason) {
     reason is not :halted or 0 < plan.halt_after <= current.streak.items.size
   }
+
+  claim never uses Shutdown.stop_for except [Sitting.stop_for, stop_for_closed_output]
 
   // There's one way into the count of failures, and one into the schedule, apart from being put
   // back.
@@ -172,6 +175,8 @@ fn Sitting.work(edit self, signals: SignalQueue) {
 
   loop {
     invariant if (old self).heeds_streak() { @heeds_streak() }
+    invariant stays_stopping(old @shutdown.reason, @shutdown.reason)
+    invariant @is_output_closed() or not (old self).is_output_closed()
     invariant @plan == old @plan and @deadline == old @deadline
     invariant identical(@journal.ledger.listed, (old @journal).ledger.listed)
 
@@ -206,6 +211,8 @@ fn Sitting.wait(
   next_start: MonotonicTime?,
   next_check: MonotonicTime?,
 ) {
+  claim if (old self).heeds_streak() { @heeds_streak() }
+
   if not @outbox.is_full() {
     for item in replace(edit @paused, []) { @commands.pause(:command(item), :error, false) }
   }

@@ -62,6 +62,8 @@ fn Sitting.settle(edit self, attempt: Attempt) {
     retried == subject and now == attempt.ending.at and from == attempt.ended_at
   }
 
+  claim before Schedule.add_untried(_, _) { (old self).attempts_with_held(subject) == 0 }
+
   (item, ending) = (attempt.turn.item, attempt.ending)
   verdict = @record_verdict(item) catch problem {
     @outbox.say("{item}: {report.exit_text(ending.exit)}, but its verdict couldn't be recorded")
@@ -78,6 +80,10 @@ fn Sitting.settle(edit self, attempt: Attempt) {
 
 // Only a held failure's verdict goes in the journal, since any other attempt has counted already.
 fn Sitting.record_verdict(edit self, item: Str) -> Verdict {
+  claim if succeeds and result is not :excused {
+    @journal.ledger.entry(item).attempts() == (old self).attempts_with_held(item)
+  }
+
   (is_held, is_excusable) = (@journal.ledger.entry(item).held is not none, @excuses(item))
   if not is_held {
     return if is_excusable { :stands_in_outage } else { :stands }

@@ -6,6 +6,8 @@ fn open_outbox(stream: exec.Stream) -> Outbox {
 }
 
 fn open_relay() -> Relay? {
+  claim result is not some(opened) or not opened.is_closed()
+
   if not relay.is_needed() { return none }
 
   // With no descriptors left for this, the first command won't start either.
@@ -16,7 +18,7 @@ fn open_relay() -> Relay? {
 // No command starts ahead of the output's reader, or many done items' output could be lost.
 fn Sitting.is_backed_up(self) -> Bool { @outbox.is_full() or @relay?.is_backed_up() == true }
 
-fn Sitting.is_output_closed(self) -> Bool { @relay?.is_closed() == true }
+fn Sitting.is_output_closed(self) -> Bool { @relay is some(output) and output.is_closed() }
 
 fn Sitting.pass_on_output(edit self) {
   edit output = @relay else return

@@ -63,6 +63,10 @@ fn Sitting.record_end(edit self, item: Str, status: exec.ExitStatus) -> Attempt?
   claim Journal.record.calls.size == 1
   claim (result is not none) == (Journal.record returned _)
   claim if result is some(attempt) { is_attempt(attempt, old self, item, status) }
+  claim if result is not none and exit_of(status) is not :not_started {
+    @attempts_with_held(item) == (old @journal).ledger.entry(item).attempts() + 1
+  }
+
   claim if (old self).heeds_streak() { @heeds_streak() }
 
   Running { turn, finder } =
@@ -85,6 +89,12 @@ fn Sitting.record_end(edit self, item: Str, status: exec.ExitStatus) -> Attempt?
   }
 
   Attempt { turn, ending, ended_at: Clock.monotonic(), earlier_failure }
+}
+
+// How many attempts the item will have had, if any failure that's held then stands.
+spec fn Sitting.attempts_with_held(self, item: Str) -> Int {
+  entry = @journal.ledger.entry(item)
+  entry.attempts() + if entry.held is none { 0 } else { 1 }
 }
 
 // Whether this is the attempt that had been running in `earlier`, and has just ended in this way.

@@ -49,6 +49,9 @@ fn Sitting.next_start(self) -> MonotonicTime? {
 // Starts one command at most, so that the loop sees to those that are running between starts.
 fn Sitting.start_next(edit self, signals: SignalQueue) {
   claim before Sitting.start(_, _, _) { last Sitting.may_start returned true }
+  claim before Sitting.start(current, _, _) {
+    current.plan == old @plan and current.deadline == old @deadline
+  }
 
   claim if (old self).heeds_streak() { @heeds_streak() }
 

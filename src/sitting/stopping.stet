@@ -14,6 +14,7 @@ fn Sitting.stop_overdue_commands(edit self) {
   }
 
   claim before Children.stop(_, _) { Children.wait called }
+  claim if (old self).heeds_streak() { @heeds_streak() }
 
   if @shutdown.cutoff is some(cutoff) and cutoff <= Clock.monotonic() {
     @catch_up()  // To stop a command that has exited would lose its result.
@@ -24,6 +25,8 @@ fn Sitting.stop_overdue_commands(edit self) {
 }
 
 fn Sitting.stop_overdue_check(edit self) {
+  claim if (old self).heeds_streak() { @heeds_streak() }
+
   if @shutdown.check_cutoff is some(cutoff) and cutoff <= Clock.monotonic() {
     @catch_up()  // To stop a check that has exited would lose its result.
     @stop_check()
