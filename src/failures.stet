@@ -1,6 +1,6 @@
 // Groups the items whose latest attempts went wrong in the same way.
 import ./ledger { Ending, Exit, Ledger }
-import ./messages
+import ./patterns
 
 // What similar failures have in common.
 pub data Kind { exit: Exit, pattern: Text }
@@ -9,7 +9,7 @@ pub data Kind { exit: Exit, pattern: Text }
 pub data Readings { exit: Exit, patterns: List<Text> }
 
 pub fn Readings.new(ending: Ending, item: Str) -> Readings {
-  Readings { exit: ending.exit, patterns: messages.possible_patterns(ending.message, item) }
+  Readings { exit: ending.exit, patterns: patterns.possible_patterns(ending.message, item) }
 }
 
 pub fn Readings.is_like(self, other: Readings) -> Bool {
@@ -29,7 +29,7 @@ fn last_failure(job: Ledger, item: Str) -> Ending? {
 fn spelling(job: Ledger, item: Str) -> Text {
   entry = job.entry(item)
   last = entry.last else return item
-  entry.line_spellings().first_where(it => messages.has_item(last.message, it)) else item
+  entry.line_spellings().first_where(it => patterns.has_item(last.message, it)) else item
 }
 
 // Returns none if the item is done or hasn't been tried.
@@ -76,7 +76,7 @@ pub fn Tally.group_of(self, job: Ledger, item: Str) -> Kind? {
   // has quoted in another way.
   if kinds.size > 1
       and @peers.get(kinds[0]) is some(peers)
-      and messages.has_quoted_item(ending.message, spelled) {
+      and patterns.has_quoted_item(ending.message, spelled) {
     kinds.retain(kind => peers.patterns.has(kind.pattern))
   }
 

@@ -9,10 +9,10 @@ import sockets { SignalQueue }
 import tasks
 import unix { SignalKind }
 import ./failures
+import ./finder { Finder }
 import ./items { Template }
 import ./journal { Journal }
 import ./ledger { Ending, Event, Exit }
-import ./messages { Finder }
 import ./outbox { Outbox }
 import ./relay { Relay }
 import ./report
