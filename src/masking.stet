@@ -19,64 +19,80 @@ pub fn mask_details(text: Str) -> Text {
 // Fields that say what went wrong are kept apart, so that no digit in the same word hides them.
 type Piece = prose(Text) | field(Text)
 
+// The pattern of a field that says what went wrong, and where that field ends in the message.
+data Field { pattern: Text, end: Int }
+
 // Finds those fields, and masks the quoted text and the other fields' values in between.
 fn pieces(text: Str) -> List<Piece> {
   var found = List<Piece>(), prose = List<u8>(), at = 0
   while at < text.size {
-    if (telling_field(text, at) else quoted_fields(text, at)) is some((field, end)) {
-      found += [:prose(prose.utf8_lossy()), :field(field)]
+    if (telling_field(text, at) else quoted_fields(text, at)) is some(field) {
+      found += [:prose(prose.utf8_lossy()), :field(field.pattern)]
       prose.clear()
-      at = end
-      continue
-    }
-
-    closing = closing_quote(text, at)
-    prose.push(text[at])
-    if closing is some(end) {
+      at = field.end
+    } else if closing_quote(text, at) is some(closing) {
+      prose.push(text[at])
       prose.extend(mask)
-      prose.push(text[end])
-      at = end
-    }
-
-    at += 1
-
-    // A number and quoted text look the same here, since a field may hold either.
-    if closing is not none and text.get(at) is some(':') {
-      value_start = fields.skip_spaces(text, at + 1)
-      end = fields.skip_other_value(text, value_start) else continue
-      prose.extend("{text[at..value_start]}\"{mask}\"")
-      at = end
-    } else if text[at - 1] == '='
-        and (is_in_word(text, at - 2) or text.get(at - 2) is some('_' | '*')) {
-      at = fields.skip_other_value(text, at) else continue
-      prose.extend(mask)
+      prose.push(text[closing])
+      at = mask_value_after_colon(text, closing + 1, edit prose)
+    } else if is_equals_after_name(text, at) {
+      prose.push('=')
+      at = mask_value_after_equals(text, at + 1, edit prose)
+    } else {
+      prose.push(text[at])
+      at += 1
     }
   }
 
   found + [:prose(prose.utf8_lossy())]
 }
 
-// Returns the pattern of the field that starts here, if it says what went wrong, and its end.
-fn telling_field(text: Str, start: Int) -> (Text, Int)? {
+// The name may end in the item, which has been masked.
+fn is_equals_after_name(text: Str, at: Int) -> Bool {
+  text[at] == '=' and (is_in_word(text, at - 1) or text.get(at - 1) is some('_' | '*'))
+}
+
+// Adds a mask for the value in `name=value`, if it's one that varies. Returns where to read on.
+fn mask_value_after_equals(text: Str, start: Int, edit prose: List<u8>) -> Int {
+  end = fields.skip_other_value(text, start) else return start
+  prose.extend(mask)
+  end
+}
+
+// The same for `"name":value`, from just after the name. A number and quoted text get the same
+// mask, since a field may hold either.
+fn mask_value_after_colon(text: Str, start: Int, edit prose: List<u8>) -> Int {
+  if text.get(start) is not some(':') { return start }
+  value_start = fields.skip_spaces(text, start + 1)
+  end = fields.skip_other_value(text, value_start) else return start
+  prose.extend("{text[start..value_start]}\"{mask}\"")
+  end
+}
+
+// Returns the field that starts here, if it says what went wrong.
+fn telling_field(text: Str, start: Int) -> Field? {
   head = try fields.telling_head(text, start)
-  value = fields.telling_value(text, head.end) else return (head.label, head.end)
+  value = fields.telling_value(text, head.end)
+    else return Field { pattern: head.label, end: head.end }
   shown =
     value.texts.map(it => if fields.is_code(it) { copy it } else { mask_details(it) }).join(", ")
 
   // Whether a value was quoted, and how, can depend on the item that's in it.
-  (if shown.has(' ') { "{head.label}\"{shown}\"" } else { head.label + shown }, value.end)
+  pattern = if shown.has(' ') { "{head.label}\"{shown}\"" } else { head.label + shown }
+  Field { pattern, end: value.end }
 }
 
 // The same for a quotation that's no field's value, and has such fields in it. The rest is dropped.
-fn quoted_fields(text: Str, start: Int) -> (Text, Int)? {
+fn quoted_fields(text: Str, start: Int) -> Field? {
   if is_in_word(text, start - 1) { return none }
   quoted = try fields.quotation(text, start)
   if not quoted.has_telling_head() { return none }
-  if not quoted.is_closed { return (text[start..start + 1], start + 1) }  // It's a stray quote.
+  mark = text[start..start + 1]
+  if not quoted.is_closed { return Field { pattern: mark, end: start + 1 } }  // It's a stray quote.
   inside = pieces(quoted.unescaped())
     .filter_map(piece => if piece is :field(field) { field } else { none })
-  mark = text[start..start + 1]
-  ("{mark}{if inside.is_empty() { "{mask}" } else { inside.join(" ") }}{mark}", quoted.end)
+  shown = if inside.is_empty() { "{mask}" } else { inside.join(" ") }
+  Field { pattern: "{mark}{shown}{mark}", end: quoted.end }
 }
 
 // Keeps a space at either end, where a field may come next to it.
