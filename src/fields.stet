@@ -1,10 +1,10 @@
 // Reads the fields in an error message, such as status=503 and "error":"busy". A message may be cut
 // short, or mix fields with sentences, so each function tries one place in it.
+import ./quotes { is_apostrophe, is_in_word, quotation }
 
 // A field is "telling" if it says what went wrong, which goes by its name.
-const telling_names: List<Text> = [
-  "code", "detail", "errno", "error", "http", "message", "msg", "reason", "status",
-]
+const code_names: List<Text> = ["code", "errno", "error", "http", "status"]
+const telling_names: List<Text> = code_names + ["detail", "message", "msg", "reason"]
 
 pub fn is_telling(name: Str) -> Bool { telling_names.any(it => name.equals_no_case_ascii(it)) }
 
@@ -13,10 +13,6 @@ const spaces = ascii_set(" \t")
 const backslashes = ascii_set(`\`)
 const quoting = ascii_set(`\"'`)
 const trailing = ascii_set(`.,:;!?&|\`)
-
-pub fn is_in_word(text: Str, at: Int) -> Bool {
-  text.get(at) is some(byte) and (byte.is_letter() or byte.is_digit() or byte >= 0x80)
-}
 
 // Each of error_code, zip-code and user.status is one name.
 fn is_in_name(text: Str, at: Int) -> Bool {
@@ -41,7 +37,7 @@ pub data Head { label: Text, end: Int }
 // The name's quotes may be escaped, as they are in a field that's inside quoted text.
 pub fn telling_head(text: Str, start: Int) -> Head? {
   first = try text.get(start)
-  is_quoted = first is '"' | '\''
+  is_quoted = quotes.is_straight(first)
   if not is_quoted and (not first.is_letter() or is_in_name(text, start - 1)) { return none }
   name_start = if is_quoted { start + 1 } else { start }
   name_end = text.bytes.skip(name_start, letters)
@@ -62,65 +58,12 @@ pub fn telling_head(text: Str, start: Int) -> Head? {
   }
 }
 
-// One that isn't closed runs to the end, as it does in a message that was cut short.
-pub data Quotation { quote: u8, inside: Str, end: Int, is_closed: Bool }
-
-// Skips escaped quotes, apostrophes, and a quotation that a script put inside without escaping it.
-pub fn quotation(text: Str, start: Int) -> Quotation? {
-  quote = try text.get(start)
-  if quote is not '"' | '\'' { return none }
-  var at = start + 1, depth = 0
-  while at < text.size {
-    if text[at] == '\\' {
-      at += 1
-    } else if text[at] == quote {
-      is_before_word = is_in_word(text, at + 1)
-      if is_before_word and text[at - 1] is ' ' | '(' | '[' | '{' | ':' | '=' | ',' {
-        depth += 1
-      } else if not (is_before_word and quote == '\'') {
-        if depth == 0 {
-          return Quotation { quote, inside: text[start + 1..at], end: at + 1, is_closed: true }
-        }
-
-        depth -= 1
-      }
-    }
-
-    at += 1
-  }
-
-  Quotation { quote, inside: text[start + 1..], end: text.size, is_closed: false }
-}
-
-pub fn Quotation.has_telling_head(self) -> Bool {
-  for at in 0..@inside.size {
-    if telling_head(@inside, at) is not none { return true }
+pub fn has_telling_head(text: Str) -> Bool {
+  for at in 0..text.size {
+    if telling_head(text, at) is not none { return true }
   }
 
   false
-}
-
-// Single quotes are often put around JSON as it is, so the JSON's own escapes are kept in them.
-pub fn Quotation.unescaped(self) -> Text {
-  var text = List<u8>(), at = 0
-  while at < @inside.size {
-    if @inside.bytes[at..] is ['\\', escaped, ..] {
-      if escaped is 'n' | 'r' | 't' {
-        text.push(' ')
-      } else if escaped == @quote or (escaped == '\\' and @quote == '"') {
-        text.push(escaped)
-      } else {
-        text.extend(['\\', escaped])
-      }
-
-      at += 2
-    } else {
-      text.push(@inside[at])
-      at += 1
-    }
-  }
-
-  text.utf8_lossy()
 }
 
 // A list has a text for each of its items, and any other value has one.
@@ -145,7 +88,7 @@ pub fn skip_other_value(text: Str, start: Int) -> Int? {
   value = value_or_list(text, start, at => {
     if quotation(text, at) is some(quoted) {
       // A stray quote mustn't hide the rest of the message.
-      if not quoted.is_closed and quoted.has_telling_head() { return none }
+      if not quoted.is_closed and has_telling_head(quoted.inside) { return none }
       return Value { texts: [], end: quoted.end }
     }
 
@@ -186,7 +129,7 @@ fn unquoted_value(text: Str, start: Int, ends_at_separator: Bool) -> Str? {
     is_past_value = match text[end] {
       '/' | '@' => return none
       '"' | '(' | ')' | '[' | ']' | '{' | '}' | '<' | '>' => true
-      '\'' => not is_in_word(text, end + 1) or telling_head(text, end) is not none
+      '\'' => not is_apostrophe(text, end) or telling_head(text, end) is not none
       ',' | ';' | '&' | '|' => ends_at_separator
       ':' => ends_at_separator and text.get(end + 1) is some(next) and next.is_letter()
       else => text[end].is_space()
@@ -200,9 +143,15 @@ fn unquoted_value(text: Str, start: Int, ends_at_separator: Bool) -> Str? {
   if end == start { none } else { text[start..end] }
 }
 
-pub fn is_code(value: Str) -> Bool {
-  digits = value.trim_prefix("-")
-  digits.size <= 3 and digits.to_u64() is not none
+fn is_short_number(word: Str) -> Bool { word.size <= 3 and word.to_u64() is not none }
+
+// Whether a telling field's value is a code, as in errno=-2.
+pub fn is_code(value: Str) -> Bool { is_short_number(value.trim_prefix("-")) }
+
+// HTTP 404 and HTTP 503 are different failures. Prose is held to more than a field is, since the 7
+// in "message 7" or "error -7" may well be an id or an amount. `previous_word` is in lower case.
+pub fn is_code_in_prose(previous_word: Str, word: Str) -> Bool {
+  code_names.has(previous_word) and is_short_number(word)
 }
 
 // Returns the code in the telling field that starts here, and where that code starts.

@@ -1,6 +1,7 @@
 // Masks the details in a message: quoted text, words with a digit, a slash or an @, and the values
 // of fields that don't say what went wrong.
-import ./fields { is_in_word }
+import ./fields
+import ./quotes { is_in_word }
 
 pub const mask = "*"
 
@@ -30,7 +31,7 @@ fn pieces(text: Str) -> List<Piece> {
       found += [:prose(prose.utf8_lossy()), :field(field.pattern)]
       prose.clear()
       at = field.end
-    } else if closing_quote(text, at) is some(closing) {
+    } else if quotes.closing_in_prose(text, at) is some(closing) {
       prose.push(text[at])
       prose.extend(mask)
       prose.push(text[closing])
@@ -85,8 +86,8 @@ fn telling_field(text: Str, start: Int) -> Field? {
 // The same for a quotation that's no field's value, and has such fields in it. The rest is dropped.
 fn quoted_fields(text: Str, start: Int) -> Field? {
   if is_in_word(text, start - 1) { return none }
-  quoted = try fields.quotation(text, start)
-  if not quoted.has_telling_head() { return none }
+  quoted = try quotes.quotation(text, start)
+  if not fields.has_telling_head(quoted.inside) { return none }
   mark = text[start..start + 1]
   if not quoted.is_closed { return Field { pattern: mark, end: start + 1 } }  // It's a stray quote.
   inside = pieces(quoted.unescaped())
@@ -99,11 +100,15 @@ fn quoted_fields(text: Str, start: Int) -> Field? {
 fn mask_words(text: Str) -> Text {
   var masked = "", previous = ""
   for word in text.words() {
-    core = word.trim_chars(punctuation)
+    core = word.trim_chars(around_word)
     varies = core.bytes.any(byte => byte.is_digit() or byte is '/' | '@')
     if not masked.is_empty() or text[0].is_space() { masked.add(" ") }
     masked.add(
-      if varies and not is_error_code(previous, core) { word.replace(core, mask) } else { word }
+      if varies and not fields.is_code_in_prose(previous, core) {
+        word.replace(core, mask)
+      } else {
+        word
+      }
     )
     previous = core.lower_ascii()
   }
@@ -111,21 +116,5 @@ fn mask_words(text: Str) -> Text {
   if text.trim_end().size < text.size { masked + " " } else { masked }
 }
 
-const punctuation = ascii_set(".,:;!?()[]")
-const code_labels: List<Text> = ["code", "errno", "error", "http", "status"]
-
-// HTTP 404 and HTTP 503 are different failures.
-fn is_error_code(previous_word: Str, word: Str) -> Bool {
-  code_labels.has(previous_word) and word.size <= 3 and word.to_u64() is not none
-}
-
-// The apostrophe in "can't" neither opens nor closes a quotation.
-fn closing_quote(message: Str, start: Int) -> Int? {
-  quote = message[start]
-  if quote is not '"' | '\'' or is_in_word(message, start - 1) { return none }
-  for at in start + 1..message.size {
-    if message[at] == quote and not is_in_word(message, at + 1) { return at }
-  }
-
-  none
-}
+// What a word keeps at either end when it's masked, so that "(7)," becomes "(*),".
+const around_word = ascii_set(".,:;!?()[]")

@@ -1,7 +1,7 @@
 // What similar error messages have in common, whichever item each is about.
-import ./fields { is_in_word }
+import ./fields
 import ./masking { mask, mask_details }
-import ./quotes { Span }
+import ./quotes { Span, is_in_word }
 
 // An item such as 503 or "status" may be in a message by chance, and a number is masked anyway,
 // though the quotes around it aren't.

@@ -77,6 +77,23 @@ test pattern_for_ann {
   `open "a b": no such file`                  => `open "*": no such file`
 }
 
+fn pattern_where_rules_differ(message: Str) -> Text { pattern_for_ann(message) }
+
+test pattern_where_rules_differ {
+  // Prose has no escapes, and its quotes have to be closed clear of a word
+  `said "a \" b" here`  => `said "*" b" here`
+  `note="a \" b" here`  => "note=* here"
+  `said "red"ish here`  => `said "red"ish here`
+  `note="red"ish here`  => "note=*ish here"
+
+  // Only an ASCII letter makes the item's closing mark an apostrophe
+  "用户'ann'不存在"     => "用户*不存在"
+
+  // Fewer numbers are codes in prose than in fields
+  "message 7, error -7" => "message *, error *"
+  "message=7, error=-7" => "message=7, error=-7"
+}
+
 test "a field's code is never the item, and its name only if other failures say so" {
   expect possible_patterns("status=404", "404") == ["status=404"]
   expect possible_patterns("status=404", "status") == ["status=404", "*=*"]

@@ -1,9 +1,93 @@
-// Finds the quote marks around a part of a message. Tools choose those by the locale and by what
-// they're quoting, so they say nothing about what went wrong.
+// Reads the quotes in a message. It takes three rules, which have to differ, as each knows
+// something else about its text:
+//
+// - `closing_in_prose` only guesses that text is quoted, and a wrong guess would hide words that
+//   count. So it needs two straight quotes that stand clear of words, and knows no escapes.
+// - `quotation` is for a field's value, or text that has fields in it. That has escapes and quotes
+//   of its own, and may have been cut short.
+// - `marks_around` starts from the item, so it needn't guess, and takes marks of any kind.
 
 pub data Span { start: Int, end: Int }
 
-// The last two are escaped, as they are inside other quoted text.
+pub fn is_in_word(text: Str, at: Int) -> Bool {
+  text.get(at) is some(byte) and (byte.is_letter() or byte.is_digit() or byte >= 0x80)
+}
+
+pub fn is_straight(byte: u8) -> Bool { byte is '"' | '\'' }
+
+// As in "can't".
+pub fn is_apostrophe(text: Str, at: Int) -> Bool { text[at] == '\'' and is_in_word(text, at + 1) }
+
+// Returns where the quotation that opens here is closed, if one does and is.
+pub fn closing_in_prose(text: Str, start: Int) -> Int? {
+  quote = text[start]
+  if not is_straight(quote) or is_in_word(text, start - 1) { return none }
+  for at in start + 1..text.size {
+    if text[at] == quote and not is_in_word(text, at + 1) { return at }
+  }
+
+  none
+}
+
+// One that isn't closed runs to the end, as it does in a message that was cut short.
+pub data Quotation { quote: u8, inside: Str, end: Int, is_closed: Bool }
+
+// Reads quoted text that a program wrote for another to read. It skips escaped quotes, apostrophes,
+// and a quotation that a script put inside without escaping it.
+pub fn quotation(text: Str, start: Int) -> Quotation? {
+  quote = try text.get(start)
+  if not is_straight(quote) { return none }
+  var at = start + 1, depth = 0
+  while at < text.size {
+    if text[at] == '\\' {
+      at += 1
+    } else if text[at] == quote {
+      if opens_inner_quotation(text, at) {
+        depth += 1
+      } else if not is_apostrophe(text, at) {
+        if depth == 0 {
+          return Quotation { quote, inside: text[start + 1..at], end: at + 1, is_closed: true }
+        }
+
+        depth -= 1
+      }
+    }
+
+    at += 1
+  }
+
+  Quotation { quote, inside: text[start + 1..], end: text.size, is_closed: false }
+}
+
+fn opens_inner_quotation(text: Str, at: Int) -> Bool {
+  is_in_word(text, at + 1) and text[at - 1] is ' ' | '(' | '[' | '{' | ':' | '=' | ','
+}
+
+// Single quotes are often put around JSON as it is, so the JSON's own escapes are kept in them.
+pub fn Quotation.unescaped(self) -> Text {
+  var text = List<u8>(), at = 0
+  while at < @inside.size {
+    if @inside.bytes[at..] is ['\\', escaped, ..] {
+      if escaped is 'n' | 'r' | 't' {
+        text.push(' ')
+      } else if escaped == @quote or (escaped == '\\' and @quote == '"') {
+        text.push(escaped)
+      } else {
+        text.extend(['\\', escaped])
+      }
+
+      at += 2
+    } else {
+      text.push(@inside[at])
+      at += 1
+    }
+  }
+
+  text.utf8_lossy()
+}
+
+// Tools choose among these by the locale and by what they're quoting, so they say nothing about
+// what went wrong. The last two are escaped, as they are inside other quoted text.
 const pairs: List<(Text, Text)> = [
   ("'", "'"),
   (`"`, `"`),
@@ -22,8 +106,6 @@ const pairs: List<(Text, Text)> = [
   (`\'`, `\'`),
   (`\"`, `\"`),
 ]
-
-const punctuation = ascii_set(".,:;!?)]")
 
 // This rules out most places without a look at each pair.
 fn may_be_in_mark(byte: u8) -> Bool { byte is '"' | '\'' | '`' | '\\' or byte >= 0x80 }
@@ -63,7 +145,8 @@ pub fn marks_around(text: Str, part: Span) -> List<Span> {
 }
 
 // Returns the part with the pair of marks that touches it. The one in 'ann's file' is an
-// apostrophe.
+// apostrophe. Unlike `is_apostrophe`, that takes an ASCII letter, since in a language without
+// spaces the next word touches a real mark, as in 用户'ann'不存在.
 fn enclosing(text: Str, part: Span) -> Span? {
   (before, after) = (text.bytes[..part.start], text.bytes[part.end..])
   (opening, closing) = try pairs.first_where(
@@ -83,6 +166,9 @@ fn is_key(text: Str, quoted: Span) -> Bool {
     and text.get(quoted.end) is some(':')
 }
 
+// No bracket opens here, as 'f'(x) doesn't stand alone.
+const clause_endings = ascii_set(".,:;!?)]")
+
 // The quotation has to stand alone, and be no value of a field or a list. Otherwise a slash or a
 // digit in it could hide what's next to it.
 fn quoted_word(text: Str, part: Span) -> Span? {
@@ -97,6 +183,6 @@ fn quoted_word(text: Str, part: Span) -> Span? {
   before = text.bytes[..quoted.start]
   stands_alone = before is [] | [.., ' ']
     and before is not [.., '"' | '\'', ':', ' '] | [.., ',' | '[', ' ']
-    and text.get(text.bytes.skip(quoted.end, punctuation)) is none | some(' ' | '"' | '\'')
+    and text.get(text.bytes.skip(quoted.end, clause_endings)) is none | some(' ' | '"' | '\'')
   if stands_alone { word } else { none }
 }
