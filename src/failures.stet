@@ -62,27 +62,45 @@ pub fn Tally.new(job: Ledger) -> Tally {
   Tally { counts, peers: by_likeliest }
 }
 
-// Of the ways to read the item's message, takes the one that fits the most items. Every item has to
-// break a tie in the same way, or those that share two readings could be split between them.
+// How good a group a reading would make. These are compared in order.
+data Merit {
+  items_that_fit: Int,
+  likeliest_for: Int,
+  // Every item has to break a tie in the same way, or those that share two readings could be split
+  // between them.
+  pattern: Str,
+}
+
+Merit is Ordered
+
+fn Tally.merit(self, kind: Kind) -> Merit {
+  Merit {
+    items_that_fit: @counts.get(kind) else 0,
+    likeliest_for: @peers.get(kind)?.count else 0,
+    pattern: kind.pattern,
+  }
+}
+
+// The groups that a failure may be in. A quoted item may pass for other quoted text, but not if
+// that parts it from its peers, whose items a tool may have quoted in another way.
+fn Tally.candidates(self, ending: Ending, item: Str) -> List<Kind> {
+  var kinds = Readings.new(ending, item).kinds()
+  if kinds.size > 1
+      and @peers.get(kinds[0]) is some(peers)
+      and patterns.has_quoted_item(ending.message, item) {
+    kinds.retain(kind => peers.patterns.has(kind.pattern))
+  }
+
+  kinds
+}
+
+// Of the ways to read the item's message, takes the one that fits the most items.
 pub fn Tally.group_of(self, job: Ledger, item: Str) -> Kind? {
   claim (result is none) == (job.state(item) is :done or job.entry(item).last is none)
   claim result is none or result?.exit == job.entry(item).last?.exit
 
-  ending = try last_failure(job, item)
-  spelled = spelling(job, item)
-  var kinds = Readings.new(ending, spelled).kinds()
-
-  // A quoted item may pass for other quoted text, but not if that parts it from items that a tool
-  // has quoted in another way.
-  if kinds.size > 1
-      and @peers.get(kinds[0]) is some(peers)
-      and patterns.has_quoted_item(ending.message, spelled) {
-    kinds.retain(kind => peers.patterns.has(kind.pattern))
-  }
-
-  copy kinds.max_by(
-    kind => (@counts.get(kind) else 0, @peers.get(kind)?.count else 0, kind.pattern[..])
-  ) else panic("every message has a pattern")
+  candidates = @candidates(try last_failure(job, item), spelling(job, item))
+  copy candidates.max_by(kind => @merit(kind)) else panic("every message has a pattern")
 }
 
 // The largest group comes first.

@@ -249,7 +249,7 @@ test "however their items are quoted, failures are in one group if, and only if,
   check_quoted(failures)
 }
 
-test "that holds for every cause and way of quoting" {
+test "each cause makes one group, with every item quoted in each way" {
   cause = each(0..=13)
   shift = each(0..Quotes.all.size)
   check_quoted(
