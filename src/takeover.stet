@@ -5,8 +5,12 @@ part of ledger
 
 // The item that a line stands for, once its marks, its padding or both are dropped.
 fn item_for(line: Str, drops_marks: Bool, drops_padding: Bool) -> Text {
-  unmarked = if drops_marks { unmark(line) } else { line }
-  if drops_padding { trim(unmarked) } else { unmarked }
+  match (drops_marks, drops_padding) {
+    (false, false) => line
+    (false, true) => trim(line)
+    (true, false) => unmark(line)
+    (true, true) => trim(unmark(line))
+  }
 }
 
 // The item that may get the line's entry in this takeover.
