@@ -7,9 +7,10 @@ import server/scenarios {
   CommandResult, HostProcess, run_command, check_all_or_nothing, move_clock, power_loss,
   read_file_bytes, remove_file, set_disk_fault, start_command, wait, write_file,
 }
-import ./model as timed { Cause, Check, End, Item, Job, Sitting }
-import ./outage_model { Night, Story, Try, unit }
-import ./trim_model { Line, Name }
+import ./models/plain
+import ./models/timed { Cause, Check, End, Item, Job, Sitting }
+import ./models/outage as outage_model { Night, Story, Try, unit }
+import ./models/trim as trim_model { Line, Name }
 
 with scenarios
 
@@ -960,24 +961,17 @@ test "a redo happens to all of its items or to none" {
   })
 }
 
+// Whether `redo` or `mark-done` accepts this item.
+fn accepts(command: Str, item: Item) -> Bool {
+  run_command("{command} job {item.name}").exit_code == 0
+}
+
+fn expect_counts_by(count: fn(Str) -> Int) {
+  expect_counts(count("done"), count("pending"), count("failed"), count("uncertain"))
+}
+
 type Step = sit(listed: List<Item>, is_safe: Bool) | redo(Item) | mark_done(Item)
 type Steps = List<Step> where it.size <= 6
-
-data ModelItem { state: Text = "pending", attempts: Int = 0, runs: Int = 0 }
-
-// What the spec says that a sitting does to an item, given two attempts.
-fn ModelItem.sit(edit self, item: Item, is_safe: Bool) {
-  while @state == "pending" or (@state == "uncertain" and is_safe and @attempts < 2) {
-    @runs += 1
-    @attempts += 1
-    @state = match item {
-      :good => "done"
-      :bad => "failed"
-      :flaky => if @attempts < 2 { "pending" } else { "failed" }
-      :hanging => "uncertain"
-    }
-  }
-}
 
 test "any series of sittings and requests agrees with a plain model" (steps: Steps) {
   set_time_limit(120s)
@@ -987,37 +981,21 @@ test "any series of sittings and requests agrees with a plain model" (steps: Ste
     Exec.register("work", Script { steps: [:sleep(1h)] }, ["hanging"])
     expect sit("--for 0s").exit_code == 3
 
-    var model = List.filled(Item.all.size, ModelItem {}), list = copy Item.all[..]
+    options = "-j 2 --attempts {plain.max_attempts} --delay 1s --timeout 2s"
+    var job = plain.Job.new()
     for step in steps {
       match step {
         :sit(listed, is_safe) => {
-          if not listed.is_empty() { list = listed }
           write_file("list", listed.map(item => item.name).join("\n"))
-          _ = sit(
-            "-j 2 --attempts 2 --delay 1s --timeout 2s {if is_safe { "--safe-to-repeat" } else { "" }}"
-          )
-          for item in listed { model[Int(item)].sit(item, is_safe) }
+          _ = sit("{options} {if is_safe { "--safe-to-repeat" } else { "" }}")
+          job.sit(listed, is_safe)
         }
-        :redo(item) | :mark_done(item) => {
-          (command, state) = if step is :redo(_) {
-            ("redo", "pending")
-          } else {
-            ("mark-done", "done")
-          }
-
-          expect (run_command("{command} job {item.name}").exit_code == 0) == list.has(item)
-          if list.has(item) {
-            model[Int(item)] = ModelItem { state, runs: model[Int(item)].runs }
-          }
-        }
+        :redo(item) => expect accepts("redo", item) == job.request(item, "pending")
+        :mark_done(item) => expect accepts("mark-done", item) == job.request(item, "done")
       }
 
-      for item in Item.all { expect worked_on().count(item.name) == model[Int(item)].runs }
-      states = Item.all.filter(item => list.has(item)).map(item => copy model[Int(item)].state)
-      [done, pending, failed, uncertain] = ["done", "pending", "failed", "uncertain"].map(
-        name => states.count(state => state == name)
-      ) else panic("there are four")
-      expect_counts(done, pending, failed, uncertain)
+      for item in Item.all { expect worked_on().count(item.name) == job.runs(item) }
+      expect_counts_by(state => job.count(state))
     }
   })
 }
@@ -1104,25 +1082,11 @@ fn check_turns(turns: Turns) -> List<End> {
           expect (seen, end) == job.sit(sitting, now, seen)
           ends.push(end)
         }
-        :redo(item) | :mark_done(item) => {
-          (command, state) = if turn is :redo(_) {
-            ("redo", "pending")
-          } else {
-            ("mark-done", "done")
-          }
-
-          job.open(now)
-          expect (run_command("{command} job {item.name}").exit_code == 0) == job.listed.has(item)
-          if job.listed.has(item) { job.reset(item, state) }
-        }
+        :redo(item) => expect accepts("redo", item) == job.request(item, "pending", now)
+        :mark_done(item) => expect accepts("mark-done", item) == job.request(item, "done", now)
       }
 
-      expect_counts(
-        job.count("done"),
-        job.count("pending"),
-        job.count("failed"),
-        job.count("uncertain"),
-      )
+      expect_counts_by(state => job.count(state))
     }
   })
 

@@ -1,5 +1,6 @@
 // What the spec and NOTES.md say that sittings do, when they run one command at a time. It shares
-// no code with the program. Times are in seconds, and main.tests gives `run` the same settings.
+// no code with the program. Times are in seconds, and scenes/series.tests gives `run` the same
+// settings.
 
 // Each item is named for what `work` does with it.
 pub type Item = good | bad | flaky | hanging
@@ -60,13 +61,18 @@ fn Job.known(self, item: Item) -> Known { @items.get(item) else panic("it has ev
 
 pub fn Job.count(self, state: Str) -> Int { @listed.count(item => @known(item).state == state) }
 
-pub fn Job.open(edit self, now: Int) {
+fn Job.open(edit self, now: Int) {
   for item in Item.all {
     @items[item] = Known { ..@known(item), ended_at: @known(item).ended_at else now }
   }
 }
 
-pub fn Job.reset(edit self, item: Item, state: Str) { @items[item] = Known { state } }
+// Takes a `redo` or a `mark-done`, which asks for this state. Returns false if it's refused.
+pub fn Job.request(edit self, item: Item, state: Str, now: Int) -> Bool {
+  @open(now)
+  if @listed.has(item) { @items[item] = Known { state } }
+  @listed.has(item)
+}
 
 fn Known.wants_to_run(self, is_safe: Bool) -> Bool {
   @state == "pending" or (@state == "uncertain" and is_safe and @attempts < max_attempts)
