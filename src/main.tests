@@ -42,18 +42,17 @@ fn earlier_build() -> u8 {
   0
 }
 
-fn sit_with_earlier_build(lines: [Text], should_trim: Bool = false) {
-  write_file("list", lines.join("\n"))
+fn sit_with_earlier_build(should_trim: Bool = false) {
   expect run_command(if should_trim { "--trim" } else { "" }, program: "earlier").exit_code == 0
 }
 
-// Runs a scene in which the file `list` has these items, and `work` takes a second and succeeds.
-// The output seems to be a file, since it's slow to simulate a long wait on a pipe.
-fn with_list(list: Str, scene: fn()) {
+// Runs a scene in which the file `list` has this text, and `work` takes a second and succeeds. The
+// output seems to be a file, since it's slow to simulate a long wait on a pipe.
+fn with_list_file(contents: Str, scene: fn()) {
   scenarios.run(
     main,
     autostart: false,
-    files: [("list", list.replace(" ", "\n")), ("/dev/stdout", "")],
+    files: [("list", contents), ("/dev/stdout", "")],
     other_programs: _ => earlier_build() catch _ { 1 },
     () => {
       Exec.register("work", Script { steps: [:sleep(1s)] })
@@ -61,6 +60,10 @@ fn with_list(list: Str, scene: fn()) {
     },
   )
 }
+
+fn with_list(lines: [Text], scene: fn()) { with_list_file(lines.join("\n"), scene) }
+
+fn write_list(lines: [Text]) { write_file("list", lines.join("\n")) }
 
 fn sit(options: Str = "") -> CommandResult { run_command("run job list {options} -- work") }
 
@@ -77,29 +80,29 @@ fn expect_counts(done: Int = 0, pending: Int = 0, failed: Int = 0, uncertain: In
 }
 
 test "each distinct item runs once, however the list changes" {
-  with_list("a b a c", () => {
+  with_list(["a", "b", "a", "c"], () => {
     expect sit()
       == CommandResult { stderr: "{new_job}batchrun: 3 done, 0 pending, 0 failed, 0 uncertain\n" }
-    write_file("list", "d\nc\na\n")
+    write_list(["d", "c", "a"])
     expect sit().exit_code == 0
     expect_counts(done: 3)
-    write_file("list", "b\ne\n")
+    write_list(["b", "e"])
     expect sit().exit_code == 0
     expect worked_on() == "a b c d e"
   })
 }
 
 test "a list that was only reordered is taken in its new order" {
-  with_list("a b c d", () => {
+  with_list(["a", "b", "c", "d"], () => {
     expect sit("--for 500ms").exit_code == 3
-    write_file("list", "d\na\nb\nc\n")
+    write_list(["d", "a", "b", "c"])
     expect sit().exit_code == 0 and worked_on() == "a d b c"
     expect run_command("list job").stdout == "d\na\nb\nc\n"
   })
 }
 
 test "a failed item isn't run again" {
-  with_list("a b", () => {
+  with_list(["a", "b"], () => {
     Exec.register("work", Script { code: 3 }, ["a"])
     expect sit() == CommandResult {
       exit_code: 1,
@@ -112,7 +115,7 @@ test "a failed item isn't run again" {
 }
 
 test "the items that were running when the runner was killed are set aside" {
-  with_list("a b c d e", () => {
+  with_list(["a", "b", "c", "d", "e"], () => {
     runner = start_command("run job list -j 2 -- work")
     wait(1500ms)
     expect run_command("status job").stdout.ends_with("total     5\n(2 running now)\n")
@@ -124,7 +127,7 @@ test "the items that were running when the runner was killed are set aside" {
 }
 
 test "a program that can't start costs no item" {
-  with_list("a b", () => {
+  with_list(["a", "b"], () => {
     Exec.register("work", Script { runnable: false })
     result = sit()
     expect result.exit_code == 2 and result.stderr.contains("can't run work")
@@ -133,7 +136,7 @@ test "a program that can't start costs no item" {
 }
 
 test "a start that may have gone through leaves its item uncertain" {
-  with_list("a b c", () => {
+  with_list(["a", "b", "c"], () => {
     runner = start_command("run job list -- work")
     wait(500ms)
     exec.Exec.spawn.answer_next(each(:failed(:busy), :failed(:other), :timed_out, :canceled))
@@ -144,7 +147,7 @@ test "a start that may have gone through leaves its item uncertain" {
 }
 
 test "an item that's too long for a command line fails alone" {
-  with_list("a b c", () => {
+  with_list(["a", "b", "c"], () => {
     runner = start_command("run job list --retry-any-code -- work")
     wait(500ms)
     exec.Exec.spawn.answer_next(:failed(:too_large))
@@ -154,7 +157,7 @@ test "an item that's too long for a command line fails alone" {
 }
 
 test "runners that start together never share an item" {
-  with_list("a b c", () => {
+  with_list(["a", "b", "c"], () => {
     results = simulate(only: [], () => tasks.map_index(3, _ => sit()))
     expect worked_on() == "a b c"
     expect results.all(result => result.exit_code == 0 or result.stderr.contains("in use"))
@@ -163,7 +166,7 @@ test "runners that start together never share an item" {
 }
 
 test "mistakes on the command line" {
-  with_list("a \u{0}", () => {
+  with_list(["a", "\u{0}"], () => {
     expect sit()
       == CommandResult { exit_code: 2, stderr: "batchrun: list: line 2 has a NUL byte\n" }
     expect run_command("run job nothing -- work")
@@ -175,7 +178,7 @@ test "mistakes on the command line" {
 }
 
 test "an empty list from a query that died isn't taken for a finished job" {
-  with_list("a b", () => {
+  with_list(["a", "b"], () => {
     expect sit("--for 0s").exit_code == 3
     expect run_command("run job - -- work", input: "")
       == CommandResult { exit_code: 2, stderr: "batchrun: -: the list is empty\n" }
@@ -186,7 +189,7 @@ test "an empty list from a query that died isn't taken for a finished job" {
 const job_files: List<Text> = ["job/history.0", "job/history.1", "job/history-length"]
 
 test "a refused list changes nothing, and runs nothing" {
-  with_list("a b", () => {
+  with_list(["a", "b"], () => {
     // The job is missing, has been closed, or has an attempt that lost its runner.
     runs_for: Duration? = each(none, 1m, 500ms)
     if runs_for is some(time) {
@@ -212,7 +215,7 @@ test "a refused list changes nothing, and runs nothing" {
 }
 
 test "a temporary failure is retried after growing delays, while other items run" {
-  with_list("a b", () => {
+  with_list(["a", "b"], () => {
     for _ in 0..3 { Exec.register_once("work", Script { code: 75 }, ["a"]) }
     runner = start_command("run job list -- work")
     for (pause, so_far) in [(9s, "a b"), (20s, "a b a"), (40s, "a b a a"), (2s, "a b a a a")] {
@@ -238,7 +241,7 @@ fn expect_gaps(gaps: [Duration]) {
 }
 
 test "delays stop growing at the longest that's allowed" {
-  with_list("a", () => {
+  with_list(["a"], () => {
     Exec.register("work", Script { code: 75 })
     runner = start_command("run job list --delay 3s --max-delay 7s -- work")
     expect_gaps([3s, 6s, 7s, 7s])
@@ -247,7 +250,7 @@ test "delays stop growing at the longest that's allowed" {
 }
 
 test "by default, an item gets five attempts, and no delay is over an hour" {
-  with_list("a", () => {
+  with_list(["a"], () => {
     Exec.register("work", Script { code: 75 })
     runner = start_command("run job list --delay 2h --for 1m -- work")
     expect runner.wait_for_exit(1s) == 3
@@ -258,7 +261,7 @@ test "by default, an item gets five attempts, and no delay is over an hour" {
 }
 
 test "the codes that the user names are temporary in place of 75" {
-  with_list("a b c", () => {
+  with_list(["a", "b", "c"], () => {
     for (item, code) in [("a", 8), ("b", 75), ("c", 9)] { fail_with(item, "no", code) }
     expect sit("--retry-code 8 --retry-code 9 --attempts 2").exit_code == 1
     expect worked_on() == "a b c a c"
@@ -266,7 +269,7 @@ test "the codes that the user names are temporary in place of 75" {
 }
 
 test "an item's delay and its count of attempts outlast the runner" {
-  with_list("a", () => {
+  with_list(["a"], () => {
     Exec.register("work", Script { code: 9 })
     options = "--retry-code 8 --retry-code 9 --attempts 3 --delay 1m"
     first = start_command("run job list {options} -- work")
@@ -283,7 +286,7 @@ test "an item's delay and its count of attempts outlast the runner" {
 }
 
 test "a command that a shell reports as killed isn't retried" {
-  with_list("a b", () => {
+  with_list(["a", "b"], () => {
     Exec.register("work", Script { code: 137 }, ["a"])
     Exec.register_once("work", Script { code: 1 }, ["b"])
     expect sit("--retry-code 137").exit_code == 2
@@ -293,17 +296,17 @@ test "a command that a shell reports as killed isn't retried" {
 }
 
 test "a sitting ends with its allowance, and the next one continues" {
-  with_list("a b c d e", () => {
+  with_list(["a", "b", "c", "d", "e"], () => {
     expect sit("--for 0s").exit_code == 3 and worked_on() == ""
     expect sit("--for 2500ms").exit_code == 3
     expect_counts(done: 3, pending: 2)
-    write_file("list", "f\ne\nd\nc\nb\na\n")
+    write_list(["f", "e", "d", "c", "b", "a"])
     expect sit("--for 2500ms").exit_code == 0 and worked_on() == "a b c f e d"
   })
 }
 
 test "a command doesn't start if the sitting ends while its attempt is being saved" {
-  with_list("a b", () => {
+  with_list(["a", "b"], () => {
     is_by_signal = each(false, true)
     runner = start_command("run job list {if is_by_signal { "" } else { "--for 8s" }} -- work")
     wait(500ms)
@@ -321,7 +324,7 @@ test "a command doesn't start if the sitting ends while its attempt is being sav
 }
 
 test "the time that the list takes to arrive is part of the allowance" {
-  with_list("", () => {
+  with_list([], () => {
     runner = start_command("run job - --for 10s -- work")
     runner.type_text("a\nb\n")
     wait(9500ms)
@@ -331,7 +334,7 @@ test "the time that the list takes to arrive is part of the allowance" {
 }
 
 test "a sitting doesn't wait for a retry that's due after its allowance" {
-  with_list("a", () => {
+  with_list(["a"], () => {
     Exec.register_once("work", Script { code: 75 })
     expect start_command("run job list --for 1m --delay 2m -- work").wait_for_exit(1s) == 3
     wait(2m)
@@ -340,7 +343,7 @@ test "a sitting doesn't wait for a retry that's due after its allowance" {
 }
 
 test "a command that outlasts the grace period or its timeout is uncertain" {
-  with_list("a", () => {
+  with_list(["a"], () => {
     Exec.register("work", Script { steps: [:sleep(1h)], ignores_signals: each(false, true) })
     runner = start_command("run job list {each("--for 10s --grace 20s", "--timeout 30s")} -- work")
     expect runner.wait_for_exit(29s) is none
@@ -350,7 +353,7 @@ test "a command that outlasts the grace period or its timeout is uncertain" {
 }
 
 test "a signal lets the running command finish" {
-  with_list("a b c", () => {
+  with_list(["a", "b", "c"], () => {
     runner = start_command("run job list -- work")
     wait(1500ms)
     (signal, exit_code) = each((SignalKind.int, 130), (SignalKind.term, 143), (SignalKind.hup, 129))
@@ -361,7 +364,7 @@ test "a signal lets the running command finish" {
 }
 
 test "after a signal, a command gets its grace and no more, whatever SIGTERM or SIGHUP follows" {
-  with_list("a b", () => {
+  with_list(["a", "b"], () => {
     Exec.register("work", Script { steps: [:sleep(1h)] })
     (option, grace) = each(("--grace 10s", 10s), ("--grace 1m", 1m), ("", 30s))
     runner = start_command("run job list {option} -- work")
@@ -376,7 +379,7 @@ test "after a signal, a command gets its grace and no more, whatever SIGTERM or 
 }
 
 test "a late signal doesn't give a command a second grace period" {
-  with_list("a", () => {
+  with_list(["a"], () => {
     Exec.register("work", Script { steps: [:sleep(1h)], ignores_signals: true })
     runner = start_command("run job list --for 10s --grace 10s -- work")
 
@@ -390,7 +393,7 @@ test "a late signal doesn't give a command a second grace period" {
 }
 
 test "a second Ctrl-C stops the running command" {
-  with_list("a b", () => {
+  with_list(["a", "b"], () => {
     Exec.register("work", Script { steps: [:sleep(1h)] })
     runner = start_command("run job list -- work")
     for _ in 0..2 {
@@ -404,7 +407,7 @@ test "a second Ctrl-C stops the running command" {
 }
 
 test "an interrupted item is retried only in a sitting that's declared safe to repeat" {
-  with_list("a b", () => {
+  with_list(["a", "b"], () => {
     runner = start_command("run job list --safe-to-repeat -- work")
     wait(1500ms)
     runner.signal(:kill)
@@ -414,7 +417,7 @@ test "an interrupted item is retried only in a sitting that's declared safe to r
 }
 
 test "an item that always hangs is left uncertain once its attempts run out" {
-  with_list("a", () => {
+  with_list(["a"], () => {
     Exec.register("work", Script { steps: [:sleep(1h)] })
     for _ in 0..2 {
       expect sit("--safe-to-repeat --timeout 1s --attempts 3").exit_code == 1
@@ -426,7 +429,7 @@ test "an item that always hangs is left uncertain once its attempts run out" {
 }
 
 test "an item that always takes the runner down uses up its attempts too" {
-  with_list("a", () => {
+  with_list(["a"], () => {
     Exec.register("work", Script { steps: [:sleep(1h)] })
     for _ in 0..3 {
       runner = start_command("run job list --safe-to-repeat --attempts 2 -- work")
@@ -444,7 +447,7 @@ fn fail_with(item: Str, message: Str, code: Int = 1) {
 }
 
 test "failures are grouped by similar message, with the largest group first" {
-  with_list("ann bo cy di ed flo gil", () => {
+  with_list(["ann", "bo", "cy", "di", "ed", "flo", "gil"], () => {
     fail_with("ann", "HTTP 503 after 12ms", code: 75)
     for name in ["bo", "cy", "di", "ed"] { fail_with(name, "looking\nno user {name}") }
     fail_with("flo", "HTTP 404 after 7ms\u{7}")
@@ -465,7 +468,7 @@ test "failures are grouped by similar message, with the largest group first" {
 }
 
 test "ids that look like error codes don't split a group" {
-  with_list("7 8 9", () => {
+  with_list(["7", "8", "9"], () => {
     for id in ["7", "8", "9"] { fail_with(id, "error: {id} not found") }
     expect sit().exit_code == 1
     expect run_command("failures job").stdout.starts_with("3 failed: exit code 1: error: * not")
@@ -474,7 +477,7 @@ test "ids that look like error codes don't split a group" {
 }
 
 test "an item that's a word of the message by chance stays in its group" {
-  with_list("de no in", () => {
+  with_list(["de", "no", "in"], () => {
     for country in ["de", "no", "in"] { fail_with(country, "no data in feed") }
     expect sit().exit_code == 1
     expect run_command("list job --like {each("de", "no")}").stdout == "de\nno\nin\n"
@@ -482,7 +485,7 @@ test "an item that's a word of the message by chance stays in its group" {
 }
 
 test "structured errors are told apart by the fields that say what went wrong" {
-  with_list("ann bo cy di ed flo gus hal ivy jo kim lee", () => {
+  with_list(["ann", "bo", "cy", "di", "ed", "flo", "gus", "hal", "ivy", "jo", "kim", "lee"], () => {
     fail_with("ann", `{"error":"rate limited","id":17,"user":"ann"}`)
     fail_with("bo", `{"error":"account closed","id":18,"user":"bo"}`)
     fail_with("cy", `{"error":"rate limited","id":2041,"user":"Cyrus"}`)
@@ -515,7 +518,7 @@ test "structured errors are told apart by the fields that say what went wrong" {
 }
 
 test "a retry counts toward a halt only if a field that says what went wrong has changed" {
-  with_list("a b c", () => {
+  with_list(["a", "b", "c"], () => {
     for item in ["a", "b", "c"] { fail_with(item, `{"error":"busy","id":1}`, code: 75) }
     expect sit("--for 5s").exit_code == 3
     (message, exit_code) = each((`{"error":"gone","id":1}`, 4), (`{"error":"busy","id":"x"}`, 1))
@@ -525,8 +528,7 @@ test "a retry counts toward a halt only if a field that says what went wrong has
 }
 
 test "one cause makes one group, however the item is quoted" {
-  with_list("", () => {
-    write_file("list", "ann\ncy\nbo\nAnn Lee\ndi\nO'Brien\n")
+  with_list(["ann", "cy", "bo", "Ann Lee", "di", "O'Brien"], () => {
     fail_with("ann", "cat: ann: No such file")
     fail_with("bo", "cat: ‘bo’: No such file")
     fail_with("Ann Lee", "cat: 'Ann Lee': No such file")
@@ -543,7 +545,7 @@ test "one cause makes one group, however the item is quoted" {
 }
 
 test "a retry doesn't count toward a halt if only the quotes or other quoted text have changed" {
-  with_list("ann 17 status", () => {
+  with_list(["ann", "17", "status"], () => {
     (first, second, exit_code) = each(
       ("no user ITEM", "no user ‘ITEM’", 1),
       ("no user 'ITEM'", `no user "ITEM"`, 1),
@@ -566,7 +568,7 @@ test "a retry doesn't count toward a halt if only the quotes or other quoted tex
 }
 
 test "a failure can be temporary by its message" {
-  with_list("a b", () => {
+  with_list(["a", "b"], () => {
     fail_with("a", "Connection Reset by peer")
     fail_with("b", "connection reset, so reconnecting\nno such user")
     expect sit("--retry-text 'connection reset' --attempts 2").exit_code == 1
@@ -575,7 +577,7 @@ test "a failure can be temporary by its message" {
 }
 
 test "each of the user's phrases counts, in any case" {
-  with_list("a b c", () => {
+  with_list(["a", "b", "c"], () => {
     for (item, message) in [("a", "too busy"), ("b", "no"), ("c", "timed out")] {
       fail_with(item, message)
     }
@@ -586,7 +588,7 @@ test "each of the user's phrases counts, in any case" {
 }
 
 test "a sitting halts when everything starts failing" {
-  with_list("a b c d e f g h", () => {
+  with_list(["a", "b", "c", "d", "e", "f", "g", "h"], () => {
     for item in ["b", "d", "e", "f", "g", "h"] { fail_with(item, "token expired") }
     result = sit("--halt-after 3")
     expect result.exit_code == 4 and result.stderr.contains("halted, as 3 items failed in a row")
@@ -597,7 +599,7 @@ test "a sitting halts when everything starts failing" {
 }
 
 test "commands that time out or are killed count toward a halt too" {
-  with_list("a b c d", () => {
+  with_list(["a", "b", "c", "d"], () => {
     Exec.register("work", each(Script { steps: [:sleep(1h)] }, Script { code: 137 }))
     expect sit("--timeout 1s --halt-after 2 {each("", "--safe-to-repeat")}").exit_code == 4
     expect worked_on() == "a b"
@@ -606,7 +608,7 @@ test "commands that time out or are killed count toward a halt too" {
 }
 
 test "a halt lets a running command finish, and its success doesn't undo the halt" {
-  with_list("a b c d e", () => {
+  with_list(["a", "b", "c", "d", "e"], () => {
     for item in ["b", "c"] { fail_with(item, "token expired") }
     expect sit("-j 2 --halt-after 2").exit_code == 4 and worked_on() == "a b c"
     expect_counts(done: 1, pending: 2, failed: 2)
@@ -627,7 +629,7 @@ fn start_on_slow_disk(options: Str) -> HostProcess {
 }
 
 test "a sitting that still has room for commands halts for those that have already failed" {
-  with_list("a b c d e f", () => {
+  with_list(["a", "b", "c", "d", "e", "f"], () => {
     Exec.register("work", Script { code: 1, steps: [:sleep(1s)] })
     expect start_on_slow_disk("-j 6 --halt-after 2").wait_for_exit(1m) == 4
     expect worked_on() == "a b"
@@ -635,7 +637,7 @@ test "a sitting that still has room for commands halts for those that have alrea
 }
 
 test "a command that succeeded while another was being started isn't taken to have been stopped" {
-  with_list("a b", () => {
+  with_list(["a", "b"], () => {
     runner = start_on_slow_disk("-j 2 --grace 0s")
     wait(1500ms)
     runner.signal(:term)
@@ -645,7 +647,7 @@ test "a command that succeeded while another was being started isn't taken to ha
 }
 
 test "a program that can't start is tried just once, however many may run" {
-  with_list("a b c", () => {
+  with_list(["a", "b", "c"], () => {
     Exec.register("work", Script { runnable: false })
     expect sit("-j 3").exit_code == 2
     expect run_command("history job b").stdout == "now pending\n"
@@ -653,7 +655,7 @@ test "a program that can't start is tried just once, however many may run" {
 }
 
 test "commands that the sitting stopped aren't a reason to halt" {
-  with_list("a b c", () => {
+  with_list(["a", "b", "c"], () => {
     Exec.register("work", Script { steps: [:sleep(1h)] })
     expect sit("-j 2 --halt-after 2 --for 1s --grace 1s").exit_code == 3
     expect_counts(pending: 1, uncertain: 2)
@@ -661,7 +663,7 @@ test "commands that the sitting stopped aren't a reason to halt" {
 }
 
 test "a failure after a signal doesn't turn the sitting's end into a halt" {
-  with_list("a b", () => {
+  with_list(["a", "b"], () => {
     Exec.register("work", Script { code: 1, steps: [:sleep(2s)] })
     runner = start_command("run job list --halt-after 1 -- work")
     wait(1s)
@@ -671,7 +673,7 @@ test "a failure after a signal doesn't turn the sitting's end into a halt" {
 }
 
 test "by default, a sitting halts at twenty failures" {
-  with_list(List.filled_by(22, number => "item-{number}").join(" "), () => {
+  with_list(List.filled_by(22, number => "item-{number}"), () => {
     Exec.register("work", Script { code: 1 })
     expect sit().exit_code == 4
     expect_counts(pending: 2, failed: 20)
@@ -679,7 +681,7 @@ test "by default, a sitting halts at twenty failures" {
 }
 
 test "an outage of temporary failures halts a sitting before it uses up any item's attempts" {
-  with_list("a b c d", () => {
+  with_list(["a", "b", "c", "d"], () => {
     Exec.register("work", Script { code: 75 })
     expect sit("--halt-after 3").exit_code == 4
     expect_counts(pending: 4)
@@ -687,7 +689,7 @@ test "an outage of temporary failures halts a sitting before it uses up any item
 }
 
 test "the retries of a few bad items don't halt the end of a job" {
-  with_list("a b c d e f", () => {
+  with_list(["a", "b", "c", "d", "e", "f"], () => {
     for item in ["a", "c", "e"] { fail_with(item, "busy", code: 75) }
     expect sit("--halt-after 2").exit_code == 1
     expect_counts(done: 3, failed: 3)
@@ -695,7 +697,7 @@ test "the retries of a few bad items don't halt the end of a job" {
 }
 
 test "retries that an outage used up are brought back by redo" {
-  with_list("a b c", () => {
+  with_list(["a", "b", "c"], () => {
     for item in ["a", "b", "c"] { fail_with(item, "service down", code: 75) }
     expect sit("--for 5s").exit_code == 3
     expect sit("--halt-after 2").exit_code == 1
@@ -707,7 +709,7 @@ test "retries that an outage used up are brought back by redo" {
 }
 
 test "a retry is due at once if the clock was set back to before its last attempt" {
-  with_list("a", () => {
+  with_list(["a"], () => {
     Exec.register_once("work", Script { code: 75 })
     expect sit("--for 5s").exit_code == 3
     move_clock(-1h)
@@ -716,7 +718,7 @@ test "a retry is due at once if the clock was set back to before its last attemp
 }
 
 test "the user can redo a group of failures, or a done item" {
-  with_list("a b c d", () => {
+  with_list(["a", "b", "c", "d"], () => {
     for item in ["a", "c"] { fail_with(item, "token expired at 12:0{item.size}") }
     fail_with("b", "no such user")
     expect sit().exit_code == 1
@@ -729,7 +731,7 @@ test "the user can redo a group of failures, or a done item" {
 }
 
 test "the user can settle uncertain items either way" {
-  with_list("a b", () => {
+  with_list(["a", "b"], () => {
     runner = start_command("run job list -j 2 -- work")
     wait(500ms)
     expect run_command("redo job a").stderr == "batchrun: the job is in use by another command\n"
@@ -741,7 +743,7 @@ test "the user can settle uncertain items either way" {
 }
 
 test "a request with names and a filter changes only the named items that pass it" {
-  with_list("a b c d", () => {
+  with_list(["a", "b", "c", "d"], () => {
     for item in ["a", "b"] { fail_with(item, "no") }
     expect sit().exit_code == 1
     expect run_command("redo job a c {each("--state failed", "--like b")}").exit_code == 0
@@ -754,7 +756,7 @@ test "a request with names and a filter changes only the named items that pass i
 }
 
 test "a mistaken request changes nothing" {
-  with_list("a", () => {
+  with_list(["a"], () => {
     expect run_command("redo job a").stderr == "batchrun: there's no job in that folder\n"
     expect sit().stderr.starts_with(new_job)
     for request in ["", "a typo", "--like a"] {
@@ -775,7 +777,7 @@ type Visit = sitting | no_time | empty_list | status | redo
 type Visits = List<(Folder, Visit)> where it.size <= 5
 
 test "a job is announced once, as it's created, and by nobody but batchrun" (visits: Visits) {
-  with_list("a", () => {
+  with_list(["a"], () => {
     var created = Set<Folder>()
     for (folder, visit) in visits {
       result = run_command(match visit {
@@ -804,7 +806,7 @@ fn history_of(item: Str) -> List<Text> {
 }
 
 test "an item's history has every attempt and request" {
-  with_list("a b", () => {
+  with_list(["a", "b"], () => {
     Exec.register_once("work", Script { code: 75, steps: [:stderr("busy")] }, ["a"])
     expect sit().exit_code == 0 and run_command("redo job a").exit_code == 0
     expect history_of("a") == [
@@ -815,7 +817,7 @@ test "an item's history has every attempt and request" {
 }
 
 test "a long sitting shows its progress, and a changed command is pointed out" {
-  with_list("a b c", () => {
+  with_list(["a", "b", "c"], () => {
     Exec.register("work", Script { steps: [:sleep(40s)] })
     expect sit().stderr
       == "{new_job}batchrun: so far, 2 done, 1 pending, 0 failed, 0 uncertain\n"
@@ -827,16 +829,16 @@ test "a long sitting shows its progress, and a changed command is pointed out" {
 }
 
 test "a changed command is pointed out whatever became of the items" {
-  with_list("a", () => {
+  with_list(["a"], () => {
     Exec.register("work", each(Script {}, Script { code: 1 }, Script { code: 137 }))
     expect not sit(each("", "--for 0s")).stderr.contains("the command has changed")
-    write_file("list", each("a", "b"))
+    write_list([each("a", "b")])
     expect run_command("run job list -- work --fixed").stderr.contains("the command has changed")
   })
 }
 
 test "when the disk fails, nothing more starts, and an end that wasn't recorded is uncertain" {
-  with_list("a b c", () => {
+  with_list(["a", "b", "c"], () => {
     runner = start_command("run job list -- work")
     wait(1500ms)
     set_disk_fault(:error)
@@ -849,7 +851,7 @@ test "when the disk fails, nothing more starts, and an end that wasn't recorded 
 }
 
 test "a power cut doesn't undo what a report has said" {
-  with_list("a b", () => {
+  with_list(["a", "b"], () => {
     // If a runner is killed during a sync, the next one copies the log to its second file.
     if each(false, true) {
       killed = start_command("run job - -- work", piped_input: "other")
@@ -873,7 +875,7 @@ test "a power cut doesn't undo what a report has said" {
 }
 
 test "a journal that was only partly copied is refused, and no done item runs again" {
-  with_list("a b c d e f", () => {
+  with_list(["a", "b", "c", "d", "e", "f"], () => {
     expect sit().exit_code == 0
     write_file("job/history.0", (read_file_bytes("job/history.0") else [])[..200])
     expect sit().exit_code == 2 and worked_on() == "a b c d e f"
@@ -893,7 +895,7 @@ test "after any damage to a file of the journal, a job is refused or knows all t
   is_in_second_file: Bool,
   ends_with_request: Bool,
 ) {
-  with_list("a b c", () => {
+  with_list(["a", "b", "c"], () => {
     fail_with("b", "no")
     expect sit().exit_code == 1
     if ends_with_request { expect run_command("mark-done job b").exit_code == 0 }
@@ -925,7 +927,7 @@ fn items_that_are(state: Str) -> List<Text> {
 
 test "through kills, power cuts and disk faults, no item runs twice or is lost" {
   set_time_limit(120s)
-  with_list("a b c", () => {
+  with_list(["a", "b", "c"], () => {
     _ = simulate(() => sit("-j 2"))
     power_loss()
     _ = sit()
@@ -938,7 +940,7 @@ test "through kills, power cuts and disk faults, no item runs twice or is lost" 
 
 test "through the same faults, a job that's safe to repeat gets done, and repeats no done item" {
   set_time_limit(120s)
-  with_list("a b c", () => {
+  with_list(["a", "b", "c"], () => {
     expect sit("--for 0s").exit_code == 3
 
     // A fault may hit every attempt at one item, so this sitting runs out of time, not attempts.
@@ -953,7 +955,7 @@ test "through the same faults, a job that's safe to repeat gets done, and repeat
 
 test "a redo happens to all of its items or to none" {
   set_time_limit(120s)
-  with_list("a b", () => {
+  with_list(["a", "b"], () => {
     expect sit().exit_code == 0
     check_all_or_nothing("redo job a b", reads: ["status job"], ignored_files: [
       "job/history.0", "job/history.1", "job/history.torn",
@@ -975,7 +977,7 @@ type Steps = List<Step> where it.size <= 6
 
 test "any series of sittings and requests agrees with a plain model" (steps: Steps) {
   set_time_limit(120s)
-  with_list("good bad flaky hanging", () => {
+  with_list(["good", "bad", "flaky", "hanging"], () => {
     fail_with("bad", "no")
     fail_with("flaky", "busy", code: 75)
     Exec.register("work", Script { steps: [:sleep(1h)] }, ["hanging"])
@@ -986,7 +988,7 @@ test "any series of sittings and requests agrees with a plain model" (steps: Ste
     for step in steps {
       match step {
         :sit(listed, is_safe) => {
-          write_file("list", listed.map(item => item.name).join("\n"))
+          write_list(listed.map(item => item.name))
           _ = sit("{options} {if is_safe { "--safe-to-repeat" } else { "" }}")
           job.sit(listed, is_safe)
         }
@@ -1006,7 +1008,7 @@ type Turns = List<Turn> where it.size <= 5
 // Runs one sitting, and cuts it short as it asks.
 fn play(sitting: Sitting) -> End {
   padding = if sitting.is_padded { " \t" } else { "" }
-  write_file("list", sitting.listed.map(item => "{padding}{item.name}{padding}").join("\n"))
+  write_list(sitting.listed.map(item => "{padding}{item.name}{padding}"))
   var options = "--timeout {timed.timeout}s --grace {timed.grace}s --attempts {timed.max_attempts} "
     + "--delay {timed.first_delay}s --max-delay {timed.max_delay}s --halt-after {sitting.halt_after}"
   if sitting.is_padded { options.add(" --trim") }
@@ -1058,7 +1060,7 @@ fn play(sitting: Sitting) -> End {
 // Compares each start, exit code and count with the model's. Returns how the sittings ended.
 fn check_turns(turns: Turns) -> List<End> {
   var ends = List<End>()
-  with_list("good bad flaky hanging", () => {
+  with_list(["good", "bad", "flaky", "hanging"], () => {
     work = ScriptStep.sleep(Duration.from_seconds(timed.work_time))
     Exec.register("work", Script { steps: [work] }, ["good"])
     Exec.register("work", Script { code: 1, steps: [work] }, ["bad"])
@@ -1159,7 +1161,6 @@ data Seen { start: Int, end: Int, is_failure: Bool }
 
 // Runs the sitting, on items that are named for their positions. Returns the commands that started.
 fn watch(crowd: Crowd) -> List<Seen> {
-  write_file("list", List.filled_by(crowd.works.size, at => "{at}\n").join(""))
   for at, work in crowd.works {
     steps: List<ScriptStep> = [:sleep(Duration.from_seconds(work.seconds))]
     Exec.register("work", Script { code: if work.is_failure { 1 } else { 0 }, steps }, ["{at}"])
@@ -1190,7 +1191,7 @@ fn watch(crowd: Crowd) -> List<Seen> {
 }
 
 fn check_crowd(crowd: Crowd) {
-  with_list("", () => {
+  with_list(List.filled_by(crowd.works.size, at => "{at}"), () => {
     seen = watch(crowd)
     if crowd.works.is_empty() {
       expect worked_on() == "" and run_command("status job").stderr.contains("there's no job")
@@ -1258,7 +1259,7 @@ fn starts() -> Text {
 }
 
 test "a check runs once before the first command, with no item, and what it prints is dropped" {
-  with_list("a b", () => {
+  with_list(["a", "b"], () => {
     checks_go([taking(5s, Script { ..down, code: 0 })])
     runner = start_command(`run job list -j 2 --check 'health {}' -- work`)
     wait(4s)
@@ -1269,7 +1270,7 @@ test "a check runs once before the first command, with no item, and what it prin
 }
 
 test "a sitting with nothing to start runs no check" {
-  with_list("a", () => {
+  with_list(["a"], () => {
     expect sit_checked("--for 0s").exit_code == 3
     Exec.register_once("work", Script { code: 75 })
     expect sit("--for 1s").exit_code == 3 and sit_checked("--for 1s").exit_code == 3
@@ -1279,7 +1280,7 @@ test "a sitting with nothing to start runs no check" {
 }
 
 test "a sitting that begins in an outage waits, and repeats the check after each one has ended" {
-  with_list("a", () => {
+  with_list(["a"], () => {
     checks_go([taking(5s, down), taking(5s, Script { code: 127 })])
     (option, interval) = each(("", 30s), ("--check-every 8s", 8s))
     runner = start_checked(option)
@@ -1300,7 +1301,7 @@ test "a sitting that begins in an outage waits, and repeats the check after each
 }
 
 test "a check that runs past its timeout fails" {
-  with_list("a", () => {
+  with_list(["a"], () => {
     checks_go([hang])
     (option, timeout) = each(("--timeout 2s", 30s), ("--check-timeout 5s", 5s))
     runner = start_checked(option)
@@ -1313,7 +1314,7 @@ test "a check that runs past its timeout fails" {
 }
 
 test "a first check that can't be run ends the sitting" {
-  with_list("a b c", () => {
+  with_list(["a", "b", "c"], () => {
     checks_go([each(Script { code: 126 }, Script { code: 127 }, Script { runnable: false })])
     result = sit_checked()
     expect result.exit_code == 2 and result.stderr.contains("can't run the check")
@@ -1323,7 +1324,7 @@ test "a first check that can't be run ends the sitting" {
 }
 
 test "mistakes in the check's options" {
-  with_list("a", () => {
+  with_list(["a"], () => {
     (options, message) = each(
       ("--check ''", "can't be empty"),
       ("--check health --check-every 0s", "has to be more than 0s"),
@@ -1338,14 +1339,14 @@ test "mistakes in the check's options" {
 }
 
 test "a sitting doesn't wait for a check that's due after its allowance" {
-  with_list("a", () => {
+  with_list(["a"], () => {
     checks_go([], down)
     expect start_checked("--for 80s").wait_for_exit(61s) == 3 and starts() == "? ? ?"
   })
 }
 
 test "a signal ends the wait for the next check at once" {
-  with_list("a", () => {
+  with_list(["a"], () => {
     checks_go([down])
     runner = start_checked()
     wait(10s)
@@ -1357,7 +1358,7 @@ test "a signal ends the wait for the next check at once" {
 const failure = Script { code: 1 }
 
 test "a failure that a failed check judges is excused, and its item keeps its place" {
-  with_list("a b c", () => {
+  with_list(["a", "b", "c"], () => {
     Exec.register_once("work", failure, ["b"])
     checks_go([up, down, down])
     expect sit_checked("--check-every 50ms --attempts 1 --halt-after 1") == CommandResult {
@@ -1377,7 +1378,7 @@ test "a failure that a failed check judges is excused, and its item keeps its pl
 }
 
 test "failures and interruptions that a passing check judges stand, and halt the sitting" {
-  with_list("a b c", () => {
+  with_list(["a", "b", "c"], () => {
     (code, state) = each((1, "failed"), (137, "uncertain"))
     Exec.register("work", Script { code })
     checks_go([])
@@ -1388,7 +1389,7 @@ test "failures and interruptions that a passing check judges stand, and halt the
 }
 
 test "an item that brings the service down is excused three times, until it's redone" {
-  with_list("a b c", () => {
+  with_list(["a", "b", "c"], () => {
     fail_with("b", "no")
     checks_go([up, down, up, down, up, down, up, down])
     expect sit_checked().exit_code == 1 and starts() == "? a b ? ? b ? ? b ? ? b ? ? c"
@@ -1406,7 +1407,7 @@ test "an item that brings the service down is excused three times, until it's re
 }
 
 test "an interruption in an outage is uncertain, but doesn't count toward a halt" {
-  with_list("a b c", () => {
+  with_list(["a", "b", "c"], () => {
     Exec.register("work", each(Script { code: 137 }, hang), ["b"])
     checks_go([up, down])
     expect sit_checked("--halt-after 1 --timeout 5s").exit_code == 1 and starts() == "? a b ? ? c"
@@ -1416,7 +1417,7 @@ test "an interruption in an outage is uncertain, but doesn't count toward a halt
 }
 
 test "an interruption does count toward a halt once its item has no excuses left" {
-  with_list("a b", () => {
+  with_list(["a", "b"], () => {
     for code in [1, 1, 1, 137] { Exec.register_once("work", Script { code }) }
     checks_go([up, down, up, down, up, down, up, down])
     expect sit_checked("--halt-after 1").exit_code == 4 and worked_on() == "a a a a"
@@ -1424,7 +1425,7 @@ test "an interruption does count toward a halt once its item has no excuses left
 }
 
 test "an excuse lasts into the next sitting, even one with no check" {
-  with_list("a b c", () => {
+  with_list(["a", "b", "c"], () => {
     Exec.register_once("work", Script { code: each(1, 75) }, ["b"])
     checks_go([up], down)
     result = sit_checked("--check-every 50ms --for 3s")
@@ -1436,7 +1437,7 @@ test "an excuse lasts into the next sitting, even one with no check" {
 }
 
 test "until a failure is judged its item counts as running, and it stands if the runner dies" {
-  with_list("a b", () => {
+  with_list(["a", "b"], () => {
     fail_with("a", "no")
     checks_go([up, hang])
     runner = start_checked()
@@ -1457,7 +1458,7 @@ fn work_once(item: Str, time: Duration, code: Int) {
 }
 
 test "a passing check doesn't judge a failure that came after it began" {
-  with_list("a b c", () => {
+  with_list(["a", "b", "c"], () => {
     work_once("a", 1s, 1)
     work_once("b", 3s, 1)
     checks_go([up, taking(5s, up), down])
@@ -1467,7 +1468,7 @@ test "a passing check doesn't judge a failure that came after it began" {
 }
 
 test "failures that are unjudged or end in an outage are all excused, and keep the list's order" {
-  with_list("a b c d e", () => {
+  with_list(["a", "b", "c", "d", "e"], () => {
     // The check fails from 1s to 6s, and passes from 36s to 41s.
     for (item, time) in [("d", 1s), ("b", 3s), ("c", 20s), ("a", 38s)] { work_once(item, time, 1) }
     checks_go([up, taking(5s, down), taking(5s, up)])
@@ -1477,7 +1478,7 @@ test "failures that are unjudged or end in an outage are all excused, and keep t
 }
 
 test "attempts count toward a halt in the order that they ended, however late they're judged" {
-  with_list("a b c d", () => {
+  with_list(["a", "b", "c", "d"], () => {
     (success_time, exit_code) = each((2s, 1), (4s, 4))
     work_once("a", 1s, 1)
     work_once("b", 3s, 1)
@@ -1488,7 +1489,7 @@ test "attempts count toward a halt in the order that they ended, however late th
 }
 
 test "a retry's delay counts from its failure, and an excused retry needs no new one" {
-  with_list("a", () => {
+  with_list(["a"], () => {
     Exec.register("work", Script { code: 75 })
     checks_go([up, taking(4s, up), down])
     runner = start_checked("--check-every 3s --attempts 3")
@@ -1498,7 +1499,7 @@ test "a retry's delay counts from its failure, and an excused retry needs no new
 }
 
 test "a command doesn't start if another fails while its attempt is being saved" {
-  with_list("a b c", () => {
+  with_list(["a", "b", "c"], () => {
     work_once("a", 1s, 1)
     checks_go([up, down])
     expect start_on_slow_disk("-j 2 --check health").wait_for_exit(5m) == 0
@@ -1508,7 +1509,7 @@ test "a command doesn't start if another fails while its attempt is being saved"
 }
 
 test "a running check gets the grace, and gives no result if it's stopped" {
-  with_list("a b", () => {
+  with_list(["a", "b"], () => {
     fail_with("a", "no")
     is_in_time = each(true, false)
     checks_go([up, taking(if is_in_time { 14s } else { 16s }, down)])
@@ -1523,7 +1524,7 @@ test "a running check gets the grace, and gives no result if it's stopped" {
 }
 
 test "after a halt, a running check gets only the grace, while commands get to finish" {
-  with_list("a b c d", () => {
+  with_list(["a", "b", "c", "d"], () => {
     for _ in 0..3 {
       work_once("a", 1s, 1)
       checks_go([up, down])
@@ -1543,7 +1544,7 @@ test "after a halt, a running check gets only the grace, while commands get to f
 }
 
 test "a failure stands if its excuse can't be recorded" {
-  with_list("a b", () => {
+  with_list(["a", "b"], () => {
     fail_with("a", "no")
     checks_go([up, taking(5s, down)])
     runner = start_checked()
@@ -1558,7 +1559,7 @@ test "a failure stands if its excuse can't be recorded" {
 
 test "through kills, power cuts and disk faults, an item runs again only if it was excused" {
   set_time_limit(120s)
-  with_list("a b", () => {
+  with_list(["a", "b"], () => {
     for item in ["a", "b"] { work_once(item, 1s, 1) }
     checks_go([up, down])
     _ = simulate(() => sit_checked("-j 2 --for 5m"))
@@ -1574,7 +1575,7 @@ test "through kills, power cuts and disk faults, an item runs again only if it w
 
 // Compares each start, each item's state and the exit code with the model's.
 fn check_night(night: Night) {
-  with_list("0 1 2 3", () => {
+  with_list(["0", "1", "2", "3"], () => {
     answer_polls_at_once()
     for item in 0..4 {
       for number in 0..4 {
@@ -1630,8 +1631,7 @@ fn items_given() -> List<Text> {
 }
 
 test "--trim drops the padding from a file and from a pipe, and makes like lines one item" {
-  with_list("", () => {
-    write_file("list", "\u{FEFF}  17\r\n\t18 \t\r\n   \n a  b \n17 \n")
+  with_list_file("\u{FEFF}  17\r\n\t18 \t\r\n   \n a  b \n17 \n", () => {
     expect sit("--trim")
       == CommandResult { stderr: "{new_job}batchrun: 3 done, 0 pending, 0 failed, 0 uncertain\n" }
     expect run_command("run job - --trim -- work", input: "   19\n  18\n17\n a\tb\n19\t")
@@ -1642,9 +1642,8 @@ test "--trim drops the padding from a file and from a pipe, and makes like lines
 }
 
 test "a trimmed item is shown and named without its padding, and the list isn't rewritten" {
-  with_list("", () => {
-    list = " ann \n\tbo\ncy\u{A0} \n  di\nbo  \n"
-    write_file("list", list)
+  list = " ann \n\tbo\ncy\u{A0} \n  di\nbo  \n"
+  with_list_file(list, () => {
     for name in ["bo", "di"] { fail_with(name, "no account for {name}") }
     checks_go([])
     expect sit("--trim {each("", "-j 3 --check health")}").exit_code == 1
@@ -1659,8 +1658,7 @@ test "a trimmed item is shown and named without its padding, and the list isn't 
 }
 
 test "padding is part of the item in a job that's never given --trim" {
-  with_list("", () => {
-    write_file("list", " a\na\na \n")
+  with_list([" a", "a", "a "], () => {
     expect sit().exit_code == 0 and items_given() == [" a", "a", "a "]
     expect_counts(done: 3)
     expect history_of("a") == ["started", "exit code 0", "now done"]
@@ -1668,7 +1666,7 @@ test "padding is part of the item in a job that's never given --trim" {
 }
 
 test "a job whose lists were cleaned by hand can go on with --trim" {
-  with_list("1 2", () => {
+  with_list(["1", "2"], () => {
     expect sit().exit_code == 0
     expect run_command("run job - --trim -- work", input: "  1\n  2\n 10\n")
       == CommandResult { stderr: "batchrun: 3 done, 0 pending, 0 failed, 0 uncertain\n" }
@@ -1677,8 +1675,7 @@ test "a job whose lists were cleaned by hand can go on with --trim" {
 }
 
 test "work that was done with padding isn't repeated once the job is given --trim" {
-  with_list("", () => {
-    write_file("list", " good\nbad \n\tkilled\n lost\n new\n")
+  with_list([" good", "bad ", "\tkilled", " lost", " new"], () => {
     fail_with("bad ", "no")
     fail_with("\tkilled", "Killed", code: 137)
     runner = start_command("run job list -- work")
@@ -1700,7 +1697,7 @@ test "work that was done with padding isn't repeated once the job is given --tri
 }
 
 test "a padded line's delay and count of attempts carry over to its item" {
-  with_list("\ta", () => {
+  with_list(["\ta"], () => {
     Exec.register("work", Script { code: 75 })
     options = "--attempts 2 --delay 1m"
     expect sit("{options} --for 10s").exit_code == 3
@@ -1710,9 +1707,9 @@ test "a padded line's delay and count of attempts carry over to its item" {
 }
 
 test "forgetting --trim in a later sitting repeats nothing" {
-  with_list("\ta", () => {
+  with_list(["\ta"], () => {
     expect sit("--trim").exit_code == 0
-    write_file("list", "\ta\n b\n")
+    write_list(["\ta", " b"])
     expect sit() == CommandResult {
       stderr: "batchrun: trimming the items, since this job has been given --trim before\n"
         + "batchrun: 2 done, 0 pending, 0 failed, 0 uncertain\n",
@@ -1723,7 +1720,7 @@ test "forgetting --trim in a later sitting repeats nothing" {
 }
 
 test "--trim doesn't stay with a job if its list was refused" {
-  with_list("\ta", () => {
+  with_list(["\ta"], () => {
     expect sit("--for 0s").exit_code == 3
     expect run_command("run job - --trim -- work", input: each(" \t\n", " \u{0}")).exit_code == 2
     expect sit().exit_code == 0 and items_given() == ["\ta"]
@@ -1732,7 +1729,7 @@ test "--trim doesn't stay with a job if its list was refused" {
 
 test "through kills, power cuts and disk faults, a job's first --trim repeats and loses nothing" {
   set_time_limit(120s)
-  with_list("\ta b\t", () => {
+  with_list(["\ta", "b\t"], () => {
     expect sit("--for 500ms").exit_code == 3
     _ = simulate(() => sit("--trim"))
     power_loss()
@@ -1744,7 +1741,7 @@ test "through kills, power cuts and disk faults, a job's first --trim repeats an
 }
 
 test "a trimmed item's history has the attempts and requests from before --trim" {
-  with_list("\ta \tb", () => {
+  with_list(["\ta", "\tb"], () => {
     fail_with("\ta", "bad URL")
     expect sit().exit_code == 1 and run_command("redo job --state failed").exit_code == 0
     expect sit("--trim").exit_code == 0
@@ -1754,7 +1751,7 @@ test "a trimmed item's history has the attempts and requests from before --trim"
 }
 
 test "failures from before and after --trim are in one group, whatever the padding was" {
-  with_list("\t\tann bo\t carol \tdi", () => {
+  with_list(["\t\tann", "bo\t", "carol", "\tdi"], () => {
     wording = each("bad URL <http://api/ITEM>", "no account for ITEM")
     for line in ["\t\tann", "bo\t", "carol", "\tdi", "di"] {
       fail_with(line, wording.replace("ITEM", line))
@@ -1767,8 +1764,7 @@ test "failures from before and after --trim are in one group, whatever the paddi
 }
 
 test "a job's first --trim doesn't cancel a redo" {
-  with_list("", () => {
-    write_file("list", "  17\n17\n  18\n")
+  with_list(["  17", "17", "  18"], () => {
     fail_with("17", "no")
     expect sit().exit_code == 1
     expect run_command("redo job 17").stdout == "1 item will run in the next sitting\n"
@@ -1780,7 +1776,7 @@ test "a job's first --trim doesn't cancel a redo" {
 }
 
 test "a byte-order mark is dropped from the start of any line, and from nowhere else" {
-  with_list("\u{FEFF}ann\r bo\r ", () => {
+  with_list_file("\u{FEFF}ann\r\nbo\r\n", () => {
     expect sit().stderr.starts_with(new_job) and items_given() == ["ann", "bo"]
     list = "bo\r\n\u{FEFF}ann\r\n\u{FEFF}\r\n\u{FEFF}\u{FEFF}cy\r\nd\u{FEFF}i\r\n"
     expect run_command("run job - -- work", input: list)
@@ -1790,8 +1786,8 @@ test "a byte-order mark is dropped from the start of any line, and from nowhere 
 }
 
 test "an item takes over from a marked line that an earlier build tried, until it's redone" {
-  with_list("", () => {
-    sit_with_earlier_build(["bad1", "\u{FEFF}good", "\u{FEFF}bad2", "\u{FEFF}killed"])
+  with_list(["bad1", "\u{FEFF}good", "\u{FEFF}bad2", "\u{FEFF}killed"], () => {
+    sit_with_earlier_build()
     expect sit().exit_code == 1 and items_given() == []
     expect_counts(done: 1, failed: 2, uncertain: 1)
     expect run_command("list job --like bad1").stdout == "bad1\nbad2\n"
@@ -1828,7 +1824,7 @@ fn check_padded_steps(take job: trim_model.Job, steps: [PaddedStep]) {
           Exec.register("work", script, [line.name.name])
         }
 
-        write_file("list", marked.map(it => it.text()).join("\n"))
+        write_list(marked.map(it => it.text()))
         _ = sit("--halt-after 0 {if should_trim { "--trim" } else { "" }}")
         given += job.sit(lines, should_trim)
       }
@@ -1847,7 +1843,7 @@ fn check_padded_steps(take job: trim_model.Job, steps: [PaddedStep]) {
 
 test "sittings with and without --trim agree with their model" (steps: PaddedSteps) {
   set_time_limit(120s)
-  with_list("good", () => {
+  with_list(["good"], () => {
     expect sit("--for 0s").exit_code == 3
     check_padded_steps(trim_model.Job { listed: [Line { name: :good }] }, steps)
   })
@@ -1862,10 +1858,10 @@ test "so do those that carry on a job whose marked lines an earlier build has tr
   steps: PaddedSteps,
 ) {
   set_time_limit(120s)
-  with_list("", () => {
+  with_list(earlier.map(it => it.text()), () => {
     var job = trim_model.Job {}
     for is_trimmed in [false, was_trimmed] {
-      sit_with_earlier_build(earlier.map(it => it.text()), is_trimmed)
+      sit_with_earlier_build(is_trimmed)
       _ = job.sit(earlier.map(it => it.line), is_trimmed)
     }
 
@@ -1874,11 +1870,11 @@ test "so do those that carry on a job whose marked lines an earlier build has tr
 }
 
 test "a mark that follows padding stays, even with --trim, and its item is one of its own" {
-  with_list("\t\u{FEFF}a", () => {
+  with_list(["\t\u{FEFF}a"], () => {
     expect sit(each("", "--trim")).exit_code == 0
-    write_file("list", "b")
+    write_list(["b"])
     expect sit("--trim").exit_code == 0
-    write_file("list", "a\n\t\u{FEFF}a")
+    write_list(["a", "\t\u{FEFF}a"])
     expect sit().exit_code == 0 and items_given()[1..] == ["b", "a"]
     expect run_command("list job").stdout == "a\n\u{FEFF}a\n"
     expect history_of("a") == ["started", "exit code 0", "now done"]
@@ -1886,8 +1882,8 @@ test "a mark that follows padding stays, even with --trim, and its item is one o
 }
 
 test "a marked and padded line's failure stays in its group" {
-  with_list("", () => {
-    sit_with_earlier_build(["bad1", "\u{FEFF}bad2 ", "\u{FEFF} bad3"], each(false, true))
+  with_list(["bad1", "\u{FEFF}bad2 ", "\u{FEFF} bad3"], () => {
+    sit_with_earlier_build(each(false, true))
     expect sit("--trim").exit_code == 1 and items_given() == []
     expect run_command("list job --like bad1").stdout == "bad1\nbad2\nbad3\n"
   })
@@ -1895,16 +1891,16 @@ test "a marked and padded line's failure stays in its group" {
 
 test "through kills, power cuts and disk faults, dropping an old job's marks repeats nothing" {
   set_time_limit(120s)
-  with_list("", () => {
-    sit_with_earlier_build(["b", "\u{FEFF}\ta"])
+  with_list(["b", "\u{FEFF}\ta"], () => {
+    sit_with_earlier_build()
     _ = simulate(() => sit("--trim"))
     power_loss()
     expect sit().exit_code == 0 and items_given() == []
   })
 }
 
-fn with_piped_output(list: Str, scene: fn()) {
-  with_list(list, () => {
+fn with_piped_output(lines: [Text], scene: fn()) {
+  with_list(lines, () => {
     remove_file("/dev/stdout")
     scene()
   })
@@ -1912,7 +1908,7 @@ fn with_piped_output(list: Str, scene: fn()) {
 
 test "through kills, power cuts and disk faults, piped output is passed on once at most" {
   set_time_limit(120s)
-  with_piped_output("a b", () => {
+  with_piped_output(["a", "b"], () => {
     for item in ["a", "b"] {
       Exec.register("work", Script { steps: [:stdout(item)] }, [item])
     }
@@ -1933,7 +1929,7 @@ data Pipeline { printers: Printers, more_places: Few, leaves_at: Few, has_check:
 
 fn check_pipeline(pipeline: Pipeline) {
   Pipeline { printers, more_places, leaves_at, has_check } = pipeline
-  with_piped_output(List.filled_by(printers.size, at => "{at}").join(" "), () => {
+  with_piped_output(List.filled_by(printers.size, at => "{at}"), () => {
     answer_polls_at_once()
     checks_go([])
 
@@ -2001,7 +1997,7 @@ test "once a command prints to a closed output, none starts, and none that's run
 const printing_failure = Script { code: 75, steps: [:sleep(3s), :stdout("b\n")] }
 
 test "a failure with the output closed isn't retried, and its history says why" {
-  with_piped_output("a b c", () => {
+  with_piped_output(["a", "b", "c"], () => {
     Exec.register("work", printing_failure, ["b"])
 
     // The system may refuse to open the streams again, and then they're written to directly.
@@ -2016,7 +2012,7 @@ test "a failure with the output closed isn't retried, and its history says why" 
 }
 
 test "a closed output decides the exit code of a sitting that was ending, unless a signal does" {
-  with_piped_output("a b c", () => {
+  with_piped_output(["a", "b", "c"], () => {
     Exec.register("work", taking(1s, failure), ["a"])
     Exec.register("work", printing_failure, ["b"])
     (options, is_signaled) = each(("--halt-after 1", false), ("--for 500ms", false), ("", true))
