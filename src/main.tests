@@ -67,10 +67,16 @@ fn write_list(lines: [Text]) { write_file("list", lines.join("\n")) }
 
 fn sit(options: Str = "") -> CommandResult { run_command("run job list {options} -- work") }
 
-// The items that `work` has been started on, in order.
-fn worked_on() -> Text {
-  Exec.calls.filter(words => words[0] == "work").map(words => copy words[1]).join(" ")
+// The items that `work` has been started on, in order, with a ? for each check.
+fn starts() -> List<Text> {
+  Exec.calls
+    .filter(words => words[0] is "work" | "sh")
+    .map(words => if words[0] == "sh" { "?" } else { copy words[1] })
 }
+
+fn worked_on() -> List<Text> { starts().filter(start => start != "?") }
+
+fn runs_of(item: Str) -> Int { worked_on().count(start => start == item) }
 
 fn expect_counts(done: Int = 0, pending: Int = 0, failed: Int = 0, uncertain: Int = 0) {
   expect run_command("status job") == CommandResult {
@@ -88,7 +94,7 @@ test "each distinct item runs once, however the list changes" {
     expect_counts(done: 3)
     write_list(["b", "e"])
     expect sit().exit_code == 0
-    expect worked_on() == "a b c d e"
+    expect worked_on() == ["a", "b", "c", "d", "e"]
   })
 }
 
@@ -96,7 +102,7 @@ test "a list that was only reordered is taken in its new order" {
   with_list(["a", "b", "c", "d"], () => {
     expect sit("--for 500ms").exit_code == 3
     write_list(["d", "a", "b", "c"])
-    expect sit().exit_code == 0 and worked_on() == "a d b c"
+    expect sit().exit_code == 0 and worked_on() == ["a", "d", "b", "c"]
     expect run_command("list job").stdout == "d\na\nb\nc\n"
   })
 }
@@ -110,7 +116,7 @@ test "a failed item isn't run again" {
         + "batchrun: 1 done, 0 pending, 1 failed, 0 uncertain\n",
     }
 
-    expect sit().exit_code == 1 and worked_on() == "a b"
+    expect sit().exit_code == 1 and worked_on() == ["a", "b"]
   })
 }
 
@@ -121,7 +127,7 @@ test "the items that were running when the runner was killed are set aside" {
     expect run_command("status job").stdout.ends_with("total     5\n(2 running now)\n")
     runner.signal(:kill)
     expect_counts(done: 2, pending: 1, uncertain: 2)
-    expect sit().exit_code == 1 and worked_on() == "a b c d e"
+    expect sit().exit_code == 1 and worked_on() == ["a", "b", "c", "d", "e"]
     expect_counts(done: 3, uncertain: 2)
   })
 }
@@ -141,7 +147,7 @@ test "a start that may have gone through leaves its item uncertain" {
     wait(500ms)
     exec.Exec.spawn.answer_next(each(:failed(:busy), :failed(:other), :timed_out, :canceled))
     expect runner.wait_for_exit(1m) == 2
-    expect sit().exit_code == 1 and worked_on() == "a c"
+    expect sit().exit_code == 1 and worked_on() == ["a", "c"]
     expect_counts(done: 2, uncertain: 1)
   })
 }
@@ -151,7 +157,7 @@ test "an item that's too long for a command line fails alone" {
     runner = start_command("run job list --retry-any-code -- work")
     wait(500ms)
     exec.Exec.spawn.answer_next(:failed(:too_large))
-    expect runner.wait_for_exit(1m) == 1 and worked_on() == "a c"
+    expect runner.wait_for_exit(1m) == 1 and worked_on() == ["a", "c"]
     expect run_command("failures job").stdout == "1 failed: too long for a command line\n    b\n"
   })
 }
@@ -159,7 +165,7 @@ test "an item that's too long for a command line fails alone" {
 test "runners that start together never share an item" {
   with_list(["a", "b", "c"], () => {
     results = simulate(only: [], () => tasks.map_index(3, _ => sit()))
-    expect worked_on() == "a b c"
+    expect worked_on() == ["a", "b", "c"]
     expect results.all(result => result.exit_code == 0 or result.stderr.contains("in use"))
     expect results.count(result => result.stderr.contains(new_job)) == 1
   })
@@ -218,9 +224,9 @@ test "a temporary failure is retried after growing delays, while other items run
   with_list(["a", "b"], () => {
     for _ in 0..3 { Exec.register_once("work", Script { code: 75 }, ["a"]) }
     runner = start_command("run job list -- work")
-    for (pause, so_far) in [(9s, "a b"), (20s, "a b a"), (40s, "a b a a"), (2s, "a b a a a")] {
+    for (pause, retries) in [(9s, 0), (20s, 1), (40s, 2), (2s, 3)] {
       wait(pause)
-      expect worked_on() == so_far
+      expect worked_on() == ["a", "b"] + List<Text>.filled(retries, "a")
     }
 
     expect runner.wait_for_exit(1m) == 0
@@ -236,7 +242,7 @@ fn expect_gaps(gaps: [Duration]) {
     wait(gap - 1s)
     expect worked_on() == so_far
     wait(1s)
-    expect worked_on() == "{so_far} a"
+    expect worked_on() == so_far + ["a"]
   }
 }
 
@@ -256,7 +262,7 @@ test "by default, an item gets five attempts, and no delay is over an hour" {
     expect runner.wait_for_exit(1s) == 3
     expect runner.stderr().contains("a: retry in 3600s (exit code 75)")
     move_clock(1h)
-    expect sit("--delay 0s").exit_code == 1 and worked_on() == "a a a a a"
+    expect sit("--delay 0s").exit_code == 1 and worked_on() == ["a", "a", "a", "a", "a"]
   })
 }
 
@@ -264,7 +270,7 @@ test "the codes that the user names are temporary in place of 75" {
   with_list(["a", "b", "c"], () => {
     for (item, code) in [("a", 8), ("b", 75), ("c", 9)] { fail_with(item, "no", code) }
     expect sit("--retry-code 8 --retry-code 9 --attempts 2").exit_code == 1
-    expect worked_on() == "a b c a c"
+    expect worked_on() == ["a", "b", "c", "a", "c"]
   })
 }
 
@@ -279,8 +285,8 @@ test "an item's delay and its count of attempts outlast the runner" {
 
     second = start_command("run job list {options} -- work")
     wait(85s)
-    expect worked_on() == "a a"
-    expect second.wait_for_exit(10s) == 1 and worked_on() == "a a a"
+    expect worked_on() == ["a", "a"]
+    expect second.wait_for_exit(10s) == 1 and worked_on() == ["a", "a", "a"]
     expect_counts(failed: 1)
   })
 }
@@ -290,18 +296,18 @@ test "a command that a shell reports as killed isn't retried" {
     Exec.register("work", Script { code: 137 }, ["a"])
     Exec.register_once("work", Script { code: 1 }, ["b"])
     expect sit("--retry-code 137").exit_code == 2
-    expect sit("--retry-any-code").exit_code == 1 and worked_on() == "a b b"
+    expect sit("--retry-any-code").exit_code == 1 and worked_on() == ["a", "b", "b"]
     expect_counts(done: 1, uncertain: 1)
   })
 }
 
 test "a sitting ends with its allowance, and the next one continues" {
   with_list(["a", "b", "c", "d", "e"], () => {
-    expect sit("--for 0s").exit_code == 3 and worked_on() == ""
+    expect sit("--for 0s").exit_code == 3 and worked_on() == []
     expect sit("--for 2500ms").exit_code == 3
     expect_counts(done: 3, pending: 2)
     write_list(["f", "e", "d", "c", "b", "a"])
-    expect sit("--for 2500ms").exit_code == 0 and worked_on() == "a b c f e d"
+    expect sit("--for 2500ms").exit_code == 0 and worked_on() == ["a", "b", "c", "f", "e", "d"]
   })
 }
 
@@ -316,10 +322,10 @@ test "a command doesn't start if the sitting ends while its attempt is being sav
     wait(7500ms)
     if is_by_signal { runner.signal(:term) }
     expect runner.wait_for_exit(1m) == if is_by_signal { 143 } else { 3 }
-    expect worked_on() == "a"
+    expect worked_on() == ["a"]
     set_disk_fault(:ok)
     expect run_command("history job b").stdout.ends_with("didn't start\nnow pending\n")
-    expect sit().exit_code == 0 and worked_on() == "a b"
+    expect sit().exit_code == 0 and worked_on() == ["a", "b"]
   })
 }
 
@@ -329,7 +335,7 @@ test "the time that the list takes to arrive is part of the allowance" {
     runner.type_text("a\nb\n")
     wait(9500ms)
     runner.close_input()
-    expect runner.wait_for_exit(1m) == 3 and worked_on() == "a"
+    expect runner.wait_for_exit(1m) == 3 and worked_on() == ["a"]
   })
 }
 
@@ -411,8 +417,8 @@ test "an interrupted item is retried only in a sitting that's declared safe to r
     runner = start_command("run job list --safe-to-repeat -- work")
     wait(1500ms)
     runner.signal(:kill)
-    expect sit().exit_code == 1 and worked_on() == "a b"
-    expect sit("--safe-to-repeat").exit_code == 0 and worked_on() == "a b b"
+    expect sit().exit_code == 1 and worked_on() == ["a", "b"]
+    expect sit("--safe-to-repeat").exit_code == 0 and worked_on() == ["a", "b", "b"]
   })
 }
 
@@ -421,7 +427,7 @@ test "an item that always hangs is left uncertain once its attempts run out" {
     Exec.register("work", Script { steps: [:sleep(1h)] })
     for _ in 0..2 {
       expect sit("--safe-to-repeat --timeout 1s --attempts 3").exit_code == 1
-      expect worked_on() == "a a a"
+      expect worked_on() == ["a", "a", "a"]
     }
 
     expect_counts(uncertain: 1)
@@ -437,7 +443,7 @@ test "an item that always takes the runner down uses up its attempts too" {
       runner.signal(:kill)
     }
 
-    expect worked_on() == "a a"
+    expect worked_on() == ["a", "a"]
     expect_counts(uncertain: 1)
   })
 }
@@ -572,7 +578,7 @@ test "a failure can be temporary by its message" {
     fail_with("a", "Connection Reset by peer")
     fail_with("b", "connection reset, so reconnecting\nno such user")
     expect sit("--retry-text 'connection reset' --attempts 2").exit_code == 1
-    expect worked_on() == "a b a"
+    expect worked_on() == ["a", "b", "a"]
   })
 }
 
@@ -583,7 +589,7 @@ test "each of the user's phrases counts, in any case" {
     }
 
     expect sit("--retry-text BUSY --retry-text 'Timed Out' --attempts 2").exit_code == 1
-    expect worked_on() == "a b c a c"
+    expect worked_on() == ["a", "b", "c", "a", "c"]
   })
 }
 
@@ -602,7 +608,7 @@ test "commands that time out or are killed count toward a halt too" {
   with_list(["a", "b", "c", "d"], () => {
     Exec.register("work", each(Script { steps: [:sleep(1h)] }, Script { code: 137 }))
     expect sit("--timeout 1s --halt-after 2 {each("", "--safe-to-repeat")}").exit_code == 4
-    expect worked_on() == "a b"
+    expect worked_on() == ["a", "b"]
     expect_counts(pending: 2, uncertain: 2)
   })
 }
@@ -610,7 +616,7 @@ test "commands that time out or are killed count toward a halt too" {
 test "a halt lets a running command finish, and its success doesn't undo the halt" {
   with_list(["a", "b", "c", "d", "e"], () => {
     for item in ["b", "c"] { fail_with(item, "token expired") }
-    expect sit("-j 2 --halt-after 2").exit_code == 4 and worked_on() == "a b c"
+    expect sit("-j 2 --halt-after 2").exit_code == 4 and worked_on() == ["a", "b", "c"]
     expect_counts(done: 1, pending: 2, failed: 2)
   })
 }
@@ -624,7 +630,7 @@ fn start_on_slow_disk(options: Str) -> HostProcess {
   answer_polls_at_once()
   set_disk_fault(:slow(2s))
   runner = start_command("run job list {options} -- work")
-  while worked_on() == "" { wait(100ms) }
+  while worked_on() == [] { wait(100ms) }
   runner
 }
 
@@ -632,7 +638,7 @@ test "a sitting that still has room for commands halts for those that have alrea
   with_list(["a", "b", "c", "d", "e", "f"], () => {
     Exec.register("work", Script { code: 1, steps: [:sleep(1s)] })
     expect start_on_slow_disk("-j 6 --halt-after 2").wait_for_exit(1m) == 4
-    expect worked_on() == "a b"
+    expect worked_on() == ["a", "b"]
   })
 }
 
@@ -713,7 +719,7 @@ test "a retry is due at once if the clock was set back to before its last attemp
     Exec.register_once("work", Script { code: 75 })
     expect sit("--for 5s").exit_code == 3
     move_clock(-1h)
-    expect sit("--for 5s").exit_code == 0 and worked_on() == "a a"
+    expect sit("--for 5s").exit_code == 0 and worked_on() == ["a", "a"]
   })
 }
 
@@ -726,7 +732,7 @@ test "the user can redo a group of failures, or a done item" {
     expect run_command("redo job --like c").stdout == "2 items will run in the next sitting\n"
     expect run_command("redo job d d").stdout == "1 item will run in the next sitting\n"
     expect_counts(pending: 3, failed: 1)
-    expect sit().exit_code == 1 and worked_on() == "a b c d a c d"
+    expect sit().exit_code == 1 and worked_on() == ["a", "b", "c", "d", "a", "c", "d"]
   })
 }
 
@@ -738,7 +744,7 @@ test "the user can settle uncertain items either way" {
     runner.signal(:kill)
     expect run_command("mark-done job a").stdout == "1 item marked done\n"
     expect run_command("redo job --state uncertain").exit_code == 0
-    expect sit().exit_code == 0 and worked_on() == "a b b"
+    expect sit().exit_code == 0 and worked_on() == ["a", "b", "b"]
   })
 }
 
@@ -751,7 +757,7 @@ test "a request with names and a filter changes only the named items that pass i
     expect run_command("mark-done job --state failed --state pending").stdout
       == "2 items marked done\n"
     expect run_command("history job b").stdout.ends_with("  marked done\nnow done\n")
-    expect sit().exit_code == 0 and worked_on() == "a b c d"
+    expect sit().exit_code == 0 and worked_on() == ["a", "b", "c", "d"]
   })
 }
 
@@ -824,7 +830,7 @@ test "a long sitting shows its progress, and a changed command is pointed out" {
         + "batchrun: 3 done, 0 pending, 0 failed, 0 uncertain\n"
     expect not sit().stderr.contains("the command has changed")
     expect run_command("run job list -- work --fast").stderr.contains("the command has changed")
-    expect worked_on() == "a b c"
+    expect worked_on() == ["a", "b", "c"]
   })
 }
 
@@ -842,11 +848,11 @@ test "when the disk fails, nothing more starts, and an end that wasn't recorded 
     runner = start_command("run job list -- work")
     wait(1500ms)
     set_disk_fault(:error)
-    expect runner.wait_for_exit(1m) == 2 and worked_on() == "a b"
+    expect runner.wait_for_exit(1m) == 2 and worked_on() == ["a", "b"]
     expect runner.stderr().contains("b: exit code 0, but that couldn't be recorded")
     expect runner.stderr().contains("1 done, 1 pending, 0 failed, 1 uncertain")
     set_disk_fault(:ok)
-    expect sit().exit_code == 1 and worked_on() == "a b c"
+    expect sit().exit_code == 1 and worked_on() == ["a", "b", "c"]
   })
 }
 
@@ -878,12 +884,13 @@ test "a journal that was only partly copied is refused, and no done item runs ag
   with_list(["a", "b", "c", "d", "e", "f"], () => {
     expect sit().exit_code == 0
     write_file("job/history.0", (read_file_bytes("job/history.0") else [])[..200])
-    expect sit().exit_code == 2 and worked_on() == "a b c d e f"
+    expect sit().exit_code == 2 and worked_on() == ["a", "b", "c", "d", "e", "f"]
     expect run_command("status job").stderr.contains("part of the job's journal is missing")
 
     // The user may choose to go on. What was copied ends with the start of b.
     remove_file("job/history-length")
-    expect sit().exit_code == 1 and worked_on() == "a b c d e f c d e f"
+    expect sit().exit_code == 1
+      and worked_on() == ["a", "b", "c", "d", "e", "f", "c", "d", "e", "f"]
   })
 }
 
@@ -915,7 +922,7 @@ test "after any damage to a file of the journal, a job is refused or knows all t
     status_now = run_command("status job")
     expect status_now.exit_code == 2 or status_now == status
     expect sit().exit_code == 2 or run_command("status job") == status
-    expect worked_on() == "a b c"
+    expect worked_on() == ["a", "b", "c"]
   })
 }
 
@@ -931,10 +938,9 @@ test "through kills, power cuts and disk faults, no item runs twice or is lost" 
     _ = simulate(() => sit("-j 2"))
     power_loss()
     _ = sit()
-    runs = worked_on()
-    expect ["a", "b", "c"].all(item => runs.count(item) <= 1)
+    expect ["a", "b", "c"].all(item => runs_of(item) <= 1)
     expect items_that_are("pending").is_empty()
-    expect items_that_are("done").all(item => runs.count(item) == 1)
+    expect items_that_are("done").all(item => runs_of(item) == 1)
   })
 }
 
@@ -948,7 +954,7 @@ test "through the same faults, a job that's safe to repeat gets done, and repeat
     _ = simulate(() => sit("{options} --for 1m"))
     (done, earlier_runs) = (items_that_are("done"), worked_on())
     expect sit(options).exit_code == 0
-    expect done.all(item => worked_on().count(item) == earlier_runs.count(item))
+    expect done.all(item => runs_of(item) == earlier_runs.count(it => it == item))
     expect_counts(done: 3)
   })
 }
@@ -996,7 +1002,7 @@ test "any series of sittings and requests agrees with a plain model" (steps: Ste
         :mark_done(item) => expect accepts("mark-done", item) == job.request(item, "done")
       }
 
-      for item in Item.all { expect worked_on().count(item.name) == job.runs(item) }
+      for item in Item.all { expect runs_of(item.name) == job.runs(item) }
       expect_counts_by(state => job.count(state))
     }
   })
@@ -1076,11 +1082,11 @@ fn check_turns(turns: Turns) -> List<End> {
       now = ((Clock.now() - origin).seconds() + 1).round_up(10) + index
       wait(origin + Duration.from_seconds(now) - Clock.now())
 
-      earlier_starts = starts().words().count()
+      earlier_starts = starts().size
       match turn {
         :sit(sitting) => {
           end = play(sitting)
-          seen = copy starts().words().map(name => Item.from_name(name))[earlier_starts..]
+          seen = copy starts().map(name => Item.from_name(name))[earlier_starts..]
           expect (seen, end) == job.sit(sitting, now, seen)
           ends.push(end)
         }
@@ -1179,7 +1185,7 @@ fn watch(crowd: Crowd) -> List<Seen> {
   loop {
     is_over = runner.wait_for_exit(250ms) is not none
     start = (Clock.now() - began).seconds()
-    for work in crowd.works[seen.size..worked_on().words().count()] {
+    for work in crowd.works[seen.size..worked_on().size] {
       seen.push(Seen { start, end: start + work.seconds, is_failure: work.is_failure })
     }
 
@@ -1194,7 +1200,7 @@ fn check_crowd(crowd: Crowd) {
   with_list(List.filled_by(crowd.works.size, at => "{at}"), () => {
     seen = watch(crowd)
     if crowd.works.is_empty() {
-      expect worked_on() == "" and run_command("status job").stderr.contains("there's no job")
+      expect worked_on() == [] and run_command("status job").stderr.contains("there's no job")
       return
     }
 
@@ -1250,21 +1256,16 @@ fn start_checked(options: Str = "") -> HostProcess {
   start_command("run job list --check health {options} -- work")
 }
 
-// The items that `work` has been started on, with a ? for each check.
-fn starts() -> Text {
-  Exec.calls
-    .filter(words => words[0] is "work" | "sh")
-    .map(words => if words[0] == "sh" { "?" } else { copy words[1] })
-    .join(" ")
-}
+// The items and checks that have been started, as in "? a b ? c".
+fn timeline() -> Text { starts().join(" ") }
 
 test "a check runs once before the first command, with no item, and what it prints is dropped" {
   with_list(["a", "b"], () => {
     checks_go([taking(5s, Script { ..down, code: 0 })])
     runner = start_command(`run job list -j 2 --check 'health {}' -- work`)
     wait(4s)
-    expect starts() == "?" and Exec.calls.last() == ["sh", "-c", "--", `health {}`]
-    expect runner.wait_for_exit(1m) == 0 and starts() == "? a b" and runner.stdout() == ""
+    expect timeline() == "?" and Exec.calls.last() == ["sh", "-c", "--", `health {}`]
+    expect runner.wait_for_exit(1m) == 0 and timeline() == "? a b" and runner.stdout() == ""
     expect runner.stderr() == "{new_job}batchrun: 2 done, 0 pending, 0 failed, 0 uncertain\n"
   })
 }
@@ -1275,7 +1276,7 @@ test "a sitting with nothing to start runs no check" {
     Exec.register_once("work", Script { code: 75 })
     expect sit("--for 1s").exit_code == 3 and sit_checked("--for 1s").exit_code == 3
     expect sit().exit_code == 0 and sit_checked().exit_code == 0
-    expect starts() == "a a"
+    expect timeline() == "a a"
   })
 }
 
@@ -1287,9 +1288,9 @@ test "a sitting that begins in an outage waits, and repeats the check after each
     wait(500ms)
     for (before, after) in [("?", "? ?"), ("? ?", "? ? ? a")] {
       wait(interval + 4s)
-      expect starts() == before
+      expect timeline() == before
       wait(1s)
-      expect starts() == after
+      expect timeline() == after
     }
 
     expect runner.wait_for_exit(1m) == 0
@@ -1309,7 +1310,7 @@ test "a check that runs past its timeout fails" {
     expect not runner.stderr().contains("outage")
     wait(1s)
     expect runner.stderr().contains("an outage has begun, as the check failed (timed out)")
-    expect runner.wait_for_exit(1m) == 0 and starts() == "? ? a"
+    expect runner.wait_for_exit(1m) == 0 and timeline() == "? ? a"
   })
 }
 
@@ -1318,7 +1319,7 @@ test "a first check that can't be run ends the sitting" {
     checks_go([each(Script { code: 126 }, Script { code: 127 }, Script { runnable: false })])
     result = sit_checked()
     expect result.exit_code == 2 and result.stderr.contains("can't run the check")
-    expect worked_on() == "" and not result.stderr.contains("outage")
+    expect worked_on() == [] and not result.stderr.contains("outage")
     expect_counts(pending: 3)
   })
 }
@@ -1334,14 +1335,14 @@ test "mistakes in the check's options" {
     )
 
     result = sit(options)
-    expect result.exit_code == 2 and result.stderr.contains(message) and starts() == ""
+    expect result.exit_code == 2 and result.stderr.contains(message) and timeline() == ""
   })
 }
 
 test "a sitting doesn't wait for a check that's due after its allowance" {
   with_list(["a"], () => {
     checks_go([], down)
-    expect start_checked("--for 80s").wait_for_exit(61s) == 3 and starts() == "? ? ?"
+    expect start_checked("--for 80s").wait_for_exit(61s) == 3 and timeline() == "? ? ?"
   })
 }
 
@@ -1351,7 +1352,7 @@ test "a signal ends the wait for the next check at once" {
     runner = start_checked()
     wait(10s)
     runner.signal(:term)
-    expect runner.wait_for_exit(1s) == 143 and starts() == "?"
+    expect runner.wait_for_exit(1s) == 143 and timeline() == "?"
   })
 }
 
@@ -1371,7 +1372,7 @@ test "a failure that a failed check judges is excused, and its item keeps its pl
         """,
     }
 
-    expect starts() == "? a b ? ? ? b c"
+    expect timeline() == "? a b ? ? ? b c"
     expect history_of("b")
       == ["started", "exit code 1", "excused by an outage", "started", "exit code 0", "now done"]
   })
@@ -1383,7 +1384,9 @@ test "failures and interruptions that a passing check judges stand, and halt the
     Exec.register("work", Script { code })
     checks_go([])
     result = sit_checked("--halt-after 2")
-    expect result.exit_code == 4 and result.stderr.contains("2 {state}") and starts() == "? a ? b ?"
+    expect result.exit_code == 4
+      and result.stderr.contains("2 {state}")
+      and timeline() == "? a ? b ?"
     expect history_of("a") == ["started", "exit code {code}", "now {state}"]
   })
 }
@@ -1392,7 +1395,7 @@ test "an item that brings the service down is excused three times, until it's re
   with_list(["a", "b", "c"], () => {
     fail_with("b", "no")
     checks_go([up, down, up, down, up, down, up, down])
-    expect sit_checked().exit_code == 1 and starts() == "? a b ? ? b ? ? b ? ? b ? ? c"
+    expect sit_checked().exit_code == 1 and timeline() == "? a b ? ? b ? ? b ? ? b ? ? c"
     expect_counts(done: 2, failed: 1)
 
     // The next three are spread over sittings, and the failure after them counts toward a halt.
@@ -1410,9 +1413,9 @@ test "an interruption in an outage is uncertain, but doesn't count toward a halt
   with_list(["a", "b", "c"], () => {
     Exec.register("work", each(Script { code: 137 }, hang), ["b"])
     checks_go([up, down])
-    expect sit_checked("--halt-after 1 --timeout 5s").exit_code == 1 and starts() == "? a b ? ? c"
+    expect sit_checked("--halt-after 1 --timeout 5s").exit_code == 1 and timeline() == "? a b ? ? c"
     expect_counts(done: 2, uncertain: 1)
-    expect sit("--safe-to-repeat --attempts 1").exit_code == 1 and worked_on() == "a b c"
+    expect sit("--safe-to-repeat --attempts 1").exit_code == 1 and worked_on() == ["a", "b", "c"]
   })
 }
 
@@ -1420,7 +1423,7 @@ test "an interruption does count toward a halt once its item has no excuses left
   with_list(["a", "b"], () => {
     for code in [1, 1, 1, 137] { Exec.register_once("work", Script { code }) }
     checks_go([up, down, up, down, up, down, up, down])
-    expect sit_checked("--halt-after 1").exit_code == 4 and worked_on() == "a a a a"
+    expect sit_checked("--halt-after 1").exit_code == 4 and worked_on() == ["a", "a", "a", "a"]
   })
 }
 
@@ -1429,10 +1432,12 @@ test "an excuse lasts into the next sitting, even one with no check" {
     Exec.register_once("work", Script { code: each(1, 75) }, ["b"])
     checks_go([up], down)
     result = sit_checked("--check-every 50ms --for 3s")
-    expect result.exit_code == 3 and result.stderr.contains("no answer") and worked_on() == "a b"
+    expect result.exit_code == 3
+      and result.stderr.contains("no answer")
+      and worked_on() == ["a", "b"]
     expect_counts(done: 1, pending: 2)
     expect run_command("failures job").stdout == ""
-    expect sit("--delay 1h --for 5s").exit_code == 0 and worked_on() == "a b b c"
+    expect sit("--delay 1h --for 5s").exit_code == 0 and worked_on() == ["a", "b", "b", "c"]
   })
 }
 
@@ -1449,7 +1454,7 @@ test "until a failure is judged its item counts as running, and it stands if the
     if each(false, true) { runner.signal(:kill) } else { power_loss() }
     expect_counts(pending: 1, failed: 1)
     checks_go([down])
-    expect sit_checked().exit_code == 1 and worked_on() == "a b"
+    expect sit_checked().exit_code == 1 and worked_on() == ["a", "b"]
   })
 }
 
@@ -1462,7 +1467,7 @@ test "a passing check doesn't judge a failure that came after it began" {
     work_once("a", 1s, 1)
     work_once("b", 3s, 1)
     checks_go([up, taking(5s, up), down])
-    expect sit_checked("-j 2").exit_code == 1 and starts() == "? a b ? ? ? b c"
+    expect sit_checked("-j 2").exit_code == 1 and timeline() == "? a b ? ? ? b c"
     expect items_that_are("failed") == ["a"]
   })
 }
@@ -1473,7 +1478,7 @@ test "failures that are unjudged or end in an outage are all excused, and keep t
     for (item, time) in [("d", 1s), ("b", 3s), ("c", 20s), ("a", 38s)] { work_once(item, time, 1) }
     checks_go([up, taking(5s, down), taking(5s, up)])
     expect sit_checked("-j 4 --halt-after 1").exit_code == 0
-    expect starts() == "? a b c d ? ? a b c d e"
+    expect timeline() == "? a b c d ? ? a b c d e"
   })
 }
 
@@ -1503,7 +1508,7 @@ test "a command doesn't start if another fails while its attempt is being saved"
     work_once("a", 1s, 1)
     checks_go([up, down])
     expect start_on_slow_disk("-j 2 --check health").wait_for_exit(5m) == 0
-    expect starts() == "? a ? ? a b c"
+    expect timeline() == "? a ? ? a b c"
     expect history_of("b") == ["started", "didn't start", "started", "exit code 0", "now done"]
   })
 }
@@ -1518,7 +1523,7 @@ test "a running check gets the grace, and gives no result if it's stopped" {
     wait(5s)
     if is_by_signal { runner.signal(:term) }
     expect runner.wait_for_exit(10500ms) == if is_by_signal { 143 } else { 3 }
-    expect starts() == "? a ?" and runner.stderr().contains("outage") == is_in_time
+    expect timeline() == "? a ?" and runner.stderr().contains("outage") == is_in_time
     expect items_that_are("pending").has("a") == is_in_time
   })
 }
@@ -1550,7 +1555,7 @@ test "a failure stands if its excuse can't be recorded" {
     runner = start_checked()
     wait(2s)
     set_disk_fault(:error)
-    expect runner.wait_for_exit(5m) == 2 and starts() == "? a ?"
+    expect runner.wait_for_exit(5m) == 2 and timeline() == "? a ?"
     expect runner.stderr().contains("a: exit code 1, but its verdict couldn't be recorded")
     set_disk_fault(:ok)
     expect_counts(pending: 1, failed: 1)
@@ -1568,7 +1573,7 @@ test "through kills, power cuts and disk faults, an item runs again only if it w
     expect items_that_are("pending").is_empty()
     for item in ["a", "b"] {
       excuses = history_of(item).count(line => line == "excused by an outage")
-      expect worked_on().count(item) <= 1 + excuses
+      expect runs_of(item) <= 1 + excuses
     }
   })
 }
@@ -1597,8 +1602,7 @@ fn check_night(night: Night) {
     exit_code = runner.wait_for_exit(24h) else panic("the sitting never ended")
     states =
       List.filled_by(4, item => copy (history_of("{item}").last() else "").trim_prefix("now "))
-    expect Story { starts: starts().words().map(word => copy word), states, exit_code }
-      == night.story()
+    expect Story { starts: starts(), states, exit_code } == night.story()
   })
 }
 
@@ -1625,18 +1629,13 @@ test "a service that keeps going down uses up excuses as the model says, wheneve
   })
 }
 
-// The same as `worked_on`, for items that have spaces in them.
-fn items_given() -> List<Text> {
-  Exec.calls.filter(words => words[0] == "work").map(words => copy words[1])
-}
-
 test "--trim drops the padding from a file and from a pipe, and makes like lines one item" {
   with_list_file("\u{FEFF}  17\r\n\t18 \t\r\n   \n a  b \n17 \n", () => {
     expect sit("--trim")
       == CommandResult { stderr: "{new_job}batchrun: 3 done, 0 pending, 0 failed, 0 uncertain\n" }
     expect run_command("run job - --trim -- work", input: "   19\n  18\n17\n a\tb\n19\t")
       == CommandResult { stderr: "batchrun: 4 done, 0 pending, 0 failed, 0 uncertain\n" }
-    expect items_given() == ["17", "18", "a  b", "19", "a\tb"]
+    expect worked_on() == ["17", "18", "a  b", "19", "a\tb"]
     expect run_command("list job").stdout == "19\n18\n17\na\tb\n"
   })
 }
@@ -1647,7 +1646,7 @@ test "a trimmed item is shown and named without its padding, and the list isn't 
     for name in ["bo", "di"] { fail_with(name, "no account for {name}") }
     checks_go([])
     expect sit("--trim {each("", "-j 3 --check health")}").exit_code == 1
-    expect items_given() == ["ann", "bo", "cy\u{A0}", "di"]
+    expect worked_on() == ["ann", "bo", "cy\u{A0}", "di"]
     expect_counts(done: 2, failed: 2)
     expect run_command("list job --like bo").stdout == "bo\ndi\n"
     expect history_of("bo") == ["started", "exit code 1: no account for bo", "now failed"]
@@ -1659,7 +1658,7 @@ test "a trimmed item is shown and named without its padding, and the list isn't 
 
 test "padding is part of the item in a job that's never given --trim" {
   with_list([" a", "a", "a "], () => {
-    expect sit().exit_code == 0 and items_given() == [" a", "a", "a "]
+    expect sit().exit_code == 0 and worked_on() == [" a", "a", "a "]
     expect_counts(done: 3)
     expect history_of("a") == ["started", "exit code 0", "now done"]
   })
@@ -1670,7 +1669,7 @@ test "a job whose lists were cleaned by hand can go on with --trim" {
     expect sit().exit_code == 0
     expect run_command("run job - --trim -- work", input: "  1\n  2\n 10\n")
       == CommandResult { stderr: "batchrun: 3 done, 0 pending, 0 failed, 0 uncertain\n" }
-    expect items_given() == ["1", "2", "10"]
+    expect worked_on() == ["1", "2", "10"]
   })
 }
 
@@ -1688,11 +1687,11 @@ test "work that was done with padding isn't repeated once the job is given --tri
         + "only run again after `redo`\nbatchrun: 2 done, 0 pending, 1 failed, 2 uncertain\n",
     }
 
-    expect items_given() == [" good", "bad ", "\tkilled", " lost", "new"]
+    expect worked_on() == [" good", "bad ", "\tkilled", " lost", "new"]
     expect run_command("redo job bad").exit_code == 0
-    expect sit("--trim").exit_code == 1 and items_given()[5..] == ["bad"]
+    expect sit("--trim").exit_code == 1 and worked_on()[5..] == ["bad"]
     expect sit("--trim --safe-to-repeat").exit_code == 0
-    expect items_given()[6..] == ["killed", "lost"]
+    expect worked_on()[6..] == ["killed", "lost"]
   })
 }
 
@@ -1701,8 +1700,8 @@ test "a padded line's delay and count of attempts carry over to its item" {
     Exec.register("work", Script { code: 75 })
     options = "--attempts 2 --delay 1m"
     expect sit("{options} --for 10s").exit_code == 3
-    expect sit("{options} --for 10s --trim").exit_code == 3 and items_given() == ["\ta"]
-    expect sit("{options} --trim").exit_code == 1 and items_given() == ["\ta", "a"]
+    expect sit("{options} --for 10s --trim").exit_code == 3 and worked_on() == ["\ta"]
+    expect sit("{options} --trim").exit_code == 1 and worked_on() == ["\ta", "a"]
   })
 }
 
@@ -1715,7 +1714,7 @@ test "forgetting --trim in a later sitting repeats nothing" {
         + "batchrun: 2 done, 0 pending, 0 failed, 0 uncertain\n",
     }
 
-    expect items_given() == ["a", "b"]
+    expect worked_on() == ["a", "b"]
   })
 }
 
@@ -1723,7 +1722,7 @@ test "--trim doesn't stay with a job if its list was refused" {
   with_list(["\ta"], () => {
     expect sit("--for 0s").exit_code == 3
     expect run_command("run job - --trim -- work", input: each(" \t\n", " \u{0}")).exit_code == 2
-    expect sit().exit_code == 0 and items_given() == ["\ta"]
+    expect sit().exit_code == 0 and worked_on() == ["\ta"]
   })
 }
 
@@ -1735,7 +1734,8 @@ test "through kills, power cuts and disk faults, a job's first --trim repeats an
     power_loss()
     expect items_that_are("done").any(item => item.trim() == "a")
     _ = sit()
-    expect worked_on().count("a") == 1 and worked_on().count("b") <= 1
+    items_run = worked_on().map(item => copy item.trim())
+    expect items_run.count(item => item == "a") == 1 and items_run.count(item => item == "b") <= 1
     expect items_that_are("pending").is_empty()
   })
 }
@@ -1771,24 +1771,24 @@ test "a job's first --trim doesn't cancel a redo" {
     Exec.register_once("work", Script {}, ["17"])
     result = sit("--trim")
     expect result.exit_code == 0 and result.stderr.contains("2 done")
-    expect items_given() == ["  17", "17", "  18", "17"]
+    expect worked_on() == ["  17", "17", "  18", "17"]
   })
 }
 
 test "a byte-order mark is dropped from the start of any line, and from nowhere else" {
   with_list_file("\u{FEFF}ann\r\nbo\r\n", () => {
-    expect sit().stderr.starts_with(new_job) and items_given() == ["ann", "bo"]
+    expect sit().stderr.starts_with(new_job) and worked_on() == ["ann", "bo"]
     list = "bo\r\n\u{FEFF}ann\r\n\u{FEFF}\r\n\u{FEFF}\u{FEFF}cy\r\nd\u{FEFF}i\r\n"
     expect run_command("run job - -- work", input: list)
       == CommandResult { stderr: "batchrun: 4 done, 0 pending, 0 failed, 0 uncertain\n" }
-    expect items_given() == ["ann", "bo", "cy", "d\u{FEFF}i"]
+    expect worked_on() == ["ann", "bo", "cy", "d\u{FEFF}i"]
   })
 }
 
 test "an item takes over from a marked line that an earlier build tried, until it's redone" {
   with_list(["bad1", "\u{FEFF}good", "\u{FEFF}bad2", "\u{FEFF}killed"], () => {
     sit_with_earlier_build()
-    expect sit().exit_code == 1 and items_given() == []
+    expect sit().exit_code == 1 and worked_on() == []
     expect_counts(done: 1, failed: 2, uncertain: 1)
     expect run_command("list job --like bad1").stdout == "bad1\nbad2\n"
     expect run_command("redo job good").exit_code == 0 and sit().exit_code == 1
@@ -1834,7 +1834,7 @@ fn check_padded_steps(take job: trim_model.Job, steps: [PaddedStep]) {
       }
     }
 
-    expect items_given() == given
+    expect worked_on() == given
     for state in ["done", "pending", "failed", "uncertain"] {
       expect items_that_are(state) == job.items_that_are(state).map(item => item.text())
     }
@@ -1875,7 +1875,7 @@ test "a mark that follows padding stays, even with --trim, and its item is one o
     write_list(["b"])
     expect sit("--trim").exit_code == 0
     write_list(["a", "\t\u{FEFF}a"])
-    expect sit().exit_code == 0 and items_given()[1..] == ["b", "a"]
+    expect sit().exit_code == 0 and worked_on()[1..] == ["b", "a"]
     expect run_command("list job").stdout == "a\n\u{FEFF}a\n"
     expect history_of("a") == ["started", "exit code 0", "now done"]
   })
@@ -1884,7 +1884,7 @@ test "a mark that follows padding stays, even with --trim, and its item is one o
 test "a marked and padded line's failure stays in its group" {
   with_list(["bad1", "\u{FEFF}bad2 ", "\u{FEFF} bad3"], () => {
     sit_with_earlier_build(each(false, true))
-    expect sit("--trim").exit_code == 1 and items_given() == []
+    expect sit("--trim").exit_code == 1 and worked_on() == []
     expect run_command("list job --like bad1").stdout == "bad1\nbad2\nbad3\n"
   })
 }
@@ -1895,7 +1895,7 @@ test "through kills, power cuts and disk faults, dropping an old job's marks rep
     sit_with_earlier_build()
     _ = simulate(() => sit("--trim"))
     power_loss()
-    expect sit().exit_code == 0 and items_given() == []
+    expect sit().exit_code == 0 and worked_on() == []
   })
 }
 
@@ -1915,7 +1915,7 @@ test "through kills, power cuts and disk faults, piped output is passed on once 
 
     first = simulate(() => sit("-j 2"))
     printed = first.stdout + sit().stdout
-    expect ["a", "b"].all(item => printed.count(item) <= 1 and worked_on().count(item) <= 1)
+    expect ["a", "b"].all(item => printed.count(item) <= 1 and runs_of(item) <= 1)
     expect first.exit_code != 0 or printed is "ab" | "ba"
   })
 }
@@ -1956,10 +1956,10 @@ fn check_pipeline(pipeline: Pipeline) {
     exit_code = runner.wait_for_exit(1m)
 
     // When each would start if nothing stopped it, and when one first prints to nobody.
-    var starts = List<Duration>(), free = List.filled(1 + more_places, 0s), cut_at = forever
+    var start_times = List<Duration>(), free = List.filled(1 + more_places, 0s), cut_at = forever
     for at, (prints_after, ends_after) in times {
       free.sort()
-      starts.push(free[0])
+      start_times.push(free[0])
       if printers[at].prints and free[0] + prints_after > left_at {
         cut_at = min(cut_at, free[0] + prints_after)
       }
@@ -1968,8 +1968,8 @@ fn check_pipeline(pipeline: Pipeline) {
     }
 
     for at, it in printers {
-      end = starts[at] + times[at].1
-      state = if starts[at] >= cut_at {
+      end = start_times[at] + times[at].1
+      state = if start_times[at] >= cut_at {
         "pending"
       } else if end < cut_at or (it.name is :good and end < cut_at + 1500ms) {
         it.name.outcome
@@ -1980,7 +1980,7 @@ fn check_pipeline(pipeline: Pipeline) {
       expect items_that_are(state).has("{at}")
     }
 
-    expect worked_on().words().count() == starts.count(start => start < cut_at)
+    expect worked_on().size == start_times.count(start => start < cut_at)
     expect runner.stderr().count("the output was closed") == if cut_at == forever { 0 } else { 1 }
     expect exit_code
       == if cut_at < forever { 2 } else if printers.all(it => it.name is :good) { 0 } else { 1 }
@@ -2007,7 +2007,7 @@ test "a failure with the output closed isn't retried, and its history says why" 
     runner.close_output()
     expect runner.wait_for_exit(1m) == 2
     expect history_of("b") == ["started", "exit code 75 with the output closed", "now uncertain"]
-    expect sit().exit_code == 1 and worked_on() == "a b c"
+    expect sit().exit_code == 1 and worked_on() == ["a", "b", "c"]
   })
 }
 
