@@ -11,78 +11,16 @@ import ./models/plain
 import ./models/timed { Cause, Check, End, Item, Job, Sitting }
 import ./models/outage as outage_model { Night, Story, Try, unit }
 import ./models/trim as trim_model { Line, Name }
+import ./scenes/helpers {
+  Few, answer_polls_at_once, checks_go, down, expect_counts, expect_gaps, fail_with, failure, hang,
+  history_of, items_that_are, new_job, runs_of, sit, sit_checked, start_checked, start_on_slow_disk,
+  starts, taking, timeline, up, with_list, with_list_file, work_once, worked_on, write_list,
+}
 
 with scenarios
 
-// This also gives away a mistyped job name.
-const new_job = "batchrun: starting a new job in job\n"
-
-// Stands for a sitting of a build that kept byte-order marks. It takes each line of `list` as it
-// is, or trims it if it's given an argument, and each fails if its name says so.
-fn earlier_build() -> u8 {
-  var job = journal.open("job")
-  lines = Set.of(io.read_text("list").split('\n').map(line => copy line)).into_list()
-  job.record(
-    if Env.args().is_empty() {
-      :listed(lines)
-    } else {
-      :trimmed_across_redos(items.trim_all(lines))
-    }
-  )
-
-  for item in job.ledger.listed.keys() {
-    if not job.ledger.entry(item).may_start(false) { continue }
-    code = Name.all.first_where(it => item.contains(it.name))?.exit_code else 0
-    ending = ledger.Ending { at: Clock.now(), exit: :code(code), message: "no account for {item}" }
-    job.record(:started(item, Clock.now(), false))
-    job.record(:ended(item, ending, false))
-  }
-
-  job.close()
-  0
-}
-
 fn sit_with_earlier_build(should_trim: Bool = false) {
   expect run_command(if should_trim { "--trim" } else { "" }, program: "earlier").exit_code == 0
-}
-
-// Runs a scene in which the file `list` has this text, and `work` takes a second and succeeds. The
-// output seems to be a file, since it's slow to simulate a long wait on a pipe.
-fn with_list_file(contents: Str, scene: fn()) {
-  scenarios.run(
-    main,
-    autostart: false,
-    files: [("list", contents), ("/dev/stdout", "")],
-    other_programs: _ => earlier_build() catch _ { 1 },
-    () => {
-      Exec.register("work", Script { steps: [:sleep(1s)] })
-      scene()
-    },
-  )
-}
-
-fn with_list(lines: [Text], scene: fn()) { with_list_file(lines.join("\n"), scene) }
-
-fn write_list(lines: [Text]) { write_file("list", lines.join("\n")) }
-
-fn sit(options: Str = "") -> CommandResult { run_command("run job list {options} -- work") }
-
-// The items that `work` has been started on, in order, with a ? for each check.
-fn starts() -> List<Text> {
-  Exec.calls
-    .filter(words => words[0] is "work" | "sh")
-    .map(words => if words[0] == "sh" { "?" } else { copy words[1] })
-}
-
-fn worked_on() -> List<Text> { starts().filter(start => start != "?") }
-
-fn runs_of(item: Str) -> Int { worked_on().count(start => start == item) }
-
-fn expect_counts(done: Int = 0, pending: Int = 0, failed: Int = 0, uncertain: Int = 0) {
-  expect run_command("status job") == CommandResult {
-    stdout: "done      {done}\npending   {pending}\nfailed    {failed}\nuncertain {uncertain}\n"
-      + "total     {done + pending + failed + uncertain}\n",
-  }
 }
 
 test "each distinct item runs once, however the list changes" {
@@ -232,18 +170,6 @@ test "a temporary failure is retried after growing delays, while other items run
     expect runner.wait_for_exit(1m) == 0
     expect runner.stderr().contains("batchrun: a: retry in 40s (exit code 75)\n")
   })
-}
-
-// Expects the running sitting to leave these gaps between one start and the next.
-fn expect_gaps(gaps: [Duration]) {
-  wait(500ms)
-  for gap in gaps {
-    so_far = worked_on()
-    wait(gap - 1s)
-    expect worked_on() == so_far
-    wait(1s)
-    expect worked_on() == so_far + ["a"]
-  }
 }
 
 test "delays stop growing at the longest that's allowed" {
@@ -448,10 +374,6 @@ test "an item that always takes the runner down uses up its attempts too" {
   })
 }
 
-fn fail_with(item: Str, message: Str, code: Int = 1) {
-  Exec.register("work", Script { code, steps: [:stderr("{message}\n")] }, ["{item}"])
-}
-
 test "failures are grouped by similar message, with the largest group first" {
   with_list(["ann", "bo", "cy", "di", "ed", "flo", "gil"], () => {
     fail_with("ann", "HTTP 503 after 12ms", code: 75)
@@ -619,19 +541,6 @@ test "a halt lets a running command finish, and its success doesn't undo the hal
     expect sit("-j 2 --halt-after 2").exit_code == 4 and worked_on() == ["a", "b", "c"]
     expect_counts(done: 1, pending: 2, failed: 2)
   })
-}
-
-// The runner looks for commands that have ended without waiting at all, which a real system can
-// answer. The fakes can only do so if their calls take no time.
-fn answer_polls_at_once() { sim.set_max_delay(0ms) }
-
-// Starts a sitting in which each sync takes two seconds, and returns as its first command starts.
-fn start_on_slow_disk(options: Str) -> HostProcess {
-  answer_polls_at_once()
-  set_disk_fault(:slow(2s))
-  runner = start_command("run job list {options} -- work")
-  while worked_on() == [] { wait(100ms) }
-  runner
 }
 
 test "a sitting that still has room for commands halts for those that have already failed" {
@@ -804,13 +713,6 @@ test "a job is announced once, as it's created, and by nobody but batchrun" (vis
   })
 }
 
-// The lines of an item's history, without their times.
-fn history_of(item: Str) -> List<Text> {
-  run_command("history job {item}").stdout
-    .lines()
-    .map(line => copy (line.cut_text("Z  ").1 else line))
-}
-
 test "an item's history has every attempt and request" {
   with_list(["a", "b"], () => {
     Exec.register_once("work", Script { code: 75, steps: [:stderr("busy")] }, ["a"])
@@ -924,12 +826,6 @@ test "after any damage to a file of the journal, a job is refused or knows all t
     expect sit().exit_code == 2 or run_command("status job") == status
     expect worked_on() == ["a", "b", "c"]
   })
-}
-
-fn items_that_are(state: Str) -> List<Text> {
-  result = run_command("list job --state {state}")
-  expect result.exit_code == 0
-  result.stdout.lines().map(line => copy line)
 }
 
 test "through kills, power cuts and disk faults, no item runs twice or is lost" {
@@ -1154,7 +1050,6 @@ test "outages that are cut short at any point are carried on as the timed model 
   expect check_turns([:sit(first), :sit(Sitting { ..first, cut: none })])[1] == :some_set_aside
 }
 
-type Few = Int where 0 <= it <= 3
 type Seconds = Int where 0 <= it <= 30
 data Work { seconds: Few, is_failure: Bool }
 type Works = List<Work> where it.size <= 6
@@ -1235,29 +1130,6 @@ test "an outage or the end of the allowance is heeded wherever it falls among th
   works = List.filled(5, Work { seconds: 1, is_failure: each(false, true) })
   check_crowd(Crowd { works, more_places: 3, sync: 3, halt_after: 2, allowance: each(0..=30) })
 }
-
-const up = Script {}
-const down = Script { code: 7, steps: [:stdout("checking\n"), :stderr("trying\nno answer\n")] }
-const hang = Script { steps: [:sleep(1h)] }
-
-// The next checks go as `first` says, and all that come after them as `rest` does.
-fn checks_go(first: [Script], rest: Script = up) {
-  for script in first { Exec.register_once("sh", script) }
-  Exec.register("sh", rest)
-}
-
-fn taking(time: Duration, script: Script) -> Script {
-  Script { ..script, steps: script.steps + [ScriptStep.sleep(time)] }
-}
-
-fn sit_checked(options: Str = "") -> CommandResult { sit("--check health {options}") }
-
-fn start_checked(options: Str = "") -> HostProcess {
-  start_command("run job list --check health {options} -- work")
-}
-
-// The items and checks that have been started, as in "? a b ? c".
-fn timeline() -> Text { starts().join(" ") }
 
 test "a check runs once before the first command, with no item, and what it prints is dropped" {
   with_list(["a", "b"], () => {
@@ -1355,8 +1227,6 @@ test "a signal ends the wait for the next check at once" {
     expect runner.wait_for_exit(1s) == 143 and timeline() == "?"
   })
 }
-
-const failure = Script { code: 1 }
 
 test "a failure that a failed check judges is excused, and its item keeps its place" {
   with_list(["a", "b", "c"], () => {
@@ -1456,10 +1326,6 @@ test "until a failure is judged its item counts as running, and it stands if the
     checks_go([down])
     expect sit_checked().exit_code == 1 and worked_on() == ["a", "b"]
   })
-}
-
-fn work_once(item: Str, time: Duration, code: Int) {
-  Exec.register_once("work", taking(time, Script { code }), ["{item}"])
 }
 
 test "a passing check doesn't judge a failure that came after it began" {
