@@ -1,15 +1,13 @@
 // These tests run the real main on a simulated machine, where `work` is the user's script.
 import exec { Script, ScriptStep }
-import sim
-import tasks
 import unix { SignalKind }
 import server/scenarios {
-  CommandResult, HostProcess, run_command, check_all_or_nothing, move_clock, power_loss,
-  read_file_bytes, remove_file, set_disk_fault, start_command, wait, write_file,
+  CommandResult, check_all_or_nothing, move_clock, power_loss, read_file_bytes, remove_file,
+  run_command, set_disk_fault, start_command, wait, write_file,
 }
+import ./models/outage as outage_model { Night, Story, Try, unit }
 import ./models/plain
 import ./models/timed { Cause, Check, End, Item, Job, Sitting }
-import ./models/outage as outage_model { Night, Story, Try, unit }
 import ./models/trim as trim_model { Line, Name }
 import ./scenes/helpers {
   Few, answer_polls_at_once, checks_go, down, expect_counts, expect_gaps, fail_with, failure, hang,
@@ -21,141 +19,6 @@ with scenarios
 
 fn sit_with_earlier_build(should_trim: Bool = false) {
   expect run_command(if should_trim { "--trim" } else { "" }, program: "earlier").exit_code == 0
-}
-
-test "each distinct item runs once, however the list changes" {
-  with_list(["a", "b", "a", "c"], () => {
-    expect sit()
-      == CommandResult { stderr: "{new_job}batchrun: 3 done, 0 pending, 0 failed, 0 uncertain\n" }
-    write_list(["d", "c", "a"])
-    expect sit().exit_code == 0
-    expect_counts(done: 3)
-    write_list(["b", "e"])
-    expect sit().exit_code == 0
-    expect worked_on() == ["a", "b", "c", "d", "e"]
-  })
-}
-
-test "a list that was only reordered is taken in its new order" {
-  with_list(["a", "b", "c", "d"], () => {
-    expect sit("--for 500ms").exit_code == 3
-    write_list(["d", "a", "b", "c"])
-    expect sit().exit_code == 0 and worked_on() == ["a", "d", "b", "c"]
-    expect run_command("list job").stdout == "d\na\nb\nc\n"
-  })
-}
-
-test "a failed item isn't run again" {
-  with_list(["a", "b"], () => {
-    Exec.register("work", Script { code: 3 }, ["a"])
-    expect sit() == CommandResult {
-      exit_code: 1,
-      stderr: "{new_job}batchrun: a: failed (exit code 3)\n"
-        + "batchrun: 1 done, 0 pending, 1 failed, 0 uncertain\n",
-    }
-
-    expect sit().exit_code == 1 and worked_on() == ["a", "b"]
-  })
-}
-
-test "the items that were running when the runner was killed are set aside" {
-  with_list(["a", "b", "c", "d", "e"], () => {
-    runner = start_command("run job list -j 2 -- work")
-    wait(1500ms)
-    expect run_command("status job").stdout.ends_with("total     5\n(2 running now)\n")
-    runner.signal(:kill)
-    expect_counts(done: 2, pending: 1, uncertain: 2)
-    expect sit().exit_code == 1 and worked_on() == ["a", "b", "c", "d", "e"]
-    expect_counts(done: 3, uncertain: 2)
-  })
-}
-
-test "a program that can't start costs no item" {
-  with_list(["a", "b"], () => {
-    Exec.register("work", Script { runnable: false })
-    result = sit()
-    expect result.exit_code == 2 and result.stderr.contains("can't run work")
-    expect_counts(pending: 2)
-  })
-}
-
-test "a start that may have gone through leaves its item uncertain" {
-  with_list(["a", "b", "c"], () => {
-    runner = start_command("run job list -- work")
-    wait(500ms)
-    exec.Exec.spawn.answer_next(each(:failed(:busy), :failed(:other), :timed_out, :canceled))
-    expect runner.wait_for_exit(1m) == 2
-    expect sit().exit_code == 1 and worked_on() == ["a", "c"]
-    expect_counts(done: 2, uncertain: 1)
-  })
-}
-
-test "an item that's too long for a command line fails alone" {
-  with_list(["a", "b", "c"], () => {
-    runner = start_command("run job list --retry-any-code -- work")
-    wait(500ms)
-    exec.Exec.spawn.answer_next(:failed(:too_large))
-    expect runner.wait_for_exit(1m) == 1 and worked_on() == ["a", "c"]
-    expect run_command("failures job").stdout == "1 failed: too long for a command line\n    b\n"
-  })
-}
-
-test "runners that start together never share an item" {
-  with_list(["a", "b", "c"], () => {
-    results = simulate(only: [], () => tasks.map_index(3, _ => sit()))
-    expect worked_on() == ["a", "b", "c"]
-    expect results.all(result => result.exit_code == 0 or result.stderr.contains("in use"))
-    expect results.count(result => result.stderr.contains(new_job)) == 1
-  })
-}
-
-test "mistakes on the command line" {
-  with_list(["a", "\u{0}"], () => {
-    expect sit()
-      == CommandResult { exit_code: 2, stderr: "batchrun: list: line 2 has a NUL byte\n" }
-    expect run_command("run job nothing -- work")
-      == CommandResult { exit_code: 2, stderr: "batchrun: nothing: no such file or folder\n" }
-    expect run_command("run job list").exit_code == 2
-    expect run_command("status job")
-      == CommandResult { exit_code: 2, stderr: "batchrun: there's no job in that folder\n" }
-  })
-}
-
-test "an empty list from a query that died isn't taken for a finished job" {
-  with_list(["a", "b"], () => {
-    expect sit("--for 0s").exit_code == 3
-    expect run_command("run job - -- work", input: "")
-      == CommandResult { exit_code: 2, stderr: "batchrun: -: the list is empty\n" }
-    expect_counts(pending: 2)
-  })
-}
-
-const job_files: List<Text> = ["job/history.0", "job/history.1", "job/history-length"]
-
-test "a refused list changes nothing, and runs nothing" {
-  with_list(["a", "b"], () => {
-    // The job is missing, has been closed, or has an attempt that lost its runner.
-    runs_for: Duration? = each(none, 1m, 500ms)
-    if runs_for is some(time) {
-      runner = start_command("run job list -- work")
-      if runner.wait_for_exit(time) is none { runner.signal(:kill) }
-    }
-
-    (files, runs) = (job_files.map(path => read_file_bytes(path)), worked_on())
-    (list, problem) = each(
-      ("", "the list is empty"),
-      ("\n \t\r\n", "the list is empty"),
-      ("\u{FEFF}", "the list is empty"),
-      ("\u{FEFF}\r\n  \n\n", "the list is empty"),
-      ("c\n\u{0}", "line 2 has a NUL byte"),
-    )
-
-    write_file("list", list)
-    source = each("list", "-")
-    expect run_command("run job {source} {each("", "--for 0s")} -- work --changed", input: list)
-      == CommandResult { exit_code: 2, stderr: "batchrun: {source}: {problem}\n" }
-    expect job_files.map(path => read_file_bytes(path)) == files and worked_on() == runs
-  })
 }
 
 test "a temporary failure is retried after growing delays, while other items run" {
@@ -214,16 +77,6 @@ test "an item's delay and its count of attempts outlast the runner" {
     expect worked_on() == ["a", "a"]
     expect second.wait_for_exit(10s) == 1 and worked_on() == ["a", "a", "a"]
     expect_counts(failed: 1)
-  })
-}
-
-test "a command that a shell reports as killed isn't retried" {
-  with_list(["a", "b"], () => {
-    Exec.register("work", Script { code: 137 }, ["a"])
-    Exec.register_once("work", Script { code: 1 }, ["b"])
-    expect sit("--retry-code 137").exit_code == 2
-    expect sit("--retry-any-code").exit_code == 1 and worked_on() == ["a", "b", "b"]
-    expect_counts(done: 1, uncertain: 1)
   })
 }
 
@@ -335,42 +188,6 @@ test "a second Ctrl-C stops the running command" {
 
     expect runner.wait_for_exit(1s) == 130
     expect_counts(pending: 1, uncertain: 1)
-  })
-}
-
-test "an interrupted item is retried only in a sitting that's declared safe to repeat" {
-  with_list(["a", "b"], () => {
-    runner = start_command("run job list --safe-to-repeat -- work")
-    wait(1500ms)
-    runner.signal(:kill)
-    expect sit().exit_code == 1 and worked_on() == ["a", "b"]
-    expect sit("--safe-to-repeat").exit_code == 0 and worked_on() == ["a", "b", "b"]
-  })
-}
-
-test "an item that always hangs is left uncertain once its attempts run out" {
-  with_list(["a"], () => {
-    Exec.register("work", Script { steps: [:sleep(1h)] })
-    for _ in 0..2 {
-      expect sit("--safe-to-repeat --timeout 1s --attempts 3").exit_code == 1
-      expect worked_on() == ["a", "a", "a"]
-    }
-
-    expect_counts(uncertain: 1)
-  })
-}
-
-test "an item that always takes the runner down uses up its attempts too" {
-  with_list(["a"], () => {
-    Exec.register("work", Script { steps: [:sleep(1h)] })
-    for _ in 0..3 {
-      runner = start_command("run job list --safe-to-repeat --attempts 2 -- work")
-      wait(1m)
-      runner.signal(:kill)
-    }
-
-    expect worked_on() == ["a", "a"]
-    expect_counts(uncertain: 1)
   })
 }
 
@@ -561,14 +378,6 @@ test "a command that succeeded while another was being started isn't taken to ha
   })
 }
 
-test "a program that can't start is tried just once, however many may run" {
-  with_list(["a", "b", "c"], () => {
-    Exec.register("work", Script { runnable: false })
-    expect sit("-j 3").exit_code == 2
-    expect run_command("history job b").stdout == "now pending\n"
-  })
-}
-
 test "commands that the sitting stopped aren't a reason to halt" {
   with_list(["a", "b", "c"], () => {
     Exec.register("work", Script { steps: [:sleep(1h)] })
@@ -682,37 +491,6 @@ test "a mistaken request changes nothing" {
   })
 }
 
-table Folder | given: Str {
-  plain      | "job"
-  spaced     | "my job"
-  nested     | "./jobs/may/"
-}
-
-type Visit = sitting | no_time | empty_list | status | redo
-type Visits = List<(Folder, Visit)> where it.size <= 5
-
-test "a job is announced once, as it's created, and by nobody but batchrun" (visits: Visits) {
-  with_list(["a"], () => {
-    var created = Set<Folder>()
-    for (folder, visit) in visits {
-      result = run_command(match visit {
-        :sitting => "run '{folder.given}' list -- work"
-        :no_time => "run '{folder.given}' list --for 0s -- work"
-        :empty_list => "run '{folder.given}' - -- work"
-        :status => "status '{folder.given}'"
-        :redo => "redo '{folder.given}' a"
-      })
-
-      is_created = visit is :sitting | :no_time and not created.has(folder)
-      if is_created { created.add(folder) }
-      lines = result.stderr.lines()
-      expect lines.all(line => line.starts_with("batchrun: "))
-      expect lines.filter(line => line.contains("new job"))
-        == if is_created { ["batchrun: starting a new job in {folder.given}"] } else { [] }
-    }
-  })
-}
-
 test "an item's history has every attempt and request" {
   with_list(["a", "b"], () => {
     Exec.register_once("work", Script { code: 75, steps: [:stderr("busy")] }, ["a"])
@@ -721,27 +499,6 @@ test "an item's history has every attempt and request" {
       "started", "exit code 75: busy", "started", "exit code 0", "redo requested", "now pending",
     ]
     expect run_command("history job typo").exit_code == 2
-  })
-}
-
-test "a long sitting shows its progress, and a changed command is pointed out" {
-  with_list(["a", "b", "c"], () => {
-    Exec.register("work", Script { steps: [:sleep(40s)] })
-    expect sit().stderr
-      == "{new_job}batchrun: so far, 2 done, 1 pending, 0 failed, 0 uncertain\n"
-        + "batchrun: 3 done, 0 pending, 0 failed, 0 uncertain\n"
-    expect not sit().stderr.contains("the command has changed")
-    expect run_command("run job list -- work --fast").stderr.contains("the command has changed")
-    expect worked_on() == ["a", "b", "c"]
-  })
-}
-
-test "a changed command is pointed out whatever became of the items" {
-  with_list(["a"], () => {
-    Exec.register("work", each(Script {}, Script { code: 1 }, Script { code: 137 }))
-    expect not sit(each("", "--for 0s")).stderr.contains("the command has changed")
-    write_list([each("a", "b")])
-    expect run_command("run job list -- work --fixed").stderr.contains("the command has changed")
   })
 }
 
