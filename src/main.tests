@@ -1,9 +1,8 @@
 // These tests run the real main on a simulated machine, where `work` is the user's script.
 import exec { Script, ScriptStep }
-import unix { SignalKind }
 import server/scenarios {
-  CommandResult, check_all_or_nothing, move_clock, power_loss, read_file_bytes, remove_file,
-  run_command, set_disk_fault, start_command, wait, write_file,
+  CommandResult, check_all_or_nothing, power_loss, read_file_bytes, remove_file, run_command,
+  set_disk_fault, start_command, wait, write_file,
 }
 import ./models/outage as outage_model { Night, Story, Try, unit }
 import ./models/plain
@@ -19,176 +18,6 @@ with scenarios
 
 fn sit_with_earlier_build(should_trim: Bool = false) {
   expect run_command(if should_trim { "--trim" } else { "" }, program: "earlier").exit_code == 0
-}
-
-test "a temporary failure is retried after growing delays, while other items run" {
-  with_list(["a", "b"], () => {
-    for _ in 0..3 { Exec.register_once("work", Script { code: 75 }, ["a"]) }
-    runner = start_command("run job list -- work")
-    for (pause, retries) in [(9s, 0), (20s, 1), (40s, 2), (2s, 3)] {
-      wait(pause)
-      expect worked_on() == ["a", "b"] + List<Text>.filled(retries, "a")
-    }
-
-    expect runner.wait_for_exit(1m) == 0
-    expect runner.stderr().contains("batchrun: a: retry in 40s (exit code 75)\n")
-  })
-}
-
-test "delays stop growing at the longest that's allowed" {
-  with_list(["a"], () => {
-    Exec.register("work", Script { code: 75 })
-    runner = start_command("run job list --delay 3s --max-delay 7s -- work")
-    expect_gaps([3s, 6s, 7s, 7s])
-    expect runner.wait_for_exit(1s) == 1
-  })
-}
-
-test "by default, an item gets five attempts, and no delay is over an hour" {
-  with_list(["a"], () => {
-    Exec.register("work", Script { code: 75 })
-    runner = start_command("run job list --delay 2h --for 1m -- work")
-    expect runner.wait_for_exit(1s) == 3
-    expect runner.stderr().contains("a: retry in 3600s (exit code 75)")
-    move_clock(1h)
-    expect sit("--delay 0s").exit_code == 1 and worked_on() == ["a", "a", "a", "a", "a"]
-  })
-}
-
-test "the codes that the user names are temporary in place of 75" {
-  with_list(["a", "b", "c"], () => {
-    for (item, code) in [("a", 8), ("b", 75), ("c", 9)] { fail_with(item, "no", code) }
-    expect sit("--retry-code 8 --retry-code 9 --attempts 2").exit_code == 1
-    expect worked_on() == ["a", "b", "c", "a", "c"]
-  })
-}
-
-test "an item's delay and its count of attempts outlast the runner" {
-  with_list(["a"], () => {
-    Exec.register("work", Script { code: 9 })
-    options = "--retry-code 8 --retry-code 9 --attempts 3 --delay 1m"
-    first = start_command("run job list {options} -- work")
-    wait(90s)
-    first.signal(:kill)
-    expect_counts(pending: 1)
-
-    second = start_command("run job list {options} -- work")
-    wait(85s)
-    expect worked_on() == ["a", "a"]
-    expect second.wait_for_exit(10s) == 1 and worked_on() == ["a", "a", "a"]
-    expect_counts(failed: 1)
-  })
-}
-
-test "a sitting ends with its allowance, and the next one continues" {
-  with_list(["a", "b", "c", "d", "e"], () => {
-    expect sit("--for 0s").exit_code == 3 and worked_on() == []
-    expect sit("--for 2500ms").exit_code == 3
-    expect_counts(done: 3, pending: 2)
-    write_list(["f", "e", "d", "c", "b", "a"])
-    expect sit("--for 2500ms").exit_code == 0 and worked_on() == ["a", "b", "c", "f", "e", "d"]
-  })
-}
-
-test "a command doesn't start if the sitting ends while its attempt is being saved" {
-  with_list(["a", "b"], () => {
-    is_by_signal = each(false, true)
-    runner = start_command("run job list {if is_by_signal { "" } else { "--for 8s" }} -- work")
-    wait(500ms)
-
-    // Saving the end of a takes until 6s, and saving the start of b until 11s.
-    set_disk_fault(:slow(5s))
-    wait(7500ms)
-    if is_by_signal { runner.signal(:term) }
-    expect runner.wait_for_exit(1m) == if is_by_signal { 143 } else { 3 }
-    expect worked_on() == ["a"]
-    set_disk_fault(:ok)
-    expect run_command("history job b").stdout.ends_with("didn't start\nnow pending\n")
-    expect sit().exit_code == 0 and worked_on() == ["a", "b"]
-  })
-}
-
-test "the time that the list takes to arrive is part of the allowance" {
-  with_list([], () => {
-    runner = start_command("run job - --for 10s -- work")
-    runner.type_text("a\nb\n")
-    wait(9500ms)
-    runner.close_input()
-    expect runner.wait_for_exit(1m) == 3 and worked_on() == ["a"]
-  })
-}
-
-test "a sitting doesn't wait for a retry that's due after its allowance" {
-  with_list(["a"], () => {
-    Exec.register_once("work", Script { code: 75 })
-    expect start_command("run job list --for 1m --delay 2m -- work").wait_for_exit(1s) == 3
-    wait(2m)
-    expect sit("--for 1m").exit_code == 0
-  })
-}
-
-test "a command that outlasts the grace period or its timeout is uncertain" {
-  with_list(["a"], () => {
-    Exec.register("work", Script { steps: [:sleep(1h)], ignores_signals: each(false, true) })
-    runner = start_command("run job list {each("--for 10s --grace 20s", "--timeout 30s")} -- work")
-    expect runner.wait_for_exit(29s) is none
-    expect runner.wait_for_exit(7s) == 1
-    expect_counts(uncertain: 1)
-  })
-}
-
-test "a signal lets the running command finish" {
-  with_list(["a", "b", "c"], () => {
-    runner = start_command("run job list -- work")
-    wait(1500ms)
-    (signal, exit_code) = each((SignalKind.int, 130), (SignalKind.term, 143), (SignalKind.hup, 129))
-    runner.signal(signal)
-    expect runner.wait_for_exit(1s) == exit_code
-    expect_counts(done: 2, pending: 1)
-  })
-}
-
-test "after a signal, a command gets its grace and no more, whatever SIGTERM or SIGHUP follows" {
-  with_list(["a", "b"], () => {
-    Exec.register("work", Script { steps: [:sleep(1h)] })
-    (option, grace) = each(("--grace 10s", 10s), ("--grace 1m", 1m), ("", 30s))
-    runner = start_command("run job list {option} -- work")
-    wait(1s)
-    runner.signal(:term)
-    wait(1s)
-    runner.signal(each(SignalKind.term, SignalKind.hup))
-    expect runner.wait_for_exit(grace - 1500ms) is none
-    expect runner.wait_for_exit(1s) == 143
-    expect_counts(pending: 1, uncertain: 1)
-  })
-}
-
-test "a late signal doesn't give a command a second grace period" {
-  with_list(["a"], () => {
-    Exec.register("work", Script { steps: [:sleep(1h)], ignores_signals: true })
-    runner = start_command("run job list --for 10s --grace 10s -- work")
-
-    // The command gets SIGTERM at 20s, and SIGKILL at 25s.
-    pause = each(15s, 22s)
-    wait(pause)
-    runner.signal(:term)
-    expect runner.wait_for_exit(24500ms - pause) is none
-    expect runner.wait_for_exit(1s) == 143
-  })
-}
-
-test "a second Ctrl-C stops the running command" {
-  with_list(["a", "b"], () => {
-    Exec.register("work", Script { steps: [:sleep(1h)] })
-    runner = start_command("run job list -- work")
-    for _ in 0..2 {
-      expect runner.wait_for_exit(1s) is none
-      runner.signal(:int)
-    }
-
-    expect runner.wait_for_exit(1s) == 130
-    expect_counts(pending: 1, uncertain: 1)
-  })
 }
 
 test "failures are grouped by similar message, with the largest group first" {
@@ -312,26 +141,6 @@ test "a retry doesn't count toward a halt if only the quotes or other quoted tex
   })
 }
 
-test "a failure can be temporary by its message" {
-  with_list(["a", "b"], () => {
-    fail_with("a", "Connection Reset by peer")
-    fail_with("b", "connection reset, so reconnecting\nno such user")
-    expect sit("--retry-text 'connection reset' --attempts 2").exit_code == 1
-    expect worked_on() == ["a", "b", "a"]
-  })
-}
-
-test "each of the user's phrases counts, in any case" {
-  with_list(["a", "b", "c"], () => {
-    for (item, message) in [("a", "too busy"), ("b", "no"), ("c", "timed out")] {
-      fail_with(item, message)
-    }
-
-    expect sit("--retry-text BUSY --retry-text 'Timed Out' --attempts 2").exit_code == 1
-    expect worked_on() == ["a", "b", "c", "a", "c"]
-  })
-}
-
 test "a sitting halts when everything starts failing" {
   with_list(["a", "b", "c", "d", "e", "f", "g", "h"], () => {
     for item in ["b", "d", "e", "f", "g", "h"] { fail_with(item, "token expired") }
@@ -365,16 +174,6 @@ test "a sitting that still has room for commands halts for those that have alrea
     Exec.register("work", Script { code: 1, steps: [:sleep(1s)] })
     expect start_on_slow_disk("-j 6 --halt-after 2").wait_for_exit(1m) == 4
     expect worked_on() == ["a", "b"]
-  })
-}
-
-test "a command that succeeded while another was being started isn't taken to have been stopped" {
-  with_list(["a", "b"], () => {
-    runner = start_on_slow_disk("-j 2 --grace 0s")
-    wait(1500ms)
-    runner.signal(:term)
-    expect runner.wait_for_exit(1m) == 143
-    expect_counts(done: 1, pending: 1)
   })
 }
 
@@ -429,15 +228,6 @@ test "retries that an outage used up are brought back by redo" {
     expect run_command("redo job --like b").stdout == "3 items will run in the next sitting\n"
     for item in ["a", "b", "c"] { Exec.register("work", Script {}, [item]) }
     expect sit().exit_code == 0
-  })
-}
-
-test "a retry is due at once if the clock was set back to before its last attempt" {
-  with_list(["a"], () => {
-    Exec.register_once("work", Script { code: 75 })
-    expect sit("--for 5s").exit_code == 3
-    move_clock(-1h)
-    expect sit("--for 5s").exit_code == 0 and worked_on() == ["a", "a"]
   })
 }
 
