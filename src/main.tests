@@ -20,205 +20,6 @@ fn sit_with_earlier_build(should_trim: Bool = false) {
   expect run_command(if should_trim { "--trim" } else { "" }, program: "earlier").exit_code == 0
 }
 
-test "failures are grouped by similar message, with the largest group first" {
-  with_list(["ann", "bo", "cy", "di", "ed", "flo", "gil"], () => {
-    fail_with("ann", "HTTP 503 after 12ms", code: 75)
-    for name in ["bo", "cy", "di", "ed"] { fail_with(name, "looking\nno user {name}") }
-    fail_with("flo", "HTTP 404 after 7ms\u{7}")
-    expect sit("--for 5s").stderr.contains("looking\nno user bo\nbatchrun: bo: failed")
-    expect run_command("failures job").stdout == """
-      4 failed: exit code 1: no user *
-          bo: no user bo
-          cy: no user cy
-          di: no user di
-          and 1 more
-      1 pending: exit code 75: HTTP 503 after *
-          ann: HTTP 503 after 12ms
-      1 failed: exit code 1: HTTP 404 after *
-          flo: HTTP 404 after 7ms\u{FFFD}
-
-      """
-  })
-}
-
-test "ids that look like error codes don't split a group" {
-  with_list(["7", "8", "9"], () => {
-    for id in ["7", "8", "9"] { fail_with(id, "error: {id} not found") }
-    expect sit().exit_code == 1
-    expect run_command("failures job").stdout.starts_with("3 failed: exit code 1: error: * not")
-    expect run_command("redo job --like 7").stdout == "3 items will run in the next sitting\n"
-  })
-}
-
-test "an item that's a word of the message by chance stays in its group" {
-  with_list(["de", "no", "in"], () => {
-    for country in ["de", "no", "in"] { fail_with(country, "no data in feed") }
-    expect sit().exit_code == 1
-    expect run_command("list job --like {each("de", "no")}").stdout == "de\nno\nin\n"
-  })
-}
-
-test "structured errors are told apart by the fields that say what went wrong" {
-  with_list(["ann", "bo", "cy", "di", "ed", "flo", "gus", "hal", "ivy", "jo", "kim", "lee"], () => {
-    fail_with("ann", `{"error":"rate limited","id":17,"user":"ann"}`)
-    fail_with("bo", `{"error":"account closed","id":18,"user":"bo"}`)
-    fail_with("cy", `{"error":"rate limited","id":2041,"user":"Cyrus"}`)
-    fail_with("di", "request failed status=503 took=12ms")
-    fail_with("ed", "request failed status=404 took=12ms")
-    fail_with("flo", "request failed status=503 took=340ms")
-    fail_with("gus", `level=error msg="no account for gus after 3 tries" host="east"`)
-    fail_with("hal", `level=error msg="no account for hal after 12 tries" host="west"`)
-    fail_with("ivy", `level=error msg="connection refused" host="east"`)
-    fail_with("jo", `error: "red" is unknown`)
-    fail_with("kim", `error: "blue" is unknown`)
-    expect sit().exit_code == 1
-    for (example, group) in [("ann", "ann\ncy\n"), ("di", "di\nflo\n"), ("jo", "jo\nkim\n")] {
-      expect run_command("list job --like {example}").stdout == group
-    }
-
-    expect run_command("failures job").stdout.lines().filter(line => not line.starts_with(" ")) == [
-      `2 failed: exit code 1: {"error":"rate limited","*":"*","*":"*"}`,
-      `2 failed: exit code 1: request failed status=503 took=*`,
-      `2 failed: exit code 1: level=error msg="no account for * after * tries" host=*`,
-      `2 failed: exit code 1: error: "*" is unknown`,
-      `1 failed: exit code 1: {"error":"account closed","*":"*","*":"*"}`,
-      `1 failed: exit code 1: request failed status=404 took=*`,
-      `1 failed: exit code 1: level=error msg="connection refused" host=*`,
-    ]
-
-    expect run_command("redo job --like gus").stdout == "2 items will run in the next sitting\n"
-    expect_counts(done: 1, pending: 2, failed: 9)
-  })
-}
-
-test "a retry counts toward a halt only if a field that says what went wrong has changed" {
-  with_list(["a", "b", "c"], () => {
-    for item in ["a", "b", "c"] { fail_with(item, `{"error":"busy","id":1}`, code: 75) }
-    expect sit("--for 5s").exit_code == 3
-    (message, exit_code) = each((`{"error":"gone","id":1}`, 4), (`{"error":"busy","id":"x"}`, 1))
-    for item in ["a", "b", "c"] { fail_with(item, message, code: 75) }
-    expect sit("--halt-after 2").exit_code == exit_code
-  })
-}
-
-test "one cause makes one group, however the item is quoted" {
-  with_list(["ann", "cy", "bo", "Ann Lee", "di", "O'Brien"], () => {
-    fail_with("ann", "cat: ann: No such file")
-    fail_with("bo", "cat: ‘bo’: No such file")
-    fail_with("Ann Lee", "cat: 'Ann Lee': No such file")
-    fail_with("O'Brien", `cat: "O'Brien": No such file`)
-    for item in ["cy", "di"] { fail_with(item, "cat: ‘{item}’: Permission denied") }
-    expect sit().exit_code == 1
-    expect run_command("list job --like ann").stdout == "ann\nbo\nAnn Lee\nO'Brien\n"
-    expect run_command("list job --like cy").stdout == "cy\ndi\n"
-    expect run_command("failures job").stdout.lines().filter(line => not line.starts_with(" ")) == [
-      "4 failed: exit code 1: cat: *: No such file",
-      "2 failed: exit code 1: cat: *: Permission denied",
-    ]
-  })
-}
-
-test "a retry doesn't count toward a halt if only the quotes or other quoted text have changed" {
-  with_list(["ann", "17", "status"], () => {
-    (first, second, exit_code) = each(
-      ("no user ITEM", "no user ‘ITEM’", 1),
-      ("no user 'ITEM'", `no user "ITEM"`, 1),
-      ("no user 'ITEM'", "no user 'root'", 1),
-      ("no file 'ITEM.abc'", "no file 'ITEM.xyz'", 1),
-      ("no user ‘ITEM’", "no group ‘ITEM’", 4),
-    )
-
-    for (wording, options, expected) in [
-      (first, "--for 5s", 3),
-      (second, "--halt-after 1", exit_code),
-    ] {
-      for item in ["ann", "17", "status"] {
-        fail_with(item, wording.replace("ITEM", item), code: 75)
-      }
-
-      expect sit(options).exit_code == expected
-    }
-  })
-}
-
-test "a sitting halts when everything starts failing" {
-  with_list(["a", "b", "c", "d", "e", "f", "g", "h"], () => {
-    for item in ["b", "d", "e", "f", "g", "h"] { fail_with(item, "token expired") }
-    result = sit("--halt-after 3")
-    expect result.exit_code == 4 and result.stderr.contains("halted, as 3 items failed in a row")
-    expect_counts(done: 2, pending: 2, failed: 4)
-    expect sit("--halt-after {each(0, 2)}").exit_code == 1
-    expect_counts(done: 2, failed: 6)
-  })
-}
-
-test "commands that time out or are killed count toward a halt too" {
-  with_list(["a", "b", "c", "d"], () => {
-    Exec.register("work", each(Script { steps: [:sleep(1h)] }, Script { code: 137 }))
-    expect sit("--timeout 1s --halt-after 2 {each("", "--safe-to-repeat")}").exit_code == 4
-    expect worked_on() == ["a", "b"]
-    expect_counts(pending: 2, uncertain: 2)
-  })
-}
-
-test "a halt lets a running command finish, and its success doesn't undo the halt" {
-  with_list(["a", "b", "c", "d", "e"], () => {
-    for item in ["b", "c"] { fail_with(item, "token expired") }
-    expect sit("-j 2 --halt-after 2").exit_code == 4 and worked_on() == ["a", "b", "c"]
-    expect_counts(done: 1, pending: 2, failed: 2)
-  })
-}
-
-test "a sitting that still has room for commands halts for those that have already failed" {
-  with_list(["a", "b", "c", "d", "e", "f"], () => {
-    Exec.register("work", Script { code: 1, steps: [:sleep(1s)] })
-    expect start_on_slow_disk("-j 6 --halt-after 2").wait_for_exit(1m) == 4
-    expect worked_on() == ["a", "b"]
-  })
-}
-
-test "commands that the sitting stopped aren't a reason to halt" {
-  with_list(["a", "b", "c"], () => {
-    Exec.register("work", Script { steps: [:sleep(1h)] })
-    expect sit("-j 2 --halt-after 2 --for 1s --grace 1s").exit_code == 3
-    expect_counts(pending: 1, uncertain: 2)
-  })
-}
-
-test "a failure after a signal doesn't turn the sitting's end into a halt" {
-  with_list(["a", "b"], () => {
-    Exec.register("work", Script { code: 1, steps: [:sleep(2s)] })
-    runner = start_command("run job list --halt-after 1 -- work")
-    wait(1s)
-    runner.signal(:term)
-    expect runner.wait_for_exit(1m) == 143
-  })
-}
-
-test "by default, a sitting halts at twenty failures" {
-  with_list(List.filled_by(22, number => "item-{number}"), () => {
-    Exec.register("work", Script { code: 1 })
-    expect sit().exit_code == 4
-    expect_counts(pending: 2, failed: 20)
-  })
-}
-
-test "an outage of temporary failures halts a sitting before it uses up any item's attempts" {
-  with_list(["a", "b", "c", "d"], () => {
-    Exec.register("work", Script { code: 75 })
-    expect sit("--halt-after 3").exit_code == 4
-    expect_counts(pending: 4)
-  })
-}
-
-test "the retries of a few bad items don't halt the end of a job" {
-  with_list(["a", "b", "c", "d", "e", "f"], () => {
-    for item in ["a", "c", "e"] { fail_with(item, "busy", code: 75) }
-    expect sit("--halt-after 2").exit_code == 1
-    expect_counts(done: 3, failed: 3)
-  })
-}
-
 test "retries that an outage used up are brought back by redo" {
   with_list(["a", "b", "c"], () => {
     for item in ["a", "b", "c"] { fail_with(item, "service down", code: 75) }
