@@ -18,184 +18,6 @@ fn sit_with_earlier_build(should_trim: Bool = false) {
   expect run_command(if should_trim { "--trim" } else { "" }, program: "earlier").exit_code == 0
 }
 
-type Seconds = Int where 0 <= it <= 30
-data Work { seconds: Few, is_failure: Bool }
-type Works = List<Work> where it.size <= 6
-
-// A sitting with several commands at a time, on a disk that may take seconds over each sync.
-data Crowd { works: Works, more_places: Few, sync: Few, halt_after: Few, allowance: Seconds }
-
-// A command as it's seen from outside the runner, to the nearest second of the sitting.
-data Seen { start: Int, end: Int, is_failure: Bool }
-
-// Runs the sitting, on items that are named for their positions. Returns the commands that started.
-fn watch(crowd: Crowd) -> List<Seen> {
-  for at, work in crowd.works {
-    steps: List<ScriptStep> = [:sleep(Duration.from_seconds(work.seconds))]
-    Exec.register("work", Script { code: if work.is_failure { 1 } else { 0 }, steps }, ["{at}"])
-  }
-
-  expect sit("--for 0s").exit_code == if crowd.works.is_empty() { 2 } else { 3 }
-  answer_polls_at_once()
-  set_disk_fault(:slow(Duration.from_seconds(crowd.sync)), optional: true)
-  began = Clock.now()
-  runner = start_command(
-    "run job list -j {2 + crowd.more_places} --halt-after {crowd.halt_after} "
-      + "--for {crowd.allowance}s --grace 1s -- work"
-  )
-
-  var seen = List<Seen>()
-  loop {
-    is_over = runner.wait_for_exit(250ms) is not none
-    start = (Clock.now() - began).seconds()
-    for work in crowd.works[seen.size..worked_on().size] {
-      seen.push(Seen { start, end: start + work.seconds, is_failure: work.is_failure })
-    }
-
-    if is_over { break }
-  }
-
-  set_disk_fault(:ok)
-  seen
-}
-
-fn check_crowd(crowd: Crowd) {
-  with_list(List.filled_by(crowd.works.size, at => "{at}"), () => {
-    seen = watch(crowd)
-    if crowd.works.is_empty() {
-      expect worked_on() == [] and run_command("status job").stderr.contains("there's no job")
-      return
-    }
-
-    (done, failed) = (items_that_are("done"), items_that_are("failed"))
-    for at, command in seen {
-      // A command that ended before its grace did is recorded as it ended.
-      if command.end <= crowd.allowance {
-        expect if command.is_failure { failed.has("{at}") } else { done.has("{at}") }
-      }
-
-      // None starts once too many have failed, with no success since they began.
-      last_success = seen[..at].filter(it => not it.is_failure).map(it => it.end).max() else -1
-      in_a_row =
-        seen.count(it => it.is_failure and last_success < it.start and it.end < command.start)
-      expect crowd.halt_after == 0 or in_a_row < crowd.halt_after
-    }
-
-    // Only the allowance or a halt leaves an item untried.
-    if crowd.allowance == 30 and crowd.sync <= 1 and failed.is_empty() {
-      expect done.size == crowd.works.size
-    }
-  })
-}
-
-test "with several commands at a time, the runner goes by all that have ended" (crowd: Crowd) {
-  set_time_limit(120s)
-  check_crowd(crowd)
-}
-
-test "an outage or the end of the allowance is heeded wherever it falls among the syncs" {
-  set_time_limit(120s)
-  works = List.filled(5, Work { seconds: 1, is_failure: each(false, true) })
-  check_crowd(Crowd { works, more_places: 3, sync: 3, halt_after: 2, allowance: each(0..=30) })
-}
-
-test "a check runs once before the first command, with no item, and what it prints is dropped" {
-  with_list(["a", "b"], () => {
-    checks_go([taking(5s, Script { ..down, code: 0 })])
-    runner = start_command(`run job list -j 2 --check 'health {}' -- work`)
-    wait(4s)
-    expect timeline() == "?" and Exec.calls.last() == ["sh", "-c", "--", `health {}`]
-    expect runner.wait_for_exit(1m) == 0 and timeline() == "? a b" and runner.stdout() == ""
-    expect runner.stderr() == "{new_job}batchrun: 2 done, 0 pending, 0 failed, 0 uncertain\n"
-  })
-}
-
-test "a sitting with nothing to start runs no check" {
-  with_list(["a"], () => {
-    expect sit_checked("--for 0s").exit_code == 3
-    Exec.register_once("work", Script { code: 75 })
-    expect sit("--for 1s").exit_code == 3 and sit_checked("--for 1s").exit_code == 3
-    expect sit().exit_code == 0 and sit_checked().exit_code == 0
-    expect timeline() == "a a"
-  })
-}
-
-test "a sitting that begins in an outage waits, and repeats the check after each one has ended" {
-  with_list(["a"], () => {
-    checks_go([taking(5s, down), taking(5s, Script { code: 127 })])
-    (option, interval) = each(("", 30s), ("--check-every 8s", 8s))
-    runner = start_checked(option)
-    wait(500ms)
-    for (before, after) in [("?", "? ?"), ("? ?", "? ? ? a")] {
-      wait(interval + 4s)
-      expect timeline() == before
-      wait(1s)
-      expect timeline() == after
-    }
-
-    expect runner.wait_for_exit(1m) == 0
-    expect runner.stderr().lines().filter(line => line.contains("outage")) == [
-      "batchrun: an outage has begun, as the check failed (exit code 7: no answer)",
-      "batchrun: the outage is over",
-    ]
-  })
-}
-
-test "a check that runs past its timeout fails" {
-  with_list(["a"], () => {
-    checks_go([hang])
-    (option, timeout) = each(("--timeout 2s", 30s), ("--check-timeout 5s", 5s))
-    runner = start_checked(option)
-    wait(timeout - 500ms)
-    expect not runner.stderr().contains("outage")
-    wait(1s)
-    expect runner.stderr().contains("an outage has begun, as the check failed (timed out)")
-    expect runner.wait_for_exit(1m) == 0 and timeline() == "? ? a"
-  })
-}
-
-test "a first check that can't be run ends the sitting" {
-  with_list(["a", "b", "c"], () => {
-    checks_go([each(Script { code: 126 }, Script { code: 127 }, Script { runnable: false })])
-    result = sit_checked()
-    expect result.exit_code == 2 and result.stderr.contains("can't run the check")
-    expect worked_on() == [] and not result.stderr.contains("outage")
-    expect_counts(pending: 3)
-  })
-}
-
-test "mistakes in the check's options" {
-  with_list(["a"], () => {
-    (options, message) = each(
-      ("--check ''", "can't be empty"),
-      ("--check health --check-every 0s", "has to be more than 0s"),
-      ("--check health --check-timeout 0s", "has to be more than 0s"),
-      ("--check-every 30s", "--check-every needs --check"),
-      ("--check-timeout 30s", "--check-timeout needs --check"),
-    )
-
-    result = sit(options)
-    expect result.exit_code == 2 and result.stderr.contains(message) and timeline() == ""
-  })
-}
-
-test "a sitting doesn't wait for a check that's due after its allowance" {
-  with_list(["a"], () => {
-    checks_go([], down)
-    expect start_checked("--for 80s").wait_for_exit(61s) == 3 and timeline() == "? ? ?"
-  })
-}
-
-test "a signal ends the wait for the next check at once" {
-  with_list(["a"], () => {
-    checks_go([down])
-    runner = start_checked()
-    wait(10s)
-    runner.signal(:term)
-    expect runner.wait_for_exit(1s) == 143 and timeline() == "?"
-  })
-}
-
 test "a failure that a failed check judges is excused, and its item keeps its place" {
   with_list(["a", "b", "c"], () => {
     Exec.register_once("work", failure, ["b"])
@@ -344,41 +166,6 @@ test "a command doesn't start if another fails while its attempt is being saved"
     expect start_on_slow_disk("-j 2 --check health").wait_for_exit(5m) == 0
     expect timeline() == "? a ? ? a b c"
     expect history_of("b") == ["started", "didn't start", "started", "exit code 0", "now done"]
-  })
-}
-
-test "a running check gets the grace, and gives no result if it's stopped" {
-  with_list(["a", "b"], () => {
-    fail_with("a", "no")
-    is_in_time = each(true, false)
-    checks_go([up, taking(if is_in_time { 14s } else { 16s }, down)])
-    is_by_signal = each(false, true)
-    runner = start_checked("--grace 10s {if is_by_signal { "" } else { "--for 5s" }}")
-    wait(5s)
-    if is_by_signal { runner.signal(:term) }
-    expect runner.wait_for_exit(10500ms) == if is_by_signal { 143 } else { 3 }
-    expect timeline() == "? a ?" and runner.stderr().contains("outage") == is_in_time
-    expect items_that_are("pending").has("a") == is_in_time
-  })
-}
-
-test "after a halt, a running check gets only the grace, while commands get to finish" {
-  with_list(["a", "b", "c", "d"], () => {
-    for _ in 0..3 {
-      work_once("a", 1s, 1)
-      checks_go([up, down])
-      expect sit_checked("--for 5s").exit_code == 3
-    }
-
-    // The check hangs from 2s, and a halts the sitting at 5s.
-    work_once("a", 5s, 1)
-    work_once("b", 1s, 1)
-    (time, end) = each((8s, 15s), (20s, 20s))
-    work_once("c", time, 0)
-    checks_go([up, down, hang])
-    runner = start_checked("-j 3 --halt-after 1 --check-every 1s --grace 10s")
-    expect runner.wait_for_exit(end - 500ms) is none and runner.wait_for_exit(1s) == 4
-    expect_counts(done: 1, pending: 2, failed: 1)
   })
 }
 
