@@ -1,18 +1,22 @@
-// These tests run the real main on a simulated machine, where `work` is the user's script.
+// Padding and byte-order marks, and how items take over from lines that had them.
 import exec { Script }
 import server/scenarios {
   CommandResult, power_loss, read_file_bytes, run_command, start_command, wait,
 }
-import ./models/trim as trim_model { Line, Name }
-import ./scenes/helpers {
+import ../models/trim as trim_model { Line, Name }
+import ./helpers {
   Few, checks_go, expect_counts, fail_with, history_of, items_that_are, new_job, sit, with_list,
   with_list_file, worked_on, write_list,
 }
 
 with scenarios
 
-fn sit_with_earlier_build(should_trim: Bool = false) {
-  expect run_command(if should_trim { "--trim" } else { "" }, program: "earlier").exit_code == 0
+test "padding is part of the item in a job that's never given --trim" {
+  with_list([" a", "a", "a "], () => {
+    expect sit().exit_code == 0 and worked_on() == [" a", "a", "a "]
+    expect_counts(done: 3)
+    expect history_of("a") == ["started", "exit code 0", "now done"]
+  })
 }
 
 test "--trim drops the padding from a file and from a pipe, and makes like lines one item" {
@@ -42,20 +46,33 @@ test "a trimmed item is shown and named without its padding, and the list isn't 
   })
 }
 
-test "padding is part of the item in a job that's never given --trim" {
-  with_list([" a", "a", "a "], () => {
-    expect sit().exit_code == 0 and worked_on() == [" a", "a", "a "]
-    expect_counts(done: 3)
-    expect history_of("a") == ["started", "exit code 0", "now done"]
-  })
-}
-
 test "a job whose lists were cleaned by hand can go on with --trim" {
   with_list(["1", "2"], () => {
     expect sit().exit_code == 0
     expect run_command("run job - --trim -- work", input: "  1\n  2\n 10\n")
       == CommandResult { stderr: "batchrun: 3 done, 0 pending, 0 failed, 0 uncertain\n" }
     expect worked_on() == ["1", "2", "10"]
+  })
+}
+
+test "forgetting --trim in a later sitting repeats nothing" {
+  with_list(["\ta"], () => {
+    expect sit("--trim").exit_code == 0
+    write_list(["\ta", " b"])
+    expect sit() == CommandResult {
+      stderr: "batchrun: trimming the items, since this job has been given --trim before\n"
+        + "batchrun: 2 done, 0 pending, 0 failed, 0 uncertain\n",
+    }
+
+    expect worked_on() == ["a", "b"]
+  })
+}
+
+test "--trim doesn't stay with a job if its list was refused" {
+  with_list(["\ta"], () => {
+    expect sit("--for 0s").exit_code == 3
+    expect run_command("run job - --trim -- work", input: each(" \t\n", " \u{0}")).exit_code == 2
+    expect sit().exit_code == 0 and worked_on() == ["\ta"]
   })
 }
 
@@ -88,41 +105,6 @@ test "a padded line's delay and count of attempts carry over to its item" {
     expect sit("{options} --for 10s").exit_code == 3
     expect sit("{options} --for 10s --trim").exit_code == 3 and worked_on() == ["\ta"]
     expect sit("{options} --trim").exit_code == 1 and worked_on() == ["\ta", "a"]
-  })
-}
-
-test "forgetting --trim in a later sitting repeats nothing" {
-  with_list(["\ta"], () => {
-    expect sit("--trim").exit_code == 0
-    write_list(["\ta", " b"])
-    expect sit() == CommandResult {
-      stderr: "batchrun: trimming the items, since this job has been given --trim before\n"
-        + "batchrun: 2 done, 0 pending, 0 failed, 0 uncertain\n",
-    }
-
-    expect worked_on() == ["a", "b"]
-  })
-}
-
-test "--trim doesn't stay with a job if its list was refused" {
-  with_list(["\ta"], () => {
-    expect sit("--for 0s").exit_code == 3
-    expect run_command("run job - --trim -- work", input: each(" \t\n", " \u{0}")).exit_code == 2
-    expect sit().exit_code == 0 and worked_on() == ["\ta"]
-  })
-}
-
-test "through kills, power cuts and disk faults, a job's first --trim repeats and loses nothing" {
-  set_time_limit(120s)
-  with_list(["\ta", "b\t"], () => {
-    expect sit("--for 500ms").exit_code == 3
-    _ = simulate(() => sit("--trim"))
-    power_loss()
-    expect items_that_are("done").any(item => item.trim() == "a")
-    _ = sit()
-    items_run = worked_on().map(item => copy item.trim())
-    expect items_run.count(item => item == "a") == 1 and items_run.count(item => item == "b") <= 1
-    expect items_that_are("pending").is_empty()
   })
 }
 
@@ -161,6 +143,20 @@ test "a job's first --trim doesn't cancel a redo" {
   })
 }
 
+test "through kills, power cuts and disk faults, a job's first --trim repeats and loses nothing" {
+  set_time_limit(120s)
+  with_list(["\ta", "b\t"], () => {
+    expect sit("--for 500ms").exit_code == 3
+    _ = simulate(() => sit("--trim"))
+    power_loss()
+    expect items_that_are("done").any(item => item.trim() == "a")
+    _ = sit()
+    items_run = worked_on().map(item => copy item.trim())
+    expect items_run.count(item => item == "a") == 1 and items_run.count(item => item == "b") <= 1
+    expect items_that_are("pending").is_empty()
+  })
+}
+
 test "a byte-order mark is dropped from the start of any line, and from nowhere else" {
   with_list_file("\u{FEFF}ann\r\nbo\r\n", () => {
     expect sit().stderr.starts_with(new_job) and worked_on() == ["ann", "bo"]
@@ -169,6 +165,22 @@ test "a byte-order mark is dropped from the start of any line, and from nowhere 
       == CommandResult { stderr: "batchrun: 4 done, 0 pending, 0 failed, 0 uncertain\n" }
     expect worked_on() == ["ann", "bo", "cy", "d\u{FEFF}i"]
   })
+}
+
+test "a mark that follows padding stays, even with --trim, and its item is one of its own" {
+  with_list(["\t\u{FEFF}a"], () => {
+    expect sit(each("", "--trim")).exit_code == 0
+    write_list(["b"])
+    expect sit("--trim").exit_code == 0
+    write_list(["a", "\t\u{FEFF}a"])
+    expect sit().exit_code == 0 and worked_on()[1..] == ["b", "a"]
+    expect run_command("list job").stdout == "a\n\u{FEFF}a\n"
+    expect history_of("a") == ["started", "exit code 0", "now done"]
+  })
+}
+
+fn sit_with_earlier_build(should_trim: Bool = false) {
+  expect run_command(if should_trim { "--trim" } else { "" }, program: "earlier").exit_code == 0
 }
 
 test "an item takes over from a marked line that an earlier build tried, until it's redone" {
@@ -186,6 +198,24 @@ test "an item takes over from a marked line that an earlier build tried, until i
       "exit code 0",
       "now done",
     ]
+  })
+}
+
+test "a marked and padded line's failure stays in its group" {
+  with_list(["bad1", "\u{FEFF}bad2 ", "\u{FEFF} bad3"], () => {
+    sit_with_earlier_build(each(false, true))
+    expect sit("--trim").exit_code == 1 and worked_on() == []
+    expect run_command("list job --like bad1").stdout == "bad1\nbad2\nbad3\n"
+  })
+}
+
+test "through kills, power cuts and disk faults, dropping an old job's marks repeats nothing" {
+  set_time_limit(120s)
+  with_list(["b", "\u{FEFF}\ta"], () => {
+    sit_with_earlier_build()
+    _ = simulate(() => sit("--trim"))
+    power_loss()
+    expect sit().exit_code == 0 and worked_on() == []
   })
 }
 
@@ -237,7 +267,7 @@ test "sittings with and without --trim agree with their model" (steps: PaddedSte
 
 type MarkedList = List<Marked> where 1 <= it.size <= 5
 
-test "so do those that carry on a job whose marked lines an earlier build has tried" (
+test "sittings after an earlier build has tried marked lines agree with the model of --trim" (
   earlier: MarkedList,
   was_trimmed: Bool,
   should_trim: Bool,
@@ -252,35 +282,5 @@ test "so do those that carry on a job whose marked lines an earlier build has tr
     }
 
     check_padded_steps(job, [PaddedStep.sit(earlier.reversed(), should_trim)] + steps)
-  })
-}
-
-test "a mark that follows padding stays, even with --trim, and its item is one of its own" {
-  with_list(["\t\u{FEFF}a"], () => {
-    expect sit(each("", "--trim")).exit_code == 0
-    write_list(["b"])
-    expect sit("--trim").exit_code == 0
-    write_list(["a", "\t\u{FEFF}a"])
-    expect sit().exit_code == 0 and worked_on()[1..] == ["b", "a"]
-    expect run_command("list job").stdout == "a\n\u{FEFF}a\n"
-    expect history_of("a") == ["started", "exit code 0", "now done"]
-  })
-}
-
-test "a marked and padded line's failure stays in its group" {
-  with_list(["bad1", "\u{FEFF}bad2 ", "\u{FEFF} bad3"], () => {
-    sit_with_earlier_build(each(false, true))
-    expect sit("--trim").exit_code == 1 and worked_on() == []
-    expect run_command("list job --like bad1").stdout == "bad1\nbad2\nbad3\n"
-  })
-}
-
-test "through kills, power cuts and disk faults, dropping an old job's marks repeats nothing" {
-  set_time_limit(120s)
-  with_list(["b", "\u{FEFF}\ta"], () => {
-    sit_with_earlier_build()
-    _ = simulate(() => sit("--trim"))
-    power_loss()
-    expect sit().exit_code == 0 and worked_on() == []
   })
 }
