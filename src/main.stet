@@ -259,6 +259,11 @@ fn run(
     job.record(:command(template))
   }
 
+  // The sitting starts only listed items. Without this step, the proof about padding is unsteady.
+  prove every item: Text {
+    if options.trim and job.ledger.listed.has(item) { not items.is_padded(item) }
+  }
+
   (stop, finished_job) = sitting.run(job, options.plan(template), began)
   counts = finished_job.ledger.without_runner(Clock.now()).counts()
   close(finished_job)

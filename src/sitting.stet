@@ -157,6 +157,19 @@ spec fn Sitting.heeds_streak(self) -> Bool {
   not @streak.is_too_long() or @shutdown.reason is not none or @schedule.next_due() is none
 }
 
+// This carries what `start` has made sure of up to the claims on `run`.
+spec fn Sitting.is_free_to_launch(self) -> Bool {
+  @shutdown.reason is none
+    and not @is_output_closed()
+    and (@plan.check is none or (@watch.service is :up and @watch.waiting.is_empty()))
+    and not (0 < @plan.halt_after <= @streak.items.size)
+}
+
+// This does the same for the reason to halt.
+spec fn Sitting.may_stop_for(self, reason: Stop, plan: Plan) -> Bool {
+  reason is not :halted or 0 < plan.halt_after <= @streak.items.size
+}
+
 fn Sitting.work(edit self, signals: SignalQueue) {
   // A print that waits for its reader would keep commands from being stopped in time.
   claim never uses Log except [Journal.record, Outbox.send]
@@ -168,6 +181,12 @@ fn Sitting.work(edit self, signals: SignalQueue) {
   }
 
   claim before Sitting.launch(_, launched) { (old @journal).ledger.listed.has(launched.item) }
+
+  claim before Sitting.launch(current, _) {
+    current.is_free_to_launch() and current.plan == old @plan
+  }
+
+  claim before Sitting.stop_for(current, reason) { current.may_stop_for(reason, old @plan) }
 
   // Only a check's result changes what's known about the service.
   claim never uses Watch.new
@@ -235,6 +254,7 @@ fn Sitting.wait(
 
 // Records the end of every command that has ended, including those that end meanwhile.
 fn Sitting.catch_up(edit self) {
+  claim before Sitting.stop_for(current, reason) { current.may_stop_for(reason, old @plan) }
   claim if (old self).heeds_streak() { @heeds_streak() }
 
   loop {
@@ -250,6 +270,7 @@ fn Sitting.catch_up(edit self) {
 fn Sitting.handle_events(edit self) {
   // What a command printed is passed on before its end is judged, since it may have been cut off.
   claim before Sitting.finish(_, _, _) { Sitting.pass_on_output called }
+  claim before Sitting.stop_for(current, reason) { current.may_stop_for(reason, old @plan) }
   claim if (old self).heeds_streak() { @heeds_streak() }
 
   @pass_on_output()

@@ -48,6 +48,7 @@ fn Sitting.settle(edit self, attempt: Attempt) {
   }
 
   // It halts at the user's limit, and not before.
+  claim before Sitting.stop_for(current, reason) { current.may_stop_for(reason, old @plan) }
   claim if (old self).heeds_streak() { @heeds_streak() }
   claim if @shutdown.reason is some(:halted) and old @shutdown.reason is none {
     0 < @streak.limit <= @streak.items.size

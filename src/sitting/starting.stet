@@ -98,12 +98,17 @@ fn Sitting.start(edit self, turn: Turn, signals: SignalQueue) {
     after Journal.record(_, _) returned _ { last SignalQueue.next returned none }
   }
 
+  claim before Sitting.launch(current, _) {
+    current.is_free_to_launch() and current.plan == old @plan
+  }
+
   // By then, the sitting has also looked again at the commands that are running.
   claim before exec.start(_, _) { Children.wait called }
   claim before Journal.record(_, event) {
     event is not :started(_, _, _) or Children.wait never called
   }
 
+  claim before Sitting.stop_for(current, reason) { current.may_stop_for(reason, old @plan) }
   claim if (old self).heeds_streak() { @heeds_streak() }
 
   @journal.record(:started(turn.item, Clock.now(), @plan.policy.is_safe_to_repeat))
